@@ -1,0 +1,93 @@
+// Wheels, and the marks that they leave. A tread fills with colour in a bed, holds it while the
+// wheel rolls freely, and gives it up under braking. No other module can make a Mark or fill a
+// tread, so these rules hold however the riders drive.
+import ./ground { Pigment, Spot, pigment_at }
+
+// A wheel moves less than this many millimetres at a time, so it can't jump.
+pub const longest_stride = 3000
+
+// A full tread lasts for this many strides of braking.
+pub const full_load = 200
+
+// How hard a wheel is braked, as a percentage. The harder it is, the more solid the mark.
+pub type Brake = Int where 0 <= it <= 100
+pub type Load = Int where 0 <= it <= full_load
+
+// One stride of a skid. `before` is where the previous stride began, so that marks join neatly.
+pub type Mark {
+  pub readonly before: Spot,
+  pub readonly from: Spot,
+  pub readonly to: Spot,
+  pub readonly from_brake: Brake,
+  pub readonly to_brake: Brake,
+  pub readonly pigment: Pigment,
+}
+
+pub type Wheel {
+  pub readonly at: Spot,
+  pub readonly pigment: Pigment? = none,
+  pub readonly load: Load = 0,
+  pub readonly brake: Brake = 0,
+  before: Spot,
+}
+  claim (@pigment is none) == (@load == 0)
+
+pub fn Wheel.new(at: Spot) -> Wheel {
+  claim result.at == at and result.pigment is none
+
+  Wheel { at, before: at }
+}
+
+// Moves the wheel by one stride. A skid fades out over the stride after the brake is let go.
+pub fn Wheel.roll(edit self, to: Spot, brake: Brake) -> Mark? {
+  require @at.is_within(longest_stride, to)
+
+  spec skids = to != old @at and (brake > 0 or old @brake > 0)
+  claim @at == to and @brake == brake
+  claim (result is not none) == (skids and old @load > 0)
+  claim if result is some(mark) {
+    mark.from == old @at and mark.to == to and old @pigment == mark.pigment
+  }
+
+  claim if pigment_at(to) is some(found) {
+    @pigment == found and @load == full_load
+  } else {
+    @load == old @load - (if result is none { 0 } else { 1 })
+      and (@pigment is none or @pigment == old @pigment)
+  }
+
+  mark = @mark_to(to, brake)
+  if mark is not none { @load -= 1 }
+  if @load == 0 { @pigment = none }
+  if pigment_at(to) is some(found) { (@pigment, @load) = (found, full_load) }
+  if to != @at { @before = @at }
+  (@at, @brake) = (to, brake)
+  mark
+}
+
+fn Wheel.mark_to(self, to: Spot, brake: Brake) -> Mark? {
+  if to == @at or (brake == 0 and @brake == 0) { return none }
+  pigment = try @pigment
+  Mark { before: @before, from: @at, to, from_brake: @brake, to_brake: brake, pigment }
+}
+
+// Follows a new wheel along any journey, and says whether it ever leaves a forged mark: one that's
+// off the stride just taken, or has the colour of a bed that the wheel hasn't yet been in.
+fn forges_a_mark(start: Spot, journey: [(Spot, Brake)]) -> Bool {
+  claim not result
+
+  var wheel = Wheel(start), visited: List<Spot> = [start]
+  for (to, brake) in journey {
+    invariant visited.last() == wheel.at
+    invariant if wheel.pigment is some(held) { visited.any(spot => held.bed().has(spot)) }
+
+    if wheel.roll(to, brake) is some(mark) {
+      if visited.last() != mark.from or mark.to != to { return true }
+      if not visited.any(spot => mark.pigment.bed().has(spot)) { return true }
+    }
+
+    visited.push(to)
+  }
+
+  false
+}
