@@ -1,0 +1,31 @@
+import shading { Vec2 }
+import test_tabs { BrowserTab, css, open_blank_tab, open_tab, wait }
+
+with test_tabs
+
+// The whole village fits this window at three pixels to the metre.
+fn open_village() -> BrowserTab {
+  tab = open_blank_tab()
+  tab.add_gpu()
+  tab.resize(654, 426)
+  tab.visit("/")
+  wait(50ms)
+  tab
+}
+
+// Whether a place in the village looks roughly this colour.
+fn shows(tab: BrowserTab, at: Vec2, hex: Int) -> Bool {
+  seen = tab.color_at(css("canvas"), F64(at.x + 26) * 3, F64(at.y + 26) * 3)
+  gaps = [Int(seen.r) - (hex >> 16), Int(seen.g) - ((hex >> 8) & 255), Int(seen.b) - (hex & 255)]
+  gaps.all(gap => gap.abs() < 40)
+}
+
+test "the empty car park has beds of colour around it" {
+  tab = open_village()
+  expect shows(tab, vec2(70, 36), 0x3e3a39)
+  expect shows(tab, vec2(51, -9), 0x8ab83a) and shows(tab, vec2(-9, 56), 0xc89c52)
+}
+
+test "a browser without WebGPU is told so" {
+  expect open_tab("/").is_visible("This page needs WebGPU.")
+}
