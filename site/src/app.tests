@@ -24,6 +24,8 @@ test "the empty car park has beds of colour around it" {
   tab = open_village()
   expect shows(tab, vec2(70, 36), 0x3e3a39)
   expect shows(tab, vec2(51, -9), 0x8ab83a) and shows(tab, vec2(-9, 56), 0xc89c52)
+  expect shows(tab, vec2(181.5, -1), 0x8c1f24)  // The sign is red side up.
+  expect shows(tab, vec2(157, 10), 0xd05448)    // This is the first table.
 }
 
 test "a browser without WebGPU is told so" {

@@ -4,17 +4,27 @@ import gpu
 import graphics { Frame }
 import shading { Camera2d, black, white }
 import ../colors
+import ../village
+import ./diner
 import ./gardens
+import ./homes
 import ./shapes { Pen, Shape }
 import ./tarmac
 
 // What's kept on the GPU from one frame to the next.
-pub type Scene { scenery: gpu.Buffer<Shape> }
+pub type Scene { scenery: gpu.Buffer<Shape>, roofs: gpu.Buffer<Shape> }
 
 pub fn Scene.new() -> Scene {
-  var pen = Pen {}
-  gardens.add_beds(edit pen)
-  Scene { scenery: gpu.Buffer.of(pen.shapes) }
+  var low = Pen {}, high = Pen {}
+  gardens.add_beds(edit low)
+  diner.add_terrace(edit low)
+  homes.add_roofs(edit high)
+  homes.add_trees(edit high)
+  diner.add_roof(edit high)
+  for garage in 0..village.garage_count { homes.add_door(edit high, garage, 0) }
+  diner.add_sign(edit high, 0)
+  diner.add_clock_hands(edit high, 0)
+  Scene { scenery: gpu.Buffer.of(low.shapes), roofs: gpu.Buffer.of(high.shapes) }
 }
 
 pub fn Scene.draw(self, canvas: HTMLCanvasElement, area: Camera2d) {
@@ -24,5 +34,6 @@ pub fn Scene.draw(self, canvas: HTMLCanvasElement, area: Camera2d) {
     pass.camera = area
     pass.fill(fragment => colors.to_light(tarmac.color_at(fragment.position_2d(), pixel)))
     shapes.draw(edit pass, @scenery, white, pixel)
+    shapes.draw(edit pass, @roofs, white, pixel)
   })
 }
