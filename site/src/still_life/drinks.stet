@@ -1,0 +1,33 @@
+// The tall things that stand behind the plate, each with its foot at `base`.
+import shading { Rgb, Vec2, abs, smoothstep, vec2 }
+import ../colors { from_hex }
+import ./form { Point, oval, turned }
+import ./study { Study }
+
+// Glass shows only at its edges, and where it catches the window.
+pub fn glass(point: Point, contents: Rgb) -> Rgb {
+  edge = smoothstep(0.62, 0.3, point.normal.z) * 0.5
+  window = smoothstep(0.13, 0.05, abs(point.normal.x + 0.45)) * 0.7
+  contents.mix(from_hex(0xeee9d6), max(edge, window) + 0.06)
+}
+
+pub fn add_claret(edit study: Study, base: Vec2) {
+  study.lay(oval(base, 7, 2.2), :crockery, point => glass(point, point.behind))
+  stem = turned(base, base - vec2(0, 17), 2, [1, 0.4, 0.4, 1, 0.4, 0.4, 0.9])
+  study.lay(stem, :crockery, point => glass(point, point.behind))
+  bowl = turned(base - vec2(0, 16), base - vec2(0, 38), 9.4, [0.15, 0.76, 0.98, 1, 0.93, 0.82])
+  study.lay(bowl, :crockery, point => {
+    glow = smoothstep(0.8, 0, (point.uv - vec2(-0.5, 0.35)).length())
+    wine = from_hex(0x480a1c).mix(from_hex(0xc81e24), glow)
+    glass(point, if point.uv.x < 0.2 { wine } else { point.behind })
+  })
+
+  study.lay(
+    oval(base - vec2(0, 29.2), 8.6, 1.9),
+    :food,
+    point => point.mottled(0x8a1626, 0x6c1024, 0.2),
+  )
+  study.lay(oval(base - vec2(0, 38), 7.7, 1.9), :crockery, point => {
+    from_hex(0x2a2015).mix(from_hex(0xd5cfbb), smoothstep(0.68, 0.85, point.uv.length()))
+  })
+}
