@@ -1,0 +1,65 @@
+// The ways from place to place.
+import math { pi }
+import shading { Vec2, cos, sin, vec2 }
+import ../dice { Dice }
+import ../rules/ground { Pigment }
+import ../rules/seating { Seat, seats_per_table }
+import ../rules/wheel { Brake }
+import ../village { Pose, park_middle, park_size }
+import ./scooter { Waypoint }
+
+// Nobody uses the path. They all go straight through the bed in front of the garage.
+pub fn out_of(garage: Pose, edit dice: Dice) -> List<Waypoint> {
+  veer = dice.between(-3, 3)
+  [
+    Waypoint { at: garage.place(2, 0) },
+    Waypoint { at: garage.place(9, veer) },
+    Waypoint { at: garage.place(13, veer * 1.4), brake: 50 },
+  ]
+}
+
+// A U-turn through a bed, which dribbles a little colour onto the lane on the way out.
+pub fn through(pigment: Pigment, from: Vec2, edit dice: Dice) -> List<Waypoint> {
+  bed = village.bed_pose(pigment)
+  (middle, depth) = (dice.between(-4.5, 4.5), dice.between(5.5, 8.5))
+  sweep: F32 = if bed.facing.cross(from - bed.at) > 0 { 3 } else { -3 }
+  List.filled_by(21, k => {
+    angle = F32(k) * pi / 20
+    at = bed.place(6.6 - sin(angle) * depth, middle + cos(angle) * sweep)
+    Waypoint {
+      at,
+      brake: if k > 16 { 22 } else { 0 },
+      approach: if k == 0 { -bed.facing } else { Vec2.zero() },
+    }
+  })
+}
+
+// The next stretch of a clockwise lap, which keeps those with nothing to paint out of the way.
+pub fn lap(from: Vec2, edit dice: Dice) -> List<Waypoint> {
+  onward =
+    ((from - park_middle) / park_size).rotate(shading.direction(0.5)).normalize() else vec2(1, 0)
+  squircle = onward / (onward.x.powi(8) + onward.y.powi(8)).pow(0.125)
+  [Waypoint { at: park_middle + squircle * (park_size / 2 + dice.between(-2, 3.5)) }]
+}
+
+// Rolls freely to the start of a path, and brakes all the way along it.
+pub fn skid_along(path: [Vec2], brake: Brake) -> List<Waypoint> {
+  start = Waypoint { at: path[0], approach: (path[1] - path[0]).normalize_or_zero() }
+  [start] + path[1..].map(at => Waypoint { at, brake })
+}
+
+// Goes along the aisle between two rows of tables, and turns in to park.
+pub fn to_seat(seat: Seat) -> List<Waypoint> {
+  (pose, table) = (village.seat_pose(seat), village.table_place(seat / seats_per_table))
+  aisle = table.y + (if pose.at.y > table.y + 1 { 4.6 } else { -4.6 })
+  turning = [vec2(148, aisle), vec2(pose.place(-1, 0).x, aisle), pose.place(-1, 0), pose.at]
+  turning.map(at => Waypoint { at })
+}
+
+test "the way through a bed touches no other bed" {
+  var dice = Dice(each(0..5))
+  pigment = each(Pigment.all)
+  found = through(pigment, park_middle, edit dice)
+    .filter_map(next => ground.pigment_at(village.to_spot(next.at)))
+  expect found.size > 5 and found.all(one => one == pigment)
+}

@@ -1,0 +1,128 @@
+// A scooter follows a route, gives way to its neighbours, and never touches a cone.
+import shading { Vec2, clamp, direction, saturate }
+import ../rules/cones { Cones }
+import ../rules/ground { Pigment }
+import ../rules/wheel { Brake, Mark, Wheel }
+import ../village { Pose, to_metres, to_spot }
+import ./hand { Hand }
+
+pub const ticks_per_second = 30
+
+// The middle of the back axle stays this far from the middle of any cone.
+pub const cone_clearance: F32 = 1.8
+
+// Within this distance of a waypoint, a scooter slides straight to it, whichever way it faces.
+const sliding_distance: F32 = 1.5
+
+// `brake` applies on the way to this waypoint. The scooter swings round to arrive along `approach`.
+pub data Waypoint { at: Vec2, brake: Brake = 0, approach: Vec2 = Vec2.zero() }
+
+// `pose` is the middle of the back axle. Only the back wheels have brakes, so only they can mark.
+pub type Scooter {
+  pub readonly hand: Hand,
+  pub readonly pose: Pose,
+  pub readonly wheels: List<Wheel>,
+  last_pose: Pose,
+  speed: F32 = 0,
+  // The next waypoint is at the end.
+  route: List<Waypoint> = [],
+}
+
+pub fn Scooter.new(hand: Hand, pose: Pose) -> Scooter {
+  wheels = hand.wheel_offsets().map(offset => Wheel(to_spot(pose.place(0, offset))))
+  Scooter { hand, pose, wheels, last_pose: pose }
+}
+
+pub fn Scooter.follow(edit self, route: [Waypoint]) { @route = route.reversed() }
+pub fn Scooter.has_arrived(self) -> Bool { @route.is_empty() }
+pub fn Scooter.pigment(self) -> Pigment? { @wheels[0].pigment }
+pub fn Scooter.brake(self) -> Brake { @wheels[0].brake }
+pub fn Scooter.stride(self) -> F32 { (@pose.at - @last_pose.at).length() }
+
+// Where to draw the scooter, this share of the way through its last stride.
+pub fn Scooter.pose_at(self, share: F32) -> Pose {
+  facing = @last_pose.facing.mix(@pose.facing, share).normalize() else @pose.facing
+  Pose { at: @last_pose.at.mix(@pose.at, share), facing }
+}
+
+// Drives for one tick. `dodge` leans the steering, and `hurry` multiplies the speed.
+pub fn Scooter.drive(
+  edit self,
+  cones: Cones,
+  dodge: Vec2 = Vec2.zero(),
+  hurry: F32 = 1,
+) -> List<Mark> {
+  @last_pose = @pose
+  while @route.last() is some(next) and cone_over(next.at, cones) is not none { _ = @route.pop() }
+  goal = copy (@route.last() else return [])
+
+  distance = (goal.at - @pose.at).length()
+  is_sliding = distance < sliding_distance
+  aim = if is_sliding { goal.at } else { goal.at - goal.approach * min(distance * 0.6, 7) }
+  wanted = (aim - @pose.at).normalize_or_zero() + dodge * saturate(distance / 3 - 1)
+  @turn_toward(wanted, if is_sliding { 0.5 } else { 0.19 })
+
+  // Slowing for a sharp turn keeps a scooter from orbiting its waypoint for ever.
+  alignment = saturate(@pose.facing.dot(wanted.normalize_or_zero()))
+  limit = clamp(distance * 4, @hand.skid_speed, @hand.speed) * (0.3 + alignment * (hurry - 0.3))
+  @speed = min(limit, @speed + 1.5)
+
+  stride = @speed / ticks_per_second
+  if is_sliding { @slide(stride, goal.brake) } else { @pose.at += @pose.facing * stride }
+  @roll(cones, goal.brake)
+}
+
+// Moves toward a place beside a friend, and copies their braking once it's there.
+pub fn Scooter.keep_abreast(edit self, place: Pose, brake: Brake, cones: Cones) -> List<Mark> {
+  @last_pose = @pose
+  gap = place.at - @pose.at
+  is_there = gap.length() < sliding_distance
+  @turn_toward(if is_there { place.facing } else { gap }, 0.5)
+  @pose.at += if is_there { gap } else { gap.normalize_or_zero() }
+  @roll(cones, if is_there { brake } else { 0 })
+}
+
+fn Scooter.turn_toward(edit self, wanted: Vec2, most: F32) {
+  if wanted.length_squared() == 0 { return }
+  angle = @pose.facing.cross(wanted).atan2(@pose.facing.dot(wanted))
+  @pose.facing = @pose.facing.rotate(direction(clamp(angle, -most, most))).normalize_or_zero()
+}
+
+// Passes through as many waypoints as the stride reaches, but stops where the braking changes.
+fn Scooter.slide(edit self, stride: F32, brake: Brake) {
+  var left = stride
+  while @route.last() is some(next) and next.brake == brake {
+    gap = next.at - @pose.at
+    if gap.length() > left {
+      @pose.at += gap.normalize_or_zero() * left
+      return
+    }
+
+    (@pose.at, left) = (next.at, left - gap.length())
+    _ = @route.pop()
+  }
+}
+
+fn Scooter.roll(edit self, cones: Cones, brake: Brake) -> List<Mark> {
+  // A stride that would hit a cone goes round it instead.
+  if cone_over(@pose.at, cones) is some(cone) {
+    outward = (@last_pose.at - cone).normalize() else @pose.facing
+    side: F32 = if outward.cross(@pose.at - @last_pose.at) < 0 { -1 } else { 1 }
+    around = cone + outward.rotate(direction(side * @stride() / cone_clearance)) * cone_clearance
+
+    // Even someone who has had a cone dropped on them mustn't jump.
+    gap = around - @last_pose.at
+    @pose.at = @last_pose.at + gap.normalize_or_zero() * min(gap.length(), 2)
+  }
+
+  var marks = List<Mark>()
+  for k, offset in @hand.wheel_offsets() {
+    if @wheels[k].roll(to_spot(@pose.place(0, offset)), brake) is some(mark) { marks.push(mark) }
+  }
+
+  marks
+}
+
+fn cone_over(at: Vec2, cones: Cones) -> Vec2? {
+  cones.spots.first_where(spot => (to_metres(spot) - at).length() < cone_clearance).map(to_metres)
+}

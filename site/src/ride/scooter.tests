@@ -1,0 +1,39 @@
+import shading { vec2 }
+
+fn no_cones() -> Cones { Cones(to_spot(vec2(130, 10))) }
+
+test "a scooter reaches any place, whichever way it starts out" (
+  hand: Hand,
+  x: i8,
+  y: i8,
+  turn: u8,
+) {
+  var scooter = Scooter(hand, Pose { at: vec2(0, 0), facing: direction(F32(turn)) })
+  goal = vec2(F32(x), F32(y)) / 8
+  scooter.follow([Waypoint { at: goal, approach: vec2(1, 0) }])
+  for _ in 0..40 * ticks_per_second { _ = scooter.drive(no_cones()) }
+  expect scooter.has_arrived() and scooter.pose.at == goal
+}
+
+test "a cone dead ahead is driven round, and a waypoint under it is left out" {
+  var cones = no_cones()
+  cones.place(to_spot(vec2(20, 20)))
+  var scooter = Scooter(each(Hand.all), Pose { at: vec2(10, 20), facing: vec2(1, 0) })
+  scooter.follow([Waypoint { at: vec2(20, 20) }, Waypoint { at: vec2(each(F32(21.9), 30), 20) }])
+  for _ in 0..40 * ticks_per_second {
+    _ = scooter.drive(cones)
+    expect (scooter.pose.at - vec2(20, 20)).length() > cone_clearance - 0.01
+  }
+
+  expect scooter.has_arrived()
+}
+
+test "both back wheels mark the braked part of a route, in the colour of the bed before it" {
+  var scooter = Scooter(:demon, Pose { at: vec2(30, -16), facing: vec2(0, 1) })
+  var marks = List<Mark>()
+  scooter.follow([Waypoint { at: vec2(30, 10) }, Waypoint { at: vec2(30, 20), brake: 80 }])
+  while not scooter.has_arrived() { marks.append(scooter.drive(no_cones())) }
+  expect Set.of(marks.map(mark => mark.to.x)) == Set.of([i32(29_450), 30_550])
+  expect marks.first()?.from.y == 10_000 and marks.last()?.to.y == 20_000
+  expect marks.all(mark => mark.pigment == :geranium)
+}
