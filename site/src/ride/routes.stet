@@ -12,9 +12,9 @@ import ./scooter { Waypoint }
 pub fn out_of(garage: Pose, edit dice: Dice) -> List<Waypoint> {
   veer = dice.between(-3, 3)
   [
-    Waypoint { at: garage.place(2, 0) },
-    Waypoint { at: garage.place(9, veer) },
-    Waypoint { at: garage.place(13, veer * 1.4), brake: 50 },
+    Waypoint { at: garage.place(5, 0) },
+    Waypoint { at: garage.place(12.5, veer) },
+    Waypoint { at: garage.place(16.5, veer * 1.4), brake: 50 },
   ]
 }
 

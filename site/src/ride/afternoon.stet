@@ -1,0 +1,42 @@
+// One afternoon in the village, from the sign's flip to the last seat.
+import ../dice { Dice }
+import ../rules/cones { Cones }
+import ../rules/seating { Seating, rider_count }
+import ../still_life/menu { Menu }
+import ../village { to_spot }
+import ./residents { Resident }
+import ./rider { Rider }
+import ./scooter { ticks_per_second }
+import ./traffic { Traffic }
+
+pub type Afternoon {
+  pub readonly menu: Menu,
+  pub readonly residents: List<Resident>,
+  pub readonly riders: List<Rider>,
+  pub cones: Cones,
+  seating: Seating = Seating(),
+  dice: Dice,
+  ticks: Int = 0,
+}
+
+pub fn Afternoon.new(seed: Int) -> Afternoon {
+  var dice = Dice(seed), riders = List<Rider>()
+  people = residents.invent(edit dice)
+  for id in 0..rider_count { riders.push(Rider(id, people[id].hand, edit dice)) }
+  menu = Menu(seed)
+  study = menu.study()
+  Afternoon { menu, residents: people, riders, cones: Cones(to_spot(study.cherry)), dice }
+}
+
+pub fn Afternoon.seconds(self) -> F32 { F32(@ticks) / ticks_per_second }
+pub fn Afternoon.seated(self) -> Int { @riders.count(rider => rider.errand is :seated(_)) }
+
+pub fn Afternoon.tick(edit self) {
+  @ticks += 1
+  now = @seconds()
+  traffic = Traffic(@riders.map(rider => rider.scooter.pose.at))
+  for edit rider in @riders {
+    if rider.scooter.has_arrived() { rider.decide(now, edit @seating, edit @dice) }
+    _ = rider.scooter.drive(@cones, traffic.dodge(rider.scooter.pose.at))
+  }
+}
