@@ -21,6 +21,7 @@ fn shows(tab: BrowserTab, at: Vec2, hex: Int) -> Bool {
 }
 
 test "the empty car park has beds of colour around it" {
+  set_time_limit(3m)
   tab = open_village()
   expect shows(tab, vec2(70, 36), 0x3e3a39)
   expect shows(tab, vec2(51, -9), 0x8ab83a) and shows(tab, vec2(-9, 56), 0xc89c52)
@@ -30,4 +31,12 @@ test "the empty car park has beds of colour around it" {
 
 test "a browser without WebGPU is told so" {
   expect open_tab("/").is_visible("This page needs WebGPU.")
+}
+
+test "at four o'clock the sign flips" {
+  set_time_limit(3m)
+  tab = open_village()
+  tab.set_frame_rate(1)
+  wait(9s)
+  expect shows(tab, vec2(181.5, -1), 0x1d7a45)
 }

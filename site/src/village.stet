@@ -51,7 +51,7 @@ pub fn table_place(number: Int) -> Vec2 {
 // Riders dine without getting off, so a seat is a place to park, facing the table.
 pub fn seat_pose(seat: Seat) -> Pose {
   outward = direction(F32(seat) * tau / F32(seats_per_table))
-  Pose { at: table_place(seat / seats_per_table) + outward * 3.7, facing: -outward }
+  Pose { at: table_place(seat / seats_per_table) + outward * 3.9, facing: -outward }
 }
 
 test "every garage opens onto its own bed, with the car park beyond" {

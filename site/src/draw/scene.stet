@@ -4,8 +4,9 @@ import gpu
 import graphics { Frame }
 import shading { Camera2d, black, white }
 import ../colors
-import ../village
+import ../ride/afternoon { Afternoon }
 import ./diner
+import ./figures
 import ./gardens
 import ./homes
 import ./shapes { Pen, Shape }
@@ -21,19 +22,24 @@ pub fn Scene.new() -> Scene {
   homes.add_roofs(edit high)
   homes.add_trees(edit high)
   diner.add_roof(edit high)
-  for garage in 0..village.garage_count { homes.add_door(edit high, garage, 0) }
-  diner.add_sign(edit high, 0)
-  diner.add_clock_hands(edit high, 0)
   Scene { scenery: gpu.Buffer.of(low.shapes), roofs: gpu.Buffer.of(high.shapes) }
 }
 
-pub fn Scene.draw(self, canvas: HTMLCanvasElement, area: Camera2d) {
+pub fn Scene.draw(
+  self,
+  canvas: HTMLCanvasElement,
+  area: Camera2d,
+  afternoon: Afternoon,
+  share: F32,
+) {
   frame = Frame.new(canvas)
   pixel = area.size.y / F32(frame.height)
   frame.render_to_screen(black, (edit pass) => {
     pass.camera = area
     pass.fill(fragment => colors.to_light(tarmac.color_at(fragment.position_2d(), pixel)))
     shapes.draw(edit pass, @scenery, white, pixel)
+    shapes.draw(edit pass, gpu.Buffer.of(figures.on_the_ground(afternoon, share)), white, pixel)
     shapes.draw(edit pass, @roofs, white, pixel)
+    shapes.draw(edit pass, gpu.Buffer.of(figures.overhead(afternoon)), white, pixel)
   })
 }
