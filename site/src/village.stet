@@ -9,6 +9,7 @@ pub data Pose { at: Vec2, facing: Vec2 }
 
 pub const park_size = size_of(car_park)
 pub const park_middle = middle_of(car_park)
+pub const tarmac_hex: u32 = 0x3e3a39
 
 // A lane this wide runs between the car park and the beds.
 pub const lane_width: F32 = 6

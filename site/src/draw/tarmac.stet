@@ -12,7 +12,7 @@ pub fn color_at(at: Vec2, pixel: F32) -> Rgb {
   if outside > lane_width { return lawn(at) }
 
   grit = noise(at * 7) * 0.12 + noise(at * 0.12) * 0.14 + 0.87
-  park = from_hex(0x3e3a39).mix(from_hex(0xcfc9ba), bay_lines(at, pixel) * 0.24) * grit
+  park = from_hex(village.tarmac_hex).mix(from_hex(0xcfc9ba), bay_lines(at, pixel) * 0.24) * grit
   park
     .mix(kerb(at, beyond), saturate(outside / pixel + 0.5))
     .mix(from_hex(0x756c62) * grit, saturate((outside - kerb_width) / pixel + 0.5))

@@ -1,5 +1,8 @@
 // What one rider does with the afternoon.
 import ../dice { Dice }
+import ../rules/ground { Pigment }
+import ../still_life/study { Subject }
+import ./painting { Painting }
 import ../rules/seating { RiderId, Seat, Seating }
 import ../village { Pose, garage_count }
 import ./hand { Hand }
@@ -7,7 +10,14 @@ import ./routes
 import ./scooter { Scooter, Waypoint }
 import ./timetable
 
-pub type Errand = waiting | setting_out | racing | heading_in(Seat) | seated(Seat)
+pub type Errand =
+  | waiting
+  | setting_out
+  | racing
+  | fetching(Pigment)
+  | painting(Subject)
+  | heading_in(Seat)
+  | seated(Seat)
 
 pub type Rider {
   pub readonly id: RiderId,
@@ -28,13 +38,34 @@ pub fn Rider.new(id: RiderId, hand: Hand, edit dice: Dice) -> Rider {
 }
 
 // Chooses what to do next, at the end of a route.
-pub fn Rider.decide(edit self, now: F32, edit seating: Seating, edit dice: Dice) {
+pub fn Rider.decide(
+  edit self,
+  now: F32,
+  edit painting: Painting,
+  edit seating: Seating,
+  edit dice: Dice,
+) {
   match @errand {
     :waiting if now >= @leaves_at => @begin(:setting_out, routes.out_of(@scooter.pose, edit dice))
     :waiting | :seated(_) => return
     :heading_in(seat) => @errand = :seated(seat)
     _ if now >= @hungry_at => @head_in(seating.book(@id))
-    else => @begin(:racing, routes.lap(@scooter.pose.at, edit dice))
+    else => @find_work(edit painting, edit dice)
+  }
+}
+
+// A rider goes by the colour that's really on their tyre, whichever they set out to fetch.
+fn Rider.find_work(edit self, edit painting: Painting, edit dice: Dice) {
+  (hand, at) = (@scooter.hand, @scooter.pose.at)
+  if @scooter.pigment() is some(held)
+      and painting.choose_stroke(hand, held, at, edit dice) is some(stroke) {
+    subject = painting.easel.study.subject_at(stroke.path[1])
+    @begin(:painting(subject), routes.skid_along(stroke.path, stroke.brake))
+  } else if painting.choose_pigment(hand, at, edit dice) is some(wanted)
+      and @scooter.pigment() != wanted {
+    @begin(:fetching(wanted), routes.through(wanted, at, edit dice))
+  } else {
+    @begin(:racing, routes.lap(at, edit dice))
   }
 }
 

@@ -3,7 +3,7 @@ import shading { Rgb, Vec2, black, rgb, smoothstep, vec2 }
 import ../rules/ground { car_park }
 import ./form { Form, Point }
 
-const cells_per_metre = 3
+pub const cells_per_metre = 3
 const columns = Int(car_park.width) * cells_per_metre
 const rows = Int(car_park.height) * cells_per_metre
 pub const cell_count = columns * rows
@@ -45,6 +45,10 @@ pub fn each_cell_near(middle: Vec2, reach: Vec2, visit: fn(Int)) {
 
 pub fn Study.new(background: fn(Vec2) -> Cell) -> Study {
   Study { cells: List.filled_by(cell_count, cell => background(middle_of(cell))) }
+}
+
+pub fn Study.subject_at(self, at: Vec2) -> Subject {
+  if cell_at(at) is some(cell) { @cells[cell].subject } else { :backdrop }
 }
 
 // Puts a form in front of everything so far.
