@@ -1,4 +1,4 @@
-import shading { Vec2 }
+import shading { Vec2, vec2 }
 import test_tabs { BrowserTab, css, open_blank_tab, open_tab, wait }
 
 with test_tabs
@@ -8,9 +8,18 @@ fn open_village() -> BrowserTab {
   tab = open_blank_tab()
   tab.add_gpu()
   tab.resize(654, 426)
+  tab.set_frame_rate(4)
   tab.visit("/")
-  wait(50ms)
+  wait(750ms)
   tab
+}
+
+// Lets time pass without drawing, which is slow in software, and then draws.
+fn skip(tab: BrowserTab, time: Duration) {
+  tab.set_gpu_drawing(false)
+  wait(time)
+  tab.set_gpu_drawing(true)
+  wait(500ms)
 }
 
 // Whether a place in the village looks roughly this colour.
@@ -36,7 +45,16 @@ test "a browser without WebGPU is told so" {
 test "at four o'clock the sign flips" {
   set_time_limit(3m)
   tab = open_village()
-  tab.set_frame_rate(1)
-  wait(9s)
+  skip(tab, 2s)
   expect shows(tab, vec2(181.5, -1), 0x1d7a45)
+}
+
+test "the tracks show the meatloaf, and do again after the GPU is lost" {
+  set_time_limit(5m)
+  tab = open_village()
+  skip(tab, 60s)
+  expect shows(tab, vec2(70, 34), 0xb02418) and shows(tab, vec2(84, 49), 0xefdca6)
+  tab.lose_gpu()
+  skip(tab, 8s)
+  expect shows(tab, vec2(70, 34), 0xb02418) and shows(tab, vec2(84, 49), 0xefdca6)
 }

@@ -3,6 +3,7 @@ import browser
 import gpu
 import graphics { Frame }
 import shading { Camera2d, black, white }
+import ./tracks { Tracks }
 import ../colors
 import ../ride/afternoon { Afternoon }
 import ./diner
@@ -13,7 +14,7 @@ import ./shapes { Pen, Shape }
 import ./tarmac
 
 // What's kept on the GPU from one frame to the next.
-pub type Scene { scenery: gpu.Buffer<Shape>, roofs: gpu.Buffer<Shape> }
+pub type Scene { scenery: gpu.Buffer<Shape>, roofs: gpu.Buffer<Shape>, tracks: Tracks }
 
 pub fn Scene.new() -> Scene {
   var low = Pen {}, high = Pen {}
@@ -22,21 +23,34 @@ pub fn Scene.new() -> Scene {
   homes.add_roofs(edit high)
   homes.add_trees(edit high)
   diner.add_roof(edit high)
-  Scene { scenery: gpu.Buffer.of(low.shapes), roofs: gpu.Buffer.of(high.shapes) }
+  Scene { scenery: gpu.Buffer.of(low.shapes), roofs: gpu.Buffer.of(high.shapes), tracks: Tracks() }
 }
 
 pub fn Scene.draw(
-  self,
+  edit self,
   canvas: HTMLCanvasElement,
   area: Camera2d,
   afternoon: Afternoon,
   share: F32,
 ) {
-  frame = Frame.new(canvas)
+  @tracks.catch_up(afternoon)
+  sun = shading.direction(3.8 + shading.sin(afternoon.seconds() * 0.35) * 0.7)
+  var frame = Frame.new(canvas)
+  paint = @tracks.render(edit frame, area)
   pixel = area.size.y / F32(frame.height)
   frame.render_to_screen(black, (edit pass) => {
     pass.camera = area
-    pass.fill(fragment => colors.to_light(tarmac.color_at(fragment.position_2d(), pixel)))
+    pass.fill(fragment => {
+      at = fragment.position_2d()
+      colors.to_light(
+        paint.over(
+          tarmac.color_at(at, pixel),
+          fragment.uv,
+          sun * max(pixel * 0.6, 0.035) / area.size,
+        )
+      )
+    })
+
     shapes.draw(edit pass, @scenery, white, pixel)
     shapes.draw(edit pass, gpu.Buffer.of(figures.on_the_ground(afternoon, share)), white, pixel)
     shapes.draw(edit pass, @roofs, white, pixel)

@@ -1,0 +1,75 @@
+// The paint on the ground. Every frame draws it afresh from the wheels' marks and nothing else, so
+// it stays sharp at any zoom.
+import gpu
+import graphics { Fragment, Frame, Output, PipelineOptions, RenderPass, Texture }
+import shading { Camera2d, Rgb, Vec2, smoothstep }
+import ../ride/afternoon { Afternoon }
+import ./strip { Strip }
+
+// Strips go to the GPU in batches, and only the last batch ever has to be sent again.
+const batch_size = 2048
+const corner_order = [0, 1, 2, 2, 1, 3]
+
+const layering = PipelineOptions {
+  blend: :alpha,
+  depth: :ignore,
+  cull: :neither,
+  smooth_edges: false,
+}
+
+pub type Tracks { batches: List<gpu.Buffer<Strip>> = [], count: Size = 0, corners: gpu.Buffer<u32> }
+
+// One frame's pictures of the paint's colour and of its thickness.
+pub type Paint { colors: Texture, relief: Texture }
+
+pub fn Tracks.new() -> Tracks {
+  corners = List.filled_by(batch_size * 6, k => u32(k / 6 * 4 + corner_order[k % 6]))
+  Tracks { corners: gpu.Buffer.of(corners) }
+}
+
+pub fn Tracks.catch_up(edit self, afternoon: Afternoon) {
+  if @count == afternoon.tracks.size { return }
+  @batches.truncate(@count / batch_size)
+  for batch in afternoon.tracks[@batches.size * batch_size..].chunks(batch_size) {
+    strips = batch.map(track => Strip(track.mark, afternoon.residents[track.rider].hand))
+    @batches.push(gpu.Buffer.of(strips))
+  }
+
+  @count = afternoon.tracks.size
+}
+
+pub fn Tracks.render(self, edit frame: Frame, area: Camera2d) -> Paint {
+  pixel = area.size.y / F32(frame.height)
+  layers = frame.render_to_textures(
+    frame.width,
+    frame.height,
+    [:rgba16_float, :r8],
+    (edit pass) => {
+      for batch in @batches { @draw(edit pass, batch, area, pixel) }
+    },
+  )
+
+  Paint { colors: layers[0], relief: layers[1] }
+}
+
+fn Tracks.draw(self, edit pass: RenderPass, batch: gpu.Buffer<Strip>, area: Camera2d, pixel: F32) {
+  pass.draw_indexed(
+    @corners,
+    1,
+    layering,
+    (corner, _) => {
+      contact = (try batch.items().get(corner / 4)).corner(corner % 4, pixel)
+      (area.project(contact.at), contact)
+    },
+    (_, contact, _) => Output { color: contact.paint(pixel), second: contact.relief(pixel) },
+  )
+}
+
+// The ground's colour with the paint over it. `sunward` is a small step across the picture toward
+// the light, which the ridges of wet paint catch.
+pub fn Paint.over(self, ground: Rgb, uv: Vec2, sunward: Vec2) -> Rgb {
+  paint = @colors.sample(uv)
+  slope = @relief.sample(uv - sunward).r - @relief.sample(uv + sunward).r
+  glisten = smoothstep(0.1, 0.4, slope) * (0.04 + paint.r * 0.16)
+  ground * (1 - paint.a) + paint.rgb() * (1 + slope * 0.35) + glisten
+}

@@ -1,0 +1,55 @@
+// Runs the afternoon, and draws it on each frame.
+import browser
+import gpu
+import graphics
+import shading { vec2 }
+import ./camera { Camera }
+import ./draw/scene { Scene }
+import ./ride/afternoon { Afternoon }
+import ./ride/scooter { ticks_per_second }
+
+// This is none while the page is looking for a GPU.
+pub var has_gpu: Bool? = none
+var gpus_lost = 0
+
+// A browser may take its GPU away, as after a long sleep, and then have none for a while.
+task find_gpu {
+  loop {
+    @has_gpu = await gpu.start()
+    if @has_gpu == true {
+      await gpu.lost()
+      @has_gpu = none
+      @gpus_lost += 1
+    }
+
+    await sleep(2s)
+  }
+}
+
+pub fn play(canvas: HTMLCanvasElement, seed: Int) {
+  var afternoon = Afternoon(seed), unspent: F32 = 0
+  loop {
+    var last_frame = await Window.next_frame()
+    if @has_gpu != true { continue }
+
+    // The afternoon outlives a lost GPU, and a new scene draws all of its tracks again.
+    var scene = Scene()
+    losses = @gpus_lost
+    loop {
+      now = await Window.next_frame()
+      if @gpus_lost != losses { break }
+
+      // A hidden tab gets no frames, so the gap is limited.
+      seconds = F32(min(now - replace(edit last_frame, now), 250.0)) / 1000
+      unspent += seconds * ticks_per_second
+      while unspent >= 1 {
+        afternoon.tick()
+        unspent -= 1
+      }
+
+      graphics.resize_to_display(canvas)
+      size = vec2(F32(max(canvas.client_width, 1)), F32(max(canvas.client_height, 1)))
+      scene.draw(canvas, Camera.framing(camera.whole_village, size).area(size), afternoon, unspent)
+    }
+  }
+}
