@@ -1,3 +1,4 @@
+import ../rules/ground
 import ../still_life/study { Subject }
 
 fn run_until(edit afternoon: Afternoon, seconds: F32) {
@@ -40,4 +41,13 @@ test "the tracks turn out to be dinner" {
   expect likeness(afternoon, :food) < 0.2
   run_until(edit afternoon, 200)
   for subject in Subject.all { expect likeness(afternoon, subject) > 0.7 }
+}
+
+test "the sticklers draw dinner in chalk before anybody colours it" {
+  var afternoon = Afternoon(0)
+  run_until(edit afternoon, 20)
+  plate = ground.Plot { left: 22, top: 30, width: 98, height: 45 }
+  drawn = afternoon.tracks.filter(track => plate.has(track.mark.to))
+  expect drawn.size > 2000
+  expect drawn.all(track => afternoon.residents[track.rider].hand == :surveyor)
 }

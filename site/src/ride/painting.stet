@@ -1,5 +1,6 @@
 // Chooses each rider's next colour and next stroke, by trying a few and keeping the best.
 import shading { Vec2, noise, vec2 }
+import ./sketch { Sketch }
 import ../dice { Dice }
 import ../rules/ground { Pigment }
 import ../still_life/study { Study, Subject, cell_at, cell_count }
@@ -14,7 +15,12 @@ const least_gain: F32 = 0.03
 
 // `haunts` has, for each pigment, a sample of the cells that it suits. `territories` has the same
 // for each hand, with more of the cells that the hand likes best.
-pub type Painting { pub easel: Easel, haunts: List<List<Int>>, territories: List<List<Int>> }
+pub type Painting {
+  pub easel: Easel,
+  pub sketch: Sketch,
+  haunts: List<List<Int>>,
+  territories: List<List<Int>>,
+}
 
 table liking(hand: Hand, subject: Subject) -> Int {
   :friend              | :cloth             => 6
@@ -34,6 +40,7 @@ table liking(hand: Hand, subject: Subject) -> Int {
 }
 
 pub fn Painting.new(take study: Study) -> Painting {
+  sketch = Sketch(study)
   easel = Easel(study, begins_at)
   var haunts = List.filled(Pigment.all.size, List<Int>())
   var territories = List.filled(Hand.all.size, List<Int>())
@@ -44,7 +51,7 @@ pub fn Painting.new(take study: Study) -> Painting {
     }
   }
 
-  Painting { easel, haunts, territories }
+  Painting { easel, sketch, haunts, territories }
 }
 
 // Colour spreads outward from the plate, so that the unfinished picture is a vignette.

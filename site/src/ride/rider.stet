@@ -1,4 +1,5 @@
 // What one rider does with the afternoon.
+import ./sketch { chalks }
 import ../dice { Dice }
 import ../rules/ground { Pigment }
 import ../still_life/study { Subject }
@@ -14,6 +15,7 @@ pub type Errand =
   | waiting
   | setting_out
   | racing
+  | sketching
   | fetching(Pigment)
   | painting(Subject)
   | heading_in(Seat)
@@ -28,12 +30,21 @@ pub type Rider {
 }
 
 pub fn Rider.new(id: RiderId, hand: Hand, edit dice: Dice) -> Rider {
-  door = village.garage_pose(id % garage_count)
+  door = village.garage_pose(garage_of(id, hand))
+  latest = if hand == :surveyor { timetable.first_away + 4 } else { timetable.last_away }
   Rider {
     id,
     scooter: Scooter(hand, Pose { ..door, at: door.place(-3.6, 0) }),
-    leaves_at: dice.between(timetable.first_away, timetable.last_away),
+    leaves_at: dice.between(timetable.first_away, latest),
     hungry_at: dice.between(timetable.first_hungry, timetable.last_hungry),
+  }
+}
+
+// The sticklers happen to live behind the beds that make good chalk.
+fn garage_of(id: RiderId, hand: Hand) -> Int {
+  match hand {
+    :surveyor => Int(chalks[id / 2 % chalks.size]) * 2 + id % 2
+    else => id % garage_count
   }
 }
 
@@ -50,23 +61,48 @@ pub fn Rider.decide(
     :waiting | :seated(_) => return
     :heading_in(seat) => @errand = :seated(seat)
     _ if now >= @hungry_at => @head_in(seating.book(@id))
-    else => @find_work(edit painting, edit dice)
+    else => {
+      if @try_to_sketch(edit painting, edit dice) or @try_to_paint(edit painting, edit dice) {
+        return
+      }
+
+      shows_off = now < timetable.first_colour and dice.chance(0.2)
+      @begin(:racing, routes.lap(@scooter.pose.at, shows_off, edit dice))
+    }
   }
 }
 
+fn Rider.try_to_sketch(edit self, edit painting: Painting, edit dice: Dice) -> Bool {
+  if @scooter.hand != :surveyor or painting.easel.now > timetable.last_chalk { return false }
+  chalk = @scooter.pigment() else :whitewash
+  if not chalks.has(chalk) { return false }
+  if @scooter.wheels[0].load < sketch.enough_chalk {
+    @fetch(chalk, edit dice)
+    return true
+  }
+
+  (line, brake) = painting.sketch.take_line(@scooter.pose.at) else return false
+  @begin(:sketching, routes.skid_along(line, brake))
+  true
+}
+
 // A rider goes by the colour that's really on their tyre, whichever they set out to fetch.
-fn Rider.find_work(edit self, edit painting: Painting, edit dice: Dice) {
-  (hand, at) = (@scooter.hand, @scooter.pose.at)
-  if @scooter.pigment() is some(held)
-      and painting.choose_stroke(hand, held, at, edit dice) is some(stroke) {
+fn Rider.try_to_paint(edit self, edit painting: Painting, edit dice: Dice) -> Bool {
+  (hand, at, held) = (@scooter.hand, @scooter.pose.at, @scooter.pigment())
+  if held is some(pigment)
+      and painting.choose_stroke(hand, pigment, at, edit dice) is some(stroke) {
     subject = painting.easel.study.subject_at(stroke.path[1])
     @begin(:painting(subject), routes.skid_along(stroke.path, stroke.brake))
-  } else if painting.choose_pigment(hand, at, edit dice) is some(wanted)
-      and @scooter.pigment() != wanted {
-    @begin(:fetching(wanted), routes.through(wanted, at, edit dice))
-  } else {
-    @begin(:racing, routes.lap(at, edit dice))
+    return true
   }
+
+  wanted = painting.choose_pigment(hand, at, edit dice) else return false
+  @fetch(wanted, edit dice)
+  true
+}
+
+fn Rider.fetch(edit self, pigment: Pigment, edit dice: Dice) {
+  @begin(:fetching(pigment), routes.through(pigment, @scooter.pose.at, edit dice))
 }
 
 fn Rider.begin(edit self, errand: Errand, route: [Waypoint]) {

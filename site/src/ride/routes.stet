@@ -35,11 +35,18 @@ pub fn through(pigment: Pigment, from: Vec2, edit dice: Dice) -> List<Waypoint> 
 }
 
 // The next stretch of a clockwise lap, which keeps those with nothing to paint out of the way.
-pub fn lap(from: Vec2, edit dice: Dice) -> List<Waypoint> {
-  onward =
-    ((from - park_middle) / park_size).rotate(shading.direction(0.5)).normalize() else vec2(1, 0)
-  squircle = onward / (onward.x.powi(8) + onward.y.powi(8)).pow(0.125)
-  [Waypoint { at: park_middle + squircle * (park_size / 2 + dice.between(-2, 3.5)) }]
+// Someone who shows off leaves a faint track along it.
+pub fn lap(from: Vec2, shows_off: Bool, edit dice: Dice) -> List<Waypoint> {
+  bearing = ((from - park_middle) / park_size).normalize() else vec2(1, 0)
+  radius = park_size / 2 - dice.between(1.5, 8)
+  if not shows_off { return [Waypoint { at: on_circuit(bearing, 0.4, radius) }] }
+  skid_along(List.filled_by(60, k => on_circuit(bearing, 0.15 + F32(k) * 0.01, radius)), 16)
+}
+
+// The circuit is an oval with nearly square corners.
+fn on_circuit(bearing: Vec2, onward: F32, radius: Vec2) -> Vec2 {
+  toward = bearing.rotate(shading.direction(onward))
+  park_middle + toward * radius / (toward.x.powi(6) + toward.y.powi(6)).pow(1.0 / 6)
 }
 
 // Rolls freely to the start of a path, and brakes all the way along it.

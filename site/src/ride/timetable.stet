@@ -4,7 +4,8 @@ pub const sign_flips: F32 = 1.5
 pub const garages_open: F32 = 2.3
 pub const first_away: F32 = 3.5
 pub const last_away: F32 = 20
-pub const first_colour: F32 = 22
+pub const first_colour: F32 = 20
+pub const last_chalk: F32 = 50
 pub const last_colour: F32 = 100
 pub const first_hungry: F32 = 150
 pub const last_hungry: F32 = 180

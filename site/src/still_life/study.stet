@@ -84,22 +84,23 @@ pub fn Study.shade(edit self, middle: Vec2, across: F32, down: F32, depth: F32 =
   })
 }
 
-// The stretches of outline that nothing stands in front of, in lengths that suit one skid.
+// The stretches of outline that nothing stands in front of.
 pub fn Study.contours(self) -> List<List<Vec2>> {
-  var contours = List<List<Vec2>>()
-  for outline in @outlines {
-    var run = List<Vec2>()
-    for at in outline.points {
-      is_seen = cell_at(at) is some(cell) and @cells[cell].layer <= outline.layer
-      if is_seen { run.push(at) }
-      if not is_seen { contours.push(replace(edit run, [])) }
-      if run.size == 60 { contours.push(replace(edit run, [at])) }
-    }
+  @outlines.flat_map(outline => {
+    stretches(outline.points, at => cell_at(at) is some(cell) and @cells[cell].layer <= outline.layer)
+  })
+}
 
-    contours.push(run)
+// The parts of a line that are wanted, in lengths that suit one skid.
+pub fn stretches(line: [Vec2], is_wanted: fn(Vec2) -> Bool) -> List<List<Vec2>> {
+  var runs = List<List<Vec2>>(), run = List<Vec2>()
+  for at in line {
+    if is_wanted(at) { run.push(at) } else if not run.is_empty() { runs.push(replace(edit run, [])) }
+    if run.size == 36 { runs.push(replace(edit run, [at])) }
   }
 
-  contours.filter(contour => contour.size >= 8)
+  runs.push(run)
+  runs.filter(one => one.size >= 4)
 }
 
 test "a form hides both the colour and the outline of what's behind it" {
