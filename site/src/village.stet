@@ -45,8 +45,10 @@ pub fn garage_pose(garage: Int) -> Pose {
   Pose { ..bed, at: bed.place(-6.5, if garage % 2 == 0 { -2.6 } else { 2.6 }) }
 }
 
+// Tables with neighbouring numbers are far apart, which keeps the aisles from jamming.
 pub fn table_place(number: Int) -> Vec2 {
-  vec2(157 + F32(number % 4) * 9.2, 10 + F32(number / 4) * 9.2)
+  position = (number * 17 + 33) % seating.table_count
+  vec2(157 + F32(position % 4) * 9.2, 10 + F32(position / 4) * 9.2)
 }
 
 // Riders dine without getting off, so a seat is a place to park, facing the table.

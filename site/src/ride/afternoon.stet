@@ -1,9 +1,11 @@
 // One afternoon in the village, from the sign's flip to the last seat.
+import shading { Vec2 }
+import ./hand { abreast }
 import ../dice { Dice }
 import ../rules/cones { Cones }
 import ../rules/seating { RiderId, Seating, rider_count }
 import ../still_life/menu { Menu }
-import ../village { to_spot }
+import ../village { Pose, to_spot }
 import ./painting { Painting }
 import ../rules/wheel { Mark }
 import ./residents { Resident }
@@ -39,16 +41,43 @@ pub fn Afternoon.new(seed: Int) -> Afternoon {
 pub fn Afternoon.seconds(self) -> F32 { F32(@ticks) / ticks_per_second }
 pub fn Afternoon.seated(self) -> Int { @riders.count(rider => rider.errand is :seated(_)) }
 
+pub fn Afternoon.slowest(self) -> read Rider { @riders[rider_count - 1] }
+
 pub fn Afternoon.tick(edit self) {
   @ticks += 1
-  now = @seconds()
-  @painting.easel.now = now
+  @painting.easel.now = @seconds()
   traffic = Traffic(@riders.map(rider => rider.scooter.pose.at))
-  for edit rider in @riders {
-    if rider.scooter.has_arrived() { rider.decide(now, edit @painting, edit @seating, edit @dice) }
-    for mark in rider.scooter.drive(@cones, traffic.dodge(rider.scooter.pose.at)) {
-      @painting.easel.record(mark, rider.scooter.hand.tyre_width)
-      @tracks.push(Track { mark, rider: rider.id })
+  is_one_left = @seated() == rider_count - 1
+  for id in 0..rider_count {
+    @decide(id, is_one_left)
+    for mark in @move(id, traffic) {
+      @painting.easel.record(mark, @residents[id].hand.tyre_width)
+      @tracks.push(Track { mark, rider: id })
     }
   }
+}
+
+fn Afternoon.decide(edit self, id: RiderId, is_one_left: Bool) {
+  if @riders[id].is_tagging_along() {
+    @riders[id].tag_along(@riders[id - 1].errand, edit @seating)
+  } else if @riders[id].scooter.has_arrived() {
+    @riders[id].decide(is_one_left, edit @painting, edit @seating, edit @dice)
+  }
+}
+
+fn Afternoon.move(edit self, id: RiderId, traffic: Traffic) -> List<Mark> {
+  if @riders[id].errand == :chatting {
+    (pose, brake) = (@riders[id - 1].scooter.pose, @riders[id - 1].scooter.brake())
+    return @riders[id].scooter.keep_abreast(
+      Pose { ..pose, at: pose.place(0, abreast) },
+      brake,
+      @cones,
+    )
+  }
+
+  // Between the tables there's no room to dodge.
+  edit rider = @riders[id]
+  at = rider.scooter.pose.at
+  dodge = if at.x > village.park_size.x { Vec2.zero() } else { traffic.dodge(at) }
+  rider.scooter.drive(@cones, dodge, rider.hurry())
 }

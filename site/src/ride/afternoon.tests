@@ -51,3 +51,37 @@ test "the sticklers draw dinner in chalk before anybody colours it" {
   expect drawn.size > 2000
   expect drawn.all(track => afternoon.residents[track.rider].hand == :surveyor)
 }
+
+test "friends skid side by side, and mostly on the tablecloth" {
+  set_time_limit(120s)
+  var afternoon = Afternoon(0), skids = 0, on_cloth = 0
+  run_until(edit afternoon, 90)
+  for _ in 0..300 {
+    afternoon.tick()
+    for id in 1..52 by 2 {
+      (first, second) = (afternoon.riders[id - 1].scooter, afternoon.riders[id].scooter)
+      if second.brake() == 0 { continue }
+      expect (first.pose.place(0, 1.6) - second.pose.at).length() < 0.01
+      skids += 1
+      if afternoon.painting.easel.study.subject_at(second.pose.at) == :cloth { on_cloth += 1 }
+    }
+  }
+
+  expect skids > 1000 and on_cloth > skids * 6 / 10
+}
+
+test "the last mark is the slowest rider's shine on the cherry, once all the others are seated" {
+  set_time_limit(120s)
+  var afternoon = Afternoon(each(0, 2))
+  while afternoon.slowest().errand != :shining { afternoon.tick() }
+  before = afternoon.tracks.size
+  expect afternoon.seated() == 239 and afternoon.seconds() < 230
+
+  run_until(edit afternoon, 270)
+  cherry = to_spot(afternoon.painting.easel.study.cherry)
+  expect afternoon.seated() == 240 and afternoon.tracks.size > before + 50
+  for track in afternoon.tracks[before..] {
+    expect afternoon.residents[track.rider].hand == :slowest
+    expect track.mark.pigment == :whitewash and track.mark.to.is_within(2500, cherry)
+  }
+}

@@ -1,4 +1,6 @@
 // What one rider does with the afternoon.
+import shading { Vec2 }
+import ./cherry
 import ./sketch { chalks }
 import ../dice { Dice }
 import ../rules/ground { Pigment }
@@ -18,6 +20,9 @@ pub type Errand =
   | sketching
   | fetching(Pigment)
   | painting(Subject)
+  | chatting
+  | dawdling
+  | shining
   | heading_in(Seat)
   | seated(Seat)
 
@@ -31,7 +36,7 @@ pub type Rider {
 
 pub fn Rider.new(id: RiderId, hand: Hand, edit dice: Dice) -> Rider {
   door = village.garage_pose(garage_of(id, hand))
-  latest = if hand == :surveyor { timetable.first_away + 4 } else { timetable.last_away }
+  latest = if hand is :surveyor | :slowest { timetable.first_away + 4 } else { timetable.last_away }
   Rider {
     id,
     scooter: Scooter(hand, Pose { ..door, at: door.place(-3.6, 0) }),
@@ -44,22 +49,26 @@ pub fn Rider.new(id: RiderId, hand: Hand, edit dice: Dice) -> Rider {
 fn garage_of(id: RiderId, hand: Hand) -> Int {
   match hand {
     :surveyor => Int(chalks[id / 2 % chalks.size]) * 2 + id % 2
+    :slowest => Int(Pigment.bark) * 2
+    :friend => id / 2 % garage_count
     else => id % garage_count
   }
 }
 
-// Chooses what to do next, at the end of a route.
+// Chooses what to do next, at the end of a route. `is_alone` says that all the others are seated.
 pub fn Rider.decide(
   edit self,
-  now: F32,
+  is_alone: Bool,
   edit painting: Painting,
   edit seating: Seating,
   edit dice: Dice,
 ) {
+  now = painting.easel.now
   match @errand {
     :waiting if now >= @leaves_at => @begin(:setting_out, routes.out_of(@scooter.pose, edit dice))
     :waiting | :seated(_) => return
     :heading_in(seat) => @errand = :seated(seat)
+    _ if @scooter.hand == :slowest => @dawdle(painting.easel.study.cherry, is_alone, edit seating)
     _ if now >= @hungry_at => @head_in(seating.book(@id))
     else => {
       if @try_to_sketch(edit painting, edit dice) or @try_to_paint(edit painting, edit dice) {
@@ -70,6 +79,43 @@ pub fn Rider.decide(
       @begin(:racing, routes.lap(@scooter.pose.at, shows_off, edit dice))
     }
   }
+}
+
+fn Rider.dawdle(edit self, at_cherry: Vec2, is_alone: Bool, edit seating: Seating) {
+  match @errand {
+    :shining => @head_in(seating.book(@id))
+    _ if @scooter.pigment() != cherry.white =>
+      @begin(:fetching(cherry.white), cherry.to_the_fence())
+    :dawdling => if is_alone { @begin(:shining, cherry.shine(at_cherry)) }
+    else => @begin(:dawdling, cherry.beside(at_cherry))
+  }
+}
+
+// The rider that this one rides abreast with, if any.
+pub fn Rider.friend(self) -> Int? {
+  if @scooter.hand == :friend {
+    @id + (if @id % 2 == 0 { 1 } else { -1 })
+  } else {
+    none
+  }
+}
+
+// The second of two friends leaves all the decisions to the first, until it's time to eat.
+pub fn Rider.is_tagging_along(self) -> Bool {
+  @friend() == @id - 1 and @errand is :waiting | :chatting
+}
+
+pub fn Rider.tag_along(edit self, friends_errand: Errand, edit seating: Seating) {
+  match friends_errand {
+    :waiting => return
+    :heading_in(_) => @head_in(seating.book(@id))
+    else => @errand = :chatting
+  }
+}
+
+// With the shine done, the slowest rider finally finds the switch with the hare on it.
+pub fn Rider.hurry(self) -> F32 {
+  if @scooter.hand == :slowest and @errand is :heading_in(_) { 12 } else { 1 }
 }
 
 fn Rider.try_to_sketch(edit self, edit painting: Painting, edit dice: Dice) -> Bool {
