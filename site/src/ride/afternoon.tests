@@ -40,7 +40,16 @@ test "the tracks turn out to be dinner" {
   var afternoon = Afternoon(0)
   expect likeness(afternoon, :food) < 0.2
   run_until(edit afternoon, 200)
-  for subject in Subject.all { expect likeness(afternoon, subject) > 0.7 }
+  for subject in Subject.all.filter(one => one != :glint) {
+    expect likeness(afternoon, subject) > 0.7
+  }
+
+  // A glint is hardly wider than a tyre, so it can't match closely. But it has to be pale,
+  // where the food under it has next to no blue.
+  easel = afternoon.painting.easel
+  glints =
+    List.filled_by(easel.coat.size, k => k).filter(k => easel.study.cells[k].subject == :glint)
+  expect glints.count(k => easel.coat[k].b > 0.45) > glints.size / 2
 }
 
 test "the sticklers draw dinner in chalk before anybody colours it" {

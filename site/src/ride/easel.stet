@@ -29,6 +29,7 @@ pub type Easel {
 table importance(subject: Subject) -> F32 {
   :cloth                           => 1.4
   :backdrop                        => 1
+  :glint                           => 9
   :crockery                        => 2
   :food or :sauce or :mash or :pea => 4
 }

@@ -33,6 +33,9 @@ table liking(hand: Hand, subject: Subject) -> Int {
   :parker              | _                  => 0
   :dabber or :surveyor | :pea               => 1
   _                    | :pea               => 0
+  :dabber              | :glint             => 16
+  :surveyor            | :glint             => 4
+  _                    | :glint             => 0
   :dancer              | :mash              => 12
   :dabber or :surveyor | :backdrop          => 0
   _                    | :food or :crockery => 2

@@ -13,8 +13,8 @@ pub fn glass(point: Point, contents: Rgb) -> Rgb {
 
 pub fn add_claret(edit study: Study, base: Vec2) {
   study.lay(oval(base, 7, 2.2), :crockery, point => glass(point, point.behind))
-  stem = turned(base, base - vec2(0, 17), 2, [1, 0.4, 0.4, 1, 0.4, 0.4, 0.9])
-  study.lay(stem, :crockery, point => glass(point, point.behind))
+  stem = turned(base, base - vec2(0, 17), 2.4, [1, 0.4, 0.4, 1, 0.4, 0.4, 0.9])
+  study.lay(stem, :crockery, point => glass(point, from_hex(0x8a8572)))
   bowl = turned(base - vec2(0, 16), base - vec2(0, 38), 9.4, [0.15, 0.76, 0.98, 1, 0.93, 0.82])
   study.lay(bowl, :crockery, point => {
     glow = smoothstep(0.8, 0, (point.uv - vec2(-0.5, 0.35)).length())

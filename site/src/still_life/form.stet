@@ -58,7 +58,9 @@ pub fn Form.point_at(self, at: Vec2, behind: Rgb) -> Point? {
   (uv, tilt, grain) = match @silhouette {
     :oval(squareness, lumps) => {
       outward = local.normalize() else vec2(1, 0)
-      (local, local / @rim(outward, squareness, lumps), outward.perpendicular() * @half)
+      is_flat_face = squareness > 2 and local.length() < 0.7
+      way = if is_flat_face { vec2(1, -0.4) } else { outward.perpendicular() * @half }
+      (local, local / @rim(outward, squareness, lumps), way)
     }
     :turned(profile, bend) => {
       if abs(local.x) > 1 { return none }

@@ -7,7 +7,12 @@ import ./sides
 import ./study { Study }
 
 fn add_gravy(edit study: Study, pool: Form) {
-  study.lay(pool, :sauce, point => point.bumpy(0.35, 0.3).lit(from_hex(0x7a3c14), gloss: 0.9))
+  study.lay(pool, :sauce, point => point.bumpy(0.35, 0.3).lit(from_hex(0x96501a), gloss: 0.9))
+  for k, edge in pool.outline() {
+    if k % 23 == 9 {
+      study.add_glint(edge.mix(pool.middle, 0.22), 2 + F32(k % 3), 0)
+    }
+  }
 }
 
 pub fn add_meatloaf(edit study: Study, edit dice: Dice) {
@@ -22,7 +27,7 @@ pub fn add_meatloaf(edit study: Study, edit dice: Dice) {
       oval(middle, 13 * size, 11 * size, squareness: 3.2),
       :food,
       crust,
-      is_outlined: section % 10 == 0,
+      is_outlined: section % 5 == 0,
     )
   }
 
@@ -32,7 +37,15 @@ pub fn add_meatloaf(edit study: Study, edit dice: Dice) {
   study.shade(vec2(57, 65), 15, 7.5, depth: 0.5)
   add_slice(edit study, vec2(57, 63), 6.2, dice.between(-0.1, 0.1))
   add_gravy(edit study, oval(vec2(63, 66), 8, 3.8, angle: 0.5, lumps: 0.2))
-  sides.add_parsley(edit study, edit dice, vec2(62, 32))
+  for k in 0..8 {
+    study.add_glint(
+      vec2(45, 36).mix(vec2(72, 34), F32(k) / 7) + dice.within(1.2),
+      dice.between(1.5, 4),
+      -0.38,
+    )
+  }
+
+  sides.add_parsley(edit study, edit dice, vec2(63, 31))
 }
 
 // The ketchup glaze covers the top, and drips down the side.
@@ -52,10 +65,10 @@ fn add_slice(edit study: Study, at: Vec2, height: F32, tilt: F32) {
   study.lay(oval(at, 12.6, height, angle: tilt, squareness: 3.2, lumps: 0.04), :food, point => {
     onion = smoothstep(0.74, 0.82, noise(point.at * 0.85 + 5))
     herb = smoothstep(0.82, 0.88, noise(point.at * 0.9 + 60))
-    meat = point.mottled(0xb97c55, 0x8f5433, 0.7)
+    meat = point.mottled(0xc48e66, 0x96603f, 0.7)
       .mix(from_hex(0xe5c48c), onion)
       .mix(from_hex(0x4c5c22), herb)
-    rind = from_hex(if point.uv.y < -0.55 { 0xb02316 } else { 0x54290f })
-    meat.mix(rind, smoothstep(0.58, 0.45, point.normal.z)) * (1 - point.uv.x * 0.14)
+    rind = from_hex(if point.uv.y < -0.55 { 0xb02316 } else { 0x40200e })
+    meat.mix(rind, smoothstep(0.6, 0.52, point.normal.z)) * (1 - point.uv.x * 0.14)
   })
 }

@@ -73,7 +73,7 @@ test "every dinner has peas, mash, a sauce and a red cherry that doesn't shine y
   dinner = Menu(each(0..8)).study()
   expect dinner.peas.size > 20
   for subject in study.Subject.all {
-    expect dinner.cells.count(cell => cell.subject == subject) > 500
+    expect dinner.cells.count(cell => cell.subject == subject) > 200
   }
 
   study.each_cell_near(dinner.cherry, vec2(1.5, 1.5), cell => {

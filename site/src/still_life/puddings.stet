@@ -14,7 +14,7 @@ pub fn add_sundae(edit study: Study, base: Vec2) -> Vec2 {
     :crockery,
     point => glass(point, point.behind),
   )
-  for (x, y, hex) in [(-5, -23, 0xf0a5a0), (5, -23, 0x7a4423), (0, -29, 0xf9eecb)] {
+  for (x, y, hex) in [(-5, -23, 0xf0a5a0), (5, -23, 0xc9a05c), (0, -29, 0xf9eecb)] {
     scoop = oval(base + vec2(F32(x), F32(y)), 6.6, 5.8, lumps: 0.08)
     study.lay(scoop, :food, point => point.bumpy(0.4, 0.6).lit(from_hex(u32(hex)), gloss: 0.2))
   }

@@ -39,7 +39,7 @@ fn fabric(cloth: Cloth, at: Vec2, crease: F32) -> Rgb {
   weave = vec2((at.x - 72) * 150 / (67 + min(at.y, table_front)), at.y * 1.7)
   hanging = smoothstep(-1, 1.5, at.y - table_front)
   folds = sin(weave.x * 0.3 + noise(vec2(weave.x * 0.07, crease + at.y * 0.03)) * 8)
-  pool = exp(-((at - vec2(42, 80)) / vec2(105, 42)).length_squared())
+  pool = exp(-((at - vec2(50, 78)) / vec2(135, 48)).length_squared())
   exposure = saturate(pool * (1 - hanging * 0.4) + folds * (0.06 + hanging * 0.17))
   pattern(cloth, weave + vec2(0, folds * 0.5)) * rgb(0.24, 0.19, 0.13).mix(rgb(1, 1, 1), exposure)
 }

@@ -14,7 +14,7 @@ pub fn add_mash(edit study: Study, edit dice: Dice) {
     study.lay(
       dollop,
       :mash,
-      point => point.bumpy(0.7, 0.35).lit(from_hex(0xf8ebbd)).mix(from_hex(0xf2d998), 0.28),
+      point => point.bumpy(0.7, 0.35).lit(from_hex(0xfcf1cb)).mix(from_hex(0xf2d998), 0.12),
     )
   }
 
@@ -50,6 +50,8 @@ pub fn add_berry(edit study: Study, at: Vec2, hex: u32) {
   study.lay(oval(at, pea_radius, pea_radius), :pea, point => {
     point.lit(from_hex(hex), gloss: 1).mix(from_hex(hex) * 0.6, 0.12)
   })
+
+  study.add_glint(at - vec2(0.5, 0.6), 0.9, -0.7)
 }
 
 pub fn add_parsley(edit study: Study, edit dice: Dice, at: Vec2) {

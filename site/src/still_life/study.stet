@@ -8,7 +8,7 @@ const columns = Int(car_park.width) * cells_per_metre
 const rows = Int(car_park.height) * cells_per_metre
 pub const cell_count = columns * rows
 
-pub type Subject = backdrop | cloth | crockery | food | sauce | mash | pea
+pub type Subject = backdrop | cloth | crockery | food | sauce | mash | pea | glint
 
 // `layer` counts the forms that had been laid when this cell was last covered.
 pub data Cell { color: Rgb, grain: Vec2, subject: Subject, layer: Int = 0 }
@@ -75,6 +75,12 @@ pub fn Study.lay(
   })
 }
 
+// A speck of pure light, which makes whatever is under it look wet.
+pub fn Study.add_glint(edit self, at: Vec2, length: F32, angle: F32) {
+  speck = form.oval(at, length / 2, 0.42, angle: angle)
+  @lay(speck, :glint, point => point.behind.mix(rgb(1, 0.97, 0.9), 0.85), is_outlined: false)
+}
+
 // Casts a soft oval shadow on everything so far.
 pub fn Study.shade(edit self, middle: Vec2, across: F32, down: F32, depth: F32 = 0.8) {
   each_cell_near(middle, vec2(across, down), cell => {
@@ -87,7 +93,10 @@ pub fn Study.shade(edit self, middle: Vec2, across: F32, down: F32, depth: F32 =
 // The stretches of outline that nothing stands in front of.
 pub fn Study.contours(self) -> List<List<Vec2>> {
   @outlines.flat_map(outline => {
-    stretches(outline.points, at => cell_at(at) is some(cell) and @cells[cell].layer <= outline.layer)
+    stretches(
+      outline.points,
+      at => cell_at(at) is some(cell) and @cells[cell].layer <= outline.layer,
+    )
   })
 }
 
@@ -95,7 +104,12 @@ pub fn Study.contours(self) -> List<List<Vec2>> {
 pub fn stretches(line: [Vec2], is_wanted: fn(Vec2) -> Bool) -> List<List<Vec2>> {
   var runs = List<List<Vec2>>(), run = List<Vec2>()
   for at in line {
-    if is_wanted(at) { run.push(at) } else if not run.is_empty() { runs.push(replace(edit run, [])) }
+    if is_wanted(at) {
+      run.push(at)
+    } else if not run.is_empty() {
+      runs.push(replace(edit run, []))
+    }
+
     if run.size == 36 { runs.push(replace(edit run, [at])) }
   }
 
