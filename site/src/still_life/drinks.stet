@@ -2,6 +2,7 @@
 import shading { Rgb, Vec2, abs, smoothstep, vec2 }
 import ../colors { from_hex }
 import ./form { Point, oval, turned }
+import ./setting { pewter }
 import ./study { Study }
 
 // Glass shows only at its edges, and where it catches the window.
@@ -30,4 +31,42 @@ pub fn add_claret(edit study: Study, base: Vec2) {
   study.lay(oval(base - vec2(0, 38), 7.7, 1.9), :crockery, point => {
     from_hex(0x2a2015).mix(from_hex(0xd5cfbb), smoothstep(0.68, 0.85, point.uv.length()))
   })
+}
+
+pub fn add_coffee_pot(edit study: Study, base: Vec2) {
+  handle = turned(base + vec2(7, -9), base + vec2(5, -27), 1.4, [1, 0.8, 1], bend: 8)
+  study.lay(handle, :crockery, point => point.lit(from_hex(0xb06a30), gloss: 1))
+  study.lay(
+    turned(base + vec2(-6, -9), base + vec2(-15, -28), 2.8, [1, 0.7, 0.45, 0.4], bend: -1.6),
+    :crockery,
+    pewter,
+  )
+  body = turned(base + vec2(0, 1), base - vec2(0, 30), 10, [0.75, 0.92, 1, 0.86, 0.64, 0.54, 0.62])
+  study.lay(body, :crockery, pewter)
+  study.lay(
+    turned(base - vec2(0, 30), base - vec2(0, 36), 6.8, [1, 0.8, 0.6, 0.15]),
+    :crockery,
+    pewter,
+  )
+  study.lay(
+    oval(base - vec2(0, 37.4), 1.9, 1.9),
+    :crockery,
+    point => point.lit(from_hex(0xd9a848), gloss: 1),
+  )
+  study.add_glint(base + vec2(-4.4, -12), 6, -1.4)
+}
+
+pub fn add_stout(edit study: Study, base: Vec2) {
+  pint = turned(base + vec2(0, 1), base - vec2(0, 31), 9.6, [0.68, 0.68, 0.8, 0.98, 1, 0.95])
+  study.lay(pint, :crockery, point => {
+    beer = from_hex(0x2c130b)
+      .mix(from_hex(0xb85c1c), smoothstep(1.1, 0, (point.uv - vec2(-0.8, 0.3)).length()))
+    glass(point, if point.uv.x > 0.64 { point.lit(from_hex(0xf0dba6)) } else { beer })
+  })
+
+  study.lay(
+    oval(base - vec2(0, 31.5), 9.6, 3.6, lumps: 0.14),
+    :food,
+    point => point.bumpy(0.5, 0.7).lit(from_hex(0xfdf3d6)),
+  )
 }

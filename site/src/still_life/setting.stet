@@ -6,7 +6,7 @@ import ../colors { from_hex }
 import ./form { Point, oval, turned }
 import ./study { Cell, Study }
 
-pub type Cloth = linen | red_check | blue_border
+pub type Cloth = blue_border | red_check | linen
 pub type Plate = pewter | delft
 
 const table_back: F32 = 39
@@ -41,11 +41,11 @@ fn fabric(cloth: Cloth, at: Vec2, crease: F32) -> Rgb {
   folds = sin(weave.x * 0.3 + noise(vec2(weave.x * 0.07, crease + at.y * 0.03)) * 8)
   pool = exp(-((at - vec2(50, 78)) / vec2(135, 48)).length_squared())
   exposure = saturate(pool * (1 - hanging * 0.4) + folds * (0.06 + hanging * 0.17))
-  pattern(cloth, weave + vec2(0, folds * 0.5)) * rgb(0.24, 0.19, 0.13).mix(rgb(1, 1, 1), exposure)
+  pattern(cloth, weave + vec2(0, folds * 0.5)) * rgb(0.26, 0.18, 0.06).mix(rgb(1, 1, 1), exposure)
 }
 
 fn pattern(cloth: Cloth, weave: Vec2) -> Rgb {
-  plain = from_hex(0xf0e4c6)
+  plain = from_hex(0xf8e8c0)
   match cloth {
     :linen => plain
     :red_check =>

@@ -2,7 +2,7 @@
 import shading { Vec2, abs, direction, sin, smoothstep, vec2 }
 import ../colors { from_hex }
 import ../dice { Dice }
-import ./form { oval, turned }
+import ./form { Form, oval, turned }
 import ./study { Study }
 
 pub const pea_radius: F32 = 1.6
@@ -76,5 +76,38 @@ pub fn add_lemon_slice(edit study: Study, at: Vec2, tilt: F32) {
     radius = point.uv.length()
     is_pith = radius > 0.72 or abs(sin(point.uv.y.atan2(point.uv.x) * 4)) * radius < 0.17
     from_hex(if radius > 0.86 { 0xf3c622 } else if is_pith { 0xfaf3d6 } else { 0xe9c646 })
+  })
+}
+
+pub fn add_gravy(edit study: Study, pool: Form) {
+  study.lay(pool, :sauce, point => point.bumpy(0.35, 0.3).lit(from_hex(0x96501a), gloss: 0.9))
+  for k, edge in pool.outline() {
+    if k % 23 == 9 {
+      study.add_glint(edge.mix(pool.middle, 0.22), 2 + F32(k % 3), 0)
+    }
+  }
+}
+
+pub fn add_grapes(edit study: Study, edit dice: Dice, at: Vec2) {
+  study.shade(at + vec2(3, 4), 14, 6.5)
+  study.lay(
+    oval(at - vec2(6, 4.5), 5, 3.6, angle: 0.4, lumps: 0.35),
+    :food,
+    point => point.lit(from_hex(0x5f8a30)),
+  )
+  for row in reverse 0..6 {
+    count = min(6 - row, 4)
+    for k in 0..count {
+      offset = vec2(F32(row) * 2.7 - 5, (F32(k) - F32(count - 1) / 2) * 2.9).rotate(direction(0.45))
+      add_berry(edit study, at + offset + dice.within(0.4), 0x8a1e40)
+    }
+  }
+}
+
+pub fn add_roll(edit study: Study, at: Vec2) {
+  study.shade(at + vec2(4, 5.5), 13, 4.5)
+  study.lay(oval(at, 10.5, 6.6, angle: 0.15, lumps: 0.05), :food, point => {
+    slash = smoothstep(0.55, 0.8, sin(point.uv.x * 11 + point.uv.y * 3 + 1.5) * point.normal.z)
+    point.lit(from_hex(0xcb853a).mix(from_hex(0xf8e9bd), slash), gloss: 0.3)
   })
 }

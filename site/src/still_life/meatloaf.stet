@@ -1,21 +1,12 @@
-// The main courses, each of which fills the left of the plate.
-import shading { Rgb, Vec2, Vec3, abs, noise, sin, smoothstep, vec2 }
+// A glazed meatloaf, with two slices cut.
+import shading { Rgb, Vec2, Vec3, noise, smoothstep, vec2 }
 import ../colors { from_hex }
 import ../dice { Dice }
-import ./form { Form, Point, oval, turned }
-import ./sides
+import ./form { Point, oval }
+import ./sides { add_gravy }
 import ./study { Study }
 
-fn add_gravy(edit study: Study, pool: Form) {
-  study.lay(pool, :sauce, point => point.bumpy(0.35, 0.3).lit(from_hex(0x96501a), gloss: 0.9))
-  for k, edge in pool.outline() {
-    if k % 23 == 9 {
-      study.add_glint(edge.mix(pool.middle, 0.22), 2 + F32(k % 3), 0)
-    }
-  }
-}
-
-pub fn add_meatloaf(edit study: Study, edit dice: Dice) {
+pub fn serve(edit study: Study, edit dice: Dice) {
   study.shade(vec2(66, 58), 24, 10)
   add_gravy(edit study, oval(vec2(57, 65.5) + dice.within(1), 25, 9.5, lumps: 0.2))
 
