@@ -7,7 +7,7 @@ import ../rules/seating { RiderId, Seating, rider_count }
 import ../still_life/menu { Menu }
 import ../village { Pose, to_spot }
 import ./painting { Painting }
-import ../rules/wheel { Mark }
+import ../rules/wheel { Brake, Mark }
 import ./residents { Resident }
 import ./rider { Rider }
 import ./scooter { ticks_per_second }
@@ -46,7 +46,11 @@ pub fn Afternoon.slowest(self) -> read Rider { @riders[rider_count - 1] }
 pub fn Afternoon.tick(edit self) {
   @ticks += 1
   @painting.easel.now = @seconds()
-  traffic = Traffic(@riders.map(rider => rider.scooter.pose.at))
+
+  // Riders give cones as much room as each other, and don't try to paint underneath them.
+  obstacles = @cones.spots.map(village.to_metres)
+  @painting.easel.reserve(obstacles, 1, reach: 1.3)
+  traffic = Traffic(@riders.map(rider => rider.scooter.pose.at) + obstacles)
   is_one_left = @seated() == rider_count - 1
   for id in 0..rider_count {
     @decide(id, is_one_left)
@@ -62,12 +66,16 @@ fn Afternoon.decide(edit self, id: RiderId, is_one_left: Bool) {
     @riders[id].tag_along(@riders[id - 1].errand, edit @seating)
   } else if @riders[id].scooter.has_arrived() {
     @riders[id].decide(is_one_left, edit @painting, edit @seating, edit @dice)
+  } else {
+    @riders[id].notice(@cones, edit @painting, edit @dice)
   }
 }
 
 fn Afternoon.move(edit self, id: RiderId, traffic: Traffic) -> List<Mark> {
   if @riders[id].errand == :chatting {
-    (pose, brake) = (@riders[id - 1].scooter.pose, @riders[id - 1].scooter.brake())
+    (first, second) = (@riders[id - 1].scooter, @riders[id].scooter)
+    brake: Brake = if first.pigment() == second.pigment() { first.brake() } else { 0 }
+    pose = first.pose
     return @riders[id].scooter.keep_abreast(
       Pose { ..pose, at: pose.place(0, abreast) },
       brake,

@@ -1,3 +1,4 @@
+import shading { vec2 }
 import ../rules/ground
 import ../still_life/study { Subject }
 
@@ -13,12 +14,16 @@ test "nobody stirs until the garages open, and then everybody goes through a bed
   expect Set.of(afternoon.tracks.map(track => track.rider)).size == 240
 }
 
+fn expect_everybody_parked(afternoon: Afternoon) {
+  parked = Set.of(afternoon.riders.map(rider => to_spot(rider.scooter.pose.at)))
+  for seat in 0..240 { expect parked.has(to_spot(village.seat_pose(seat).at)) }
+}
+
 test "everybody ends up parked at a seat of their own" {
   set_time_limit(120s)
   var afternoon = Afternoon(1)
-  run_until(edit afternoon, 450)
-  parked = Set.of(afternoon.riders.map(rider => to_spot(rider.scooter.pose.at)))
-  for seat in 0..240 { expect parked.has(to_spot(village.seat_pose(seat).at)) }
+  run_until(edit afternoon, 270)
+  expect_everybody_parked(afternoon)
 }
 
 // The share of a subject whose paint is close to the study's colour.
@@ -37,7 +42,7 @@ fn likeness(afternoon: Afternoon, subject: Subject) -> F32 {
 
 test "the tracks turn out to be dinner" {
   set_time_limit(120s)
-  var afternoon = Afternoon(0)
+  var afternoon = Afternoon(each(0..4))
   expect likeness(afternoon, :food) < 0.2
   run_until(edit afternoon, 200)
   for subject in Subject.all.filter(one => one != :glint) {
@@ -93,4 +98,66 @@ test "the last mark is the slowest rider's shine on the cherry, once all the oth
     expect afternoon.residents[track.rider].hand == :slowest
     expect track.mark.pigment == :whitewash and track.mark.to.is_within(2500, cherry)
   }
+}
+
+test "a cone in the mash gets a clockwise swirl around it" {
+  set_time_limit(120s)
+  var afternoon = Afternoon(0), clockwise: F32 = 0, total: F32 = 0
+  run_until(edit afternoon, 80)
+  (cone, before) = (vec2(94, 51), afternoon.tracks.size)
+  afternoon.cones.place(to_spot(cone))
+  run_until(edit afternoon, 95)
+  for track in afternoon.tracks[before..] {
+    (from, to) = (village.to_metres(track.mark.from), village.to_metres(track.mark.to))
+    if (from - cone).length() > 6 { continue }
+    total += (to - from).length()
+    clockwise += (from - cone).normalize_or_zero().cross(to - from)
+  }
+
+  expect total > 100 and clockwise > total * 0.7
+}
+
+test "the meal survives all twelve cones on the main course" {
+  set_time_limit(120s)
+  var afternoon = Afternoon(each(0..4))
+  for k in 0..12 {
+    afternoon.cones.place(to_spot(vec2(F32(33 + k % 4 * 12), F32(41 + k / 4 * 10))))
+  }
+
+  run_until(edit afternoon, 270)
+  expect likeness(afternoon, :food) > 0.65
+  expect_everybody_parked(afternoon)
+}
+
+test "however the cones are moved about, every mark is honest and everybody gets a table" {
+  set_time_limit(120s)
+  seed = each(4..8)
+  var afternoon = Afternoon(seed), prankster = Dice(seed), visited = Set<(Int, ground.Pigment)>()
+  for tick in 0..270 * ticks_per_second {
+    if tick % 20 == 0 { move_a_cone(edit afternoon, edit prankster) }
+    (before, places) = (afternoon.tracks.size, afternoon.riders.map(rider => rider.scooter.pose.at))
+    afternoon.tick()
+    for track in afternoon.tracks[before..] {
+      expect visited.has((track.rider, track.mark.pigment))
+      expect track.mark.from.is_within(560, to_spot(places[track.rider]))
+      expect track.mark.to.is_within(560, to_spot(afternoon.riders[track.rider].scooter.pose.at))
+    }
+
+    for rider in afternoon.riders {
+      for tyre in rider.scooter.wheels {
+        if ground.pigment_at(tyre.at) is some(pigment) { visited.add((rider.id, pigment)) }
+      }
+    }
+  }
+
+  expect likeness(afternoon, :food) > 0.65
+  expect_everybody_parked(afternoon)
+}
+
+// Drops a cone on or just beside somebody, and picks on the slowest rider most of all.
+fn move_a_cone(edit afternoon: Afternoon, edit dice: Dice) {
+  if afternoon.cones.spots.size == 12 { _ = afternoon.cones.lift(dice.pick(afternoon.cones.spots)) }
+  places = afternoon.riders.map(rider => rider.scooter.pose.at)
+  victim = if dice.chance(0.3) { places[239] } else { dice.pick(places) }
+  afternoon.cones.place(to_spot(victim + dice.within(3))) catch _ {}
 }

@@ -56,9 +56,11 @@ pub fn Easel.record(edit self, mark: Mark, width: F32) {
   })
 }
 
-pub fn Easel.reserve(edit self, path: [Vec2], seconds: F32) {
+pub fn Easel.reserve(edit self, path: [Vec2], seconds: F32, reach: F32 = 0.25) {
   for at in path {
-    study.each_cell_near(at, vec2(0.25, 0.25), cell => { @reserved_until[cell] = @now + seconds })
+    study.each_cell_near(at, vec2(reach, reach), cell => {
+      @reserved_until[cell] = max(@reserved_until[cell], @now + seconds)
+    })
   }
 }
 
@@ -83,6 +85,11 @@ fn palette_for(color: Rgb) -> u32 {
 
 pub fn Easel.suits(self, pigment: Pigment, cell: Int) -> Bool {
   (@palettes[cell] >> Int(pigment)) & 1 == 1
+}
+
+// Whether a pigment is near enough to pass at a glance, even if nobody would choose it.
+pub fn Easel.tolerates(self, pigment: Pigment, cell: Int) -> Bool {
+  clash(paints[Int(pigment)].rgb(), @study.cells[cell].color) < 0.45
 }
 
 pub fn Easel.pigments_for(self, cell: Int) -> List<Pigment> {

@@ -1,5 +1,7 @@
 // What one rider does with the afternoon.
 import shading { Vec2 }
+import ./detour
+import ../rules/cones { Cones }
 import ./cherry
 import ./sketch { chalks }
 import ../dice { Dice }
@@ -20,6 +22,7 @@ pub type Errand =
   | sketching
   | fetching(Pigment)
   | painting(Subject)
+  | swirling
   | chatting
   | dawdling
   | shining
@@ -32,6 +35,7 @@ pub type Rider {
   pub scooter: Scooter,
   leaves_at: F32,
   hungry_at: F32,
+  dizzy_until: F32 = 0,
 }
 
 pub fn Rider.new(id: RiderId, hand: Hand, edit dice: Dice) -> Rider {
@@ -79,6 +83,16 @@ pub fn Rider.decide(
       @begin(:racing, routes.lap(@scooter.pose.at, shows_off, edit dice))
     }
   }
+}
+
+// Nobody is diverted twice in quick succession, or on the way in to dinner, so cones can't trap
+// anyone.
+pub fn Rider.notice(edit self, cones: Cones, edit painting: Painting, edit dice: Dice) {
+  now = painting.easel.now
+  if now < @dizzy_until or now >= @hungry_at or @scooter.hand == :slowest { return }
+  if @errand is not :racing | :sketching | :fetching(_) | :painting(_) { return }
+  @begin(:swirling, detour.swirl(@scooter, cones, edit painting.easel, edit dice) else return)
+  @dizzy_until = now + 25
 }
 
 fn Rider.dawdle(edit self, at_cherry: Vec2, is_alone: Bool, edit seating: Seating) {

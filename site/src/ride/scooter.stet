@@ -53,7 +53,7 @@ pub fn Scooter.drive(
   hurry: F32 = 1,
 ) -> List<Mark> {
   @last_pose = @pose
-  while @route.last() is some(next) and cone_over(next.at, cones) is not none { _ = @route.pop() }
+  @skip_blocked_waypoints(cones)
   goal = copy (@route.last() else return [])
 
   distance = (goal.at - @pose.at).length()
@@ -70,6 +70,14 @@ pub fn Scooter.drive(
   stride = @speed / ticks_per_second
   if is_sliding { @slide(stride, goal.brake) } else { @pose.at += @pose.facing * stride }
   @roll(cones, goal.brake)
+}
+
+// If a skid's start is blocked, it starts later. Otherwise it would brake all the way there.
+fn Scooter.skip_blocked_waypoints(edit self, cones: Cones) {
+  while @route.last() is some(next) and cone_over(next.at, cones) is not none {
+    is_rolling = @route.pop()?.brake == 0
+    if is_rolling and not @route.is_empty() { @route[@route.size - 1].brake = 0 }
+  }
 }
 
 // Moves toward a place beside a friend, and copies their braking once it's there.

@@ -37,3 +37,14 @@ test "both back wheels mark the braked part of a route, in the colour of the bed
   expect marks.first()?.from.y == 10_000 and marks.last()?.to.y == 20_000
   expect marks.all(mark => mark.pigment == :geranium)
 }
+
+test "a cone on the start of a skid doesn't make a scooter brake all the way there" {
+  var cones = no_cones()
+  var scooter = Scooter(:cruiser, Pose { at: vec2(30, -16), facing: vec2(0, 1) })
+  cones.place(to_spot(vec2(30, 20)))
+  skid = [22, 25].map(y => Waypoint { at: vec2(30, F32(y)), brake: 80 })
+  scooter.follow([Waypoint { at: vec2(30, 20) }] + skid)
+  var marks = List<Mark>()
+  while not scooter.has_arrived() { marks.append(scooter.drive(cones)) }
+  expect marks.size > 5 and marks.all(mark => mark.from.y > 21_000)
+}
