@@ -1,14 +1,42 @@
-// The page.
+// The page: the village, with today's menu and the controls below it.
 import browser
+import ./controls { Pace }
+import ./rules/seating { rider_count }
 import ./show
+import ./still_life/menu { Menu }
 
-view Page() {
-  <main>
-    <canvas
-      role="img"
-      aria-label="A retirement village, seen from above."
-      on.mount={await show.play(element, 0)}
-    ></canvas>
-    if show.has_gpu == false { <p>"This page needs WebGPU."</p> }
+view Page(edit seed: u32 = 0) at "/" {
+  live special = Menu(@seed)
+
+  <title>"Tyre Tracks to Dinner"</title>
+  <main class="dark">
+    <section class="stage">
+      <canvas
+        key={@seed}
+        role="img"
+        aria-label="A retirement village from above, where scooters' tyre tracks are painting dinner on the car park."
+        on.mount={await show.play(element, @seed)}
+      ></canvas>
+      <p class="remark" role="status">
+        if show.has_gpu == false { "This page needs WebGPU." } else { {show.news.remark} }
+      </p>
+    </section>
+    <footer>
+      <hgroup>
+        <p class="tally">"{show.news.clock} pm · {show.news.seated} of {rider_count} seated"</p>
+        <h1>{@special.main.title}</h1>
+        <p class="trimmings">{@special.trimmings()}</p>
+      </hgroup>
+      <div class="segmented" role="group" aria-label="Pace">
+        for pace in Pace.all {
+          <button aria-pressed={controls.pace == pace} on.click={controls.set_pace(pace)}>
+            {pace.label}
+          </button>
+        }
+      </div>
+      <button class.primary={show.news.seated == rider_count} on.click={@seed = @seed +% 1}>
+        "Tomorrow"
+      </button>
+    </footer>
   </main>
 }

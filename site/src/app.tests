@@ -3,11 +3,10 @@ import test_tabs { BrowserTab, css, open_blank_tab, open_tab, wait }
 
 with test_tabs
 
-// The whole village fits this window at three pixels to the metre.
 fn open_village() -> BrowserTab {
   tab = open_blank_tab()
   tab.add_gpu()
-  tab.resize(654, 426)
+  tab.resize(820, 560)
   tab.set_frame_rate(4)
   tab.visit("/")
   wait(750ms)
@@ -22,9 +21,17 @@ fn skip(tab: BrowserTab, time: Duration) {
   wait(500ms)
 }
 
+// Where a place is on the canvas, while that shows the whole village.
+fn pixel_of(tab: BrowserTab, at: Vec2) -> (F64, F64) {
+  box = tab.bounding_box(css("canvas"))
+  scale = min(box.width / 218, box.height / 142)
+  (box.width / 2 + F64(at.x - 83) * scale, box.height / 2 + F64(at.y - 45) * scale)
+}
+
 // Whether a place in the village looks roughly this colour.
 fn shows(tab: BrowserTab, at: Vec2, hex: Int) -> Bool {
-  seen = tab.color_at(css("canvas"), F64(at.x + 26) * 3, F64(at.y + 26) * 3)
+  (x, y) = pixel_of(tab, at)
+  seen = tab.color_at(css("canvas"), x, y)
   gaps = [Int(seen.r) - (hex >> 16), Int(seen.g) - ((hex >> 8) & 255), Int(seen.b) - (hex & 255)]
   gaps.all(gap => gap.abs() < 40)
 }
@@ -45,7 +52,10 @@ test "a browser without WebGPU is told so" {
 test "at four o'clock the sign flips" {
   set_time_limit(3m)
   tab = open_village()
+  expect tab.texts(css(".tally")) == ["3:59 pm · 0 of 240 seated"]
   skip(tab, 2s)
+  expect tab.texts(css(".tally")) == ["4:00 pm · 0 of 240 seated"]
+  expect tab.has_text(css(".remark"), "Four o'clock!")
   expect shows(tab, vec2(181.5, -1), 0x1d7a45)
 }
 
@@ -57,4 +67,14 @@ test "the tracks show the meatloaf, and do again after the GPU is lost" {
   tab.lose_gpu()
   skip(tab, 8s)
   expect shows(tab, vec2(70, 34), 0xb02418) and shows(tab, vec2(84, 49), 0xefdca6)
+}
+
+test "the address chooses the menu, and tomorrow has another" {
+  tab = open_tab("/?seed=1")
+  expect tab.texts(css("h1")) == ["The Colonel's Trout, with Lemon"]
+  expect tab.is_visible("with buttered mash and peas, bottomless decaf, and a nervous jelly")
+  tab.click("Tomorrow")
+  wait(1s)
+  expect tab.texts(css("h1")) == ["Somebody's Birthday Roast Chicken"]
+  expect tab.address() == "/?seed=2"
 }

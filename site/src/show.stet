@@ -3,6 +3,8 @@ import browser
 import gpu
 import graphics
 import shading { vec2 }
+import ./commentary { Bulletin }
+import ./controls
 import ./camera { Camera }
 import ./draw/scene { Scene }
 import ./ride/afternoon { Afternoon }
@@ -10,6 +12,7 @@ import ./ride/scooter { ticks_per_second }
 
 // This is none while the page is looking for a GPU.
 pub var has_gpu: Bool? = none
+pub var news = Bulletin {}
 var gpus_lost = 0
 
 // A browser may take its GPU away, as after a long sleep, and then have none for a while.
@@ -41,12 +44,13 @@ pub fn play(canvas: HTMLCanvasElement, seed: Int) {
 
       // A hidden tab gets no frames, so the gap is limited.
       seconds = F32(min(now - replace(edit last_frame, now), 250.0)) / 1000
-      unspent += seconds * ticks_per_second
+      unspent += seconds * controls.pace.speed * ticks_per_second
       while unspent >= 1 {
         afternoon.tick()
         unspent -= 1
       }
 
+      @news = commentary.bulletin(afternoon)
       graphics.resize_to_display(canvas)
       size = vec2(F32(max(canvas.client_width, 1)), F32(max(canvas.client_height, 1)))
       scene.draw(canvas, Camera.framing(camera.whole_village, size).area(size), afternoon, unspent)

@@ -1,0 +1,56 @@
+// What the page says about the afternoon.
+import ./ride/afternoon { Afternoon }
+import ./ride/hand { Hand }
+import ./ride/timetable
+import ./rules/seating { rider_count }
+
+pub data Bulletin { clock: Text = "3:59", remark: Text = "", seated: Int = 0 }
+
+pub fn bulletin(afternoon: Afternoon) -> Bulletin {
+  Bulletin {
+    clock: clock(afternoon.seconds()),
+    remark: remark(afternoon),
+    seated: afternoon.seated(),
+  }
+}
+
+fn clock(seconds: F32) -> Text {
+  minutes = (timetable.minutes_past_four(seconds) + 180).to_int_clamped()
+  "{minutes / 60 % 12 + 1}:{(minutes % 60).zero_pad(2)}"
+}
+
+expect [F32(0), 2, 182, 1500, 1622].map(clock) == ["3:59", "4:00", "5:00", "12:19", "1:00"]
+
+fn remark(afternoon: Afternoon) -> Text {
+  last = someone(afternoon, :slowest)
+  match afternoon.slowest().errand {
+    :seated(_) => "Everybody has a table. Dinner is served."
+    :heading_in(_) => "There. And now {last} finds the switch with the hare on it."
+    :shining => "Hush. {last} is adding the shine on the cherry."
+    _ if afternoon.seated() > rider_count * 3 / 4 => "Has anybody seen {last}?"
+    else => remark_on_the_race(afternoon)
+  }
+}
+
+fn remark_on_the_race(afternoon: Afternoon) -> Text {
+  match afternoon.seconds().to_int_clamped() {
+    0..=1 => "It's one minute to four, and not a curtain is still."
+    2..=11 => "Four o'clock! The diner flips its sign, and nobody uses the path."
+    12..=29 => "{someone(afternoon, :surveyor)} and the other sticklers keep strictly to the line."
+    30..=47 =>
+      "{someone(afternoon, :demon)} has been told about the speed limit. That looks like gravy."
+    48..=65 => "{someone(afternoon, :parker)} is circling for a space. Are those peas?"
+    66..=83 => "It would be a shame if somebody dropped a cone in that mash."
+    84..=101 => "{someone(afternoon, :friend)} and {someone(afternoon, :friend, 1)} have a lot to catch up on, and a whole tablecloth."
+    102..=119 => "{someone(afternoon, :slowest)} is making excellent time, thank you."
+    120..=135 => "{someone(afternoon, :dancer)} is still counting: one, two, three."
+    136..=153 => "{someone(afternoon, :dabber)} taps the brake, and something glistens."
+    else => "Somebody has smelled dinner, and word is getting round."
+  }
+}
+
+// The given name of a rider who has this hand.
+fn someone(afternoon: Afternoon, hand: Hand, position: Int = 0) -> Text {
+  first = afternoon.residents.find_where(one => one.hand == hand) else panic("nobody has that hand")
+  afternoon.residents[first + position].name.cut(' ').0
+}
