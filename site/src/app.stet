@@ -1,5 +1,5 @@
 // The page: the village, with today's menu and the controls below it.
-import browser
+import ./stage { Stage }
 import ./controls { Pace }
 import ./rules/seating { rider_count }
 import ./show
@@ -10,17 +10,7 @@ view Page(edit seed: u32 = 0) at "/" {
 
   <title>"Tyre Tracks to Dinner"</title>
   <main class="dark">
-    <section class="stage">
-      <canvas
-        key={@seed}
-        role="img"
-        aria-label="A retirement village from above, where scooters' tyre tracks are painting dinner on the car park."
-        on.mount={await show.play(element, @seed)}
-      ></canvas>
-      <p class="remark" role="status">
-        if show.has_gpu == false { "This page needs WebGPU." } else { {show.news.remark} }
-      </p>
-    </section>
+    <Stage key={@seed} seed={@seed}/>
     <footer>
       <hgroup>
         <p class="tally">"{show.news.clock} pm · {show.news.seated} of {rider_count} seated"</p>

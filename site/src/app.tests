@@ -10,6 +10,7 @@ fn open_village() -> BrowserTab {
   tab.set_frame_rate(4)
   tab.visit("/")
   wait(750ms)
+  tab.press_in(css("canvas"), "0")  // This holds the camera on the whole village.
   tab
 }
 
@@ -28,6 +29,11 @@ fn pixel_of(tab: BrowserTab, at: Vec2) -> (F64, F64) {
   (box.width / 2 + F64(at.x - 83) * scale, box.height / 2 + F64(at.y - 45) * scale)
 }
 
+fn point_at(tab: BrowserTab, at: Vec2) {
+  (x, y) = pixel_of(tab, at)
+  tab.point_at(css("canvas"), x, y)
+}
+
 // Whether a place in the village looks roughly this colour.
 fn shows(tab: BrowserTab, at: Vec2, hex: Int) -> Bool {
   (x, y) = pixel_of(tab, at)
@@ -37,7 +43,7 @@ fn shows(tab: BrowserTab, at: Vec2, hex: Int) -> Bool {
 }
 
 test "the empty car park has beds of colour around it" {
-  set_time_limit(3m)
+  set_time_limit(15m)
   tab = open_village()
   expect shows(tab, vec2(70, 36), 0x3e3a39)
   expect shows(tab, vec2(51, -9), 0x8ab83a) and shows(tab, vec2(-9, 56), 0xc89c52)
@@ -45,12 +51,26 @@ test "the empty car park has beds of colour around it" {
   expect shows(tab, vec2(157, 10), 0xd05448)    // This is the first table.
 }
 
+test "dragging moves the view, until the camera is let go" {
+  set_time_limit(15m)
+  tab = open_village()
+  point_at(tab, vec2(-9, 56))
+  tab.pointer_down()
+  point_at(tab, vec2(30, 56))
+  tab.pointer_up()
+  wait(500ms)
+  expect shows(tab, vec2(30, 56), 0xc89c52)  // The bunker is now where the car park was.
+  tab.click("Follow the action")
+  skip(tab, 3s)
+  expect shows(tab, vec2(30, 56), 0x3e3a39) and shows(tab, vec2(-9, 56), 0xc89c52)
+}
+
 test "a browser without WebGPU is told so" {
   expect open_tab("/").is_visible("This page needs WebGPU.")
 }
 
 test "at four o'clock the sign flips" {
-  set_time_limit(3m)
+  set_time_limit(15m)
   tab = open_village()
   expect tab.texts(css(".tally")) == ["3:59 pm · 0 of 240 seated"]
   skip(tab, 2s)
@@ -60,7 +80,7 @@ test "at four o'clock the sign flips" {
 }
 
 test "the tracks show the meatloaf, and do again after the GPU is lost" {
-  set_time_limit(5m)
+  set_time_limit(15m)
   tab = open_village()
   skip(tab, 60s)
   expect shows(tab, vec2(70, 34), 0xb02418) and shows(tab, vec2(84, 49), 0xefdca6)

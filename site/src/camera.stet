@@ -1,22 +1,65 @@
 // The part of the village that the window shows.
-import shading { Camera2d, Vec2, vec2 }
+import shading { Camera2d, Vec2, clamp, exp, mix, vec2 }
+import ./ride/afternoon { Afternoon }
+import ./ride/timetable
+import ./rules/seating { rider_count }
 
-// `scale` is how many of the page's pixels there are to a metre.
-pub data Camera { middle: Vec2, scale: F32 }
+// `scale` is how many of the page's pixels there are to a metre, and `window` is in those pixels.
+pub data Camera { middle: Vec2, scale: F32, window: Vec2 }
 
 pub const whole_village = Camera2d { top_left: vec2(-26, -26), size: vec2(218, 142) }
+const park_and_beds = Camera2d { top_left: vec2(-14, -13), size: vec2(166, 116) }
+const park_and_diner = Camera2d { top_left: vec2(-6, -24), size: vec2(199, 126) }
+const closest_scale: F32 = 60
 
-// The closest view that shows all of an area, in a window of this size.
+// The closest view that shows all of an area.
 pub fn Camera.framing(area: Camera2d, window: Vec2) -> Camera {
   fit = window / area.size
-  Camera { middle: area.top_left + area.size / 2, scale: min(fit.x, fit.y) }
+  Camera { middle: area.top_left + area.size / 2, scale: min(fit.x, fit.y), window }
 }
 
-pub fn Camera.area(self, window: Vec2) -> Camera2d {
-  Camera2d { top_left: @middle - window / (2 * @scale), size: window / @scale }
+pub fn Camera.area(self) -> Camera2d {
+  Camera2d { top_left: @place_under(Vec2.zero()), size: @window / @scale }
+}
+
+pub fn Camera.place_under(self, pixel: Vec2) -> Vec2 { @middle + (pixel - @window / 2) / @scale }
+
+pub fn Camera.glide_to(edit self, area: Camera2d, seconds: F32) {
+  (goal, share) = (Camera.framing(area, @window), 1 - exp(seconds * -1.6))
+  @middle = @middle.mix(goal.middle, share)
+  @scale = 1 / mix(1 / @scale, 1 / goal.scale, share)
+}
+
+// Brings what's under one pixel to another, and zooms about it. The village can't be lost.
+pub fn Camera.drag(edit self, from: Vec2, to: Vec2, zoom: F32) {
+  held = @place_under(from)
+  @scale = clamp(@scale * zoom, Camera.framing(whole_village, @window).scale, closest_scale)
+  @middle += held - @place_under(to)
+  @middle = @middle.max(whole_village.top_left).min(whole_village.top_left + whole_village.size)
+}
+
+pub fn close_up(at: Vec2) -> Camera2d { Camera2d { top_left: at - 19, size: vec2(38, 38) } }
+
+// Where to look, if the viewer hasn't chosen.
+pub fn best_view(afternoon: Afternoon) -> Camera2d {
+  (last, cherry) = (afternoon.slowest().scooter.pose.at, afternoon.painting.easel.study.cherry)
+  if afternoon.seated() >= rider_count - 4 and (last - cherry).length() < 25 {
+    return close_up(cherry)
+  }
+
+  if afternoon.seated() > 0 { return park_and_diner }
+  if afternoon.seconds() > timetable.last_away { park_and_beds } else { whole_village }
 }
 
 test "a view is centred, and isn't stretched" {
-  shown = Camera.framing(whole_village, vec2(436, 1000)).area(vec2(436, 1000))
+  shown = Camera.framing(whole_village, vec2(436, 1000)).area()
   expect (shown.top_left, shown.size) == (vec2(-26, -205), vec2(218, 500))
+}
+
+test "what's dragged stays under the pointer, and zooming out stops at the whole village" {
+  var camera = Camera.framing(whole_village, vec2(436, 284))
+  camera.drag(vec2(100, 100), vec2(140, 120), 4)
+  expect (camera.place_under(vec2(140, 120)), camera.scale) == (vec2(24, 24), 8)
+  camera.drag(vec2(0, 0), vec2(9000, 9000), 0)
+  expect (camera.middle, camera.scale) == (vec2(-26, -26), 2)
 }

@@ -5,7 +5,8 @@ import graphics
 import shading { vec2 }
 import ./commentary { Bulletin }
 import ./controls
-import ./camera { Camera }
+import ./camera
+import ./looking
 import ./draw/scene { Scene }
 import ./ride/afternoon { Afternoon }
 import ./ride/scooter { ticks_per_second }
@@ -53,7 +54,8 @@ pub fn play(canvas: HTMLCanvasElement, seed: Int) {
       @news = commentary.bulletin(afternoon)
       graphics.resize_to_display(canvas)
       size = vec2(F32(max(canvas.client_width, 1)), F32(max(canvas.client_height, 1)))
-      scene.draw(canvas, Camera.framing(camera.whole_village, size).area(size), afternoon, unspent)
+      looking.update(size, camera.best_view(afternoon), seconds)
+      scene.draw(canvas, looking.lens.area(), afternoon, unspent)
     }
   }
 }

@@ -1,0 +1,34 @@
+// Where the viewer is looking. The camera follows the action, until they move it themselves.
+import shading { Camera2d, Vec2, vec2 }
+import extra/gestures { Motion }
+import ./camera { Camera, whole_village }
+
+pub var lens = Camera.framing(whole_village, vec2(1, 1))
+pub var is_steered = false
+
+pub fn steer(motion: Motion) {
+  to = vec2(F32(motion.x), F32(motion.y))
+  @lens.drag(to - vec2(F32(motion.dx), F32(motion.dy)), to, F32(motion.scale))
+  @is_steered = true
+}
+
+pub fn zoom(scale: F64) {
+  steer(Motion { x: @lens.window.x / 2, y: @lens.window.y / 2, scale })
+}
+
+pub fn press_key(event: KeyEvent) {
+  steer(gestures.key(event, @lens.window.x, @lens.window.y) else return)
+}
+
+pub fn let_go() { @is_steered = false }
+
+// This is called on each frame, with the area where the action is.
+pub fn update(window: Vec2, action: Camera2d, seconds: F32) {
+  if @is_steered {
+    @lens.window = window
+  } else if @lens.window == window {
+    @lens.glide_to(action, seconds)
+  } else {
+    @lens = Camera.framing(action, window)
+  }
+}

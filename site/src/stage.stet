@@ -1,0 +1,32 @@
+// The canvas, and what lies over it.
+import browser
+import extra/gestures
+import extra/zoomable/buttons
+import ./looking
+import ./show
+
+pub view Stage(seed: u32) {
+  var pointers = gestures.Pointers.new()
+
+  <section class="stage">
+    <canvas
+      role="img"
+      aria-label="A retirement village from above, where scooters' tyre tracks are painting dinner on the car park."
+      tabindex="0"
+      on.mount={await show.play(element, seed)}
+      on.keydown={looking.press_key(event)}
+      on.pointerdown={@pointers.press(event)}
+      on.pointermove={if @pointers.move(event) is some(motion) { looking.steer(motion) }}
+      on.pointerup={@pointers.lift(event)}
+      on.pointercancel={@pointers.cancel(event)}
+      on.wheel.prevent={looking.steer(gestures.wheel(event, always_zooms: true))}
+    ></canvas>
+    <buttons.Buttons can_zoom_in={true} can_zoom_out={true} on.zoom={looking.zoom(value)}/>
+    if looking.is_steered {
+      <button class="let-go" on.click={looking.let_go()}>"Follow the action"</button>
+    }
+    <p class="remark" role="status">
+      if show.has_gpu == false { "This page needs WebGPU." } else { {show.news.remark} }
+    </p>
+  </section>
+}
