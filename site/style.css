@@ -23,3 +23,4 @@ main > footer h1 { margin: 0; font: 600 1.25rem/1.2 var(--font-heading); }
 .tally { margin: 0; color: #e0b252; font-size: 0.72rem; letter-spacing: 0.08em; font-variant-numeric: tabular-nums; }
 .trimmings { margin: 0; color: #c9bca0; font: italic 0.85rem/1.3 var(--font-heading); }
 .let-go { position: absolute; top: 0.75rem; right: 0.75rem; background: #1c1612; }
+.toasts { --toasts-inset: 3.5rem 0.75rem auto auto; }

@@ -1,4 +1,5 @@
 // The page: the village, with today's menu and the controls below it.
+import widgets/toasts
 import ./stage { Stage }
 import ./controls { Pace }
 import ./rules/seating { rider_count }
@@ -17,6 +18,9 @@ view Page(edit seed: u32 = 0) at "/" {
         <h1>{@special.main.title}</h1>
         <p class="trimmings">{@special.trimmings()}</p>
       </hgroup>
+      <button disabled={show.news.cones == 0} on.click={controls.ask(:clear_cones)}>
+        "Clear cones"
+      </button>
       <div class="segmented" role="group" aria-label="Pace">
         for pace in Pace.all {
           <button aria-pressed={controls.pace == pace} on.click={controls.set_pace(pace)}>
@@ -28,5 +32,6 @@ view Page(edit seed: u32 = 0) at "/" {
         "Tomorrow"
       </button>
     </footer>
+    <toasts.ToastList/>
   </main>
 }

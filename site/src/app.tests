@@ -9,7 +9,7 @@ fn open_village() -> BrowserTab {
   tab.resize(820, 560)
   tab.set_frame_rate(4)
   tab.visit("/")
-  wait(750ms)
+  skip(tab, 250ms)
   tab.press_in(css("canvas"), "0")  // This holds the camera on the whole village.
   tab
 }
@@ -20,6 +20,7 @@ fn skip(tab: BrowserTab, time: Duration) {
   wait(time)
   tab.set_gpu_drawing(true)
   wait(500ms)
+  tab.set_gpu_drawing(false)
 }
 
 // Where a place is on the canvas, while that shows the whole village.
@@ -32,6 +33,13 @@ fn pixel_of(tab: BrowserTab, at: Vec2) -> (F64, F64) {
 fn point_at(tab: BrowserTab, at: Vec2) {
   (x, y) = pixel_of(tab, at)
   tab.point_at(css("canvas"), x, y)
+}
+
+fn tap(tab: BrowserTab, at: Vec2) {
+  point_at(tab, at)
+  tab.pointer_down()
+  tab.pointer_up()
+  skip(tab, 0s)
 }
 
 // Whether a place in the village looks roughly this colour.
@@ -58,11 +66,27 @@ test "dragging moves the view, until the camera is let go" {
   tab.pointer_down()
   point_at(tab, vec2(30, 56))
   tab.pointer_up()
-  wait(500ms)
+  skip(tab, 0s)
   expect shows(tab, vec2(30, 56), 0xc89c52)  // The bunker is now where the car park was.
   tab.click("Follow the action")
   skip(tab, 3s)
   expect shows(tab, vec2(30, 56), 0x3e3a39) and shows(tab, vec2(-9, 56), 0xc89c52)
+}
+
+test "a tap drops a cone, and another picks it up" {
+  set_time_limit(15m)
+  (tab, place, corner) = (open_village(), vec2(70, 40), vec2(70.75, 40.75))
+  tap(tab, place)
+  expect shows(tab, corner, 0xe04e12)
+  tap(tab, place)
+  expect shows(tab, corner, 0x3e3a39) and tab.is_disabled("Clear cones")
+
+  tap(tab, place)
+  tap(tab, place + vec2(4, 0))
+  expect tab.has_text(css(".toasts"), "Leave room for a scooter between the cones.")
+  tab.click("Clear cones")
+  skip(tab, 0s)
+  expect shows(tab, corner, 0x3e3a39)
 }
 
 test "a browser without WebGPU is told so" {

@@ -4,13 +4,14 @@ import ./ride/hand { Hand }
 import ./ride/timetable
 import ./rules/seating { rider_count }
 
-pub data Bulletin { clock: Text = "3:59", remark: Text = "", seated: Int = 0 }
+pub data Bulletin { clock: Text = "3:59", remark: Text = "", seated: Int = 0, cones: Int = 0 }
 
 pub fn bulletin(afternoon: Afternoon) -> Bulletin {
   Bulletin {
     clock: clock(afternoon.seconds()),
     remark: remark(afternoon),
     seated: afternoon.seated(),
+    cones: afternoon.cones.spots.size,
   }
 }
 

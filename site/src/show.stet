@@ -3,6 +3,8 @@ import browser
 import gpu
 import graphics
 import shading { vec2 }
+import widgets/toasts
+import ./wishes
 import ./commentary { Bulletin }
 import ./controls
 import ./camera
@@ -45,6 +47,7 @@ pub fn play(canvas: HTMLCanvasElement, seed: Int) {
 
       // A hidden tab gets no frames, so the gap is limited.
       seconds = F32(min(now - replace(edit last_frame, now), 250.0)) / 1000
+      grant_wishes(edit afternoon)
       unspent += seconds * controls.pace.speed * ticks_per_second
       while unspent >= 1 {
         afternoon.tick()
@@ -57,5 +60,11 @@ pub fn play(canvas: HTMLCanvasElement, seed: Int) {
       looking.update(size, camera.best_view(afternoon), seconds)
       scene.draw(canvas, looking.lens.area(), afternoon, unspent)
     }
+  }
+}
+
+fn grant_wishes(edit afternoon: Afternoon) {
+  for wish in controls.take_wishes() {
+    wishes.grant(wish, edit afternoon) catch refusal { toasts.show(wishes.excuse(refusal)) }
   }
 }

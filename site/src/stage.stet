@@ -1,9 +1,13 @@
 // The canvas, and what lies over it.
 import browser
+import shading { Vec2, vec2 }
 import extra/gestures
 import extra/zoomable/buttons
+import ./controls
 import ./looking
 import ./show
+
+fn tap(pixel: Vec2) { controls.ask(:toggle_cone(looking.lens.place_under(pixel))) }
 
 pub view Stage(seed: u32) {
   var pointers = gestures.Pointers.new()
@@ -14,10 +18,12 @@ pub view Stage(seed: u32) {
       aria-label="A retirement village from above, where scooters' tyre tracks are painting dinner on the car park."
       tabindex="0"
       on.mount={await show.play(element, seed)}
-      on.keydown={looking.press_key(event)}
+      on.keydown={
+        if event.key == "Enter" { tap(looking.lens.window / 2) } else { looking.press_key(event) }
+      }
       on.pointerdown={@pointers.press(event)}
       on.pointermove={if @pointers.move(event) is some(motion) { looking.steer(motion) }}
-      on.pointerup={@pointers.lift(event)}
+      on.pointerup={if @pointers.lift(event) { tap(vec2(F32(event.x), F32(event.y))) }}
       on.pointercancel={@pointers.cancel(event)}
       on.wheel.prevent={looking.steer(gestures.wheel(event, always_zooms: true))}
     ></canvas>

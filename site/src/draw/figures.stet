@@ -1,5 +1,5 @@
 // Everything that moves, which is put together afresh for each frame.
-import shading { saturate, sin, smoothstep }
+import shading { Vec2, sin, smoothstep }
 import ../ride/afternoon { Afternoon }
 import ../ride/rider { Rider }
 import ../ride/timetable
@@ -14,6 +14,7 @@ import ./shapes { Pen, Shape }
 pub fn on_the_ground(afternoon: Afternoon, share: F32) -> List<Shape> {
   var pen = Pen {}
   now = afternoon.seconds()
+  for spot in afternoon.cones.spots { add_cone(edit pen, village.to_metres(spot)) }
   for rider in afternoon.riders {
     resident = afternoon.residents[rider.id]
     if rider.errand is :seated(seat) { add_helping(edit pen, seat, afternoon.menu.main.hex) }
@@ -53,4 +54,14 @@ fn add_helping(edit pen: Pen, seat: Seat, main: u32) {
   pen.box(2.72, 0, 0.3, 0.6, main, corner: 0.14)
   pen.disc(3.02, -0.16, 0.16, 0xefd48a)
   pen.disc(3.02, 0.17, 0.16, 0x6fa52e, :petals)
+}
+
+fn add_cone(edit pen: Pen, at: Vec2) {
+  pen.move_to(at)
+  pen.box(0, 0, 2.3, 2.3, 0xe04e12, :domed, corner: 0.45)
+  pen.raise(0.6)
+  pen.disc(0, 0, 0.98, 0xff6a1a)
+  pen.disc(-0.06, -0.08, 0.7, 0xfdf8ee)
+  pen.disc(-0.12, -0.16, 0.45, 0xff6a1a)
+  pen.disc(-0.17, -0.23, 0.15, 0x7a2808, :flat)
 }
