@@ -24,3 +24,22 @@ main > footer h1 { margin: 0; font: 600 1.25rem/1.2 var(--font-heading); }
 .trimmings { margin: 0; color: #c9bca0; font: italic 0.85rem/1.3 var(--font-heading); }
 .let-go { position: absolute; top: 0.75rem; right: 0.75rem; background: #1c1612; }
 .toasts { --toasts-inset: 3.5rem 0.75rem auto auto; }
+
+.rider {
+  position: absolute; top: 0.75rem; left: 0.75rem; width: 17rem; padding: 0.75rem 0.9rem;
+  border: 1px solid #a9843a; border-radius: 0.6rem; background: #1c1612ee; font-size: 0.85rem;
+}
+.rider h2 { margin: 0 0 0.3rem; font: 600 1.15rem/1.25 var(--font-heading); }
+.rider p { margin: 0 0 0.4rem; line-height: 1.35; }
+.rider .hand { margin: 0; color: #e0b252; font-size: 0.7rem; letter-spacing: 0.1em; text-transform: uppercase; }
+.rider .doing { min-height: 2.7em; color: #e0b252; font-family: var(--font-heading); font-style: italic; }
+.rider .choices { display: grid; grid-template-columns: 1fr 1fr; gap: 0.3rem; }
+.rider .close { position: absolute; top: 0.4rem; right: 0.4rem; }
+button[aria-pressed=true] { background: #f4ead0; color: #1c1612; }
+
+@media (max-width: 640px) {
+  .rider { width: calc(100% - 1.5rem); }
+  .rider .doing { min-height: 0; }
+  .let-go { inset: auto auto 4rem 0.75rem; }
+  .remark { right: 3.5rem; font-size: 0.85rem; }
+}

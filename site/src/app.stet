@@ -1,7 +1,7 @@
 // The page: the village, with today's menu and the controls below it.
 import widgets/toasts
 import ./stage { Stage }
-import ./controls { Pace }
+import ./controls { Pace, Tool }
 import ./rules/seating { rider_count }
 import ./show
 import ./still_life/menu { Menu }
@@ -18,6 +18,13 @@ view Page(edit seed: u32 = 0) at "/" {
         <h1>{@special.main.title}</h1>
         <p class="trimmings">{@special.trimmings()}</p>
       </hgroup>
+      <div class="segmented" role="group" aria-label="What a tap does">
+        for tool in Tool.all {
+          <button aria-pressed={controls.tool == tool} on.click={controls.choose(tool)}>
+            {tool.label}
+          </button>
+        }
+      </div>
       <button disabled={show.news.cones == 0} on.click={controls.ask(:clear_cones)}>
         "Clear cones"
       </button>

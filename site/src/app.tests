@@ -45,9 +45,22 @@ fn tap(tab: BrowserTab, at: Vec2) {
 // Whether a place in the village looks roughly this colour.
 fn shows(tab: BrowserTab, at: Vec2, hex: Int) -> Bool {
   (x, y) = pixel_of(tab, at)
+  pixel_shows(tab, x, y, hex)
+}
+
+fn pixel_shows(tab: BrowserTab, x: F64, y: F64, hex: Int) -> Bool {
   seen = tab.color_at(css("canvas"), x, y)
   gaps = [Int(seen.r) - (hex >> 16), Int(seen.g) - ((hex >> 8) & 255), Int(seen.b) - (hex & 255)]
   gaps.all(gap => gap.abs() < 40)
+}
+
+// In a close-up, whether this colour is anywhere on a circle of this many metres about the middle.
+fn close_up_shows(tab: BrowserTab, radius: F64, hex: Int) -> Bool {
+  box = tab.bounding_box(css("canvas"))
+  reach = radius * box.height / 38
+  List.filled_by(42, k => F64(k) * 0.15).any(angle => {
+    pixel_shows(tab, box.width / 2 + angle.cos() * reach, box.height / 2 + angle.sin() * reach, hex)
+  })
 }
 
 test "the empty car park has beds of colour around it" {
@@ -87,6 +100,34 @@ test "a tap drops a cone, and another picks it up" {
   tab.click("Clear cones")
   skip(tab, 0s)
   expect shows(tab, corner, 0x3e3a39)
+}
+
+test "a rider can be met, followed, cheered and traced" {
+  set_time_limit(15m)
+  tab = open_village()
+  tab.click("Pick a rider")
+  skip(tab, 22s)
+  tab.click("Pause")
+  tab.click("Someone else")
+  tab.click("Ride along")
+  tab.click("Their tracks")
+  skip(tab, 4s)
+  expect tab.texts(css(".rider .hand, .rider h2")) == ["Speed demon", "Blodwen Butterworth"]
+  (paintwork, halo, heart, veil) = (0xe8352a, 0xffe27a, 0xff5c8a, 0x0a0a0c)
+  expect close_up_shows(tab, 1.9, paintwork) and close_up_shows(tab, 2.5, halo)
+  expect not close_up_shows(tab, 3.7, heart)
+
+  tab.click("Cheer!")
+  skip(tab, 0s)
+  expect close_up_shows(tab, 3.7, heart)
+
+  tab.click("Ride along")
+  skip(tab, 4s)
+  tap(tab, vec2(130, 80))
+  expect tab.texts(css(".rider h2")) != ["Blodwen Butterworth"] and shows(tab, vec2(83, 15), veil)
+  tab.click("Close")
+  skip(tab, 0s)
+  expect tab.count(css(".rider")) == 0 and shows(tab, vec2(83, 15), 0x3e3a39)
 }
 
 test "a browser without WebGPU is told so" {

@@ -1,10 +1,21 @@
 // What the page says about the afternoon.
+import ./ride/residents { Resident }
+import ./ride/rider { Rider }
+import ./still_life/study { Subject }
 import ./ride/afternoon { Afternoon }
 import ./ride/hand { Hand }
 import ./ride/timetable
 import ./rules/seating { rider_count }
 
-pub data Bulletin { clock: Text = "3:59", remark: Text = "", seated: Int = 0, cones: Int = 0 }
+pub data Profile { resident: Resident, doing: Text }
+
+pub data Bulletin {
+  clock: Text = "3:59",
+  remark: Text = "",
+  seated: Int = 0,
+  cones: Int = 0,
+  favourite: Profile? = none,
+}
 
 pub fn bulletin(afternoon: Afternoon) -> Bulletin {
   Bulletin {
@@ -12,6 +23,10 @@ pub fn bulletin(afternoon: Afternoon) -> Bulletin {
     remark: remark(afternoon),
     seated: afternoon.seated(),
     cones: afternoon.cones.spots.size,
+    favourite: afternoon.favourite.map(id => Profile {
+      resident: afternoon.residents[id],
+      doing: doing(afternoon.riders[id], afternoon),
+    }),
   }
 }
 
@@ -50,8 +65,37 @@ fn remark_on_the_race(afternoon: Afternoon) -> Text {
   }
 }
 
-// The given name of a rider who has this hand.
+// The name of a rider who has this hand.
 fn someone(afternoon: Afternoon, hand: Hand, position: Int = 0) -> Text {
   first = afternoon.residents.find_where(one => one.hand == hand) else panic("nobody has that hand")
-  afternoon.residents[first + position].name.cut(' ').0
+  afternoon.residents[first + position].name
+}
+
+fn doing(rider: Rider, afternoon: Afternoon) -> Text {
+  load = if rider.scooter.pigment() is some(held) { ", fresh from {held.source}" } else { "" }
+  match rider.errand {
+    :waiting => "Waiting in the garage, with the motor running."
+    :setting_out => "Not using the path."
+    :racing => "Doing a lap{load}."
+    :sketching => "Sketching{load}."
+    :fetching(pigment) => "Making straight for {pigment.source}."
+    :painting(subject) => "Skidding across {describe(subject)}{load}."
+    :swirling => "Looking for the second exit from a cone."
+    :chatting => "Telling {afternoon.residents[rider.id - 1].name} everything."
+    :dawdling => "Getting there."
+    :shining => "Adding the shine on the cherry."
+    :heading_in(seat) => "On the way to table {seat / seating.seats_per_table + 1}."
+    :seated(seat) => "Tucking in at table {seat / seating.seats_per_table + 1}."
+  }
+}
+
+table describe(subject: Subject) -> Str {
+  :backdrop => "the background"
+  :cloth    => "the tablecloth"
+  :crockery => "the best china"
+  :food     => "dinner"
+  :sauce    => "the sauce"
+  :mash     => "the mash"
+  :pea      => "a pea"
+  :glint    => "a highlight"
 }

@@ -1,4 +1,5 @@
 // What the viewer has asked for.
+import ./looking
 import ./wishes { Wish }
 
 pub table Pace | label: Str | speed: F32 {
@@ -8,6 +9,15 @@ pub table Pace | label: Str | speed: F32 {
   brisk        | "5×"       | 5
 }
 
+// What a tap on the village does.
+pub table Tool | label: Str {
+  cones        | "Drop cones"
+  riders       | "Pick a rider"
+}
+
+pub var tool = Tool.cones
+pub var rides_along = false
+pub var shows_tracks = false
 pub var pace = Pace.usual
 var waiting: List<Wish> = []
 
@@ -15,3 +25,15 @@ pub fn set_pace(chosen: Pace) { @pace = chosen }
 
 pub fn ask(wish: Wish) { @waiting.push(wish) }
 pub fn take_wishes() -> List<Wish> { replace(edit @waiting, []) }
+
+pub fn choose(chosen: Tool) {
+  (@tool, @rides_along, @shows_tracks) = (chosen, false, false)
+  ask(if chosen == :riders { :meet_another } else { :say_goodbye })
+}
+
+pub fn toggle_tracks() { @shows_tracks = not @shows_tracks }
+
+pub fn toggle_riding_along() {
+  @rides_along = not @rides_along
+  looking.let_go()
+}

@@ -55,10 +55,9 @@ pub fn play(canvas: HTMLCanvasElement, seed: Int) {
       }
 
       @news = commentary.bulletin(afternoon)
-      graphics.resize_to_display(canvas)
-      size = vec2(F32(max(canvas.client_width, 1)), F32(max(canvas.client_height, 1)))
-      looking.update(size, camera.best_view(afternoon), seconds)
-      scene.draw(canvas, looking.lens.area(), afternoon, unspent)
+      aim_camera(canvas, afternoon, unspent, seconds)
+      spotlight = if controls.shows_tracks { afternoon.favourite } else { none }
+      scene.draw(canvas, looking.lens.area(), afternoon, unspent, spotlight)
     }
   }
 }
@@ -66,5 +65,17 @@ pub fn play(canvas: HTMLCanvasElement, seed: Int) {
 fn grant_wishes(edit afternoon: Afternoon) {
   for wish in controls.take_wishes() {
     wishes.grant(wish, edit afternoon) catch refusal { toasts.show(wishes.excuse(refusal)) }
+  }
+}
+
+fn aim_camera(canvas: HTMLCanvasElement, afternoon: Afternoon, share: F32, seconds: F32) {
+  graphics.resize_to_display(canvas)
+  size = vec2(F32(max(canvas.client_width, 1)), F32(max(canvas.client_height, 1)))
+  if controls.rides_along and afternoon.favourite is some(id) {
+    // The camera has to be quicker than usual to keep up with a scooter.
+    rider = camera.close_up(afternoon.riders[id].scooter.pose_at(share).at)
+    looking.update(size, rider, seconds * 2 * max(controls.pace.speed, 1))
+  } else {
+    looking.update(size, camera.best_view(afternoon), seconds)
   }
 }

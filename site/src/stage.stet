@@ -3,11 +3,15 @@ import browser
 import shading { Vec2, vec2 }
 import extra/gestures
 import extra/zoomable/buttons
+import ./card { Card }
 import ./controls
 import ./looking
 import ./show
 
-fn tap(pixel: Vec2) { controls.ask(:toggle_cone(looking.lens.place_under(pixel))) }
+fn tap(pixel: Vec2) {
+  at = looking.lens.place_under(pixel)
+  controls.ask(if controls.tool == :cones { :toggle_cone(at) } else { :pick_rider(at) })
+}
 
 pub view Stage(seed: u32) {
   var pointers = gestures.Pointers.new()
@@ -31,6 +35,7 @@ pub view Stage(seed: u32) {
     if looking.is_steered {
       <button class="let-go" on.click={looking.let_go()}>"Follow the action"</button>
     }
+    if show.news.favourite is some(profile) { <Card profile={profile}/> }
     <p class="remark" role="status">
       if show.has_gpu == false { "This page needs WebGPU." } else { {show.news.remark} }
     </p>

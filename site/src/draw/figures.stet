@@ -1,5 +1,6 @@
 // Everything that moves, which is put together afresh for each frame.
 import shading { Vec2, sin, smoothstep }
+import ./flourishes
 import ../ride/afternoon { Afternoon }
 import ../ride/rider { Rider }
 import ../ride/timetable
@@ -27,7 +28,7 @@ pub fn on_the_ground(afternoon: Afternoon, share: F32) -> List<Shape> {
   pen.shapes
 }
 
-pub fn overhead(afternoon: Afternoon) -> List<Shape> {
+pub fn overhead(afternoon: Afternoon, share: F32) -> List<Shape> {
   var pen = Pen {}
   now = afternoon.seconds()
   for garage in 0..village.garage_count {
@@ -37,6 +38,12 @@ pub fn overhead(afternoon: Afternoon) -> List<Shape> {
 
   diner.add_sign(edit pen, smoothstep(-0.4, 0.4, now - timetable.sign_flips))
   diner.add_clock_hands(edit pen, timetable.minutes_past_four(now))
+  for rider in afternoon.riders {
+    pen.move_to(rider.scooter.pose_at(share).place(0.95, 0))
+    if afternoon.favourite == rider.id { flourishes.add_halo(edit pen) }
+    if rider.is_cheered(now) { flourishes.add_hearts(edit pen, now) }
+  }
+
   pen.shapes
 }
 

@@ -3,6 +3,7 @@ import browser
 import gpu
 import graphics { Frame }
 import shading { Camera2d, black, white }
+import ../rules/seating { RiderId }
 import ./tracks { Tracks }
 import ../colors
 import ../ride/afternoon { Afternoon }
@@ -32,11 +33,12 @@ pub fn Scene.draw(
   area: Camera2d,
   afternoon: Afternoon,
   share: F32,
+  spotlight: RiderId?,
 ) {
   @tracks.catch_up(afternoon)
   sun = shading.direction(3.8 + shading.sin(afternoon.seconds() * 0.35) * 0.7)
   var frame = Frame.new(canvas)
-  paint = @tracks.render(edit frame, area)
+  paint = @tracks.render(edit frame, area, spotlight)
   pixel = area.size.y / F32(frame.height)
   frame.render_to_screen(black, (edit pass) => {
     pass.camera = area
@@ -54,6 +56,6 @@ pub fn Scene.draw(
     shapes.draw(edit pass, @scenery, white, pixel)
     shapes.draw(edit pass, gpu.Buffer.of(figures.on_the_ground(afternoon, share)), white, pixel)
     shapes.draw(edit pass, @roofs, white, pixel)
-    shapes.draw(edit pass, gpu.Buffer.of(figures.overhead(afternoon)), white, pixel)
+    shapes.draw(edit pass, gpu.Buffer.of(figures.overhead(afternoon, share)), white, pixel)
   })
 }

@@ -8,7 +8,15 @@ import ../village { to_metres }
 
 // `right` points across the track, and `brake` runs from 0 to 1.
 data End { at: Vec2, right: Vec2, brake: F32 }
-pub type Strip { from: End, to: End, half_width: F32, hex: u32, tread: Vec3 }
+
+pub type Strip {
+  pub readonly rider: u32,
+  from: End,
+  to: End,
+  half_width: F32,
+  hex: u32,
+  tread: Vec3,
+}
 
 // A point of a strip. `across` runs from -1 to 1 over the tyre, `phase` is the angle of the tread's
 // wave, and the colour's alpha is the braking.
@@ -24,7 +32,7 @@ table tread_of(hand: Hand) -> Vec3 {
   :surveyor or :slowest => vec3(0, 0, 0)
 }
 
-pub fn Strip.new(mark: Mark, hand: Hand) -> Strip {
+pub fn Strip.new(mark: Mark, rider: u32, hand: Hand) -> Strip {
   (from, to) = (to_metres(mark.from), to_metres(mark.to))
   right = (to - from).normalize_or_zero().perpendicular()
 
@@ -32,6 +40,7 @@ pub fn Strip.new(mark: Mark, hand: Hand) -> Strip {
   earlier = (from - to_metres(mark.before)).normalize_or_zero().perpendicular()
   is_joined = mark.from_brake > 0 and earlier.dot(right) > 0
   Strip {
+    rider,
     from: End {
       at: from,
       right: if is_joined { earlier } else { right },
@@ -59,6 +68,11 @@ pub fn Strip.corner(self, number: Int, pixel: F32) -> Contact {
     color: from_hex(@hex).with_alpha(end.brake),
     tread: @tread,
   }
+}
+
+// Makes even the faintest smear of tar stand out from a dark background.
+pub fn Contact.gilded(self) -> Contact {
+  Contact { ..self, color: @color.rgb().mix(from_hex(0xffe27a), 0.35).with_alpha(0.9) }
 }
 
 // On average the opacity is the braking, as the easel assumes. A light skid shows the tread most.
@@ -90,7 +104,7 @@ test "a strip lies where its wheel rolled, and is as wide as the tyre" {
   var tyre = wheel.Wheel(village.to_spot(shading.vec2(30, -7)))
   _ = tyre.roll(tyre.at, 0)
   mark = tyre.roll(village.to_spot(shading.vec2(30, -5)), 50) else panic("no mark")
-  corners = List.filled_by(4, k => Strip(mark, :cruiser).corner(k, 0))
+  corners = List.filled_by(4, k => Strip(mark, 0, :cruiser).corner(k, 0))
   expect corners.map(one => (one.at.x, one.at.y))
     == [(30.5, -7), (29.5, -7), (30.5, -5), (29.5, -5)]
   expect corners[3].color == from_hex(0xd0221f).with_alpha(0.5)

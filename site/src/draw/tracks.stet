@@ -3,12 +3,15 @@
 import gpu
 import graphics { Fragment, Frame, Output, PipelineOptions, RenderPass, Texture }
 import shading { Camera2d, Rgb, Vec2, smoothstep }
+import ../rules/seating { RiderId }
 import ../ride/afternoon { Afternoon }
 import ./strip { Strip }
 
 // Strips go to the GPU in batches, and only the last batch ever has to be sent again.
 const batch_size = 2048
 const corner_order = [0, 1, 2, 2, 1, 3]
+
+const veil = shading.rgba(0.04, 0.04, 0.05, 0.78)
 
 const layering = PipelineOptions {
   blend: :alpha,
@@ -31,35 +34,49 @@ pub fn Tracks.catch_up(edit self, afternoon: Afternoon) {
   if @count == afternoon.tracks.size { return }
   @batches.truncate(@count / batch_size)
   for batch in afternoon.tracks[@batches.size * batch_size..].chunks(batch_size) {
-    strips = batch.map(track => Strip(track.mark, afternoon.residents[track.rider].hand))
+    strips =
+      batch.map(track => Strip(track.mark, u32(track.rider), afternoon.residents[track.rider].hand))
     @batches.push(gpu.Buffer.of(strips))
   }
 
   @count = afternoon.tracks.size
 }
 
-pub fn Tracks.render(self, edit frame: Frame, area: Camera2d) -> Paint {
+// With a `spotlight`, that rider's tracks are drawn again, over a veil that dims all the others.
+pub fn Tracks.render(self, edit frame: Frame, area: Camera2d, spotlight: RiderId?) -> Paint {
   pixel = area.size.y / F32(frame.height)
   layers = frame.render_to_textures(
     frame.width,
     frame.height,
     [:rgba16_float, :r8],
     (edit pass) => {
-      for batch in @batches { @draw(edit pass, batch, area, pixel) }
+      for batch in @batches { @draw(edit pass, batch, area, pixel, none) }
+      rider = spotlight else return
+      pass.fill_with_alpha(:alpha, _ => veil)
+      for batch in @batches { @draw(edit pass, batch, area, pixel, u32(rider)) }
     },
   )
 
   Paint { colors: layers[0], relief: layers[1] }
 }
 
-fn Tracks.draw(self, edit pass: RenderPass, batch: gpu.Buffer<Strip>, area: Camera2d, pixel: F32) {
+fn Tracks.draw(
+  self,
+  edit pass: RenderPass,
+  batch: gpu.Buffer<Strip>,
+  area: Camera2d,
+  pixel: F32,
+  only: u32?,
+) {
   pass.draw_indexed(
     @corners,
     1,
     layering,
     (corner, _) => {
-      contact = (try batch.items().get(corner / 4)).corner(corner % 4, pixel)
-      (area.project(contact.at), contact)
+      one = try batch.items().get(corner / 4)
+      if only is some(rider) and rider != one.rider { return none }
+      contact = one.corner(corner % 4, pixel)
+      (area.project(contact.at), if only is none { contact } else { contact.gilded() })
     },
     (_, contact, _) => Output { color: contact.paint(pixel), second: contact.relief(pixel) },
   )

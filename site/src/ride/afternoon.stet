@@ -23,6 +23,7 @@ pub type Afternoon {
   pub readonly painting: Painting,
   pub readonly tracks: List<Track> = [],
   pub cones: Cones,
+  pub favourite: RiderId? = none,
   seating: Seating = Seating(),
   dice: Dice,
   ticks: Int = 0,
@@ -42,6 +43,13 @@ pub fn Afternoon.seconds(self) -> F32 { F32(@ticks) / ticks_per_second }
 pub fn Afternoon.seated(self) -> Int { @riders.count(rider => rider.errand is :seated(_)) }
 
 pub fn Afternoon.slowest(self) -> read Rider { @riders[rider_count - 1] }
+
+// A friend shares the cheer, or one of the two would be left behind.
+pub fn Afternoon.cheer(edit self) {
+  (id, now) = (@favourite else return, @seconds())
+  @riders[id].cheer(now)
+  if @riders[id].friend() is some(friend) { @riders[friend].cheer(now) }
+}
 
 pub fn Afternoon.tick(edit self) {
   @ticks += 1
@@ -87,5 +95,5 @@ fn Afternoon.move(edit self, id: RiderId, traffic: Traffic) -> List<Mark> {
   edit rider = @riders[id]
   at = rider.scooter.pose.at
   dodge = if at.x > village.park_size.x { Vec2.zero() } else { traffic.dodge(at) }
-  rider.scooter.drive(@cones, dodge, rider.hurry())
+  rider.scooter.drive(@cones, dodge, rider.hurry(@painting.easel.now))
 }

@@ -36,6 +36,7 @@ pub type Rider {
   leaves_at: F32,
   hungry_at: F32,
   dizzy_until: F32 = 0,
+  cheered_until: F32 = 0,
 }
 
 pub fn Rider.new(id: RiderId, hand: Hand, edit dice: Dice) -> Rider {
@@ -127,9 +128,13 @@ pub fn Rider.tag_along(edit self, friends_errand: Errand, edit seating: Seating)
   }
 }
 
+pub fn Rider.cheer(edit self, now: F32) { @cheered_until = now + 5 }
+pub fn Rider.is_cheered(self, now: F32) -> Bool { now < @cheered_until }
+
 // With the shine done, the slowest rider finally finds the switch with the hare on it.
-pub fn Rider.hurry(self) -> F32 {
-  if @scooter.hand == :slowest and @errand is :heading_in(_) { 12 } else { 1 }
+pub fn Rider.hurry(self, now: F32) -> F32 {
+  if @scooter.hand == :slowest and @errand is :heading_in(_) { return 12 }
+  if @is_cheered(now) { 1.6 } else { 1 }
 }
 
 fn Rider.try_to_sketch(edit self, edit painting: Painting, edit dice: Dice) -> Bool {

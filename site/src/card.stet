@@ -1,0 +1,35 @@
+// The card that introduces the viewer's favourite rider.
+import icons { Icon }
+import ./commentary { Profile }
+import ./controls
+import ./ride/hand
+
+pub view Card(profile: Profile) {
+  resident = profile.resident
+
+  <aside class="rider" aria-label="Your rider">
+    <p class="hand">{resident.hand.title}</p>
+    <h2>{resident.name}</h2>
+    <p class="story">"{resident.story} {hand.habit(resident.hand)}"</p>
+    <p class="doing">{profile.doing}</p>
+    <div class="choices">
+      <button class="primary small" on.click={controls.ask(:cheer)}>"Cheer!"</button>
+      <button
+        class="small"
+        aria-pressed={controls.rides_along}
+        on.click={controls.toggle_riding_along()}
+      >
+        "Ride along"
+      </button>
+      <button
+        class="small"
+        aria-pressed={controls.shows_tracks}
+        on.click={controls.toggle_tracks()}
+      >
+        "Their tracks"
+      </button>
+      <button class="small" on.click={controls.ask(:meet_another)}>"Someone else"</button>
+    </div>
+    <button class="close icon small ghost" aria-label="Close" on.click={controls.choose(:cones)}><Icon name={icons.x}/></button>
+  </aside>
+}
