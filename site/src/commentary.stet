@@ -79,7 +79,7 @@ fn doing(rider: Rider, afternoon: Afternoon) -> Text {
     :racing => "Doing a lap{load}."
     :sketching => "Sketching{load}."
     :fetching(pigment) => "Making straight for {pigment.source}."
-    :painting(subject) => "Skidding across {describe(subject)}{load}."
+    :painting(subject, _) => "Skidding across {describe(subject)}{load}."
     :swirling => "Looking for the second exit from a cone."
     :chatting => "Telling {afternoon.residents[rider.id - 1].name} everything."
     :dawdling => "Getting there."

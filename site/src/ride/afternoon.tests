@@ -161,3 +161,18 @@ fn move_a_cone(edit afternoon: Afternoon, edit dice: Dice) {
   victim = if dice.chance(0.3) { places[239] } else { dice.pick(places) }
   afternoon.cones.place(to_spot(victim + dice.within(3))) catch _ {}
 }
+
+test "a rider who clips another bed on the way to a stroke gives it up" {
+  set_time_limit(120s)
+  var afternoon = Afternoon(0)
+  while afternoon.seconds() < 180 {
+    before = afternoon.tracks.size
+    afternoon.tick()
+    for track in afternoon.tracks[before..] {
+      rider = afternoon.riders[track.rider]
+      if rider.scooter.wheels.size == 1 and rider.errand is :painting(_, planned) {
+        expect track.mark.pigment == planned
+      }
+    }
+  }
+}

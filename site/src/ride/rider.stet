@@ -21,7 +21,7 @@ pub type Errand =
   | racing
   | sketching
   | fetching(Pigment)
-  | painting(Subject)
+  | painting(Subject, Pigment)
   | swirling
   | chatting
   | dawdling
@@ -60,7 +60,12 @@ fn garage_of(id: RiderId, hand: Hand) -> Int {
   }
 }
 
-// Chooses what to do next, at the end of a route. `is_alone` says that all the others are seated.
+// A stroke is given up if the tyre runs dry, or picks up another colour on the way to it.
+pub fn Rider.has_finished(self) -> Bool {
+  @scooter.has_arrived() or (@errand is :painting(_, pigment) and @scooter.pigment() != pigment)
+}
+
+// Chooses what to do next. `is_alone` says that all the others are seated.
 pub fn Rider.decide(
   edit self,
   is_alone: Bool,
@@ -91,7 +96,7 @@ pub fn Rider.decide(
 pub fn Rider.notice(edit self, cones: Cones, edit painting: Painting, edit dice: Dice) {
   now = painting.easel.now
   if now < @dizzy_until or now >= @hungry_at or @scooter.hand == :slowest { return }
-  if @errand is not :racing | :sketching | :fetching(_) | :painting(_) { return }
+  if @errand is not :racing | :sketching | :fetching(_) | :painting(_, _) { return }
   @begin(:swirling, detour.swirl(@scooter, cones, edit painting.easel, edit dice) else return)
   @dizzy_until = now + 25
 }
@@ -157,7 +162,7 @@ fn Rider.try_to_paint(edit self, edit painting: Painting, edit dice: Dice) -> Bo
   if held is some(pigment)
       and painting.choose_stroke(hand, pigment, at, edit dice) is some(stroke) {
     subject = painting.easel.study.subject_at(stroke.path[1])
-    @begin(:painting(subject), routes.skid_along(stroke.path, stroke.brake))
+    @begin(:painting(subject, pigment), routes.skid_along(stroke.path, stroke.brake))
     return true
   }
 
