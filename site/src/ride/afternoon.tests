@@ -169,8 +169,7 @@ test "a rider who clips another bed on the way to a stroke gives it up" {
     before = afternoon.tracks.size
     afternoon.tick()
     for track in afternoon.tracks[before..] {
-      rider = afternoon.riders[track.rider]
-      if rider.scooter.wheels.size == 1 and rider.errand is :painting(_, planned) {
+      if afternoon.riders[track.rider].errand is :painting(_, planned) {
         expect track.mark.pigment == planned
       }
     }

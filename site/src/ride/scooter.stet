@@ -35,9 +35,14 @@ pub fn Scooter.new(hand: Hand, pose: Pose) -> Scooter {
 
 pub fn Scooter.follow(edit self, route: [Waypoint]) { @route = route.reversed() }
 pub fn Scooter.has_arrived(self) -> Bool { @route.is_empty() }
-pub fn Scooter.pigment(self) -> Pigment? { @wheels[0].pigment }
 pub fn Scooter.brake(self) -> Brake { @wheels[0].brake }
 pub fn Scooter.stride(self) -> F32 { (@pose.at - @last_pose.at).length() }
+
+// Returns none if two wheels carry different colours, as they do after clipping a bed.
+pub fn Scooter.pigment(self) -> Pigment? {
+  first = @wheels[0].pigment
+  if @wheels.all(other => other.pigment == first) { first } else { none }
+}
 
 // Where to draw the scooter, this share of the way through its last stride.
 pub fn Scooter.pose_at(self, share: F32) -> Pose {
