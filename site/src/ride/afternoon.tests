@@ -70,7 +70,7 @@ test "friends skid side by side, and mostly on the tablecloth" {
   set_time_limit(120s)
   var afternoon = Afternoon(0), skids = 0, on_cloth = 0
   run_until(edit afternoon, 90)
-  for _ in 0..300 {
+  while afternoon.seconds() < 130 {
     afternoon.tick()
     for id in 1..52 by 2 {
       (first, second) = (afternoon.riders[id - 1].scooter, afternoon.riders[id].scooter)
@@ -81,7 +81,7 @@ test "friends skid side by side, and mostly on the tablecloth" {
     }
   }
 
-  expect skids > 1000 and on_cloth > skids * 6 / 10
+  expect skids > 3000 and on_cloth > skids * 6 / 10
 }
 
 test "the last mark is the slowest rider's shine on the cherry, once all the others are seated" {
