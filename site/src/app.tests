@@ -48,6 +48,12 @@ fn shows(tab: BrowserTab, at: Vec2, hex: Int) -> Bool {
   pixel_shows(tab, x, y, hex)
 }
 
+// The same for most of a small patch, since a scooter may be over any one pixel.
+fn is_painted(tab: BrowserTab, at: Vec2, hex: Int) -> Bool {
+  patch = List.filled_by(9, k => at + vec2(F32(k % 3 - 1) * 2.5, F32(k / 3 - 1)))
+  patch.count(place => shows(tab, place, hex)) >= 5
+}
+
 fn pixel_shows(tab: BrowserTab, x: F64, y: F64, hex: Int) -> Bool {
   seen = tab.color_at(css("canvas"), x, y)
   gaps = [Int(seen.r) - (hex >> 16), Int(seen.g) - ((hex >> 8) & 255), Int(seen.b) - (hex & 255)]
@@ -75,6 +81,7 @@ test "the empty car park has beds of colour around it" {
 test "dragging moves the view, until the camera is let go" {
   set_time_limit(15m)
   tab = open_village()
+  tab.click("Pause")
   point_at(tab, vec2(-9, 56))
   tab.pointer_down()
   point_at(tab, vec2(30, 56))
@@ -114,7 +121,7 @@ test "a rider can be met, followed, cheered and traced" {
   skip(tab, 4s)
   expect tab.texts(css(".rider .hand, .rider h2")) == ["Speed demon", "Blodwen Butterworth"]
   (paintwork, halo, heart, veil) = (0xe8352a, 0xffe27a, 0xff5c8a, 0x0a0a0c)
-  expect close_up_shows(tab, 1.9, paintwork) and close_up_shows(tab, 2.5, halo)
+  expect close_up_shows(tab, 0.95, paintwork) and close_up_shows(tab, 2.5, halo)
   expect not close_up_shows(tab, 3.7, heart)
 
   tab.click("Cheer!")
@@ -147,11 +154,28 @@ test "at four o'clock the sign flips" {
 test "the tracks show the meatloaf, and do again after the GPU is lost" {
   set_time_limit(15m)
   tab = open_village()
-  skip(tab, 60s)
-  expect shows(tab, vec2(70, 34), 0xb02418) and shows(tab, vec2(84, 49), 0xefdca6)
+  tab.click("5×")
+  skip(tab, 24s)
+  tab.click("Pause")
+  expect is_painted(tab, vec2(61, 38), 0xb02418) and is_painted(tab, vec2(86, 50), 0xefdca6)
   tab.lose_gpu()
   skip(tab, 8s)
-  expect shows(tab, vec2(70, 34), 0xb02418) and shows(tab, vec2(84, 49), 0xefdca6)
+  expect is_painted(tab, vec2(61, 38), 0xb02418) and is_painted(tab, vec2(86, 50), 0xefdca6)
+}
+
+test "by dusk everybody is eating, and the cherry shines" {
+  set_time_limit(15m)
+  tab = open_village()
+  tab.click("5×")
+  skip(tab, 36s)
+  (shine, cheek, bunker) = (vec2(17.75, 12.25), vec2(19.5, 13.5), vec2(-11, 56))
+  expect shows(tab, shine, 0xcc2020) and shows(tab, cheek, 0xb01c1c)
+
+  skip(tab, 16s)
+  expect shows(tab, shine, 0xfbf6e9)
+  expect not shows(tab, bunker, 0xc89c52)
+  expect tab.has_text(css(".tally"), "· 240 of 240 seated")
+  expect tab.is_visible("Everybody has a table. Dinner is served.")
 }
 
 test "the address chooses the menu, and tomorrow has another" {

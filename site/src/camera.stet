@@ -8,8 +8,9 @@ import ./rules/seating { rider_count }
 pub data Camera { middle: Vec2, scale: F32, window: Vec2 }
 
 pub const whole_village = Camera2d { top_left: vec2(-26, -26), size: vec2(218, 142) }
-const park_and_beds = Camera2d { top_left: vec2(-14, -13), size: vec2(166, 116) }
-const park_and_diner = Camera2d { top_left: vec2(-6, -24), size: vec2(199, 126) }
+const park_only = Camera2d { top_left: vec2(-4, -14), size: vec2(152, 118) }
+const park_and_beds = Camera2d { top_left: vec2(-15, -14), size: vec2(208, 122) }
+const park_and_diner = Camera2d { top_left: vec2(-7, -23), size: vec2(201, 128) }
 const closest_scale: F32 = 60
 
 // The closest view that shows all of an area.
@@ -40,15 +41,16 @@ pub fn Camera.drag(edit self, from: Vec2, to: Vec2, zoom: F32) {
 
 pub fn close_up(at: Vec2) -> Camera2d { Camera2d { top_left: at - 19, size: vec2(38, 38) } }
 
-// Where to look, if the viewer hasn't chosen.
-pub fn best_view(afternoon: Afternoon) -> Camera2d {
+// Where to look, if the viewer hasn't chosen. A tall window has no room for the diner.
+pub fn best_view(afternoon: Afternoon, window: Vec2) -> Camera2d {
   (last, cherry) = (afternoon.slowest().scooter.pose.at, afternoon.painting.easel.study.cherry)
   if afternoon.seated() >= rider_count - 4 and (last - cherry).length() < 25 {
     return close_up(cherry)
   }
 
-  if afternoon.seated() > 0 { return park_and_diner }
-  if afternoon.seconds() > timetable.last_away { park_and_beds } else { whole_village }
+  if afternoon.seconds() < timetable.last_away { return whole_village }
+  if window.x < window.y * 1.3 { return park_only }
+  if afternoon.seated() > 0 { park_and_diner } else { park_and_beds }
 }
 
 test "a view is centred, and isn't stretched" {

@@ -30,6 +30,8 @@ pub view Card(profile: Profile) {
       </button>
       <button class="small" on.click={controls.ask(:meet_another)}>"Someone else"</button>
     </div>
-    <button class="close icon small ghost" aria-label="Close" on.click={controls.choose(:cones)}><Icon name={icons.x}/></button>
+    <button class="close icon small ghost" aria-label="Close" on.click={controls.choose(:cones)}>
+      <Icon name={icons.x}/>
+    </button>
   </aside>
 }

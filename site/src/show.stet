@@ -73,9 +73,9 @@ fn aim_camera(canvas: HTMLCanvasElement, afternoon: Afternoon, share: F32, secon
   size = vec2(F32(max(canvas.client_width, 1)), F32(max(canvas.client_height, 1)))
   if controls.rides_along and afternoon.favourite is some(id) {
     // The camera has to be quicker than usual to keep up with a scooter.
-    rider = camera.close_up(afternoon.riders[id].scooter.pose_at(share).at)
+    rider = camera.close_up(afternoon.riders[id].scooter.middle_at(share))
     looking.update(size, rider, seconds * 2 * max(controls.pace.speed, 1))
   } else {
-    looking.update(size, camera.best_view(afternoon), seconds)
+    looking.update(size, camera.best_view(afternoon, size), seconds)
   }
 }

@@ -14,6 +14,10 @@ pub const tarmac_hex: u32 = 0x3e3a39
 // A lane this wide runs between the car park and the beds.
 pub const lane_width: F32 = 6
 
+// The tables stand in four columns and ten rows.
+const first_table = vec2(157, 10)
+const table_spacing: F32 = 9.2
+
 // There are two garages behind each bed.
 pub const garage_count = Pigment.all.size * 2
 
@@ -48,7 +52,12 @@ pub fn garage_pose(garage: Int) -> Pose {
 // Tables with neighbouring numbers are far apart, which keeps the aisles from jamming.
 pub fn table_place(number: Int) -> Vec2 {
   position = (number * 17 + 33) % seating.table_count
-  vec2(157 + F32(position % 4) * 9.2, 10 + F32(position / 4) * 9.2)
+  first_table + vec2(F32(position % 4), F32(position / 4)) * table_spacing
+}
+
+pub fn nearest_table(at: Vec2) -> Vec2 {
+  position = ((at - first_table) / table_spacing).map(shading.round)
+  first_table + position.max(vec2(0, 0)).min(vec2(3, 9)) * table_spacing
 }
 
 // Riders dine without getting off, so a seat is a place to park, facing the table.

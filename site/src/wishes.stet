@@ -37,7 +37,7 @@ pub fn grant(wish: Wish, edit afternoon: Afternoon) {
 }
 
 fn nearest_rider(afternoon: Afternoon, at: Vec2) -> RiderId? {
-  afternoon.riders.min_by(rider => (rider.scooter.pose.place(1, 0) - at).length())?.id
+  afternoon.riders.min_by(rider => (rider.scooter.middle_at(1) - at).length())?.id
 }
 
 // The first rider who has the next hand after the favourite's. These are the ones that the
@@ -61,7 +61,7 @@ test "a rider who's picked is cheered, and hurries" {
   var cheered = Afternoon(0)
   for _ in 0..300 { cheered.tick() }
   var ignored = copy cheered
-  grant(:pick_rider(cheered.slowest().scooter.pose.place(1, 0)), edit cheered)
+  grant(:pick_rider(cheered.slowest().scooter.middle_at(1)), edit cheered)
   for _ in 0..90 {
     cheered.tick()
     ignored.tick()

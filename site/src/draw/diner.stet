@@ -26,7 +26,7 @@ table bulbs(letter: u8) -> Str {
 pub fn add_terrace(edit pen: Pen) {
   pen.move_to(vec2(170.8, 50))
   pen.box(0, 0, 42, 106, 0x8f7b66, :rough, corner: 1.5)
-  pen.box(0, 0, 40.4, 104.4, 0x9f8468, :tiled, corner: 1)
+  pen.box(0, 0, 40.4, 104.4, 0x8c7158, :tiled, corner: 1)
   for number in 0..table_count {
     pen.move_to(village.table_place(number))
     pen.disc(0, 0, 1.95, 0xc5382f)
@@ -39,6 +39,13 @@ pub fn add_terrace(edit pen: Pen) {
     pen.disc(0, 0, 2.5, 0x476e31, :leafy)
     pen.raise(0.5)
   }
+}
+
+pub fn add_candle(edit pen: Pen, table: Int, now: F32) {
+  pen.move_to(village.table_place(table))
+  flicker = shading.noise(vec2(now * 5, F32(table) * 3))
+  pen.disc(0, 0, 2.5, 0xffb060, :glow, opacity: 0.2 + flicker * 0.1)
+  pen.disc(0, 0, 0.2 + flicker * 0.08, 0xfff6c8, :lamp)
 }
 
 pub fn add_roof(edit pen: Pen) {

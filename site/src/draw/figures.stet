@@ -1,36 +1,44 @@
-// Everything that moves, which is put together afresh for each frame.
-import shading { Vec2, sin, smoothstep }
-import ./flourishes
+// Everything that moves, which is put together afresh for each frame. In each function, `share` is
+// how far the frame is through the latest tick.
+import shading { Vec2, modulo, sin, smoothstep, vec2 }
 import ../ride/afternoon { Afternoon }
 import ../ride/rider { Rider }
+import ../ride/scooter { ticks_per_second }
 import ../ride/timetable
-import ../rules/seating { Seat }
+import ../rules/ground { pigment_at }
+import ../rules/seating { Seat, seats_per_table }
 import ../village
 import ./diner
+import ./flourishes
 import ./homes
 import ./riders
 import ./shapes { Pen, Shape }
 
-// `share` is how far the frame is between the last tick but one and the last.
 pub fn on_the_ground(afternoon: Afternoon, share: F32) -> List<Shape> {
   var pen = Pen {}
-  now = afternoon.seconds()
-  for spot in afternoon.cones.spots { add_cone(edit pen, village.to_metres(spot)) }
+  now = afternoon.seconds() + share / ticks_per_second
+  for rider in afternoon.riders {
+    if rider.errand is :seated(seat) { add_helping(edit pen, seat, afternoon.menu.main.hex) }
+  }
+
   for rider in afternoon.riders {
     resident = afternoon.residents[rider.id]
-    if rider.errand is :seated(seat) { add_helping(edit pen, seat, afternoon.menu.main.hex) }
     pen.pose = rider.scooter.pose_at(share)
     riders.add_scooter(edit pen, rider.scooter, resident)
     if resident.hand == :demon { riders.add_scarf(edit pen, rider.scooter.stride(), now) }
     riders.add_resident(edit pen, resident, glance(rider, now))
+    if pigment_at(rider.scooter.wheels[0].at) is some(bed) {
+      flourishes.add_spray(edit pen, bed.hex, now)
+    }
   }
 
+  for spot in afternoon.cones.spots { add_cone(edit pen, village.to_metres(spot)) }
   pen.shapes
 }
 
 pub fn overhead(afternoon: Afternoon, share: F32) -> List<Shape> {
   var pen = Pen {}
-  now = afternoon.seconds()
+  now = afternoon.seconds() + share / ticks_per_second
   for garage in 0..village.garage_count {
     delay = shading.random(garage) * 0.5
     homes.add_door(edit pen, garage, smoothstep(0, 0.7, now - timetable.garages_open - delay))
@@ -39,12 +47,33 @@ pub fn overhead(afternoon: Afternoon, share: F32) -> List<Shape> {
   diner.add_sign(edit pen, smoothstep(-0.4, 0.4, now - timetable.sign_flips))
   diner.add_clock_hands(edit pen, timetable.minutes_past_four(now))
   for rider in afternoon.riders {
-    pen.move_to(rider.scooter.pose_at(share).place(0.95, 0))
+    pen.move_to(rider.scooter.middle_at(share))
     if afternoon.favourite == rider.id { flourishes.add_halo(edit pen) }
-    if rider.is_cheered(now) { flourishes.add_hearts(edit pen, now) }
+    add_flourishes(edit pen, rider, now)
+  }
+
+  if afternoon.slowest().booked_at is some(finished) {
+    pen.move_to(afternoon.painting.easel.study.cherry - vec2(1.25, 1.25))
+    flourishes.add_twinkle(edit pen, modulo(now - finished, 7))
   }
 
   pen.shapes
+}
+
+fn add_flourishes(edit pen: Pen, rider: Rider, now: F32) {
+  if rider.is_cheered(now) { flourishes.add_hearts(edit pen, now) }
+  if rider.errand == :waiting { return }
+  if rider.scooter.hand == :slowest { flourishes.add_balloon(edit pen, now) }
+
+  is_talkative = rider.scooter.hand == :friend or (rider.errand is :seated(_) and rider.id % 5 == 0)
+  if is_talkative and modulo(now + F32(rider.id) * 1.5, 13) < 1.5 {
+    flourishes.add_chatter(edit pen, now)
+  }
+
+  // Whoever has a table's first seat lights its candle.
+  if rider.errand is :seated(seat) and seat % seats_per_table == 0 {
+    diner.add_candle(edit pen, seat / seats_per_table, now)
+  }
 }
 
 // Friends look at each other and never at the road, and diners talk to both neighbours.

@@ -2,7 +2,8 @@
 import browser
 import gpu
 import graphics { Frame }
-import shading { Camera2d, black, white }
+import shading { Camera2d, black, direction, sin }
+import ./daylight
 import ../rules/seating { RiderId }
 import ./tracks { Tracks }
 import ../colors
@@ -36,7 +37,8 @@ pub fn Scene.draw(
   spotlight: RiderId?,
 ) {
   @tracks.catch_up(afternoon)
-  sun = shading.direction(3.8 + shading.sin(afternoon.seconds() * 0.35) * 0.7)
+  sun = direction(3.8 + sin(afternoon.seconds() * 0.35) * 0.7)
+  sky = daylight.sky(afternoon.seconds())
   var frame = Frame.new(canvas)
   paint = @tracks.render(edit frame, area, spotlight)
   pixel = area.size.y / F32(frame.height)
@@ -44,18 +46,14 @@ pub fn Scene.draw(
     pass.camera = area
     pass.fill(fragment => {
       at = fragment.position_2d()
-      colors.to_light(
-        paint.over(
-          tarmac.color_at(at, pixel),
-          fragment.uv,
-          sun * max(pixel * 0.6, 0.035) / area.size,
-        )
-      )
+      sunward = sun * max(pixel * 0.6, 0.035) / area.size
+      colors.to_light(paint.over(tarmac.color_at(at, pixel), fragment.uv, sunward))
+        * daylight.falling_on(at, sky)
     })
 
-    shapes.draw(edit pass, @scenery, white, pixel)
-    shapes.draw(edit pass, gpu.Buffer.of(figures.on_the_ground(afternoon, share)), white, pixel)
-    shapes.draw(edit pass, @roofs, white, pixel)
-    shapes.draw(edit pass, gpu.Buffer.of(figures.overhead(afternoon, share)), white, pixel)
+    shapes.draw(edit pass, @scenery, sky, pixel)
+    shapes.draw(edit pass, gpu.Buffer.of(figures.on_the_ground(afternoon, share)), sky, pixel)
+    shapes.draw(edit pass, @roofs, sky, pixel)
+    shapes.draw(edit pass, gpu.Buffer.of(figures.overhead(afternoon, share)), sky, pixel)
   })
 }

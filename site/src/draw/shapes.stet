@@ -2,6 +2,7 @@
 // one shader draws it all and it stays sharp at any zoom.
 import gpu
 import graphics { RenderPass }
+import ./daylight
 import shading {
   Quad, Rgb, Rgba, Vec2, abs, cos, floor, fract, noise, rgb, saturate, smoothstep, vec2,
 }
@@ -87,12 +88,12 @@ pub fn Pen.raise(edit self, height: F32) {
 }
 
 // `pixel` is the size of one in metres.
-pub fn draw(edit pass: RenderPass, shapes: gpu.Buffer<Shape>, daylight: Rgb, pixel: F32) {
+pub fn draw(edit pass: RenderPass, shapes: gpu.Buffer<Shape>, sky: Rgb, pixel: F32) {
   pass.draw_quads(
     shapes,
     :premultiplied,
     shape => shape.quad(pixel),
-    (fragment, shape) => shape.color_at(fragment.position_2d(), daylight, pixel),
+    (fragment, shape) => shape.color_at(fragment.position_2d(), sky, pixel),
   )
 }
 
@@ -104,7 +105,7 @@ fn Shape.quad(self, pixel: F32) -> Quad {
   }
 }
 
-fn Shape.color_at(self, at: Vec2, daylight: Rgb, pixel: F32) -> Rgba {
+fn Shape.color_at(self, at: Vec2, sky: Rgb, pixel: F32) -> Rgba {
   depth = @depth_at(at)
   color = colors.to_light(colors.from_hex(@hex) * @shade_at(at, depth))
   if @finish == :glow {
@@ -117,7 +118,12 @@ fn Shape.color_at(self, at: Vec2, daylight: Rgb, pixel: F32) -> Rgba {
     saturate(depth / pixel + 0.5)
   }
 
-  lit = if @finish == :lamp { color } else { (color + @glint_at(at)) * daylight }
+  lit = if @finish == :lamp {
+    color
+  } else {
+    (color + @glint_at(at)) * daylight.falling_on(at, sky)
+  }
+
   lit.opaque() * (cover * @opacity)
 }
 

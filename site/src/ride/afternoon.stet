@@ -71,7 +71,7 @@ pub fn Afternoon.tick(edit self) {
 
 fn Afternoon.decide(edit self, id: RiderId, is_one_left: Bool) {
   if @riders[id].is_tagging_along() {
-    @riders[id].tag_along(@riders[id - 1].errand, edit @seating)
+    @riders[id].tag_along(@seconds(), @riders[id - 1].errand, edit @seating)
   } else if @riders[id].has_finished() {
     @riders[id].decide(is_one_left, edit @painting, edit @seating, edit @dice)
   } else {

@@ -33,7 +33,7 @@ table liking(hand: Hand, subject: Subject) -> Int {
   :parker              | _                  => 0
   :dabber or :surveyor | :pea               => 1
   _                    | :pea               => 0
-  :dabber              | :glint             => 16
+  :dabber              | :glint             => 30
   :surveyor            | :glint             => 4
   _                    | :glint             => 0
   :dancer              | :mash              => 12

@@ -1,5 +1,5 @@
 // What one rider does with the afternoon.
-import shading { Vec2 }
+import shading { Vec2, mix }
 import ./detour
 import ../rules/cones { Cones }
 import ./cherry
@@ -32,6 +32,7 @@ pub type Errand =
 pub type Rider {
   pub readonly id: RiderId,
   pub readonly errand: Errand = :waiting,
+  pub readonly booked_at: F32? = none,
   pub scooter: Scooter,
   leaves_at: F32,
   hungry_at: F32,
@@ -42,11 +43,14 @@ pub type Rider {
 pub fn Rider.new(id: RiderId, hand: Hand, edit dice: Dice) -> Rider {
   door = village.garage_pose(garage_of(id, hand))
   latest = if hand is :surveyor | :slowest { timetable.first_away + 4 } else { timetable.last_away }
+
+  // The brake tappers stay out longest, so that nobody drives over their highlights.
+  patience = if hand == :dabber { dice.between(0.85, 1) } else { dice.between(0, 0.7) }
   Rider {
     id,
     scooter: Scooter(hand, Pose { ..door, at: door.place(-3.6, 0) }),
     leaves_at: dice.between(timetable.first_away, latest),
-    hungry_at: dice.between(timetable.first_hungry, timetable.last_hungry),
+    hungry_at: mix(timetable.first_hungry, timetable.last_hungry, patience),
   }
 }
 
@@ -78,8 +82,9 @@ pub fn Rider.decide(
     :waiting if now >= @leaves_at => @begin(:setting_out, routes.out_of(@scooter.pose, edit dice))
     :waiting | :seated(_) => return
     :heading_in(seat) => @errand = :seated(seat)
-    _ if @scooter.hand == :slowest => @dawdle(painting.easel.study.cherry, is_alone, edit seating)
-    _ if now >= @hungry_at => @head_in(seating.book(@id))
+    _ if @scooter.hand == :slowest =>
+      @dawdle(now, painting.easel.study.cherry, is_alone, edit seating)
+    _ if now >= @hungry_at => @head_in(now, edit seating)
     else => {
       if @try_to_sketch(edit painting, edit dice) or @try_to_paint(edit painting, edit dice) {
         return
@@ -101,9 +106,9 @@ pub fn Rider.notice(edit self, cones: Cones, edit painting: Painting, edit dice:
   @dizzy_until = now + 25
 }
 
-fn Rider.dawdle(edit self, at_cherry: Vec2, is_alone: Bool, edit seating: Seating) {
+fn Rider.dawdle(edit self, now: F32, at_cherry: Vec2, is_alone: Bool, edit seating: Seating) {
   match @errand {
-    :shining => @head_in(seating.book(@id))
+    :shining => @head_in(now, edit seating)
     _ if @scooter.pigment() != cherry.white =>
       @begin(:fetching(cherry.white), cherry.to_the_fence())
     :dawdling => if is_alone { @begin(:shining, cherry.shine(at_cherry)) }
@@ -125,10 +130,10 @@ pub fn Rider.is_tagging_along(self) -> Bool {
   @friend() == @id - 1 and @errand is :waiting | :chatting
 }
 
-pub fn Rider.tag_along(edit self, friends_errand: Errand, edit seating: Seating) {
+pub fn Rider.tag_along(edit self, now: F32, friends_errand: Errand, edit seating: Seating) {
   match friends_errand {
     :waiting => return
-    :heading_in(_) => @head_in(seating.book(@id))
+    :heading_in(_) => @head_in(now, edit seating)
     else => @errand = :chatting
   }
 }
@@ -180,4 +185,8 @@ fn Rider.begin(edit self, errand: Errand, route: [Waypoint]) {
   @scooter.follow(route)
 }
 
-fn Rider.head_in(edit self, seat: Seat) { @begin(:heading_in(seat), routes.to_seat(seat)) }
+fn Rider.head_in(edit self, now: F32, edit seating: Seating) {
+  seat = seating.book(@id)
+  @booked_at = now
+  @begin(:heading_in(seat), routes.to_seat(seat))
+}

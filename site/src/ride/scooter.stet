@@ -50,6 +50,8 @@ pub fn Scooter.pose_at(self, share: F32) -> Pose {
   Pose { at: @last_pose.at.mix(@pose.at, share), facing }
 }
 
+pub fn Scooter.middle_at(self, share: F32) -> Vec2 { @pose_at(share).place(0.95, 0) }
+
 // Drives for one tick. `dodge` leans the steering, and `hurry` multiplies the speed.
 pub fn Scooter.drive(
   edit self,
