@@ -22,8 +22,11 @@ main > footer hgroup { flex: 1 1 20rem; display: block; }
 main > footer h1 { margin: 0; font: 600 1.25rem/1.2 var(--font-heading); }
 .tally { margin: 0; color: #e0b252; font-size: 0.72rem; letter-spacing: 0.08em; font-variant-numeric: tabular-nums; }
 .trimmings { margin: 0; color: #c9bca0; font: italic 0.85rem/1.3 var(--font-heading); }
-.let-go { position: absolute; top: 0.75rem; right: 0.75rem; background: #1c1612; }
-.toasts { --toasts-inset: 3.5rem 0.75rem auto auto; }
+
+.view-controls { position: absolute; inset: auto 0 0; display: grid; justify-items: start; gap: 0.4rem; padding: 0.5rem; pointer-events: none; }
+.view-controls > * { pointer-events: auto; }
+.rewind { display: flex; align-items: center; gap: 0.5rem; width: 14rem; padding: 0.4rem 0.75rem; border-radius: 0.5rem; background: #1c1612; }
+.toasts { --toasts-inset: 0.75rem 0.75rem auto auto; }
 
 .rider {
   position: absolute; top: 0.75rem; left: 0.75rem; width: 17rem; padding: 0.75rem 0.9rem;
@@ -37,9 +40,14 @@ main > footer h1 { margin: 0; font: 600 1.25rem/1.2 var(--font-heading); }
 .rider .close { position: absolute; top: 0.4rem; right: 0.4rem; }
 button[aria-pressed=true] { background: #f4ead0; color: #1c1612; }
 
+@media (max-width: 1200px) {
+  .view-controls { bottom: 3.3rem; }
+  .remark { font-size: 0.85rem; }
+}
+
 @media (max-width: 640px) {
-  .rider { width: calc(100% - 1.5rem); }
+  .rider { inset: 0.4rem 0.4rem auto; width: auto; padding: 0.5rem; font-size: 0.78rem; }
   .rider .doing { min-height: 0; }
-  .let-go { inset: auto auto 4rem 0.75rem; }
-  .remark { right: 3.5rem; font-size: 0.85rem; }
+  .rider .choices { grid-template-columns: repeat(4, auto); }
+  .rider .choices button { padding-inline: 0.3rem; font-size: 0.78rem; }
 }

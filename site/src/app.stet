@@ -35,7 +35,7 @@ view Page(edit seed: u32 = 0) at "/" {
           </button>
         }
       </div>
-      <button class.primary={show.news.seated == rider_count} on.click={@seed = @seed +% 1}>
+      <button class.primary={show.news.is_served()} on.click={@seed = @seed +% 1}>
         "Tomorrow"
       </button>
     </footer>

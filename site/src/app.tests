@@ -176,6 +176,14 @@ test "by dusk everybody is eating, and the cherry shines" {
   expect not shows(tab, bunker, 0xc89c52)
   expect tab.has_text(css(".tally"), "· 240 of 240 seated")
   expect tab.is_visible("Everybody has a table. Dinner is served.")
+  expect is_painted(tab, vec2(126, 24), 0x80101f)  // This is the claret.
+
+  tab.type("Rewind", "0")
+  skip(tab, 0s)
+  expect is_painted(tab, vec2(126, 24), 0x3e3a39)
+  tab.click("Tomorrow")
+  skip(tab, 500ms)
+  expect tab.texts(css(".tally")) == ["3:59 pm · 0 of 240 seated"] and shows(tab, bunker, 0xc89c52)
 }
 
 test "the address chooses the menu, and tomorrow has another" {

@@ -11,7 +11,7 @@ pub const whole_village = Camera2d { top_left: vec2(-26, -26), size: vec2(218, 1
 const park_only = Camera2d { top_left: vec2(-4, -14), size: vec2(152, 118) }
 const park_and_beds = Camera2d { top_left: vec2(-15, -14), size: vec2(208, 122) }
 const park_and_diner = Camera2d { top_left: vec2(-7, -23), size: vec2(201, 128) }
-const closest_scale: F32 = 60
+pub const closest_scale: F32 = 60
 
 // The closest view that shows all of an area.
 pub fn Camera.framing(area: Camera2d, window: Vec2) -> Camera {

@@ -30,6 +30,8 @@ pub fn bulletin(afternoon: Afternoon) -> Bulletin {
   }
 }
 
+pub fn Bulletin.is_served(self) -> Bool { @seated == rider_count }
+
 fn clock(seconds: F32) -> Text {
   minutes = (timetable.minutes_past_four(seconds) + 180).to_int_clamped()
   "{minutes / 60 % 12 + 1}:{(minutes % 60).zero_pad(2)}"
@@ -51,8 +53,9 @@ fn remark(afternoon: Afternoon) -> Text {
 fn remark_on_the_race(afternoon: Afternoon) -> Text {
   match afternoon.seconds().to_int_clamped() {
     0..=1 => "It's one minute to four, and not a curtain is still."
-    2..=11 => "Four o'clock! The diner flips its sign, and nobody uses the path."
-    12..=29 => "{someone(afternoon, :surveyor)} and the other sticklers keep strictly to the line."
+    2..=8 => "Four o'clock! The diner flips its sign, and nobody uses the path."
+    9..=17 => "Tap the car park to drop a cone, or pick a rider to cheer."
+    18..=29 => "{someone(afternoon, :surveyor)} and the other sticklers keep strictly to the line."
     30..=47 =>
       "{someone(afternoon, :demon)} has been told about the speed limit. That looks like gravy."
     48..=65 => "{someone(afternoon, :parker)} is circling for a space. Are those peas?"

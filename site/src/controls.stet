@@ -1,4 +1,5 @@
 // What the viewer has asked for.
+import ./draw/tracks { Percent }
 import ./looking
 import ./wishes { Wish }
 
@@ -19,6 +20,7 @@ pub var tool = Tool.cones
 pub var rides_along = false
 pub var shows_tracks = false
 pub var pace = Pace.usual
+pub var percent_shown: Percent = 100
 var waiting: List<Wish> = []
 
 pub fn set_pace(chosen: Pace) { @pace = chosen }
@@ -35,5 +37,14 @@ pub fn toggle_tracks() { @shows_tracks = not @shows_tracks }
 
 pub fn toggle_riding_along() {
   @rides_along = not @rides_along
+  looking.let_go()
+}
+
+pub fn rewind_to(percent: Percent) { @percent_shown = percent }
+
+// Nothing that was chosen yesterday carries over to a new day.
+pub fn start_afresh() {
+  (@pace, @percent_shown, @waiting) = (:usual, 100, [])
+  choose(:cones)
   looking.let_go()
 }

@@ -1,4 +1,5 @@
 // Runs the afternoon, and draws it on each frame.
+import ./draw/tracks
 import browser
 import gpu
 import graphics
@@ -33,6 +34,7 @@ task find_gpu {
 }
 
 pub fn play(canvas: HTMLCanvasElement, seed: Int) {
+  controls.start_afresh()
   var afternoon = Afternoon(seed), unspent: F32 = 0
   loop {
     var last_frame = await Window.next_frame()
@@ -56,8 +58,7 @@ pub fn play(canvas: HTMLCanvasElement, seed: Int) {
 
       @news = commentary.bulletin(afternoon)
       aim_camera(canvas, afternoon, unspent, seconds)
-      spotlight = if controls.shows_tracks { afternoon.favourite } else { none }
-      scene.draw(canvas, looking.lens.area(), afternoon, unspent, spotlight)
+      scene.draw(canvas, looking.lens.area(), afternoon, unspent, chosen_tracks(afternoon))
     }
   }
 }
@@ -78,4 +79,9 @@ fn aim_camera(canvas: HTMLCanvasElement, afternoon: Afternoon, share: F32, secon
   } else {
     looking.update(size, camera.best_view(afternoon, size), seconds)
   }
+}
+
+fn chosen_tracks(afternoon: Afternoon) -> tracks.Choice {
+  spotlight = if controls.shows_tracks { afternoon.favourite } else { none }
+  tracks.Choice { percent: controls.percent_shown, spotlight }
 }

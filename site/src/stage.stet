@@ -1,4 +1,5 @@
 // The canvas, and what lies over it.
+import ./camera { closest_scale }
 import browser
 import shading { Vec2, vec2 }
 import extra/gestures
@@ -31,13 +32,23 @@ pub view Stage(seed: u32) {
       on.pointercancel={@pointers.cancel(event)}
       on.wheel.prevent={looking.steer(gestures.wheel(event, always_zooms: true))}
     ></canvas>
-    <buttons.Buttons can_zoom_in={true} can_zoom_out={true} on.zoom={looking.zoom(value)}/>
-    if looking.is_steered {
-      <button class="let-go" on.click={looking.let_go()}>"Follow the action"</button>
-    }
+    <ViewControls/>
     if show.news.favourite is some(profile) { <Card profile={profile}/> }
     <p class="remark" role="status">
       if show.has_gpu == false { "This page needs WebGPU." } else { {show.news.remark} }
     </p>
   </section>
+}
+
+view ViewControls() {
+  <div class="view-controls">
+    if show.news.is_served() {
+      <label class="rewind">
+        "Rewind"
+        <input type="range" min="0" max="100" value={controls.percent_shown} on.input={controls.rewind_to(value)}/>
+      </label>
+    }
+    if looking.is_steered { <button on.click={looking.let_go()}>"Follow the action"</button> }
+    <buttons.Buttons can_zoom_in={looking.lens.scale < closest_scale} can_zoom_out={true} on.zoom={looking.zoom(value)}/>
+  </div>
 }

@@ -4,7 +4,6 @@ import gpu
 import graphics { Frame }
 import shading { Camera2d, black, direction, sin }
 import ./daylight
-import ../rules/seating { RiderId }
 import ./tracks { Tracks }
 import ../colors
 import ../ride/afternoon { Afternoon }
@@ -34,13 +33,13 @@ pub fn Scene.draw(
   area: Camera2d,
   afternoon: Afternoon,
   share: F32,
-  spotlight: RiderId?,
+  choice: tracks.Choice,
 ) {
   @tracks.catch_up(afternoon)
   sun = direction(3.8 + sin(afternoon.seconds() * 0.35) * 0.7)
   sky = daylight.sky(afternoon.seconds())
   var frame = Frame.new(canvas)
-  paint = @tracks.render(edit frame, area, spotlight)
+  paint = @tracks.render(edit frame, area, choice)
   pixel = area.size.y / F32(frame.height)
   frame.render_to_screen(black, (edit pass) => {
     pass.camera = area

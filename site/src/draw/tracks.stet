@@ -22,6 +22,12 @@ const layering = PipelineOptions {
 
 pub type Tracks { batches: List<gpu.Buffer<Strip>> = [], count: Size = 0, corners: gpu.Buffer<u32> }
 
+pub type Percent = Int where 0 <= it <= 100
+
+// Only the earliest `percent` of the tracks are shown. With a `spotlight`, that rider's are drawn
+// again, over a veil that dims all the others.
+pub data Choice { percent: Percent, spotlight: RiderId? }
+
 // One frame's pictures of the paint's colour and of its thickness.
 pub type Paint { colors: Texture, relief: Texture }
 
@@ -42,18 +48,18 @@ pub fn Tracks.catch_up(edit self, afternoon: Afternoon) {
   @count = afternoon.tracks.size
 }
 
-// With a `spotlight`, that rider's tracks are drawn again, over a veil that dims all the others.
-pub fn Tracks.render(self, edit frame: Frame, area: Camera2d, spotlight: RiderId?) -> Paint {
+pub fn Tracks.render(self, edit frame: Frame, area: Camera2d, choice: Choice) -> Paint {
+  shown = @batches[..(@batches.size * choice.percent).ceil_div(100)]
   pixel = area.size.y / F32(frame.height)
   layers = frame.render_to_textures(
     frame.width,
     frame.height,
     [:rgba16_float, :r8],
     (edit pass) => {
-      for batch in @batches { @draw(edit pass, batch, area, pixel, none) }
-      rider = spotlight else return
+      for batch in shown { @draw(edit pass, batch, area, pixel, none) }
+      rider = choice.spotlight else return
       pass.fill_with_alpha(:alpha, _ => veil)
-      for batch in @batches { @draw(edit pass, batch, area, pixel, u32(rider)) }
+      for batch in shown { @draw(edit pass, batch, area, pixel, u32(rider)) }
     },
   )
 
