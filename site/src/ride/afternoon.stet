@@ -55,10 +55,9 @@ pub fn Afternoon.tick(edit self) {
   @ticks += 1
   @painting.easel.now = @seconds()
 
-  // Riders give cones as much room as each other, and don't try to paint underneath them.
-  obstacles = @cones.spots.map(village.to_metres)
-  @painting.easel.reserve(obstacles, 1, reach: 1.3)
-  traffic = Traffic(@riders.map(rider => rider.scooter.pose.at) + obstacles)
+  // Nobody tries to paint underneath a cone.
+  @painting.easel.reserve(@cones.spots.map(village.to_metres), 1, reach: 1.3)
+  traffic = @traffic()
   is_one_left = @seated() == rider_count - 1
   for id in 0..rider_count {
     @decide(id, is_one_left)
@@ -67,6 +66,16 @@ pub fn Afternoon.tick(edit self) {
       @tracks.push(Track { mark, rider: id })
     }
   }
+}
+
+// The second of two friends is left out. If the first dodged them, the pair would veer for ever.
+fn Afternoon.traffic(self) -> Traffic {
+  var places = @cones.spots.map(village.to_metres)
+  for rider in @riders {
+    if rider.errand != :chatting { places.push(rider.scooter.pose.at) }
+  }
+
+  Traffic(places)
 }
 
 fn Afternoon.decide(edit self, id: RiderId, is_one_left: Bool) {
@@ -84,15 +93,15 @@ fn Afternoon.move(edit self, id: RiderId, traffic: Traffic) -> List<Mark> {
     (first, second) = (@riders[id - 1].scooter, @riders[id].scooter)
     brake: Brake = if first.pigment() == second.pigment() { first.brake() } else { 0 }
     pose = first.pose
-    return @riders[id].scooter.keep_abreast(
-      Pose { ..pose, at: pose.place(0, abreast) },
-      brake,
-      @cones,
-    )
+    return @riders[id].scooter.keep_to(Pose { ..pose, at: pose.place(0, abreast) }, brake, @cones)
+  }
+
+  edit rider = @riders[id]
+  if rider.errand is :seated(seat) {
+    return rider.scooter.keep_to(village.seat_pose(seat), 0, @cones)
   }
 
   // Between the tables there's no room to dodge.
-  edit rider = @riders[id]
   at = rider.scooter.pose.at
   dodge = if at.x > village.park_size.x { Vec2.zero() } else { traffic.dodge(at) }
   rider.scooter.drive(@cones, dodge, rider.hurry(@painting.easel.now))

@@ -24,6 +24,21 @@ test "everybody ends up parked at a seat of their own" {
   var afternoon = Afternoon(1)
   run_until(edit afternoon, 270)
   expect_everybody_parked(afternoon)
+  for rider in afternoon.riders {
+    expect rider.errand is :seated(seat)
+      and rider.scooter.pose.facing.dot(village.seat_pose(seat).facing) > 0.99
+  }
+}
+
+test "nobody strays among the bungalows" {
+  set_time_limit(120s)
+  var afternoon = Afternoon(2)
+  run_until(edit afternoon, 20)
+  grounds = ground.Plot { left: -16, top: -16, width: 208, height: 122 }
+  while afternoon.seconds() < 200 {
+    afternoon.tick()
+    for rider in afternoon.riders { expect grounds.has(to_spot(rider.scooter.pose.at)) }
+  }
 }
 
 // The share of a subject whose paint is close to the study's colour.

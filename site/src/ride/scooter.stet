@@ -87,8 +87,8 @@ fn Scooter.skip_blocked_waypoints(edit self, cones: Cones) {
   }
 }
 
-// Moves toward a place beside a friend, and copies their braking once it's there.
-pub fn Scooter.keep_abreast(edit self, place: Pose, brake: Brake, cones: Cones) -> List<Mark> {
+// Keeps to a place beside a friend or at a table, and only brakes once it's there.
+pub fn Scooter.keep_to(edit self, place: Pose, brake: Brake, cones: Cones) -> List<Mark> {
   @last_pose = @pose
   gap = place.at - @pose.at
   is_there = gap.length() < sliding_distance
