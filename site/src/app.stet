@@ -1,9 +1,9 @@
 // The page: the village, with today's menu and the controls below it.
 import widgets/toasts
-import ./stage { Stage }
 import ./controls { Pace, Tool }
 import ./rules/seating { rider_count }
 import ./show
+import ./stage { Stage }
 import ./still_life/menu { Menu }
 
 view Page(edit seed: u32 = 0) at "/" {

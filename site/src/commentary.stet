@@ -1,11 +1,11 @@
 // What the page says about the afternoon.
-import ./ride/residents { Resident }
-import ./ride/rider { Rider }
-import ./still_life/study { Subject }
 import ./ride/afternoon { Afternoon }
 import ./ride/hand { Hand }
+import ./ride/residents { Resident }
+import ./ride/rider { Rider }
 import ./ride/timetable
 import ./rules/seating { rider_count }
+import ./still_life/study { Subject }
 
 pub data Profile { resident: Resident, doing: Text }
 

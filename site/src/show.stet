@@ -1,18 +1,18 @@
 // Runs the afternoon, and draws it on each frame.
-import ./draw/tracks
 import browser
 import gpu
 import graphics
 import shading { vec2 }
 import widgets/toasts
-import ./wishes
+import ./camera
 import ./commentary { Bulletin }
 import ./controls
-import ./camera
-import ./looking
 import ./draw/scene { Scene }
+import ./draw/tracks
+import ./looking
 import ./ride/afternoon { Afternoon }
 import ./ride/scooter { ticks_per_second }
+import ./wishes
 
 // This is none while the page is looking for a GPU.
 pub var has_gpu: Bool? = none

@@ -1,9 +1,9 @@
 // The canvas, and what lies over it.
-import ./camera { closest_scale }
 import browser
 import shading { Vec2, vec2 }
 import extra/gestures
 import extra/zoomable/buttons
+import ./camera { closest_scale }
 import ./card { Card }
 import ./controls
 import ./looking
@@ -45,10 +45,22 @@ view ViewControls() {
     if show.news.is_served() {
       <label class="rewind">
         "Rewind"
-        <input type="range" min="0" max="100" value={controls.percent_shown} on.input={controls.rewind_to(value)}/>
+        <input
+          type="range"
+          min="0"
+          max="100"
+          value={controls.percent_shown}
+          on.input={controls.rewind_to(value)}
+        />
       </label>
     }
-    if looking.is_steered { <button on.click={looking.let_go()}>"Follow the action"</button> }
-    <buttons.Buttons can_zoom_in={looking.lens.scale < closest_scale} can_zoom_out={true} on.zoom={looking.zoom(value)}/>
+    if looking.is_steered {
+      <button on.click={looking.let_go()}>"Follow the action"</button>
+    }
+    <buttons.Buttons
+      can_zoom_in={looking.lens.scale < closest_scale}
+      can_zoom_out={true}
+      on.zoom={looking.zoom(value)}
+    />
   </div>
 }

@@ -1,8 +1,8 @@
 // The things that a viewer can do to an afternoon.
 import shading { Vec2 }
-import ./rules/seating { RiderId, rider_count }
 import ./ride/afternoon { Afternoon }
 import ./rules/cones { Cones, Refusal }
+import ./rules/seating { RiderId, rider_count }
 import ./village { to_spot }
 
 pub type Wish =

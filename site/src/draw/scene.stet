@@ -3,16 +3,16 @@ import browser
 import gpu
 import graphics { Frame }
 import shading { Camera2d, black, direction, sin }
-import ./daylight
-import ./tracks { Tracks }
 import ../colors
 import ../ride/afternoon { Afternoon }
+import ./daylight
 import ./diner
 import ./figures
 import ./gardens
 import ./homes
 import ./shapes { Pen, Shape }
 import ./tarmac
+import ./tracks { Tracks }
 
 // What's kept on the GPU from one frame to the next.
 pub type Scene { scenery: gpu.Buffer<Shape>, roofs: gpu.Buffer<Shape>, tracks: Tracks }

@@ -2,12 +2,10 @@
 // one shader draws it all and it stays sharp at any zoom.
 import gpu
 import graphics { RenderPass }
-import ./daylight
-import shading {
-  Quad, Rgb, Rgba, Vec2, abs, cos, floor, fract, noise, rgb, saturate, smoothstep, vec2,
-}
+import shading { Quad, Rgb, Rgba, Vec2, abs, cos, floor, fract, noise, saturate, smoothstep, vec2 }
 import ../colors
 import ../village { Pose }
+import ./daylight
 
 // A `lamp` and its `glow` give their own light, and the other finishes take the daylight.
 pub type Finish =

@@ -1,10 +1,10 @@
 // The paint on the ground. Every frame draws it afresh from the wheels' marks and nothing else, so
 // it stays sharp at any zoom.
 import gpu
-import graphics { Fragment, Frame, Output, PipelineOptions, RenderPass, Texture }
+import graphics { Frame, Output, PipelineOptions, RenderPass, Texture }
 import shading { Camera2d, Rgb, Vec2, smoothstep }
-import ../rules/seating { RiderId }
 import ../ride/afternoon { Afternoon }
+import ../rules/seating { RiderId }
 import ./strip { Strip }
 
 // Strips go to the GPU in batches, and only the last batch ever has to be sent again.

@@ -1,13 +1,13 @@
 // One afternoon in the village, from the sign's flip to the last seat.
 import shading { Vec2 }
-import ./hand { abreast }
 import ../dice { Dice }
 import ../rules/cones { Cones }
 import ../rules/seating { RiderId, Seating, rider_count }
+import ../rules/wheel { Brake, Mark }
 import ../still_life/menu { Menu }
 import ../village { Pose, to_spot }
+import ./hand { abreast }
 import ./painting { Painting }
-import ../rules/wheel { Brake, Mark }
 import ./residents { Resident }
 import ./rider { Rider }
 import ./scooter { ticks_per_second }

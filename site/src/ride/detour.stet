@@ -1,9 +1,9 @@
 // Riders treat a cone as a roundabout, and skid round it, which leaves a swirl. They have the
 // manners to keep off the brakes wherever their colour would look wrong, so dinner keeps its shape.
 import shading { Vec2, direction, mix }
-import ../rules/wheel { Brake }
 import ../dice { Dice }
 import ../rules/cones { Cones }
+import ../rules/wheel { Brake }
 import ../still_life/study { cell_at }
 import ../village { to_metres }
 import ./easel { Easel }

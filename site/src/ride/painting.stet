@@ -1,12 +1,12 @@
 // Chooses each rider's next colour and next stroke, by trying a few and keeping the best.
 import shading { Vec2, noise, vec2 }
-import ./sketch { Sketch }
 import ../dice { Dice }
 import ../rules/ground { Pigment }
 import ../still_life/study { Study, Subject, cell_at, cell_count }
 import ../village
 import ./easel { Easel, Stroke }
 import ./hand { Hand }
+import ./sketch { Sketch }
 import ./strokes
 import ./timetable
 

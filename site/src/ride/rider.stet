@@ -1,18 +1,18 @@
 // What one rider does with the afternoon.
 import shading { Vec2, mix }
-import ./detour
-import ../rules/cones { Cones }
-import ./cherry
-import ./sketch { chalks }
 import ../dice { Dice }
+import ../rules/cones { Cones }
 import ../rules/ground { Pigment }
-import ../still_life/study { Subject }
-import ./painting { Painting }
 import ../rules/seating { RiderId, Seat, Seating }
+import ../still_life/study { Subject }
 import ../village { Pose, garage_count }
+import ./cherry
+import ./detour
 import ./hand { Hand }
+import ./painting { Painting }
 import ./routes
 import ./scooter { Scooter, Waypoint }
+import ./sketch { chalks }
 import ./timetable
 
 pub type Errand =

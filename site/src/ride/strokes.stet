@@ -1,6 +1,6 @@
 // The paths that come naturally to each hand.
 import math { tau }
-import shading { Vec2, clamp, direction, sin, vec2 }
+import shading { Vec2, clamp, direction, sin }
 import ../dice { Dice }
 import ../still_life/sides { pea_radius }
 import ../still_life/study { Study, cell_at }

@@ -1,15 +1,15 @@
 // Today's special, which a seed chooses, and its portrait.
 import shading { Vec2, vec2 }
 import ../dice { Dice }
-import ./drinks
 import ./bangers
 import ./chicken
+import ./drinks
 import ./meatloaf
-import ./trout
 import ./puddings
 import ./setting { Cloth, Plate }
 import ./sides
 import ./study { Study }
+import ./trout
 
 pub table Main | title: Str                          | hex: u32 {
   meatloaf     | "Dot's Sunday Meatloaf"             | 0x94401f
