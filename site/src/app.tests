@@ -1,5 +1,6 @@
 import shading { Vec2, vec2 }
 import test_tabs { BrowserTab, css, open_blank_tab, open_tab, wait }
+import ./village
 
 with test_tabs
 
@@ -74,8 +75,9 @@ test "the empty car park has beds of colour around it" {
   tab = open_village()
   expect shows(tab, vec2(70, 36), 0x3e3a39)
   expect shows(tab, vec2(51, -9), 0x8ab83a) and shows(tab, vec2(-9, 56), 0xc89c52)
-  expect shows(tab, vec2(181.5, -1), 0x8c1f24)  // The sign is red side up.
-  expect shows(tab, vec2(157, 10), 0xd05448)    // This is the first table.
+  expect shows(tab, vec2(181.5, -1), 0x8c1f24)    // The sign is red side up.
+  expect shows(tab, vec2(10.5, -15.4), 0x4c6a34)  // No garage door is out over the lawn yet.
+  expect shows(tab, vec2(157, 10), 0xd05448)      // This is the first table.
 }
 
 test "dragging moves the view, until the camera is let go" {
@@ -141,7 +143,7 @@ test "a browser without WebGPU is told so" {
   expect open_tab("/").is_visible("This page needs WebGPU.")
 }
 
-test "at four o'clock the sign flips" {
+test "at four o'clock the sign flips, the garages open, and the sketch begins" {
   set_time_limit(15m)
   tab = open_village()
   expect tab.texts(css(".tally")) == ["3:59 pm · 0 of 240 seated"]
@@ -149,6 +151,12 @@ test "at four o'clock the sign flips" {
   expect tab.texts(css(".tally")) == ["4:00 pm · 0 of 240 seated"]
   expect tab.has_text(css(".remark"), "Four o'clock!")
   expect shows(tab, vec2(181.5, -1), 0x1d7a45)
+  skip(tab, 500ms)
+  expect shows(tab, vec2(10.5, -15.4), 0x8fd0c0)  // This is the first garage's door.
+
+  // The top of the sundae is outlined in pink.
+  skip(tab, 30s)
+  expect List.filled_by(12, k => vec2(19, 9.5 + F32(k) * 0.15)).any(at => shows(tab, at, 0xb07c76))
 }
 
 test "the tracks show the meatloaf, and do again after the GPU is lost" {
@@ -173,10 +181,22 @@ test "by dusk everybody is eating, and the cherry shines" {
 
   skip(tab, 16s)
   expect shows(tab, shine, 0xfbf6e9)
+  expect not shows(tab, vec2(158, 10), 0xd05448)  // A plate covers the tablecloth.
   expect not shows(tab, bunker, 0xc89c52)
   expect tab.has_text(css(".tally"), "· 240 of 240 seated")
   expect tab.is_visible("Everybody has a table. Dinner is served.")
   expect is_painted(tab, vec2(126, 24), 0x80101f)  // This is the claret.
+
+  // The last seat is the slowest rider's, and the shine is the only part of the cherry that's
+  // theirs.
+  tab.click("Pause")
+  tab.click("Pick a rider")
+  tap(tab, village.seat_pose(239).place(0.95, 0))
+  tab.click("Their tracks")
+  skip(tab, 0s)
+  expect tab.texts(css(".hand, .doing")) == ["The slowest", "Tucking in at table 40."]
+  expect shows(tab, shine, 0xe8dab0) and shows(tab, cheek, 0x301010)
+  tab.click("Close")
 
   tab.type("Rewind", "0")
   skip(tab, 0s)

@@ -81,6 +81,27 @@ test "the sticklers draw dinner in chalk before anybody colours it" {
   expect drawn.all(track => afternoon.residents[track.rider].hand == :surveyor)
 }
 
+// The hand whose riders each put the most paint on a subject.
+fn keenest_on(afternoon: Afternoon, subject: Subject) -> hand.Hand? {
+  var areas = List.filled(hand.Hand.all.size, F32(0))
+  for track in afternoon.tracks {
+    (from, to) = (village.to_metres(track.mark.from), village.to_metres(track.mark.to))
+    whose = afternoon.residents[track.rider].hand
+    if afternoon.painting.easel.study.subject_at(to) == subject {
+      areas[Int(whose)] += (to - from).length() * whose.tyre_width / F32(whose.count)
+    }
+  }
+
+  hand.Hand.all.max_by(one => areas[Int(one)])
+}
+
+test "speed demons lay the gravy, and space hunters do the peas" {
+  set_time_limit(120s)
+  var afternoon = Afternoon(0)
+  run_until(edit afternoon, 200)
+  expect keenest_on(afternoon, :sauce) == :demon and keenest_on(afternoon, :pea) == :parker
+}
+
 test "friends skid side by side, and mostly on the tablecloth" {
   set_time_limit(120s)
   var afternoon = Afternoon(0), skids = 0, on_cloth = 0

@@ -45,6 +45,10 @@ pub fn Plot.has(self, spot: Spot) -> Bool {
 
 // Whether two spots are less than this many millimetres apart.
 pub fn Spot.is_within(self, distance: u16, other: Spot) -> Bool {
+  spec across = @x - other.x
+  spec down = @y - other.y
+  claim result == (across * across + down * down < distance * distance)
+
   (x, y) = ((Int(@x) - other.x).abs(), (Int(@y) - other.y).abs())
   x < distance and y < distance and x * x + y * y < Int(distance) * distance
 }
