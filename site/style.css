@@ -25,7 +25,7 @@ main > footer h1 { margin: 0; font: 600 1.25rem/1.2 var(--font-heading); }
 
 .view-controls { position: absolute; inset: auto 0 0; display: grid; justify-items: start; gap: 0.4rem; padding: 0.5rem; pointer-events: none; }
 .view-controls > * { pointer-events: auto; }
-.rewind { display: flex; align-items: center; gap: 0.5rem; width: 14rem; padding: 0.4rem 0.75rem; border-radius: 0.5rem; background: #1c1612; }
+.rewind { display: flex; align-items: center; gap: 0.5rem; padding: 0.4rem 0.75rem; border-radius: 0.5rem; background: #1c1612; }
 .toasts { --toasts-inset: 0.75rem 0.75rem auto auto; }
 
 .rider {

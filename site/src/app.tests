@@ -181,7 +181,6 @@ test "by dusk everybody is eating, and the cherry shines" {
 
   skip(tab, 16s)
   expect shows(tab, shine, 0xfbf6e9)
-  expect not shows(tab, vec2(158, 10), 0xd05448)  // A plate covers the tablecloth.
   expect not shows(tab, bunker, 0xc89c52)
   expect tab.has_text(css(".tally"), "· 240 of 240 seated")
   expect tab.is_visible("Everybody has a table. Dinner is served.")
@@ -201,6 +200,12 @@ test "by dusk everybody is eating, and the cherry shines" {
   tab.type("Rewind", "0")
   skip(tab, 0s)
   expect is_painted(tab, vec2(126, 24), 0x3e3a39)
+
+  tab.click("Pick a rider")
+  skip(tab, 0s)
+  tab.click("Ride along")
+  skip(tab, 4s)
+  expect close_up_shows(tab, 2.1, 0xffe8c0)  // A diner has a plate, in the candlelight.
   tab.click("Tomorrow")
   skip(tab, 500ms)
   expect tab.texts(css(".tally")) == ["3:59 pm · 0 of 240 seated"] and shows(tab, bunker, 0xc89c52)

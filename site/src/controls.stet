@@ -46,5 +46,5 @@ pub fn rewind_to(percent: Percent) { @percent_shown = percent }
 pub fn start_afresh() {
   (@pace, @percent_shown, @waiting) = (:usual, 100, [])
   choose(:cones)
-  looking.let_go()
+  looking.start_afresh()
 }

@@ -22,6 +22,10 @@ pub fn press_key(event: KeyEvent) {
 
 pub fn let_go() { @is_steered = false }
 
+pub fn start_afresh() {
+  (@lens, @is_steered) = (Camera.framing(whole_village, @lens.window), false)
+}
+
 // This is called on each frame, with the area where the action is.
 pub fn update(window: Vec2, action: Camera2d, seconds: F32) {
   if @is_steered {
