@@ -6,6 +6,9 @@ pub const supply = 12
 // Cones stand at least this many millimetres apart, so there's always a way between two.
 pub const spacing = 6000
 
+// A tap picks up a cone that's less than this many millimetres away.
+pub const reach = 3000
+
 pub type Refusal = off_the_car_park | too_near_the_cherry | too_near_a_cone | none_left
 
 pub type Cones { pub readonly spots: List<Spot> = [], pub readonly cherry: Spot }
@@ -33,10 +36,18 @@ pub fn Cones.place(edit self, spot: Spot) {
 
 // Picks up the cone that stands near this spot, and returns whether there was one.
 pub fn Cones.lift(edit self, near: Spot) -> Bool {
+  claim result == (old @spots).any(spot => spot.is_within(reach, near))
+  claim @spots == (old @spots).filter(spot => not spot.is_within(reach, near))
   claim @spots.size == old @spots.size - (if result { 1 } else { 0 })
   claim @cherry == old @cherry
 
-  found = @spots.find_where(spot => spot.is_within(spacing / 2, near)) else return false
+  found = @spots.find_where(spot => spot.is_within(reach, near)) else return false
+
+  // Cones stand too far apart for one tap to reach two.
+  prove every k, spot in @spots { k == found or not spot.is_within(reach, near) } by {
+    ground.distances_add_up(spot, reach, near, reach, @spots[found])
+  }
+
   _ = @spots.remove(found)
   true
 }
@@ -51,6 +62,17 @@ test "cones are refused where they'd block the way, and can be picked up again" 
   expect not cones.lift(Spot { x: 50_000, y: 54_000 })
   expect cones.lift(Spot { x: 51_000, y: 51_000 })
   expect cones.spots == [Spot { x: 56_000, y: 50_000 }]
+}
+
+test "a tap between two cones picks up the nearer, and one that's exactly halfway picks up neither" {
+  (left, right) = (Spot { x: 50_000, y: 50_000 }, Spot { x: 56_000, y: 50_000 })
+  for x in [i32(52_999), 53_000, 53_001] {
+    var cones = Cones(Spot { x: 100_000, y: 20_000 })
+    cones.place(left)
+    cones.place(right)
+    expect cones.lift(Spot { x, y: 50_000 }) == (x != 53_000)
+    expect cones.spots.has(left) == (x >= 53_000) and cones.spots.has(right) == (x <= 53_000)
+  }
 }
 
 test "there are a dozen cones" {

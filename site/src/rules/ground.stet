@@ -53,6 +53,34 @@ pub fn Spot.is_within(self, distance: u16, other: Spot) -> Bool {
   x < distance and y < distance and x * x + y * y < Int(distance) * distance
 }
 
+// The triangle inequality, for two spots that are each near a third.
+pub proof fn distances_add_up(a: Spot, first: u16, middle: Spot, second: u16, b: Spot) {
+  require first + second <= 65_535
+  claim if a.is_within(first, middle) and b.is_within(second, middle) {
+    a.is_within(first + second, b) and b.is_within(first + second, a)
+  }
+
+  if a.is_within(first, middle) and b.is_within(second, middle) {
+    lengths_add_up(a.x - middle.x, a.y - middle.y, first, middle.x - b.x, middle.y - b.y, second)
+  }
+}
+
+proof fn lengths_add_up(x: Int, y: Int, first: Int, u: Int, v: Int, second: Int) {
+  require first >= 0, x * x + y * y < first * first
+  require second >= 0, u * u + v * v < second * second
+  claim (x + u) * (x + u) + (y + v) * (y + v) < (first + second) * (first + second)
+
+  (dot, cross) = (x * u + y * v, x * v - y * u)
+  prove dot * dot + cross * cross == (x * x + y * y) * (u * u + v * v)
+  prove (x * x + y * y) * (u * u + v * v) <= (first * first) * (second * second)
+  squares_keep_order(dot, first * second)
+}
+
+proof fn squares_keep_order(small: Int, large: Int) {
+  require large >= 0, small * small <= large * large
+  claim small <= large
+}
+
 // The colour that a wheel picks up here, if any.
 pub fn pigment_at(spot: Spot) -> Pigment? {
   claim every pigment: Pigment { (result == pigment) == pigment.bed().has(spot) }
