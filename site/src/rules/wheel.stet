@@ -22,6 +22,7 @@ pub type Mark {
   pub readonly to_brake: Brake,
   pub readonly pigment: Pigment,
 }
+  claim @from != @to and @from.is_within(longest_stride, @to)
 
 pub type Wheel {
   pub readonly at: Spot,
@@ -33,7 +34,7 @@ pub type Wheel {
   claim (@pigment is none) == (@load == 0)
 
 pub fn Wheel.new(at: Spot) -> Wheel {
-  claim result.at == at and result.pigment is none
+  claim result.at == at and result.before == at and result.brake == 0 and result.pigment is none
 
   Wheel { at, before: at }
 }
@@ -44,9 +45,14 @@ pub fn Wheel.roll(edit self, to: Spot, brake: Brake) -> Mark? {
 
   spec skids = to != old @at and (brake > 0 or old @brake > 0)
   claim @at == to and @brake == brake
+  claim @before == (if to == old @at { old @before } else { old @at })
   claim (result is not none) == (skids and old @load > 0)
   claim if result is some(mark) {
     mark.from == old @at and mark.to == to and old @pigment == mark.pigment
+  }
+
+  claim if result is some(mark) {
+    mark.before == old @before and mark.from_brake == old @brake and mark.to_brake == brake
   }
 
   claim if pigment_at(to) is some(found) {
@@ -66,6 +72,8 @@ pub fn Wheel.roll(edit self, to: Spot, brake: Brake) -> Mark? {
 }
 
 fn Wheel.mark_to(self, to: Spot, brake: Brake) -> Mark? {
+  proved require @at.is_within(longest_stride, to)
+
   if to == @at or (brake == 0 and @brake == 0) { return none }
   pigment = try @pigment
   Mark { before: @before, from: @at, to, from_brake: @brake, to_brake: brake, pigment }
@@ -90,4 +98,15 @@ fn forges_a_mark(start: Spot, journey: [(Spot, Brake)]) -> Bool {
   }
 
   false
+}
+
+// Takes any two strides in a row, and says whether their marks fail to join up, in place, in
+// direction or in how solid they are.
+fn leaves_a_seam(start: Wheel, first: (Spot, Brake), second: (Spot, Brake)) -> Bool {
+  claim not result
+
+  var wheel = copy start
+  earlier = wheel.roll(first.0, first.1) else return false
+  later = wheel.roll(second.0, second.1) else return false
+  (later.before, later.from, later.from_brake) != (earlier.from, earlier.to, earlier.to_brake)
 }

@@ -21,6 +21,16 @@ test "a loaded wheel keeps its colour until it brakes" {
   expect (mark.pigment, mark.from_brake, mark.to_brake) == (:geranium, 0, 60)
 }
 
+test "a skid joins up across a standstill, and fades out when the brake is let go" {
+  var wheel = red_wheel()
+  _ = wheel.roll(below_geraniums(2), 60)
+  expect wheel.roll(below_geraniums(2), 40) is none
+  mark = wheel.roll(below_geraniums(3), 0) else panic("no mark")
+  expect (mark.before, mark.from) == (below_geraniums(1), below_geraniums(2))
+  expect (mark.from_brake, mark.to_brake) == (40, 0)
+  expect wheel.roll(below_geraniums(4), 0) is none
+}
+
 test "a tread runs dry" {
   var wheel = red_wheel(), marks = 0
   for stride in 0..500 {
@@ -37,3 +47,4 @@ test "the next bed replaces the colour" {
 }
 
 expect not forges_a_mark(below_geraniums(1), [(below_geraniums(0), 9), (below_geraniums(2), 9)])
+expect not leaves_a_seam(red_wheel(), (below_geraniums(2), 9), (below_geraniums(3), 70))
