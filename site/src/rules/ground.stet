@@ -72,8 +72,13 @@ proof fn lengths_add_up(x: Int, y: Int, first: Int, u: Int, v: Int, second: Int)
 
   (dot, cross) = (x * u + y * v, x * v - y * u)
   prove dot * dot + cross * cross == (x * x + y * y) * (u * u + v * v)
-  prove (x * x + y * y) * (u * u + v * v) <= (first * first) * (second * second)
+  products_keep_order(x * x + y * y, first * first, u * u + v * v, second * second)
   squares_keep_order(dot, first * second)
+}
+
+proof fn products_keep_order(a: Int, above_a: Int, b: Int, above_b: Int) {
+  require 0 <= a <= above_a, 0 <= b <= above_b
+  claim a * b <= above_a * above_b
 }
 
 proof fn squares_keep_order(small: Int, large: Int) {
