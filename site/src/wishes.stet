@@ -1,7 +1,8 @@
 // The things that a viewer can do to an afternoon.
-import shading { Vec2 }
+import shading { Vec2, vec2 }
 import ./ride/afternoon { Afternoon }
-import ./rules/cones { Cones, Refusal }
+import ./rules/cones { Refusal }
+import ./rules/ground { Spot }
 import ./rules/seating { RiderId, rider_count }
 import ./village { to_spot }
 
@@ -21,11 +22,14 @@ pub table excuse(refusal: Refusal) -> Str {
 }
 
 pub fn grant(wish: Wish, edit afternoon: Afternoon) {
+  spec before = old afternoon.cones.spots
+  claim afternoon.cones.spots == if fails { before } else { cones_after(wish, before) }
+
   match wish {
-    :toggle_cone(at) => if not afternoon.cones.lift(to_spot(at)) {
-      afternoon.cones.place(to_spot(at))
+    :toggle_cone(at) => if not afternoon.lift_cone(to_spot(at)) {
+      afternoon.place_cone(to_spot(at))
     }
-    :clear_cones => afternoon.cones = Cones(afternoon.cones.cherry)
+    :clear_cones => afternoon.clear_cones()
     :pick_rider(at) => {
       afternoon.favourite = nearest_rider(afternoon, at)
       afternoon.cheer()
@@ -33,6 +37,19 @@ pub fn grant(wish: Wish, edit afternoon: Afternoon) {
     :meet_another => afternoon.favourite = next_hand(afternoon)
     :cheer => afternoon.cheer()
     :say_goodbye => afternoon.favourite = none
+  }
+}
+
+// A tap picks up the cone that's there, or else drops one. Cones move for no other wish but to be
+// cleared.
+spec fn cones_after(wish: Wish, before: [Spot]) -> [Spot] {
+  match wish {
+    :toggle_cone(at) => {
+      kept = before.filter(spot => not spot.is_within(cones.reach, to_spot(at)))
+      if kept.size < before.size { kept } else { before + [to_spot(at)] }
+    }
+    :clear_cones => []
+    else => before
   }
 }
 
@@ -69,4 +86,19 @@ test "a rider who's picked is cheered, and hurries" {
 
   expect cheered.favourite == rider_count - 1
   expect cheered.slowest().scooter.pose.at.y < ignored.slowest().scooter.pose.at.y - 1
+}
+
+test "no cone may stand by the cherry that gets painted, even after the cones are cleared" {
+  // One sundae is on the left of the table, and one jelly is on the right.
+  (seed, cherry) = each((0, vec2(19, 13.5)), (4, vec2(126, 13)))
+  var afternoon = Afternoon(seed)
+  for _ in 0..2 {
+    for offset in [vec2(5.9, 0), vec2(-5.9, 0), vec2(0, 5.9), vec2(0, -5.9)] {
+      expect grant(:toggle_cone(cherry + offset), edit afternoon) fails Refusal.too_near_the_cherry
+      grant(:toggle_cone(cherry + offset * 1.02), edit afternoon)
+    }
+
+    expect afternoon.cones.spots.size == 4
+    grant(:clear_cones, edit afternoon)
+  }
 }

@@ -2,6 +2,7 @@
 import shading { Vec2 }
 import ../dice { Dice }
 import ../rules/cones { Cones }
+import ../rules/ground { Spot }
 import ../rules/seating { RiderId, Seating, rider_count }
 import ../rules/wheel { Brake, Mark }
 import ../still_life/menu { Menu }
@@ -22,12 +23,14 @@ pub type Afternoon {
   pub readonly riders: List<Rider>,
   pub readonly painting: Painting,
   pub readonly tracks: List<Track> = [],
-  pub cones: Cones,
+  pub readonly cones: Cones,
   pub favourite: RiderId? = none,
   seating: Seating = Seating(),
   dice: Dice,
   ticks: Int = 0,
 }
+  // The cones keep away from the very cherry that the riders are painting.
+  claim @cones.cherry == to_spot(@painting.easel.study.cherry)
 
 pub fn Afternoon.new(seed: Int) -> Afternoon {
   var dice = Dice(seed), riders = List<Rider>()
@@ -43,6 +46,10 @@ pub fn Afternoon.seconds(self) -> F32 { F32(@ticks) / ticks_per_second }
 pub fn Afternoon.seated(self) -> Int { @riders.count(rider => rider.errand is :seated(_)) }
 
 pub fn Afternoon.slowest(self) -> read Rider { @riders[rider_count - 1] }
+
+pub fn Afternoon.place_cone(edit self, spot: Spot) { @cones.place(spot) }
+pub fn Afternoon.lift_cone(edit self, near: Spot) -> Bool { @cones.lift(near) }
+pub fn Afternoon.clear_cones(edit self) { @cones.clear() }
 
 // A friend shares the cheer, or one of the two would be left behind.
 pub fn Afternoon.cheer(edit self) {

@@ -141,7 +141,7 @@ test "a cone in the mash gets a clockwise swirl around it" {
   var afternoon = Afternoon(0), clockwise: F32 = 0, total: F32 = 0
   run_until(edit afternoon, 80)
   (cone, before) = (vec2(94, 51), afternoon.tracks.size)
-  afternoon.cones.place(to_spot(cone))
+  afternoon.place_cone(to_spot(cone))
   run_until(edit afternoon, 95)
   for track in afternoon.tracks[before..] {
     (from, to) = (village.to_metres(track.mark.from), village.to_metres(track.mark.to))
@@ -157,7 +157,7 @@ test "the meal survives all twelve cones on the main course" {
   set_time_limit(120s)
   var afternoon = Afternoon(each(0..4))
   for k in 0..12 {
-    afternoon.cones.place(to_spot(vec2(F32(33 + k % 4 * 12), F32(41 + k / 4 * 10))))
+    afternoon.place_cone(to_spot(vec2(F32(33 + k % 4 * 12), F32(41 + k / 4 * 10))))
   }
 
   run_until(edit afternoon, 270)
@@ -192,10 +192,10 @@ test "however the cones are moved about, every mark is honest and everybody gets
 
 // Drops a cone on or just beside somebody, and picks on the slowest rider most of all.
 fn move_a_cone(edit afternoon: Afternoon, edit dice: Dice) {
-  if afternoon.cones.spots.size == 12 { _ = afternoon.cones.lift(dice.pick(afternoon.cones.spots)) }
+  if afternoon.cones.spots.size == 12 { _ = afternoon.lift_cone(dice.pick(afternoon.cones.spots)) }
   places = afternoon.riders.map(rider => rider.scooter.pose.at)
   victim = if dice.chance(0.3) { places[239] } else { dice.pick(places) }
-  afternoon.cones.place(to_spot(victim + dice.within(3))) catch _ {}
+  afternoon.place_cone(to_spot(victim + dice.within(3))) catch _ {}
 }
 
 test "a rider who clips another bed on the way to a stroke gives it up" {

@@ -18,7 +18,11 @@ pub type Cones { pub readonly spots: List<Spot> = [], pub readonly cherry: Spot 
     every earlier in 0..later { not @spots[later].is_within(spacing, @spots[earlier]) }
   }
 
-pub fn Cones.new(cherry: Spot) -> Cones { Cones { cherry } }
+pub fn Cones.new(cherry: Spot) -> Cones {
+  claim result.spots.is_empty() and result.cherry == cherry
+
+  Cones { cherry }
+}
 
 pub fn Cones.place(edit self, spot: Spot) {
   spec has_room = every other in old @spots { not spot.is_within(spacing, other) }
@@ -50,6 +54,12 @@ pub fn Cones.lift(edit self, near: Spot) -> Bool {
 
   _ = @spots.remove(found)
   true
+}
+
+pub fn Cones.clear(edit self) {
+  claim @spots.is_empty() and @cherry == old @cherry
+
+  @spots.clear()
 }
 
 test "cones are refused where they'd block the way, and can be picked up again" {

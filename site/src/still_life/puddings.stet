@@ -88,13 +88,11 @@ pub fn add_fairy_cake(edit study: Study, base: Vec2) -> Vec2 {
 
 // The cherry is left without its shine, which is the slowest rider's job.
 pub fn add_cherry(edit study: Study, at: Vec2) {
-  study.cherry = at
   study.shade(at + vec2(1.2, 2.8), 4, 1.8, depth: 0.5)
   stalk = turned(at - vec2(0, 2), at + vec2(3.4, -8), 0.42, [1, 0.8, 1], bend: -0.9)
   study.lay(stalk, :food, _ => from_hex(0x8fa03c), is_outlined: false)
-  study.lay(
+  study.lay_cherry(
     oval(at, cherry_radius, cherry_radius * 0.94),
-    :food,
     point => point.lit(from_hex(0xcc1820)),
   )
 }

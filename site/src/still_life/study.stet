@@ -17,7 +17,7 @@ data Outline { points: List<Vec2>, layer: Int }
 pub type Study {
   pub readonly cells: List<Cell>,
   pub peas: List<Vec2> = [],
-  pub cherry: Vec2 = Vec2.zero(),
+  pub readonly cherry: Vec2 = Vec2.zero(),
   outlines: List<Outline> = [],
   layers: Int = 0,
 }
@@ -73,6 +73,14 @@ pub fn Study.lay(
       layer: @layers,
     }
   })
+}
+
+// Nothing else sets `cherry`, so it's always the middle of the cherry in the picture.
+pub fn Study.lay_cherry(edit self, fruit: Form, color: fn(Point) -> Rgb) {
+  claim identical(@cherry, fruit.middle)
+
+  @lay(fruit, :food, color)
+  @cherry = fruit.middle
 }
 
 // A speck of pure light, which makes whatever is under it look wet.
