@@ -27,7 +27,7 @@ pub fn on_the_ground(afternoon: Afternoon, share: F32) -> List<Shape> {
     riders.add_scooter(edit pen, rider.scooter, resident)
     if resident.hand == :demon { riders.add_scarf(edit pen, rider.scooter.stride(), now) }
     riders.add_resident(edit pen, resident, glance(rider, now))
-    if pigment_at(rider.scooter.wheels[0].at) is some(bed) {
+    if pigment_at(rider.scooter.axle.wheels[0].at) is some(bed) {
       flourishes.add_spray(edit pen, bed.hex, now)
     }
   }

@@ -21,7 +21,7 @@ pub fn add_scooter(edit pen: Pen, scooter: Scooter, resident: Resident) {
       offset,
       0.8,
       width - 0.08,
-      scooter.wheels[k].pigment?.hex else rubber,
+      scooter.axle.wheels[k].pigment?.hex else rubber,
       :domed,
       corner: 0.12,
     )

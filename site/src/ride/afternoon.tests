@@ -180,7 +180,7 @@ test "however the cones are moved about, every mark is honest and everybody gets
     }
 
     for rider in afternoon.riders {
-      for tyre in rider.scooter.wheels {
+      for tyre in rider.scooter.axle.wheels {
         if ground.pigment_at(tyre.at) is some(pigment) { visited.add((rider.id, pigment)) }
       }
     }

@@ -151,7 +151,7 @@ fn Rider.try_to_sketch(edit self, edit painting: Painting, edit dice: Dice) -> B
   if @scooter.hand != :surveyor or painting.easel.now > timetable.last_chalk { return false }
   chalk = @scooter.pigment() else :whitewash
   if not chalks.has(chalk) { return false }
-  if @scooter.wheels[0].load < sketch.enough_chalk {
+  if @scooter.axle.wheels[0].load < sketch.enough_chalk {
     @fetch(chalk, edit dice)
     return true
   }

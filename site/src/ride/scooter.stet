@@ -1,8 +1,9 @@
 // A scooter follows a route, gives way to its neighbours, and never touches a cone.
 import shading { Vec2, clamp, direction, saturate }
+import ../rules/axle { Axle }
 import ../rules/cones { Cones }
-import ../rules/ground { Pigment }
-import ../rules/wheel { Brake, Mark, Wheel }
+import ../rules/ground { Pigment, Spot }
+import ../rules/wheel { Brake, Mark }
 import ../village { Pose, to_metres, to_spot }
 import ./hand { Hand }
 
@@ -21,7 +22,7 @@ pub data Waypoint { at: Vec2, brake: Brake = 0, approach: Vec2 = Vec2.zero() }
 pub type Scooter {
   pub readonly hand: Hand,
   pub readonly pose: Pose,
-  pub readonly wheels: List<Wheel>,
+  pub readonly axle: Axle,
   last_pose: Pose,
   speed: F32 = 0,
   // The next waypoint is at the end.
@@ -29,19 +30,22 @@ pub type Scooter {
 }
 
 pub fn Scooter.new(hand: Hand, pose: Pose) -> Scooter {
-  wheels = hand.wheel_offsets().map(offset => Wheel(to_spot(pose.place(0, offset))))
-  Scooter { hand, pose, wheels, last_pose: pose }
+  Scooter { hand, pose, axle: Axle(to_spot(pose.at), wheel_places(hand, pose)), last_pose: pose }
+}
+
+fn wheel_places(hand: Hand, pose: Pose) -> List<Spot> {
+  hand.wheel_offsets().map(offset => to_spot(pose.place(0, offset)))
 }
 
 pub fn Scooter.follow(edit self, route: [Waypoint]) { @route = route.reversed() }
 pub fn Scooter.has_arrived(self) -> Bool { @route.is_empty() }
-pub fn Scooter.brake(self) -> Brake { @wheels[0].brake }
+pub fn Scooter.brake(self) -> Brake { @axle.wheels[0].brake }
 pub fn Scooter.stride(self) -> F32 { (@pose.at - @last_pose.at).length() }
 
 // Returns none if two wheels carry different colours, as they do after clipping a bed.
 pub fn Scooter.pigment(self) -> Pigment? {
-  first = @wheels[0].pigment
-  if @wheels.all(other => other.pigment == first) { first } else { none }
+  first = @axle.wheels[0].pigment
+  if @axle.wheels.all(other => other.pigment == first) { first } else { none }
 }
 
 // Where to draw the scooter, this share of the way through its last stride.
@@ -123,19 +127,13 @@ fn Scooter.roll(edit self, cones: Cones, brake: Brake) -> List<Mark> {
   if cone_over(@pose.at, cones) is some(cone) {
     outward = (@last_pose.at - cone).normalize() else @pose.facing
     side: F32 = if outward.cross(@pose.at - @last_pose.at) < 0 { -1 } else { 1 }
-    around = cone + outward.rotate(direction(side * @stride() / cone_clearance)) * cone_clearance
-
-    // Even someone who has had a cone dropped on them mustn't jump.
-    gap = around - @last_pose.at
-    @pose.at = @last_pose.at + gap.normalize_or_zero() * min(gap.length(), 2)
+    @pose.at = cone + outward.rotate(direction(side * @stride() / cone_clearance)) * cone_clearance
   }
 
-  var marks = List<Mark>()
-  for k, offset in @hand.wheel_offsets() {
-    if @wheels[k].roll(to_spot(@pose.place(0, offset)), brake) is some(mark) { marks.push(mark) }
-  }
-
-  marks
+  // Even someone who has had a cone dropped on them mustn't jump.
+  middle = @axle.middle.toward(to_spot(@pose.at), axle.longest_step)
+  if middle != to_spot(@pose.at) { @pose.at = to_metres(middle) }
+  @axle.roll(middle, wheel_places(@hand, @pose), brake)
 }
 
 fn cone_over(at: Vec2, cones: Cones) -> Vec2? {

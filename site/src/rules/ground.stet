@@ -53,6 +53,31 @@ pub fn Spot.is_within(self, distance: u16, other: Spot) -> Bool {
   x < distance and y < distance and x * x + y * y < Int(distance) * distance
 }
 
+// Goes straight toward a goal, by less than `limit` millimetres.
+pub fn Spot.toward(self, goal: Spot, limit: u16) -> Spot {
+  require limit > 0
+
+  claim never panics
+  claim result.is_within(limit, self)
+  claim if goal.is_within(limit, self) { result == goal }
+
+  if goal.is_within(limit, self) { return goal }
+  (x, y) = (Int(goal.x) - @x, Int(goal.y) - @y)
+
+  // Measuring along the two sides never understates the distance, and needs no square root.
+  (length, most) = (x.abs() + y.abs(), Int(limit) - 1)
+  across = x.abs() * most / length
+  prove 0 <= across <= most
+  prove length > most
+  prove across <= x.abs() and most - across <= y.abs()
+  down = most - across
+  prove across * across + down * down <= most * most
+  Spot {
+    x: i32(if x < 0 { @x - across } else { @x + across }),
+    y: i32(if y < 0 { @y - down } else { @y + down }),
+  }
+}
+
 // The triangle inequality, for two spots that are each near a third.
 pub proof fn distances_add_up(a: Spot, first: u16, middle: Spot, second: u16, b: Spot) {
   require first + second <= 65_535
@@ -100,3 +125,5 @@ expect pigment_at(Spot { x: 19_999, y: -13_000 }) is none
 expect pigment_at(Spot { x: -7000, y: 86_000 }) == :tar
 expect Spot { x: 0, y: 0 }.is_within(501, Spot { x: -300, y: 400 })
 expect not Spot { x: 0, y: 0 }.is_within(500, Spot { x: -300, y: 400 })
+expect Spot { x: 5, y: 5 }.toward(Spot { x: -2995, y: 4005 }, 701) == Spot { x: -295, y: 405 }
+expect Spot { x: 5, y: 5 }.toward(Spot { x: 3005, y: -3995 }, 701) == Spot { x: 305, y: -395 }

@@ -41,7 +41,7 @@ pub fn Wheel.new(at: Spot) -> Wheel {
 
 // Moves the wheel by one stride. A skid fades out over the stride after the brake is let go.
 pub fn Wheel.roll(edit self, to: Spot, brake: Brake) -> Mark? {
-  require @at.is_within(longest_stride, to)
+  proved require @at.is_within(longest_stride, to)
 
   spec skids = to != old @at and (brake > 0 or old @brake > 0)
   claim @at == to and @brake == brake
@@ -85,10 +85,11 @@ fn forges_a_mark(start: Spot, journey: [(Spot, Brake)]) -> Bool {
   claim not result
 
   var wheel = Wheel(start), visited: List<Spot> = [start]
-  for (to, brake) in journey {
+  for (goal, brake) in journey {
     invariant visited.last() == wheel.at
     invariant if wheel.pigment is some(held) { visited.any(spot => held.bed().has(spot)) }
 
+    to = wheel.at.toward(goal, longest_stride)
     if wheel.roll(to, brake) is some(mark) {
       if visited.last() != mark.from or mark.to != to { return true }
       if not visited.any(spot => mark.pigment.bed().has(spot)) { return true }
@@ -106,7 +107,7 @@ fn leaves_a_seam(start: Wheel, first: (Spot, Brake), second: (Spot, Brake)) -> B
   claim not result
 
   var wheel = copy start
-  earlier = wheel.roll(first.0, first.1) else return false
-  later = wheel.roll(second.0, second.1) else return false
+  earlier = wheel.roll(wheel.at.toward(first.0, longest_stride), first.1) else return false
+  later = wheel.roll(wheel.at.toward(second.0, longest_stride), second.1) else return false
   (later.before, later.from, later.from_brake) != (earlier.from, earlier.to, earlier.to_brake)
 }
