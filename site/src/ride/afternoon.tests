@@ -198,6 +198,23 @@ fn move_a_cone(edit afternoon: Afternoon, edit dice: Dice) {
   afternoon.place_cone(to_spot(victim + dice.within(3))) catch _ {}
 }
 
+test "the slowest rider gets a table, though a cone is put in their way every second" {
+  set_time_limit(120s)
+  var afternoon = Afternoon(11)
+  while afternoon.seconds() < 270 {
+    if afternoon.ticks % ticks_per_second == 0 { block(edit afternoon, 239) }
+    afternoon.tick()
+  }
+
+  expect_everybody_parked(afternoon)
+}
+
+// Moves the only cone to a metre ahead of a rider, if it's allowed there.
+fn block(edit afternoon: Afternoon, victim: RiderId) {
+  afternoon.clear_cones()
+  afternoon.place_cone(to_spot(afternoon.riders[victim].scooter.pose.place(1, 0))) catch _ {}
+}
+
 test "a rider who clips another bed on the way to a stroke gives it up" {
   set_time_limit(120s)
   var afternoon = Afternoon(0)

@@ -80,7 +80,8 @@ pub fn Scooter.drive(
 
   stride = @speed / ticks_per_second
   if is_sliding { @slide(stride, goal.brake) } else { @pose.at += @pose.facing * stride }
-  @roll(cones, goal.brake)
+  @go_round(cones, goal.at)
+  @roll(goal.brake)
 }
 
 // If a skid's start is blocked, it starts later. Otherwise it would brake all the way there.
@@ -98,7 +99,8 @@ pub fn Scooter.keep_to(edit self, place: Pose, brake: Brake, cones: Cones) -> Li
   is_there = gap.length() < sliding_distance
   @turn_toward(if is_there { place.facing } else { gap }, 0.5)
   @pose.at += if is_there { gap } else { gap.normalize_or_zero() }
-  @roll(cones, if is_there { brake } else { 0 })
+  @go_round(cones, place.at)
+  @roll(if is_there { brake } else { 0 })
 }
 
 fn Scooter.turn_toward(edit self, wanted: Vec2, most: F32) {
@@ -122,14 +124,21 @@ fn Scooter.slide(edit self, stride: F32, brake: Brake) {
   }
 }
 
-fn Scooter.roll(edit self, cones: Cones, brake: Brake) -> List<Mark> {
-  // A stride that would hit a cone goes round it instead.
-  if cone_over(@pose.at, cones) is some(cone) {
-    outward = (@last_pose.at - cone).normalize() else @pose.facing
-    side: F32 = if outward.cross(@pose.at - @last_pose.at) < 0 { -1 } else { 1 }
-    @pose.at = cone + outward.rotate(direction(side * @stride() / cone_clearance)) * cone_clearance
-  }
+// A stride that would hit a cone ends beside it instead, half a stride nearer to the goal. So a
+// cone never pushes anyone back, even if it's dropped in front of them again and again.
+fn Scooter.go_round(edit self, cones: Cones, goal: Vec2) {
+  cone = cone_over(@pose.at, cones) else return
+  onward = (goal - cone).normalize() else @pose.facing
+  beyond = max((goal - cone).length(), 0.001)
+  to_go = max((goal - @last_pose.at).length() - @stride() / 2, 0)
 
+  // This is where the circle round the cone crosses the one round the goal.
+  cosine = (beyond.powi(2) + cone_clearance.powi(2) - to_go.powi(2)) / (2 * beyond * cone_clearance)
+  side: F32 = if onward.cross(@last_pose.at - cone) < 0 { -1 } else { 1 }
+  @pose.at = cone + onward.rotate(direction(side * clamp(cosine, -1, 1).acos())) * cone_clearance
+}
+
+fn Scooter.roll(edit self, brake: Brake) -> List<Mark> {
   // Even someone who has had a cone dropped on them mustn't jump.
   middle = @axle.middle.toward(to_spot(@pose.at), axle.longest_step)
   if middle != to_spot(@pose.at) { @pose.at = to_metres(middle) }

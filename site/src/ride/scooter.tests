@@ -28,6 +28,27 @@ test "a cone dead ahead is driven round, and a waypoint under it is left out" {
   expect scooter.has_arrived()
 }
 
+test "no cone can hold a scooter back, however often it's moved" {
+  var scooter = Scooter(each(Hand.all), Pose { at: vec2(50, 45), facing: vec2(1, 0) })
+  var cones = no_cones()
+  (goal, ticks_apart) = (vec2(70, 45), each(1, 7, 30))
+  (ahead, right) = (each(F32(-1), 0, 1, 1.81), each(F32(0), 0.3))
+  scooter.follow([Waypoint { at: goal }])
+  for tick in 0..60 * ticks_per_second {
+    if tick % ticks_apart == 0 {
+      in_the_way = Pose { ..scooter.pose, facing: (goal - scooter.pose.at).normalize_or_zero() }
+      cones.clear()
+      cones.place(to_spot(in_the_way.place(ahead, right)))
+    }
+
+    distance = (goal - scooter.pose.at).length()
+    _ = scooter.drive(cones)
+    expect (goal - scooter.pose.at).length() <= distance
+  }
+
+  expect scooter.has_arrived()
+}
+
 test "both back wheels mark the braked part of a route, in the colour of the bed before it" {
   var scooter = Scooter(:demon, Pose { at: vec2(30, -16), facing: vec2(0, 1) })
   var marks = List<Mark>()
