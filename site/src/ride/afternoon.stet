@@ -61,9 +61,7 @@ pub fn Afternoon.cheer(edit self) {
 pub fn Afternoon.tick(edit self) {
   @ticks += 1
   @painting.easel.now = @seconds()
-
-  // Nobody tries to paint underneath a cone.
-  @painting.easel.reserve(@cones.spots.map(village.to_metres), 1, reach: 1.3)
+  @painting.cones = @cones.spots.map(village.to_metres)
   traffic = @traffic()
   is_one_left = @seated() == rider_count - 1
   for id in 0..rider_count {

@@ -41,18 +41,33 @@ test "nobody strays among the bungalows" {
   }
 }
 
-// The share of a subject whose paint is close to the study's colour.
-fn likeness(afternoon: Afternoon, subject: Subject) -> F32 {
+// A cone's base is drawn 2.3 metres wide.
+const cone_radius = 1150
+
+// The share of a subject whose paint is close to the study's colour. What's under the cones
+// that are given is left out.
+fn likeness(afternoon: Afternoon, subject: Subject, hidden_by: [Spot] = []) -> F32 {
   easel = afternoon.painting.easel
   var close = 0, total = 0
   for k, cell in easel.study.cells {
     if cell.subject != subject { continue }
+    if hidden_by.any(cone => cone.is_within(cone_radius, to_spot(study.middle_of(k)))) { continue }
     gap = easel.coat[k].rgb() - cell.color
     total += 1
     if [gap.r, gap.g, gap.b].all(channel => channel.abs() < 0.15) { close += 1 }
   }
 
   F32(close) / F32(total)
+}
+
+// A dozen cones can stand on an eighth of the peas, where nobody can paint.
+fn expect_a_recognisable_meal(afternoon: Afternoon) {
+  for subject in [Subject.backdrop, :cloth, :crockery, :food, :sauce, :mash] {
+    expect likeness(afternoon, subject) > 0.65
+  }
+
+  expect likeness(afternoon, :pea, hidden_by: afternoon.cones.spots) > 0.65
+  expect likeness(afternoon, :pea) > 0.58
 }
 
 test "the tracks turn out to be dinner" {
@@ -161,7 +176,27 @@ test "the meal survives all twelve cones on the main course" {
   }
 
   run_until(edit afternoon, 270)
-  expect likeness(afternoon, :food) > 0.65
+  expect_a_recognisable_meal(afternoon)
+  expect_everybody_parked(afternoon)
+}
+
+// After the first, each seed is the one of 36 on which its layout did most harm.
+test "the peas, the mash and the sauce each survive twelve cones packed onto them" {
+  set_time_limit(120s)
+  (seed, corner, columns) = each(
+    (21, vec2(80, 56), 4),  // peas and mash
+    (28, vec2(80, 56), 4),
+    (13, vec2(75, 63), 6),  // peas
+    (10, vec2(84, 44), 4),  // mash
+    (28, vec2(42, 63), 6),  // sauce
+  )
+  var afternoon = Afternoon(seed)
+  for k in 0..12 {
+    afternoon.place_cone(to_spot(corner + vec2(F32(k % columns), F32(k / columns)) * 6.1))
+  }
+
+  run_until(edit afternoon, 270)
+  expect_a_recognisable_meal(afternoon)
   expect_everybody_parked(afternoon)
 }
 
@@ -186,7 +221,7 @@ test "however the cones are moved about, every mark is honest and everybody gets
     }
   }
 
-  expect likeness(afternoon, :food) > 0.65
+  expect_a_recognisable_meal(afternoon)
   expect_everybody_parked(afternoon)
 }
 

@@ -8,6 +8,7 @@ import ../still_life/study { cell_at }
 import ../village { to_metres }
 import ./easel { Easel }
 import ./scooter { Scooter, Waypoint }
+import ./strokes
 
 // A swirl begins no farther than this from its cone.
 pub const widest: F32 = 7.5
@@ -30,8 +31,13 @@ pub fn swirl(
 
   path = spiral(to_metres(cone), pose.at, edit dice)
   firmly: Brake = if scooter.hand == :demon { 35 } else { 75 }
+  lanes = strokes.lanes(scooter.hand)
   route = path.map(at => {
-    is_welcome = cell_at(at) is some(cell) and easel.tolerates(pigment, cell)
+    inward = (to_metres(cone) - at).normalize_or_zero()
+    is_welcome = lanes.all(lane => {
+      cell_at(at + inward * lane) is some(cell) and easel.tolerates(pigment, cell)
+    })
+
     Waypoint { at, brake: if is_welcome and at != path[0] { firmly } else { 0 } }
   })
 

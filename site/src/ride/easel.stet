@@ -56,9 +56,9 @@ pub fn Easel.record(edit self, mark: Mark, width: F32) {
   })
 }
 
-pub fn Easel.reserve(edit self, path: [Vec2], seconds: F32, reach: F32 = 0.25) {
+pub fn Easel.reserve(edit self, path: [Vec2], seconds: F32) {
   for at in path {
-    study.each_cell_near(at, vec2(reach, reach), cell => {
+    study.each_cell_near(at, vec2(0.25, 0.25), cell => {
       @reserved_until[cell] = max(@reserved_until[cell], @now + seconds)
     })
   }
@@ -87,9 +87,11 @@ pub fn Easel.suits(self, pigment: Pigment, cell: Int) -> Bool {
   (@palettes[cell] >> Int(pigment)) & 1 == 1
 }
 
-// Whether a pigment is near enough to pass at a glance, even if nobody would choose it.
+// Whether a pigment is near enough to pass at a glance, even if nobody would choose it. A pea is
+// too small to keep its shape under a stray skid of any colour.
 pub fn Easel.tolerates(self, pigment: Pigment, cell: Int) -> Bool {
-  clash(paints[Int(pigment)].rgb(), @study.cells[cell].color) < 0.45
+  wanted = @study.cells[cell]
+  wanted.subject != :pea and clash(paints[Int(pigment)].rgb(), wanted.color) < 0.35
 }
 
 pub fn Easel.pigments_for(self, cell: Int) -> List<Pigment> {

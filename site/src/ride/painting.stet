@@ -18,6 +18,7 @@ const least_gain: F32 = 0.03
 pub type Painting {
   pub easel: Easel,
   pub sketch: Sketch,
+  pub cones: List<Vec2> = [],
   haunts: List<List<Int>>,
   territories: List<List<Int>>,
 }
@@ -126,7 +127,8 @@ fn Painting.try_stroke(
   fondness = liking(hand, @easel.study.cells[cell].subject)
   if fondness == 0 or not @easel.suits(pigment, cell) { return none }
 
-  path = strokes.path_from(start, hand, @easel.study, edit dice)
+  var path = strokes.path_from(start, hand, @easel.study, edit dice)
+  path.bend_round(@cones)
   stroke = try @easel.judge(path.points, path.shortest, strokes.lanes(hand), pigment)
   if stroke.gain < least_gain {
     none

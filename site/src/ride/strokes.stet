@@ -1,10 +1,11 @@
 // The paths that come naturally to each hand.
 import math { tau }
-import shading { Vec2, clamp, direction, sin }
+import shading { Vec2, clamp, direction, sin, vec2 }
 import ../dice { Dice }
 import ../still_life/sides { pea_radius }
 import ../still_life/study { Study, cell_at }
 import ./hand { Hand, abreast }
+import ./scooter { cone_clearance }
 
 // `shortest` is the fewest points of a path that make a stroke.
 pub data Path { points: List<Vec2>, shortest: Int }
@@ -21,6 +22,23 @@ pub fn path_from(start: Vec2, hand: Hand, study: Study, edit dice: Dice) -> Path
       shortest: 2,
     }
     :parker => circle(start, study, edit dice)
+  }
+}
+
+// A scooter has to go round cones, so a stroke is judged on the way that it would really take. One
+// that meets a cone head on ends there.
+pub fn Path.bend_round(edit self, cones: [Vec2]) {
+  berth = cone_clearance + 0.01
+  for cone in cones {
+    for k in 0..@points.size {
+      gap = @points[k] - cone
+      if gap.length_squared() >= berth * berth { continue }
+      @points[k] = cone + (gap.normalize() else vec2(1, 0)) * berth
+      if k > 0 and (@points[k] - @points[k - 1]).length() > 1 {
+        @points.truncate(k)
+        break
+      }
+    }
   }
 }
 
@@ -80,4 +98,11 @@ fn circle(start: Vec2, study: Study, edit dice: Dice) -> Path {
     points: List.filled_by(15, k => middle + direction(first + F32(k) * tau / 14) * radius),
     shortest: 15,
   }
+}
+
+test "a stroke bends past a cone that it grazes, and stops at one that it meets head on" {
+  var path = Path { points: List.filled_by(60, k => vec2(F32(k) / 2, 0)), shortest: 2 }
+  path.bend_round([vec2(20.2, 0), vec2(5, 1.5)])
+  expect (path.points[10] - vec2(5, -0.31)).length() < 0.001 and path.points[20] == vec2(10, 0)
+  expect path.points.last() is some(end) and (end - vec2(18.39, 0)).length() < 0.001
 }
