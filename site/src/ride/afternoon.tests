@@ -1,3 +1,4 @@
+import math
 import shading { vec2 }
 import ../rules/ground
 import ../still_life/study { Subject }
@@ -30,11 +31,12 @@ test "everybody ends up parked at a seat of their own" {
   }
 }
 
+const grounds = ground.Plot { left: -16, top: -16, width: 208, height: 122 }
+
 test "nobody strays among the bungalows" {
   set_time_limit(120s)
   var afternoon = Afternoon(2)
   run_until(edit afternoon, 20)
-  grounds = ground.Plot { left: -16, top: -16, width: 208, height: 122 }
   while afternoon.seconds() < 200 {
     afternoon.tick()
     for rider in afternoon.riders { expect grounds.has(to_spot(rider.scooter.pose.at)) }
@@ -168,6 +170,69 @@ test "a cone in the mash gets a clockwise swirl around it" {
   expect total > 100 and clockwise > total * 0.7
 }
 
+// Plays an afternoon to its end, and expects all of README.md's rules to hold. The viewer gets a
+// turn before every tick, as someone who kept pausing would.
+fn play_by_the_rules(edit afternoon: Afternoon, viewer: fn(edit Afternoon), seconds: F32 = 270) {
+  var visited = Set<(Int, ground.Pigment)>(), before_shine = 0
+  while afternoon.seconds() < seconds {
+    viewer(edit afternoon)
+    tick_honestly(edit afternoon, edit visited)
+    match afternoon.slowest().errand {
+      :shining | :heading_in(_) => expect afternoon.seated() == 239
+      :seated(_) => expect afternoon.seated() == 240
+      else => before_shine = afternoon.tracks.size
+    }
+  }
+
+  expect_everybody_parked(afternoon)
+  expect_a_recognisable_meal(afternoon)
+  expect_the_shine(afternoon, afternoon.tracks[before_shine..])
+}
+
+// `visited` has each bed that each rider has been in.
+fn tick_honestly(edit afternoon: Afternoon, edit visited: Set<(Int, ground.Pigment)>) {
+  (before, poses) = (afternoon.tracks.size, afternoon.riders.map(rider => rider.scooter.pose))
+  afternoon.tick()
+  for track in afternoon.tracks[before..] {
+    expect visited.has((track.rider, track.mark.pigment))
+    expect track.mark.from.is_within(560, to_spot(poses[track.rider].at))
+    expect track.mark.to.is_within(560, to_spot(afternoon.riders[track.rider].scooter.pose.at))
+  }
+
+  for rider in afternoon.riders {
+    (pose, was) = (rider.scooter.pose, poses[rider.id])
+    expect afternoon.seconds() < 20 or grounds.has(to_spot(pose.at))
+    for k, tyre in rider.scooter.axle.wheels {
+      right = (F32(k) - 0.5) * rider.scooter.hand.gauge
+      expect tyre.at.is_within(2, to_spot(pose.place(0, right)))
+      expect tyre.at.is_within(3000, to_spot(was.place(0, right)))
+      if ground.pigment_at(tyre.at) is some(pigment) { visited.add((rider.id, pigment)) }
+    }
+  }
+}
+
+// The marks have to make one whole white comma, which shows up on a red cherry.
+fn expect_the_shine(afternoon: Afternoon, marks: [Track]) {
+  easel = afternoon.painting.easel
+  var length: F32 = 0
+  for track in marks {
+    expect afternoon.residents[track.rider].hand == :slowest and track.mark.pigment == :whitewash
+    expect track.mark.to.is_within(2500, to_spot(easel.study.cherry))
+    length += (village.to_metres(track.mark.to) - village.to_metres(track.mark.from)).length()
+  }
+
+  expect 1.9 < length < 2.2
+  expect paint_on_the_cherry(afternoon, [vec2(-1.25, -1.25)])[0].b > 0.8
+
+  cheek = List.filled_by(16, k => vec2(F32(k % 4), F32(k / 4)) * 0.4)
+  expect paint_on_the_cherry(afternoon, cheek).count(paint => paint.r > 2 * paint.g) >= 14
+}
+
+fn paint_on_the_cherry(afternoon: Afternoon, offsets: [Vec2]) -> List<shading.Rgba> {
+  easel = afternoon.painting.easel
+  offsets.filter_map(offset => study.cell_at(easel.study.cherry + offset)).map(k => easel.coat[k])
+}
+
 test "the meal survives all twelve cones on the main course" {
   set_time_limit(120s)
   var afternoon = Afternoon(each(0..4))
@@ -175,10 +240,10 @@ test "the meal survives all twelve cones on the main course" {
     afternoon.place_cone(to_spot(vec2(F32(33 + k % 4 * 12), F32(41 + k / 4 * 10))))
   }
 
-  run_until(edit afternoon, 270)
-  expect_a_recognisable_meal(afternoon)
-  expect_everybody_parked(afternoon)
+  play_by_the_rules(edit afternoon, just_watch)
 }
+
+fn just_watch(edit _: Afternoon) {}
 
 // After the first, each seed is the one of 36 on which its layout did most harm.
 test "the peas, the mash and the sauce each survive twelve cones packed onto them" {
@@ -195,34 +260,16 @@ test "the peas, the mash and the sauce each survive twelve cones packed onto the
     afternoon.place_cone(to_spot(corner + vec2(F32(k % columns), F32(k / columns)) * 6.1))
   }
 
-  run_until(edit afternoon, 270)
-  expect_a_recognisable_meal(afternoon)
-  expect_everybody_parked(afternoon)
+  play_by_the_rules(edit afternoon, just_watch)
 }
 
 test "however the cones are moved about, every mark is honest and everybody gets a table" {
   set_time_limit(120s)
   seed = each(4..8)
-  var afternoon = Afternoon(seed), prankster = Dice(seed), visited = Set<(Int, ground.Pigment)>()
-  for tick in 0..270 * ticks_per_second {
-    if tick % 20 == 0 { move_a_cone(edit afternoon, edit prankster) }
-    (before, places) = (afternoon.tracks.size, afternoon.riders.map(rider => rider.scooter.pose.at))
-    afternoon.tick()
-    for track in afternoon.tracks[before..] {
-      expect visited.has((track.rider, track.mark.pigment))
-      expect track.mark.from.is_within(560, to_spot(places[track.rider]))
-      expect track.mark.to.is_within(560, to_spot(afternoon.riders[track.rider].scooter.pose.at))
-    }
-
-    for rider in afternoon.riders {
-      for tyre in rider.scooter.axle.wheels {
-        if ground.pigment_at(tyre.at) is some(pigment) { visited.add((rider.id, pigment)) }
-      }
-    }
-  }
-
-  expect_a_recognisable_meal(afternoon)
-  expect_everybody_parked(afternoon)
+  var afternoon = Afternoon(seed), prankster = Dice(seed)
+  play_by_the_rules(edit afternoon, (edit day) => {
+    if day.ticks % 20 == 0 { move_a_cone(edit day, edit prankster) }
+  })
 }
 
 // Drops a cone on or just beside somebody, and picks on the slowest rider most of all.
@@ -236,12 +283,46 @@ fn move_a_cone(edit afternoon: Afternoon, edit dice: Dice) {
 test "the slowest rider gets a table, though a cone is put in their way every second" {
   set_time_limit(120s)
   var afternoon = Afternoon(11)
-  while afternoon.seconds() < 270 {
-    if afternoon.ticks % ticks_per_second == 0 { block(edit afternoon, 239) }
-    afternoon.tick()
+  play_by_the_rules(edit afternoon, (edit day) => {
+    if day.ticks % ticks_per_second == 0 { block(edit day, 239) }
+  })
+}
+
+// These are the first and second of two friends, a speed demon, and the slowest.
+test "a cone that's put in a rider's way on every tick only makes dinner late" {
+  set_time_limit(120s)
+  victim = each(0, 1, 52, 239)
+  var afternoon = Afternoon(victim)
+  play_by_the_rules(edit afternoon, (edit day) => block(edit day, victim), seconds: 400)
+}
+
+test "the cherry gets its shine inside a ring of cones, whether or not the slowest is cheered" {
+  set_time_limit(120s)
+  var afternoon = Afternoon(each(3, 4))  // One has its cherry on the left, and one on the right.
+  is_cheered = each(false, true)
+  for k in 0..6 {
+    outward = shading.direction(F32(k) * math.tau / 6 + 0.2)
+    afternoon.place_cone(to_spot(afternoon.painting.easel.study.cherry + outward * 6.01))
   }
 
-  expect_everybody_parked(afternoon)
+  play_by_the_rules(edit afternoon, (edit day) => if is_cheered { cheer(edit day, 239) })
+}
+
+test "the rules hold while everybody is cheered, and cones are dropped on them" {
+  set_time_limit(120s)
+  (seed, ticks_apart) = each((8, 1), (9, 5), (4_294_967_295, 30))
+  var afternoon = Afternoon(seed), prankster = Dice(seed)
+  play_by_the_rules(edit afternoon, (edit day) => {
+    // A cheer lasts for 150 ticks, so two on each tick keep all 240 in a hurry.
+    for half in 0..2 { cheer(edit day, day.ticks % 120 + half * 120) }
+    if day.ticks % ticks_apart == 0 { move_a_cone(edit day, edit prankster) }
+    if day.ticks % 1000 == 0 { day.clear_cones() }
+  })
+}
+
+fn cheer(edit afternoon: Afternoon, rider: RiderId) {
+  afternoon.favourite = rider
+  afternoon.cheer()
 }
 
 // Moves the only cone to a metre ahead of a rider, if it's allowed there.
