@@ -31,6 +31,9 @@ pub type Afternoon {
 }
   // The cones keep away from the very cherry that the riders are painting.
   claim @cones.cherry == to_spot(@painting.easel.study.cherry)
+  claim @riders.size == rider_count
+  // Riders make for the seats that the plan has in their names, so no two make for the same one.
+  claim every id, rider in @riders { rider.id == id and rider.seat() == @seating.seats[id] }
 
 pub fn Afternoon.new(seed: Int) -> Afternoon {
   var dice = Dice(seed), riders = List<Rider>()
@@ -59,17 +62,29 @@ pub fn Afternoon.cheer(edit self) {
 }
 
 pub fn Afternoon.tick(edit self) {
+  claim @cones == old @cones
+  claim @tracks.size >= old @tracks.size and @tracks[..old @tracks.size] == old @tracks
+  claim stay_seated(old @riders, @riders)
+
   @ticks += 1
   @painting.easel.now = @seconds()
   @painting.cones = @cones.spots.map(village.to_metres)
   traffic = @traffic()
   is_one_left = @seated() == rider_count - 1
   for id in 0..rider_count {
+    invariant stay_seated(old @riders, @riders)
+
     @decide(id, is_one_left)
     for mark in @move(id, traffic) {
       @painting.easel.record(mark, @residents[id].hand.tyre_width)
       @tracks.push(Track { mark, rider: id })
     }
+  }
+}
+
+spec fn stay_seated(before: [Rider], after: [Rider]) -> Bool {
+  every id, rider in before {
+    if rider.errand is :seated(_) { id < after.size and after[id].errand == rider.errand }
   }
 }
 
@@ -84,6 +99,8 @@ fn Afternoon.traffic(self) -> Traffic {
 }
 
 fn Afternoon.decide(edit self, id: RiderId, is_one_left: Bool) {
+  claim stay_seated(old @riders, @riders)
+
   if @riders[id].is_tagging_along() {
     @riders[id].tag_along(@seconds(), @riders[id - 1].errand, edit @seating)
   } else if @riders[id].has_finished() {
@@ -94,6 +111,8 @@ fn Afternoon.decide(edit self, id: RiderId, is_one_left: Bool) {
 }
 
 fn Afternoon.move(edit self, id: RiderId, traffic: Traffic) -> List<Mark> {
+  claim stay_seated(old @riders, @riders)
+
   if @riders[id].errand == :chatting {
     (first, second) = (@riders[id - 1].scooter, @riders[id].scooter)
     brake: Brake = if first.pigment() == second.pigment() { first.brake() } else { 0 }

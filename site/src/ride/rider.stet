@@ -64,6 +64,14 @@ fn garage_of(id: RiderId, hand: Hand) -> Int {
   }
 }
 
+// The seat that this rider is in, or is on the way to.
+pub spec fn Rider.seat(self) -> Seat? {
+  match @errand {
+    :heading_in(seat) | :seated(seat) => seat
+    else => none
+  }
+}
+
 // A stroke is given up if the tyre runs dry, or picks up another colour on the way to it.
 pub fn Rider.has_finished(self) -> Bool {
   @scooter.has_arrived() or (@errand is :painting(_, pigment) and @scooter.pigment() != pigment)
@@ -77,6 +85,10 @@ pub fn Rider.decide(
   edit seating: Seating,
   edit dice: Dice,
 ) {
+  claim if @errand == :shining {
+    @scooter.hand == :slowest and is_alone and @scooter.pigment() == Pigment.whitewash
+  }
+
   now = painting.easel.now
   match @errand {
     :waiting if now >= @leaves_at => @begin(:setting_out, routes.out_of(@scooter.pose, edit dice))
