@@ -172,9 +172,9 @@ test "a cone in the mash gets a clockwise swirl around it" {
 
 // Plays an afternoon to its end, and expects all of README.md's rules to hold. The viewer gets a
 // turn before every tick, as someone who kept pausing would.
-fn play_by_the_rules(edit afternoon: Afternoon, viewer: fn(edit Afternoon), seconds: F32 = 270) {
+fn play_by_the_rules(edit afternoon: Afternoon, viewer: fn(edit Afternoon)) {
   var visited = Set<(Int, ground.Pigment)>(), before_shine = 0
-  while afternoon.seconds() < seconds {
+  while afternoon.seconds() < 270 {
     viewer(edit afternoon)
     tick_honestly(edit afternoon, edit visited)
     match afternoon.slowest().errand {
@@ -224,8 +224,10 @@ fn expect_the_shine(afternoon: Afternoon, marks: [Track]) {
   expect 1.9 < length < 2.2
   expect paint_on_the_cherry(afternoon, [vec2(-1.25, -1.25)])[0].b > 0.8
 
-  cheek = List.filled_by(16, k => vec2(F32(k % 4), F32(k / 4)) * 0.4)
-  expect paint_on_the_cherry(afternoon, cheek).count(paint => paint.r > 2 * paint.g) >= 14
+  // The shine takes a tenth of the cherry, and its dark side up to a fifth.
+  square = List.filled_by(225, k => (vec2(F32(k % 15), F32(k / 15)) - 7) / 3)
+  fruit = paint_on_the_cherry(afternoon, square.filter(offset => offset.length() < 2.5))
+  expect fruit.count(paint => paint.r > 2 * paint.g) > fruit.size * 6 / 10
 }
 
 fn paint_on_the_cherry(afternoon: Afternoon, offsets: [Vec2]) -> List<shading.Rgba> {
@@ -289,11 +291,11 @@ test "the slowest rider gets a table, though a cone is put in their way every se
 }
 
 // These are the first and second of two friends, a speed demon, and the slowest.
-test "a cone that's put in a rider's way on every tick only makes dinner late" {
+test "a cone that's put in a rider's way on every tick doesn't hold up dinner" {
   set_time_limit(120s)
   victim = each(0, 1, 52, 239)
   var afternoon = Afternoon(victim)
-  play_by_the_rules(edit afternoon, (edit day) => block(edit day, victim), seconds: 400)
+  play_by_the_rules(edit afternoon, (edit day) => block(edit day, victim))
 }
 
 test "the cherry gets its shine inside a ring of cones, whether or not the slowest is cheered" {
@@ -313,11 +315,24 @@ test "the rules hold while everybody is cheered, and cones are dropped on them" 
   (seed, ticks_apart) = each((8, 1), (9, 5), (4_294_967_295, 30))
   var afternoon = Afternoon(seed), prankster = Dice(seed)
   play_by_the_rules(edit afternoon, (edit day) => {
-    // A cheer lasts for 150 ticks, so two on each tick keep all 240 in a hurry.
-    for half in 0..2 { cheer(edit day, day.ticks % 120 + half * 120) }
+    cheer_everybody(edit day)
     if day.ticks % ticks_apart == 0 { move_a_cone(edit day, edit prankster) }
     if day.ticks % 1000 == 0 { day.clear_cones() }
   })
+}
+
+test "a space hunter isn't kept circling by a cone that's dropped on their tail" {
+  set_time_limit(120s)
+  var afternoon = Afternoon(122)
+  play_by_the_rules(edit afternoon, (edit day) => {
+    cheer_everybody(edit day)
+    if day.ticks % 3 == 0 { block(edit day, 230, ahead: -0.27606344, right: 0.11405432) }
+  })
+}
+
+// A cheer lasts for 150 ticks, so two on each tick keep all 240 in a hurry.
+fn cheer_everybody(edit afternoon: Afternoon) {
+  for half in 0..2 { cheer(edit afternoon, afternoon.ticks % 120 + half * 120) }
 }
 
 fn cheer(edit afternoon: Afternoon, rider: RiderId) {
@@ -325,10 +340,12 @@ fn cheer(edit afternoon: Afternoon, rider: RiderId) {
   afternoon.cheer()
 }
 
-// Moves the only cone to a metre ahead of a rider, if it's allowed there.
-fn block(edit afternoon: Afternoon, victim: RiderId) {
+// Moves the only cone to just by a rider, if it's allowed there.
+fn block(edit afternoon: Afternoon, victim: RiderId, ahead: F32 = 1, right: F32 = 0) {
   afternoon.clear_cones()
-  afternoon.place_cone(to_spot(afternoon.riders[victim].scooter.pose.place(1, 0))) catch _ {}
+  afternoon.place_cone(
+    to_spot(afternoon.riders[victim].scooter.pose.place(ahead, right))
+  ) catch _ {}
 }
 
 test "a rider who clips another bed on the way to a stroke gives it up" {

@@ -1,4 +1,5 @@
 // A scooter follows a route, gives way to its neighbours, and never touches a cone.
+import math { pi }
 import shading { Vec2, clamp, direction, saturate }
 import ../rules/axle { Axle }
 import ../rules/cones { Cones }
@@ -80,7 +81,13 @@ pub fn Scooter.drive(
 
   stride = @speed / ticks_per_second
   if is_sliding { @slide(stride, goal.brake) } else { @pose.at += @pose.facing * stride }
-  @go_round(cones, goal.at)
+  if cone_over(@pose.at, cones) is some(cone) {
+    @go_round(cone, goal.at)
+
+    // Otherwise cones could shove a scooter round its waypoint faster than it can steer.
+    if not is_sliding { @turn_toward(goal.at - @pose.at, pi) }
+  }
+
   @roll(goal.brake)
 }
 
@@ -99,7 +106,7 @@ pub fn Scooter.keep_to(edit self, place: Pose, brake: Brake, cones: Cones) -> Li
   is_there = gap.length() < sliding_distance
   @turn_toward(if is_there { place.facing } else { gap }, 0.5)
   @pose.at += if is_there { gap } else { gap.normalize_or_zero() }
-  @go_round(cones, place.at)
+  if cone_over(@pose.at, cones) is some(cone) { @go_round(cone, place.at) }
   @roll(if is_there { brake } else { 0 })
 }
 
@@ -124,13 +131,14 @@ fn Scooter.slide(edit self, stride: F32, brake: Brake) {
   }
 }
 
-// A stride that would hit a cone ends beside it instead, half a stride nearer to the goal. So a
-// cone never pushes anyone back, even if it's dropped in front of them again and again.
-fn Scooter.go_round(edit self, cones: Cones, goal: Vec2) {
-  cone = cone_over(@pose.at, cones) else return
+// A stride that would hit a cone ends beside it instead, but still nearer to the goal. So a cone
+// never pushes anyone back, even if it's dropped in front of them again and again.
+fn Scooter.go_round(edit self, cone: Vec2, goal: Vec2) {
   onward = (goal - cone).normalize() else @pose.facing
   beyond = max((goal - cone).length(), 0.001)
-  to_go = max((goal - @last_pose.at).length() - @stride() / 2, 0)
+
+  // A slow rider gains their whole stride. A fast one would have to swerve too far for that.
+  to_go = max((goal - @last_pose.at).length() - min(@stride(), 0.3), 0)
 
   // This is where the circle round the cone crosses the one round the goal.
   cosine = (beyond.powi(2) + cone_clearance.powi(2) - to_go.powi(2)) / (2 * beyond * cone_clearance)

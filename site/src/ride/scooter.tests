@@ -20,8 +20,9 @@ test "a cone dead ahead is driven round, and a waypoint under it is left out" {
   cones.place(to_spot(vec2(20, 20)))
   var scooter = Scooter(each(Hand.all), Pose { at: vec2(10, 20), facing: vec2(1, 0) })
   scooter.follow([Waypoint { at: vec2(20, 20) }, Waypoint { at: vec2(each(F32(21.9), 30), 20) }])
+  hurry = each(F32(1), 1.6)
   for _ in 0..40 * ticks_per_second {
-    _ = scooter.drive(cones)
+    _ = scooter.drive(cones, hurry: hurry)
     expect (scooter.pose.at - vec2(20, 20)).length() > cone_clearance - 0.01
   }
 
@@ -44,6 +45,29 @@ test "no cone can hold a scooter back, however often it's moved" {
     distance = (goal - scooter.pose.at).length()
     _ = scooter.drive(cones)
     expect (goal - scooter.pose.at).length() <= distance
+  }
+
+  expect scooter.has_arrived()
+}
+
+// Each of these cones shoves the scooter sideways, which could outrun its steering.
+test "cones can't keep a scooter circling its waypoint" (
+  hand: Hand,
+  turn: u8,
+  ahead: i8,
+  right: i8,
+  pause: u8,
+) {
+  var scooter = Scooter(hand, Pose { at: vec2(50, 45), facing: direction(F32(turn)) })
+  var cones = no_cones()
+  scooter.follow([Waypoint { at: vec2(54, 45), approach: vec2(0, 1) }])
+  for tick in 0..30 * ticks_per_second {
+    if tick % (1 + pause % 5) == 0 {
+      cones.clear()
+      cones.place(to_spot(scooter.pose.place(F32(ahead) / 60, F32(right) / 60)))
+    }
+
+    _ = scooter.drive(cones)
   }
 
   expect scooter.has_arrived()
