@@ -1,6 +1,7 @@
 // One afternoon in the village, from the sign's flip to the last seat.
 import shading { Vec2 }
 import ../dice { Dice }
+import ../rules/axle
 import ../rules/cones { Cones }
 import ../rules/ground { Spot }
 import ../rules/seating { RiderId, Seating, rider_count }
@@ -64,6 +65,7 @@ pub fn Afternoon.cheer(edit self) {
 pub fn Afternoon.tick(edit self) {
   claim @cones == old @cones
   claim @tracks.size >= old @tracks.size and @tracks[..old @tracks.size] == old @tracks
+  claim every track in @tracks[old @tracks.size..] { is_fresh(track, old @riders, @riders) }
   claim stay_seated(old @riders, @riders)
 
   @ticks += 1
@@ -72,14 +74,35 @@ pub fn Afternoon.tick(edit self) {
   traffic = @traffic()
   is_one_left = @seated() == rider_count - 1
   for id in 0..rider_count {
+    invariant every later in id..rider_count {
+      @riders[later].scooter.axle == (old @riders)[later].scooter.axle
+    }
+
+    invariant @tracks.size >= old @tracks.size
+    invariant every track in @tracks[old @tracks.size..] {
+      track.rider < id and is_fresh(track, old @riders, @riders)
+    }
+
     invariant stay_seated(old @riders, @riders)
 
     @decide(id, is_one_left)
     for mark in @move(id, traffic) {
+      invariant @tracks.size >= old @tracks.size
+      invariant every track in @tracks[old @tracks.size..] {
+        track.rider <= id and is_fresh(track, old @riders, @riders)
+      }
+
       @painting.easel.record(mark, @residents[id].hand.tyre_width)
       @tracks.push(Track { mark, rider: id })
     }
   }
+}
+
+// Whether a track is the stride that one of its own rider's wheels has just taken.
+spec fn is_fresh(track: Track, before: [Rider], after: [Rider]) -> Bool {
+  before.get(track.rider) is some(was)
+    and after.get(track.rider) is some(now)
+    and axle.has_left(track.mark, was.scooter.axle, now.scooter.axle)
 }
 
 spec fn stay_seated(before: [Rider], after: [Rider]) -> Bool {
@@ -99,6 +122,7 @@ fn Afternoon.traffic(self) -> Traffic {
 }
 
 fn Afternoon.decide(edit self, id: RiderId, is_one_left: Bool) {
+  claim every k, rider in @riders { rider.scooter.axle == (old @riders)[k].scooter.axle }
   claim stay_seated(old @riders, @riders)
 
   if @riders[id].is_tagging_along() {
@@ -111,6 +135,11 @@ fn Afternoon.decide(edit self, id: RiderId, is_one_left: Bool) {
 }
 
 fn Afternoon.move(edit self, id: RiderId, traffic: Traffic) -> List<Mark> {
+  claim every k, rider in @riders {
+    k == id or rider.scooter.axle == (old @riders)[k].scooter.axle
+  }
+
+  claim every mark in result { is_fresh(Track { mark, rider: id }, old @riders, @riders) }
   claim stay_seated(old @riders, @riders)
 
   if @riders[id].errand == :chatting {

@@ -64,6 +64,8 @@ pub fn Scooter.drive(
   dodge: Vec2 = Vec2.zero(),
   hurry: F32 = 1,
 ) -> List<Mark> {
+  claim every mark in result { axle.has_left(mark, old @axle, @axle) }
+
   @last_pose = @pose
   @skip_blocked_waypoints(cones)
   goal = copy (@route.last() else return [])
@@ -101,6 +103,8 @@ fn Scooter.skip_blocked_waypoints(edit self, cones: Cones) {
 
 // Keeps to a place beside a friend or at a table, and only brakes once it's there.
 pub fn Scooter.keep_to(edit self, place: Pose, brake: Brake, cones: Cones) -> List<Mark> {
+  claim every mark in result { axle.has_left(mark, old @axle, @axle) }
+
   @last_pose = @pose
   gap = place.at - @pose.at
   is_there = gap.length() < sliding_distance

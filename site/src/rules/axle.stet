@@ -29,9 +29,7 @@ pub fn Axle.roll(edit self, to: Spot, places: [Spot], brake: Brake) -> List<Mark
   claim @middle == (old @middle).toward(to, longest_step) and @wheels.size == before.size
   claim every k, one in @wheels { one.at == @middle.toward(places[k], longest_arm) }
   claim every k, one in @wheels { before[k].at.is_within(longest_stride, one.at) }
-  claim every mark in result {
-    any k, one in @wheels { is_left_by(mark, before[k], one) }
-  }
+  claim every mark in result { has_left(mark, old self, self) }
 
   // No skid is left out.
   claim every k, one in @wheels {
@@ -50,6 +48,13 @@ pub fn Axle.roll(edit self, to: Spot, places: [Spot], brake: Brake) -> List<Mark
 
   @middle = middle
   marks
+}
+
+// Whether one of an axle's wheels made this mark, on its way from one place to the next.
+pub spec fn has_left(mark: Mark, before: Axle, after: Axle) -> Bool {
+  any k, one in after.wheels {
+    k < before.wheels.size and is_left_by(mark, before.wheels[k], one)
+  }
 }
 
 spec fn is_left_by(mark: Mark, before: Wheel, after: Wheel) -> Bool {
