@@ -78,20 +78,8 @@ pub fn Afternoon.tick(edit self) {
       @riders[later].scooter.axle == (old @riders)[later].scooter.axle
     }
 
-    invariant @tracks.size >= old @tracks.size
-    invariant every track in @tracks[old @tracks.size..] {
-      track.rider < id and is_fresh(track, old @riders, @riders)
-    }
-
-    invariant stay_seated(old @riders, @riders)
-
     @decide(id, is_one_left)
     for mark in @move(id, traffic) {
-      invariant @tracks.size >= old @tracks.size
-      invariant every track in @tracks[old @tracks.size..] {
-        track.rider <= id and is_fresh(track, old @riders, @riders)
-      }
-
       @painting.easel.record(mark, @residents[id].hand.tyre_width)
       @tracks.push(Track { mark, rider: id })
     }

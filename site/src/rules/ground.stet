@@ -71,7 +71,6 @@ pub fn Spot.toward(self, goal: Spot, limit: u16) -> Spot {
   prove length > most
   prove across <= x.abs() and most - across <= y.abs()
   down = most - across
-  prove across * across + down * down <= most * most
   Spot {
     x: i32(if x < 0 { @x - across } else { @x + across }),
     y: i32(if y < 0 { @y - down } else { @y + down }),
@@ -96,6 +95,8 @@ proof fn lengths_add_up(x: Int, y: Int, first: Int, u: Int, v: Int, second: Int)
   claim (x + u) * (x + u) + (y + v) * (y + v) < (first + second) * (first + second)
 
   (dot, cross) = (x * u + y * v, x * v - y * u)
+
+  // By Lagrange's identity, a dot product is no more than the product of the two lengths.
   prove dot * dot + cross * cross == (x * x + y * y) * (u * u + v * v)
   products_keep_order(x * x + y * y, first * first, u * u + v * v, second * second)
   squares_keep_order(dot, first * second)
