@@ -30,6 +30,10 @@ pub fn path_from(start: Vec2, hand: Hand, study: Study, edit dice: Dice) -> Path
 pub fn Path.bend_round(edit self, cones: [Vec2]) {
   berth = cone_clearance + 0.01
   for cone in cones {
+    // A path gets about half a metre farther from its start with each point, at most.
+    start = @points.first() else return
+    if (cone - start).length() > F32(@points.size) / 2 + berth { continue }
+
     for k in 0..@points.size {
       gap = @points[k] - cone
       if gap.length_squared() >= berth * berth { continue }
