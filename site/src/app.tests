@@ -109,6 +109,11 @@ test "a tap drops a cone, and another picks it up" {
   tab.click("Clear cones")
   skip(tab, 0s)
   expect shows(tab, corner, 0x3e3a39)
+
+  // The test at dusk finds the cherry here.
+  tap(tab, vec2(19.5, 13.5))
+  expect tab.has_text(css(".toasts"), "That's where the cherry goes.")
+  expect tab.is_disabled("Clear cones")
 }
 
 test "a rider can be met, followed, cheered and traced" {

@@ -109,3 +109,23 @@ fn add_paw_prints(edit pen: Pen) {
     }
   }
 }
+
+test "each bed is drawn where its colour is picked up, with plenty of that colour in it" {
+  var pen = Pen {}
+  add_beds(edit pen)
+  for pigment in Pigment.all {
+    (middle, half) = (village.middle_of(pigment.bed()), village.size_of(pigment.bed()) / 2)
+    expect pen.shapes.any(
+      one => one.pose.at == middle and one.half.rotate(one.pose.facing).abs() == half
+    )
+
+    var area: F32 = 0
+    for one in pen.shapes {
+      if one.hex == pigment.hex and pigment.bed().has(village.to_spot(one.pose.at)) {
+        area += one.half.x * one.half.y * 4
+      }
+    }
+
+    expect area >= 140
+  }
+}

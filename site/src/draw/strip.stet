@@ -109,3 +109,15 @@ test "a strip lies where its wheel rolled, and is as wide as the tyre" {
     == [(30.5, -7), (29.5, -7), (30.5, -5), (29.5, -5)]
   expect corners[3].color == from_hex(0xd0221f).with_alpha(0.5)
 }
+
+test "on a bend, a strip begins along the edge that the last one ended on, and is as solid" {
+  var tyre = wheel.Wheel(village.to_spot(shading.vec2(30, -7)))
+  _ = tyre.roll(tyre.at, 0)
+  first = tyre.roll(village.to_spot(shading.vec2(30, -5)), 50) else panic("no mark")
+  second = tyre.roll(village.to_spot(shading.vec2(31, -4)), 90) else panic("no mark")
+  for side in 0..2 {
+    end = Strip(first, 0, :cruiser).corner(2 + side, 0)
+    start = Strip(second, 0, :cruiser).corner(side, 0)
+    expect (start.at, start.color) == (end.at, end.color)
+  }
+}
