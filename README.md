@@ -13,17 +13,25 @@ At four o'clock the diner flips its sign, and 240 retirees race their scooters t
 ## The rules
 
 **Every mark comes from a wheel that rolled there, in a colour that it drove through.** A tread fills in a bed, holds its colour while it rolls freely, and gives it up under braking.
-- Proved: on any journey, each mark runs from where the wheel was to where it now is, and has the colour of a bed that the wheel has already been in. A loaded wheel always marks as it skids, and each mark uses up some of its load. No two beds overlap, and none is on the car park. Only rules/wheel.stet can make a mark.
-- Checked on every call: a wheel moves less than three metres at a time.
-- Only tested: that the wheels stay with their scooters, and that the marks and the beds are drawn in the right places and colours. The shaders add the tread's pattern and the wet sheen.
+- Proved: on any journey, each mark runs from where the wheel was to where it now is, and has the colour of a bed that the wheel has already been in. It records the braking at each end, and joins on to the stride before it. A loaded wheel always marks as it skids, and each mark uses up some of its load. No two beds overlap, and none is on the car park. Only rules/wheel.stet can make a mark.
+- Proved: each track that a tick adds is a stride that one of its own rider's wheels has just taken, and a tick never changes the earlier ones.
+- Proved: a wheel moves less than three metres at a time, and stays within 56 cm of the middle of its axle, whatever the cones and the cheering. The axle cuts short any step that would be too long.
+- Only tested: that the axle stays under its scooter, that the wheels' marks do get into the picture, and that the marks and the beds are drawn in the right places and colours. The shaders add the tread's pattern and the wet sheen.
 
 **Everybody gets a table.**
-- Proved: every rider who asks for a seat gets one, no two share a seat, and nobody is moved.
-- Only tested: that they all do ask and drive there, even while cones are being dropped on them, and that the slowest rider's shine is the last mark.
+- Proved: every rider who asks for a seat gets one, no two riders are given the same seat, and nobody's seat is changed. Someone who's seated never sets off on another errand.
+- Only tested: that they all do ask, and are parked there within four and a half minutes, even if a cone is put in a rider's way on every tick. The driving is worked out in floats, and no proof says where it leads.
+
+**The slowest rider's shine is the last mark.**
+- Proved: only the slowest rider decides to start the shine, and only with a white tyre.
+- Only tested: that they wait until the others are seated, and then leave a whole white comma on a red cherry, after which nobody leaves a mark.
 
 **The meal stays recognisable despite the cones.**
-- Proved: there are at most twelve cones, all on the car park, and each is at least six metres from the others and from the spot that's given as the cherry's. A cone is refused only if it would break one of those limits.
-- Only tested: that scooters go round cones, and that the meal survives. On eight afternoons, with twelve cones either on the main course or moved about at random, over 65% of the food ends up close to its intended colour. That's measured on the riders' coarse copy of the paint, and not on the screen.
+- Proved: there are at most twelve cones, all on the car park, and each is at least six metres from the others and from the middle of the study's cherry. That holds all afternoon, including after the cones are cleared. A cone is refused only if it would break one of those limits.
+- Proved: a tap less than three metres from a cone picks up that cone and no other. Any other tap drops one there, unless it's refused.
+- Only tested: which place a tap on the screen means, that the riders paint the cherry where the study has it, that scooters go round cones, and that the meal survives. Over 65% of the food, the sauce, the mash, the crockery, the cloth and the backdrop each end up close to their intended colour. So do over 58% of the peas, and over 65% of those that no cone hides. That's measured on the riders' coarse copy of the paint, and not on the screen.
+
+The tests play 26 whole afternoons with cones, and check all four rules on each. The cones are packed onto a dish, set round the cherry, dropped at random or aimed at one rider, and six of the afternoons have cheering too. Other afternoons can do a little worse. Of 144 more with a dozen cones on one dish, the worst had them all on the peas, and left 59% of those close, or 63% of the ones in sight. With no cones, it's about 76%.
 
 Scooters lean away from each other, but they can overlap. The page's tests run on a software GPU, so its frame rate on a real one hasn't been measured.
 
@@ -31,7 +39,7 @@ Scooters lean away from each other, but they can overlap. The page's tests run o
 
 It's all in site/src.
 
-- rules/ has the proved rules, in whole numbers.
+- rules/ has the proved rules, in whole numbers. The claims in ride/ and wishes.stet tie them to the riders and the viewer.
 - still_life/ composes the *study*: the dinner that the riders have in mind, which is never drawn.
 - ride/ moves the riders. Start with afternoon.stet. Each rider tries a few strokes in their own style, and skids along whichever brings the paint nearest to the study, so they mend each other's accidents.
 - draw/ has the shaders. There are no images, and each frame draws the painting afresh from the list of marks.

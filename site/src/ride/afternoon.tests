@@ -247,7 +247,7 @@ test "the meal survives all twelve cones on the main course" {
 
 fn just_watch(edit _: Afternoon) {}
 
-// After the first, each seed is the one of 36 on which its layout did most harm.
+// Each seed is among those on which its layout does most harm.
 test "the peas, the mash and the sauce each survive twelve cones packed onto them" {
   set_time_limit(120s)
   (seed, corner, columns) = each(

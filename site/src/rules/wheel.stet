@@ -80,7 +80,8 @@ fn Wheel.mark_to(self, to: Spot, brake: Brake) -> Mark? {
 }
 
 // Follows a new wheel along any journey, and says whether it ever leaves a forged mark: one that's
-// off the stride just taken, or has the colour of a bed that the wheel hasn't yet been in.
+// off the stride just taken, or has the colour of a bed that the wheel hasn't yet been in. A
+// stride that's too long is cut short, as an axle would cut it.
 fn forges_a_mark(start: Spot, journey: [(Spot, Brake)]) -> Bool {
   claim not result
 
