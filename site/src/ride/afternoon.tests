@@ -2,6 +2,7 @@ import math
 import shading { vec2 }
 import ../rules/ground
 import ../still_life/study { Subject }
+import ./sketch
 
 fn run_until(edit afternoon: Afternoon, seconds: F32) {
   while afternoon.seconds() < seconds { afternoon.tick() }
@@ -96,6 +97,28 @@ test "the sticklers draw dinner in chalk before anybody colours it" {
   drawn = afternoon.tracks.filter(track => plate.has(track.mark.to))
   expect drawn.size > 2000
   expect drawn.all(track => afternoon.residents[track.rider].hand == :surveyor)
+}
+
+// The points of the study's outlines that no chalk has come near.
+fn gaps_in_the_sketch(afternoon: Afternoon) -> List<Spot> {
+  var chalked = Set<Int>()
+  for track in afternoon.tracks {
+    is_stickler = afternoon.residents[track.rider].hand == :surveyor
+    if not is_stickler or not sketch.chalks.has(track.mark.pigment) { continue }
+    for end in [track.mark.from, track.mark.to] {
+      study.each_cell_near(village.to_metres(end), vec2(0.3, 0.3), cell => { chalked.add(cell) })
+    }
+  }
+
+  points = afternoon.painting.easel.study.contours().flat_map(contour => contour)
+  points.filter(at => study.cell_at(at) is some(cell) and not chalked.has(cell)).map(to_spot)
+}
+
+test "a cone in the mash doesn't leave a hole in the coffee pot's outline" {
+  var afternoon = Afternoon(1)
+  afternoon.place_cone(to_spot(vec2(93, 51)))
+  run_until(edit afternoon, 45)
+  expect gaps_in_the_sketch(afternoon).count(gap => gap.x > 110_000) == 0
 }
 
 // The hand whose riders each put the most paint on a subject.
