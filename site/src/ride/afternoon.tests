@@ -121,6 +121,21 @@ test "a cone in the mash doesn't leave a hole in the coffee pot's outline" {
   expect gaps_in_the_sketch(afternoon).count(gap => gap.x > 110_000) == 0
 }
 
+test "wherever and whenever cones are dropped, every outline is drawn, except beside them" {
+  set_time_limit(120s)
+  count = each(0..=12)
+  var afternoon = Afternoon(count), prankster = Dice(count)
+  for _ in 0..count {
+    run_until(edit afternoon, afternoon.seconds() + prankster.between(0, 4))
+    afternoon.place_cone(to_spot(village.park_middle + prankster.within(40))) catch _ {}
+  }
+
+  run_until(edit afternoon, 45)
+  for gap in gaps_in_the_sketch(afternoon) {
+    expect afternoon.cones.spots.any(cone => cone.is_within(3000, gap))
+  }
+}
+
 // The hand whose riders each put the most paint on a subject.
 fn keenest_on(afternoon: Afternoon, subject: Subject) -> hand.Hand? {
   var areas = List.filled(hand.Hand.all.size, F32(0))
