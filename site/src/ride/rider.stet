@@ -109,11 +109,11 @@ pub fn Rider.decide(
 }
 
 // Nobody is diverted twice in quick succession, or on the way in to dinner, so cones can't trap
-// anyone.
+// anyone. Nor is a stickler who has taken a line of the sketch, since nobody else would draw it.
 pub fn Rider.notice(edit self, cones: Cones, edit painting: Painting, edit dice: Dice) {
   now = painting.easel.now
   if now < @dizzy_until or now >= @hungry_at or @scooter.hand == :slowest { return }
-  if @errand is not :racing | :sketching | :fetching(_) | :painting(_, _) { return }
+  if @errand is not :racing | :fetching(_) | :painting(_, _) { return }
   @begin(:swirling, detour.swirl(@scooter, cones, edit painting.easel, edit dice) else return)
   @dizzy_until = now + 25
 }
