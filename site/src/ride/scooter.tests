@@ -29,6 +29,20 @@ test "a cone dead ahead is driven round, and a waypoint under it is left out" {
   expect scooter.has_arrived()
 }
 
+test "a friend whose place passes through a cone keeps clear of it, and then catches up" {
+  var cones = no_cones()
+  cones.place(to_spot(vec2(20, 20)))
+  var place = Pose { at: vec2(10, 20.1), facing: vec2(1, 0) }
+  var scooter = Scooter(:friend, place)
+  for _ in 0..60 {
+    place.at.x += Hand.friend.skid_speed / ticks_per_second
+    _ = scooter.keep_to(place, 90, cones)
+    expect (scooter.pose.at - vec2(20, 20)).length() > cone_clearance - 0.01
+  }
+
+  expect (scooter.pose.at - place.at).length() < 0.01 and scooter.brake() == 90
+}
+
 test "no cone can hold a scooter back, however often it's moved" {
   var scooter = Scooter(each(Hand.all), Pose { at: vec2(50, 45), facing: vec2(1, 0) })
   var cones = no_cones()
