@@ -240,6 +240,14 @@ fn tick_honestly(edit afternoon: Afternoon, edit visited: Set<(Int, ground.Pigme
   for rider in afternoon.riders {
     (pose, was) = (rider.scooter.pose, poses[rider.id])
     expect afternoon.seconds() < 20 or grounds.has(to_spot(pose.at))
+
+    // A cone can be dropped on somebody, but nobody drives into one.
+    for cone in afternoon.cones.spots {
+      if cone.is_within(1790, rider.scooter.axle.middle) {
+        expect cone.is_within(1790, to_spot(was.at))
+      }
+    }
+
     for k, tyre in rider.scooter.axle.wheels {
       right = (F32(k) - 0.5) * rider.scooter.hand.gauge
       expect tyre.at.is_within(2, to_spot(pose.place(0, right)))
