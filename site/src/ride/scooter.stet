@@ -1,4 +1,4 @@
-// A scooter follows a route, gives way to its neighbours, and never touches a cone.
+// A scooter follows a route, gives way to its neighbours, and steers round cones.
 import math { pi }
 import shading { Vec2, clamp, direction, saturate }
 import ../rules/axle { Axle }
@@ -10,7 +10,8 @@ import ./hand { Hand }
 
 pub const ticks_per_second = 30
 
-// The middle of the back axle stays this far from the middle of any cone.
+// The middle of the back axle stays this far from the middle of any cone, unless that's dropped on
+// it. The scooter's front can still overlap one.
 pub const cone_clearance: F32 = 1.8
 
 // Within this distance of a waypoint, a scooter slides straight to it, whichever way it faces.
@@ -106,6 +107,10 @@ pub fn Scooter.keep_to(edit self, place: Pose, brake: Brake, cones: Cones) -> Li
   claim every mark in result { axle.has_left(mark, old @axle, @axle) }
 
   @last_pose = @pose
+
+  // If a cone has the place, there's no way round to it, so the scooter hangs back.
+  if cone_over(place.at, cones) is not none { return @roll(0) }
+
   gap = place.at - @pose.at
   is_there = gap.length() < sliding_distance
   @turn_toward(if is_there { place.facing } else { gap }, 0.5)
