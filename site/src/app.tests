@@ -95,6 +95,21 @@ test "dragging moves the view, until the camera is let go" {
   expect shows(tab, vec2(30, 56), 0x3e3a39) and shows(tab, vec2(-9, 56), 0xc89c52)
 }
 
+fn shows_the_whole_village(tab: BrowserTab) -> Bool {
+  shows(tab, vec2(-9, 56), 0xc89c52) and shows(tab, vec2(157, 10), 0xd05448)
+}
+
+test "zooming before the GPU has started doesn't lose the village" {
+  set_time_limit(15m)
+  tab = open_village()
+  tab.lose_gpu(missing_for: 1s)
+  tab.reload()
+  tab.click("Zoom in")
+  tab.scroll_by(css("canvas"), 0.0, -100.0)
+  skip(tab, 3s)
+  expect shows_the_whole_village(tab)
+}
+
 test "a tap drops a cone, and another picks it up" {
   set_time_limit(15m)
   (tab, place, corner) = (open_village(), vec2(70, 40), vec2(70.75, 40.75))
