@@ -5,7 +5,7 @@ import ./ride/timetable
 import ./rules/seating { rider_count }
 
 // `scale` is how many of the page's pixels there are to a metre, and `window` is in those pixels.
-pub data Camera { middle: Vec2, scale: F32, window: Vec2 }
+pub type Camera { middle: Vec2, pub readonly scale: F32, pub readonly window: Vec2 }
 
 pub const whole_village = Camera2d { top_left: vec2(-26, -26), size: vec2(218, 142) }
 const park_only = Camera2d { top_left: vec2(-4, -14), size: vec2(152, 118) }
@@ -39,6 +39,8 @@ pub fn Camera.drag(edit self, from: Vec2, to: Vec2, zoom: F32) {
   @middle = @middle.max(whole_village.top_left).min(whole_village.top_left + whole_village.size)
 }
 
+pub fn Camera.resize(edit self, window: Vec2) { @window = window }
+
 pub fn close_up(at: Vec2) -> Camera2d { Camera2d { top_left: at - 19, size: vec2(38, 38) } }
 
 // Where to look, if the viewer hasn't chosen. A tall window has no room for the diner.
@@ -64,4 +66,17 @@ test "what's dragged stays under the pointer, and zooming out stops at the whole
   expect (camera.place_under(vec2(140, 120)), camera.scale) == (vec2(24, 24), 8)
   camera.drag(vec2(0, 0), vec2(9000, 9000), 0)
   expect (camera.middle, camera.scale) == (vec2(-26, -26), 2)
+}
+
+test "however the view is dragged, zoomed and resized, the village spans the window" (
+  steps: List<(Bool, u8, u8, u8)>,
+) {
+  var camera = Camera.framing(whole_village, vec2(1, 1))
+  for (is_resized, x, y, zoom) in steps {
+    pixel = vec2(F32(x), F32(y)) * 16 + 1
+    if is_resized { camera.resize(pixel) } else { camera.drag(vec2(0, 0), pixel, F32(zoom) / 64) }
+    share = whole_village.size / camera.area().size
+    expect max(share.x, share.y) > 0.999
+    expect -26 <= camera.middle.x <= 192 and -26 <= camera.middle.y <= 116
+  }
 }

@@ -29,7 +29,7 @@ pub fn start_afresh() {
 // This is called on each frame, with the area where the action is.
 pub fn update(window: Vec2, action: Camera2d, seconds: F32) {
   if @is_steered {
-    @lens.window = window
+    @lens.resize(window)
   } else if @lens.window == window {
     @lens.glide_to(action, seconds)
   } else {
