@@ -39,7 +39,11 @@ pub fn Camera.drag(edit self, from: Vec2, to: Vec2, zoom: F32) {
   @middle = @middle.max(whole_village.top_left).min(whole_village.top_left + whole_village.size)
 }
 
-pub fn Camera.resize(edit self, window: Vec2) { @window = window }
+// Keeps the scale, unless the village would no longer span the window.
+pub fn Camera.resize(edit self, window: Vec2) {
+  @window = window
+  @scale = max(@scale, Camera.framing(whole_village, window).scale)
+}
 
 pub fn close_up(at: Vec2) -> Camera2d { Camera2d { top_left: at - 19, size: vec2(38, 38) } }
 

@@ -3,10 +3,14 @@ import shading { Camera2d, Vec2, vec2 }
 import extra/gestures { Motion }
 import ./camera { Camera, whole_village }
 
-pub var lens = Camera.framing(whole_village, vec2(1, 1))
+// The window's size isn't known until the first frame, and there's nothing to steer before that.
+const unmeasured = vec2(1, 1)
+
+pub var lens = Camera.framing(whole_village, unmeasured)
 pub var is_steered = false
 
 pub fn steer(motion: Motion) {
+  if @lens.window == unmeasured { return }
   to = vec2(F32(motion.x), F32(motion.y))
   @lens.drag(to - vec2(F32(motion.dx), F32(motion.dy)), to, F32(motion.scale))
   @is_steered = true
