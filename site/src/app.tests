@@ -110,6 +110,15 @@ test "zooming before the GPU has started doesn't lose the village" {
   expect shows_the_whole_village(tab)
 }
 
+test "Show all brings back the whole village" {
+  set_time_limit(15m)
+  tab = open_village()
+  for _ in 0..5 { tab.press_in(css("canvas"), "left") }
+  tab.click("Show all")
+  skip(tab, 0s)
+  expect shows_the_whole_village(tab)
+}
+
 test "a tap drops a cone, and another picks it up" {
   set_time_limit(15m)
   (tab, place, corner) = (open_village(), vec2(70, 40), vec2(70.75, 40.75))
