@@ -119,6 +119,26 @@ test "Show all brings back the whole village" {
   expect shows_the_whole_village(tab)
 }
 
+test "Show all and its key both work after a zoom into a corner, or a ride with somebody" {
+  set_time_limit(15m)
+  tab = open_village()
+  tab.click("Pause")
+  tab.click("Pick a rider")
+  for (rides, uses_key) in [(false, false), (false, true), (true, false), (true, true)] {
+    if rides {
+      tab.click(if uses_key { "Follow the action" } else { "Ride along" })
+    } else {
+      tab.click("Zoom in")
+      for key in ["right", "down", "right", "down"] { tab.press_in(css("canvas"), key) }
+    }
+
+    wait(1s)
+    if uses_key { tab.press_in(css("canvas"), "0") } else { tab.click("Show all") }
+    skip(tab, 0s)
+    expect shows_the_whole_village(tab)
+  }
+}
+
 test "a tap drops a cone, and another picks it up" {
   set_time_limit(15m)
   (tab, place, corner) = (open_village(), vec2(70, 40), vec2(70.75, 40.75))
