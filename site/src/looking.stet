@@ -11,9 +11,15 @@ pub var is_steered = false
 
 pub fn steer(motion: Motion) {
   if @lens.window == unmeasured { return }
-  to = vec2(F32(motion.x), F32(motion.y))
-  @lens.drag(to - vec2(F32(motion.dx), F32(motion.dy)), to, F32(motion.scale))
   @is_steered = true
+
+  // A scale of 0 is how the button and the key ask to show all.
+  if motion.scale == 0 {
+    @lens = Camera.framing(whole_village, @lens.window)
+  } else {
+    to = vec2(F32(motion.x), F32(motion.y))
+    @lens.drag(to - vec2(F32(motion.dx), F32(motion.dy)), to, F32(motion.scale))
+  }
 }
 
 pub fn zoom(scale: F64) {
