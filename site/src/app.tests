@@ -160,6 +160,14 @@ test "a tap drops a cone, and another picks it up" {
   expect tab.is_disabled("Clear cones")
 }
 
+test "a right click doesn't drop a cone" {
+  set_time_limit(15m)
+  tab = open_village()
+  tab.right_click(css("canvas"))
+  wait(500ms)
+  expect tab.is_disabled("Clear cones")
+}
+
 test "a rider can be met, followed, cheered and traced" {
   set_time_limit(15m)
   tab = open_village()
