@@ -168,6 +168,52 @@ test "a right click doesn't drop a cone" {
   expect tab.is_disabled("Clear cones")
 }
 
+type Gesture = click | finger | enter | held_enter | right_click | drag | two_fingers
+
+fn perform(tab: BrowserTab, gesture: Gesture) {
+  canvas = css("canvas")
+  match gesture {
+    :click => tab.click(canvas)
+    :finger => tab.tap(canvas)
+    :enter => tab.press_in(canvas, "enter")
+    :held_enter => {
+      tab.focus(canvas)
+      tab.key_down("enter")
+      tab.key_repeat("enter")
+      tab.key_up("enter")
+    }
+    :right_click => tab.right_click(canvas)
+    :drag => {
+      point_at(tab, vec2(70, 40))
+      tab.pointer_down()
+      point_at(tab, vec2(80, 40))
+      tab.pointer_up()
+    }
+    :two_fingers => {
+      for finger in 1..=2 {
+        tab.finger_down(canvas, 300.0 + F64(finger) * 50, 200.0, finger)
+      }
+
+      for finger in 1..=2 { tab.finger_up(finger) }
+    }
+  }
+}
+
+test "one tap drops one cone, and no other gesture drops any" {
+  set_time_limit(15m)
+  tab = open_village()
+  var taps = List<Gesture>()
+  for gesture in Gesture.all {
+    perform(tab, gesture)
+    wait(500ms)
+    if tab.is_disabled("Clear cones") { continue }
+    taps.push(gesture)
+    tab.click("Clear cones")
+  }
+
+  expect taps == [:click, :finger, :enter, :held_enter]
+}
+
 test "a rider can be met, followed, cheered and traced" {
   set_time_limit(15m)
   tab = open_village()
