@@ -24,9 +24,10 @@ pub view Stage(seed: u32) {
       tabindex="0"
       on.mount={await show.play(element, seed)}
       on.keydown={
-        if event.key == "Enter" { tap(looking.lens.window / 2) } else { looking.press_key(event) }
+        if event.key == "Enter" and not event.repeat { tap(looking.lens.window / 2) }
+        looking.press_key(event)
       }
-      on.pointerdown={@pointers.press(event)}
+      on.pointerdown={if event.button == 0 { @pointers.press(event) }}
       on.pointermove={if @pointers.move(event) is some(motion) { looking.steer(motion) }}
       on.pointerup={if @pointers.lift(event) { tap(vec2(F32(event.x), F32(event.y))) }}
       on.pointercancel={@pointers.cancel(event)}
