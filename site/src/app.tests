@@ -1,5 +1,5 @@
 import shading { Vec2, vec2 }
-import test_tabs { BrowserTab, css, open_blank_tab, open_tab, wait }
+import test_tabs { BoundingBox, BrowserTab, css, open_blank_tab, open_tab, wait }
 import ./village
 
 with test_tabs
@@ -212,6 +212,20 @@ test "one tap drops one cone, and no other gesture drops any" {
   }
 
   expect taps == [:click, :finger, :enter, :held_enter]
+}
+
+test "someone who tabs to the village is shown where Enter will tap" {
+  tab = open_tab("/")
+  tab.resize(820, 560)
+  canvas = tab.bounding_box(css("canvas"))
+  expect not tab.is_visible(css(".aim"))
+  tab.press("tab")
+  expect tab.is_focused(css("canvas")) and tab.is_visible(css(".aim"))
+  expect (middle_of(tab.bounding_box(css(".aim"))) - middle_of(canvas)).length() < 1
+}
+
+fn middle_of(box: BoundingBox) -> Vec2 {
+  vec2(F32(box.x + box.width / 2), F32(box.y + box.height / 2))
 }
 
 test "a rider can be met, followed, cheered and traced" {
