@@ -224,6 +224,20 @@ test "someone who tabs to the village is shown where Enter will tap" {
   expect (middle_of(tab.bounding_box(css(".aim"))) - middle_of(canvas)).length() < 1
 }
 
+test "Enter drops a cone where it's aimed, however the keys have moved the view" {
+  set_time_limit(15m)
+  tab = open_village()
+  tab.click("Pause")
+  for keys in ["+ + + left up", "+ right right right down"] {
+    for key in keys.words() { tab.press_in(css("canvas"), key) }
+    tab.press("enter")
+    skip(tab, 0s)
+    aim = middle_of(tab.bounding_box(css(".aim")))
+    seen = tab.color_at(css("canvas"), aim.x, aim.y)
+    expect seen.r > seen.b + 100
+  }
+}
+
 fn middle_of(box: BoundingBox) -> Vec2 {
   vec2(F32(box.x + box.width / 2), F32(box.y + box.height / 2))
 }
