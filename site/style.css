@@ -7,6 +7,14 @@ main { position: fixed; inset: 0; display: flex; flex-direction: column; backgro
 
 .stage { position: relative; flex: 1; min-height: 0; }
 canvas { position: absolute; inset: 0; width: 100%; height: 100%; touch-action: none; }
+canvas:focus-visible { outline-offset: -5px; }
+
+/* This marks the place that Enter taps. */
+.aim {
+  display: none; position: absolute; inset: 0; width: 1.4rem; height: 1.4rem; margin: auto; pointer-events: none;
+  border: 2px solid #fff; border-radius: 50%; box-shadow: 0 0 0 2px #1c1612, inset 0 0 0 2px #1c1612;
+}
+canvas:focus-visible + .aim { display: block; }
 
 .remark {
   position: absolute; inset: auto 0.75rem 0.6rem; width: fit-content; margin: 0 auto;

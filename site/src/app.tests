@@ -228,7 +228,7 @@ test "Enter drops a cone where it's aimed, however the keys have moved the view"
   set_time_limit(15m)
   tab = open_village()
   tab.click("Pause")
-  for keys in ["+ + + left up", "+ right right right down"] {
+  for keys in ["+ + + left up", "- right right right down"] {
     for key in keys.words() { tab.press_in(css("canvas"), key) }
     tab.press("enter")
     skip(tab, 0s)

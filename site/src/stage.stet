@@ -33,6 +33,7 @@ pub view Stage(seed: u32) {
       on.pointercancel={@pointers.cancel(event)}
       on.wheel.prevent={looking.steer(gestures.wheel(event, always_zooms: true))}
     ></canvas>
+    <div class="aim"></div>
     <ViewControls/>
     if show.news.favourite is some(profile) { <Card profile={profile}/> }
     <p class="remark" role="status">
