@@ -270,6 +270,15 @@ test "a rider can be met, followed, cheered and traced" {
   expect tab.count(css(".rider")) == 0 and shows(tab, vec2(83, 15), 0x3e3a39)
 }
 
+test "on a phone that's held sideways, a rider's card doesn't cover Follow the action" {
+  set_time_limit(15m)
+  tab = open_village()
+  tab.click("Pick a rider")
+  tab.resize(740, 340)
+  wait(500ms)
+  expect not tab.bounding_box(css(".rider")).overlaps(tab.bounding_box("Follow the action"))
+}
+
 test "a browser without WebGPU is told so" {
   expect open_tab("/").is_visible("This page needs WebGPU.")
 }
