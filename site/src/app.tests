@@ -279,6 +279,28 @@ test "on a phone that's held sideways, a rider's card doesn't cover Follow the a
   expect not tab.bounding_box(css(".rider")).overlaps(tab.bounding_box("Follow the action"))
 }
 
+// The middle of the canvas is where a rider is, when the viewer rides along.
+fn expect_room_for_everything(tab: BrowserTab) {
+  parts = css(".rider, .rewind, .view-controls button, .remark, main > footer")
+  upright = [(320, 520), (390, 660), (768, 950)]
+  sideways = [(568, 320), (667, 330), (844, 340), (640, 510), (1024, 600), (1280, 650), (820, 560)]
+  var crowded = Set<(Int, Int)>()
+  for (width, height) in upright[..] + sideways {
+    tab.resize(width, height)
+    (boxes, middle) = (tab.bounding_boxes(parts), middle_of(tab.bounding_box(css("canvas"))))
+    expect boxes.size == 8
+    for k, box in boxes {
+      is_cut_off = box.x < 0 or box.y < 0 or box.x + box.width > F64(width)
+      if is_cut_off or boxes[..k].any(other => other.overlaps(box)) { crowded.add((width, height)) }
+    }
+
+    rider = BoundingBox { x: middle.x - 15, y: middle.y - 15, width: 30.0, height: 30.0 }
+    if tab.bounding_box(css(".rider")).overlaps(rider) { crowded.add((width, height)) }
+  }
+
+  expect crowded == Set<(Int, Int)>()
+}
+
 test "a browser without WebGPU is told so" {
   expect open_tab("/").is_visible("This page needs WebGPU.")
 }
@@ -346,6 +368,9 @@ test "by dusk everybody is eating, and the cherry shines" {
   tab.click("Ride along")
   skip(tab, 4s)
   expect close_up_shows(tab, 2.1, 0xffe8c0)  // A diner has a plate, in the candlelight.
+  tab.click("Show all")
+  expect_room_for_everything(tab)
+
   tab.click("Tomorrow")
   skip(tab, 500ms)
   expect tab.texts(css(".tally")) == ["3:59 pm · 0 of 240 seated"] and shows(tab, bunker, 0xc89c52)
