@@ -39,12 +39,13 @@ main > footer h1 { margin: 0; font: 600 1.25rem/1.2 var(--font-heading); }
 .rider {
   position: absolute; top: 0.75rem; left: 0.75rem; width: 17rem; padding: 0.75rem 0.9rem;
   border: 1px solid #a9843a; border-radius: 0.6rem; background: #1c1612ee; font-size: 0.85rem;
+  max-height: calc(100% - 10rem); overflow-y: auto;
 }
 .rider h2 { margin: 0 0 0.3rem; font: 600 1.15rem/1.25 var(--font-heading); }
 .rider p { margin: 0 0 0.4rem; line-height: 1.35; }
 .rider .hand { margin: 0; color: #e0b252; font-size: 0.7rem; letter-spacing: 0.1em; text-transform: uppercase; }
 .rider .doing { min-height: 2.7em; color: #e0b252; font-family: var(--font-heading); font-style: italic; }
-.rider .choices { display: grid; grid-template-columns: 1fr 1fr; gap: 0.3rem; }
+.rider .choices { display: grid; grid-template-columns: 1fr 1fr; gap: 0.3rem; position: sticky; bottom: 0; background: #1c1612; box-shadow: 0 0.5rem #1c1612; }
 .rider .close { position: absolute; top: 0.4rem; right: 0.4rem; }
 button[aria-pressed=true] { background: #f4ead0; color: #1c1612; }
 
@@ -53,9 +54,17 @@ button[aria-pressed=true] { background: #f4ead0; color: #1c1612; }
   .remark { font-size: 0.85rem; }
 }
 
-@media (max-width: 640px) {
-  .rider { inset: 0.4rem 0.4rem auto; width: auto; padding: 0.5rem; font-size: 0.78rem; }
+/* On a phone, the card keeps off the middle, where its rider is when the viewer rides along. */
+@media (max-width: 640px) and (orientation: portrait) {
+  .rider { inset: 0.4rem 0.4rem auto; width: auto; max-height: calc(50% - 1.5rem); padding: 0.5rem; font-size: 0.78rem; }
   .rider .doing { min-height: 0; }
   .rider .choices { grid-template-columns: repeat(4, auto); }
   .rider .choices button { padding-inline: 0.3rem; font-size: 0.78rem; }
+}
+
+@media (orientation: landscape) and ((max-width: 640px) or (max-height: 500px)) {
+  .stage:has(.rider) { --card-width: min(17rem, 40%); }
+  .rider { top: 0.4rem; left: 0.4rem; width: var(--card-width); max-height: calc(100% - 0.8rem); padding: 0.5rem; font-size: 0.78rem; }
+  .rider .doing { min-height: 0; }
+  .stage:has(.rider) :is(.view-controls, .remark) { left: calc(var(--card-width) + 0.6rem); }
 }
