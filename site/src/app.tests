@@ -385,3 +385,14 @@ test "the address chooses the menu, and tomorrow has another" {
   expect tab.texts(css("h1")) == ["Somebody's Birthday Roast Chicken"]
   expect tab.address() == "/?seed=2"
 }
+
+test "yesterday's rider doesn't stay on while the GPU is away" {
+  set_time_limit(15m)
+  tab = open_village()
+  tab.click("Pick a rider")
+  wait(500ms)
+  expect tab.count(css(".rider")) == 1
+  tab.lose_gpu()
+  tab.click("Tomorrow")
+  expect tab.count(css(".rider")) == 0
+}
