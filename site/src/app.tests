@@ -396,3 +396,21 @@ test "yesterday's rider doesn't stay on while the GPU is away" {
   tab.click("Tomorrow")
   expect tab.count(css(".rider")) == 0
 }
+
+test "whatever was done today, tomorrow's page reads as it would on a first visit" {
+  set_time_limit(15m)
+  tab = open_village()
+  for control in [css("canvas"), "5×", "Pick a rider", "Ride along", "Their tracks", "Zoom in"] {
+    tab.click(control)
+    wait(500ms)
+  }
+
+  if each(false, true) { tab.lose_gpu(missing_for: 1m) }
+  tab.click("Tomorrow")
+  wait(3s)
+  tomorrow = tab.screen()
+  tab.reload()
+  tab.set_gpu_drawing(false)
+  wait(3s)
+  expect tomorrow == tab.screen()
+}
