@@ -35,6 +35,7 @@ task find_gpu {
 
 pub fn play(canvas: HTMLCanvasElement, seed: Int) {
   controls.start_afresh()
+  @news = Bulletin {}
   var afternoon = Afternoon(seed), unspent: F32 = 0
   loop {
     var last_frame = await Window.next_frame()
