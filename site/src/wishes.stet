@@ -88,6 +88,17 @@ test "a rider who's picked is cheered, and hurries" {
   expect cheered.slowest().scooter.pose.at.y < ignored.slowest().scooter.pose.at.y - 1
 }
 
+test "a tap right on a rider in the paused pack picks them, and not the one behind" {
+  var afternoon = Afternoon(0), missed = List<Int>()
+  for _ in 0..600 { afternoon.tick() }
+  for id in 0..rider_count {
+    grant(:pick_rider(afternoon.riders[id].scooter.middle_at(0)), edit afternoon)
+    if afternoon.favourite != id { missed.push(id) }
+  }
+
+  expect missed == []
+}
+
 test "no cone may stand by the cherry that gets painted, even after the cones are cleared" {
   // One sundae is on the left of the table, and one jelly is on the right.
   (seed, cherry) = each((0, vec2(19, 13.5)), (4, vec2(126, 13)))
