@@ -88,15 +88,18 @@ test "a rider who's picked is cheered, and hurries" {
   expect cheered.slowest().scooter.pose.at.y < ignored.slowest().scooter.pose.at.y - 1
 }
 
-test "a tap right on a rider in the paused pack picks them, and not the one behind" {
-  var afternoon = Afternoon(0), missed = List<Int>()
-  for _ in 0..600 { afternoon.tick() }
-  for id in 0..rider_count {
-    grant(:pick_rider(afternoon.riders[id].scooter.middle_at(0)), edit afternoon)
-    if afternoon.favourite != id { missed.push(id) }
+test "a tap right on a rider picks them, at any time and however far through a stride" {
+  set_time_limit(120s)
+  var afternoon = Afternoon(0)
+  for _ in 0..12 {
+    for _ in 0..600 { afternoon.tick() }
+    for share in [F32(0), 0.3, 0.6, 0.99] {
+      for id in 0..rider_count {
+        grant(:pick_rider(afternoon.riders[id].scooter.middle_at(share)), edit afternoon)
+        expect afternoon.favourite == id
+      }
+    }
   }
-
-  expect missed == []
 }
 
 test "no cone may stand by the cherry that gets painted, even after the cones are cleared" {
