@@ -50,7 +50,7 @@ pub fn play(canvas: HTMLCanvasElement, seed: Int) {
 
       // A hidden tab gets no frames, so the gap is limited.
       seconds = F32(min(now - replace(edit last_frame, now), 250.0)) / 1000
-      grant_wishes(edit afternoon)
+      grant_wishes(edit afternoon, unspent)
       unspent += seconds * controls.pace.speed * ticks_per_second
       while unspent >= 1 {
         afternoon.tick()
@@ -64,9 +64,9 @@ pub fn play(canvas: HTMLCanvasElement, seed: Int) {
   }
 }
 
-fn grant_wishes(edit afternoon: Afternoon) {
+fn grant_wishes(edit afternoon: Afternoon, share: F32) {
   for wish in controls.take_wishes() {
-    wishes.grant(wish, edit afternoon) catch refusal { toasts.show(wishes.excuse(refusal)) }
+    wishes.grant(wish, edit afternoon, share) catch refusal { toasts.show(wishes.excuse(refusal)) }
   }
 }
 

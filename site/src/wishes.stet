@@ -21,7 +21,8 @@ pub table excuse(refusal: Refusal) -> Str {
   :none_left           => "The village owns twelve cones. Tap one to pick it up."
 }
 
-pub fn grant(wish: Wish, edit afternoon: Afternoon) {
+// `share` is how far through the latest tick the viewer sees the riders.
+pub fn grant(wish: Wish, edit afternoon: Afternoon, share: F32) {
   spec before = old afternoon.cones.spots
   claim afternoon.cones.spots == if fails { before } else { cones_after(wish, before) }
 
@@ -31,7 +32,7 @@ pub fn grant(wish: Wish, edit afternoon: Afternoon) {
     }
     :clear_cones => afternoon.clear_cones()
     :pick_rider(at) => {
-      afternoon.favourite = nearest_rider(afternoon, at)
+      afternoon.favourite = nearest_rider(afternoon, at, share)
       afternoon.cheer()
     }
     :meet_another => afternoon.favourite = next_hand(afternoon)
@@ -53,8 +54,8 @@ spec fn cones_after(wish: Wish, before: [Spot]) -> [Spot] {
   }
 }
 
-fn nearest_rider(afternoon: Afternoon, at: Vec2) -> RiderId? {
-  afternoon.riders.min_by(rider => (rider.scooter.middle_at(1) - at).length())?.id
+fn nearest_rider(afternoon: Afternoon, at: Vec2, share: F32) -> RiderId? {
+  afternoon.riders.min_by(rider => (rider.scooter.middle_at(share) - at).length())?.id
 }
 
 // The first rider who has the next hand after the favourite's. These are the ones that the
@@ -67,7 +68,7 @@ fn next_hand(afternoon: Afternoon) -> RiderId {
 test "meeting another rider goes through every hand, and round again" {
   var afternoon = Afternoon(0), met = List<Text>()
   for _ in 0..9 {
-    grant(:meet_another, edit afternoon)
+    grant(:meet_another, edit afternoon, 1)
     met.push(afternoon.residents[afternoon.favourite else panic("nobody")].hand.name)
   }
 
@@ -78,7 +79,7 @@ test "a rider who's picked is cheered, and hurries" {
   var cheered = Afternoon(0)
   for _ in 0..300 { cheered.tick() }
   var ignored = copy cheered
-  grant(:pick_rider(cheered.slowest().scooter.middle_at(1)), edit cheered)
+  grant(:pick_rider(cheered.slowest().scooter.middle_at(1)), edit cheered, 1)
   for _ in 0..90 {
     cheered.tick()
     ignored.tick()
@@ -95,7 +96,7 @@ test "a tap right on a rider picks them, at any time and however far through a s
     for _ in 0..600 { afternoon.tick() }
     for share in [F32(0), 0.3, 0.6, 0.99] {
       for id in 0..rider_count {
-        grant(:pick_rider(afternoon.riders[id].scooter.middle_at(share)), edit afternoon)
+        grant(:pick_rider(afternoon.riders[id].scooter.middle_at(share)), edit afternoon, share)
         expect afternoon.favourite == id
       }
     }
@@ -108,11 +109,15 @@ test "no cone may stand by the cherry that gets painted, even after the cones ar
   var afternoon = Afternoon(seed)
   for _ in 0..2 {
     for offset in [vec2(5.9, 0), vec2(-5.9, 0), vec2(0, 5.9), vec2(0, -5.9)] {
-      expect grant(:toggle_cone(cherry + offset), edit afternoon) fails Refusal.too_near_the_cherry
-      grant(:toggle_cone(cherry + offset * 1.02), edit afternoon)
+      expect grant(
+        :toggle_cone(cherry + offset),
+        edit afternoon,
+        1,
+      ) fails Refusal.too_near_the_cherry
+      grant(:toggle_cone(cherry + offset * 1.02), edit afternoon, 1)
     }
 
     expect afternoon.cones.spots.size == 4
-    grant(:clear_cones, edit afternoon)
+    grant(:clear_cones, edit afternoon, 1)
   }
 }
