@@ -1,8 +1,8 @@
 // The things that a viewer can do to an afternoon.
 import shading { Vec2, vec2 }
 import ./ride/afternoon { Afternoon }
-import ./rules/cones { Refusal }
-import ./rules/ground { Spot }
+import ./rules/cones { Cones, Refusal }
+import ./rules/ground { Spot, car_park }
 import ./rules/seating { RiderId, rider_count }
 import ./village { to_spot }
 
@@ -25,6 +25,14 @@ pub table excuse(refusal: Refusal) -> Str {
 pub fn grant(wish: Wish, edit afternoon: Afternoon, share: F32) {
   spec before = old afternoon.cones.spots
   claim afternoon.cones.spots == if fails { before } else { cones_after(wish, before) }
+  claim fails == (wish is :toggle_cone(at) and is_refused(to_spot(at), old afternoon.cones))
+
+  // The viewer can't touch the picture, move a scooter or unseat anybody.
+  claim afternoon.tracks == old afternoon.tracks
+  claim every id, rider in old afternoon.riders {
+    identical(afternoon.riders[id].scooter, rider.scooter)
+      and afternoon.riders[id].errand == rider.errand
+  }
 
   match wish {
     :toggle_cone(at) => if not afternoon.lift_cone(to_spot(at)) {
@@ -52,6 +60,15 @@ spec fn cones_after(wish: Wish, before: [Spot]) -> [Spot] {
     :clear_cones => []
     else => before
   }
+}
+
+// A tap on a cone is never refused, and another tap only is if its cone would break a limit.
+spec fn is_refused(tap: Spot, standing: Cones) -> Bool {
+  not standing.spots.any(spot => spot.is_within(cones.reach, tap))
+    and (not car_park.has(tap)
+      or tap.is_within(cones.spacing, standing.cherry)
+      or standing.spots.any(spot => tap.is_within(cones.spacing, spot))
+      or standing.spots.size == cones.supply)
 }
 
 fn nearest_rider(afternoon: Afternoon, at: Vec2, share: F32) -> RiderId? {
