@@ -37,6 +37,9 @@ pub type Afternoon {
   claim every id, rider in @riders { rider.id == id and rider.seat() == @seating.seats[id] }
 
 pub fn Afternoon.new(seed: Int) -> Afternoon {
+  claim result.tracks.is_empty()
+  claim every rider in result.riders { has_clean_tyres(rider) }
+
   var dice = Dice(seed), riders = List<Rider>()
   people = residents.invent(edit dice)
   for id in 0..rider_count { riders.push(Rider(id, people[id].hand, edit dice)) }
@@ -44,6 +47,10 @@ pub fn Afternoon.new(seed: Int) -> Afternoon {
   study = menu.study()
   cones = Cones(to_spot(study.cherry))
   Afternoon { menu, residents: people, riders, painting: Painting(study), cones, dice }
+}
+
+spec fn has_clean_tyres(rider: Rider) -> Bool {
+  every one in rider.scooter.axle.wheels { one.pigment is none }
 }
 
 pub fn Afternoon.seconds(self) -> F32 { F32(@ticks) / ticks_per_second }
@@ -66,6 +73,11 @@ pub fn Afternoon.tick(edit self) {
   claim @cones == old @cones
   claim @tracks.size >= old @tracks.size and @tracks[..old @tracks.size] == old @tracks
   claim every track in @tracks[old @tracks.size..] { is_fresh(track, old @riders, @riders) }
+  claim every id, was in old @riders { axle.has_rolled(was.scooter.axle, @riders[id].scooter.axle) }
+  claim every id, was in old @riders {
+    has_every_skid(@tracks[old @tracks.size..], was, @riders[id])
+  }
+
   claim stay_seated(old @riders, @riders)
 
   @ticks += 1
@@ -76,6 +88,14 @@ pub fn Afternoon.tick(edit self) {
   for id in 0..rider_count {
     invariant every later in id..rider_count {
       @riders[later].scooter.axle == (old @riders)[later].scooter.axle
+    }
+
+    invariant every done in 0..id {
+      axle.has_rolled((old @riders)[done].scooter.axle, @riders[done].scooter.axle)
+    }
+
+    invariant every done in 0..id {
+      has_every_skid(@tracks[old @tracks.size..], (old @riders)[done], @riders[done])
     }
 
     @decide(id, is_one_left)
@@ -91,6 +111,10 @@ spec fn is_fresh(track: Track, before: [Rider], after: [Rider]) -> Bool {
   before.get(track.rider) is some(was)
     and after.get(track.rider) is some(now)
     and axle.has_left(track.mark, was.scooter.axle, now.scooter.axle)
+}
+
+spec fn has_every_skid(tracks: [Track], before: Rider, after: Rider) -> Bool {
+  axle.has_every_skid(tracks.map(track => track.mark), before.scooter.axle, after.scooter.axle)
 }
 
 spec fn stay_seated(before: [Rider], after: [Rider]) -> Bool {
@@ -128,6 +152,8 @@ fn Afternoon.move(edit self, id: RiderId, traffic: Traffic) -> List<Mark> {
   }
 
   claim every mark in result { is_fresh(Track { mark, rider: id }, old @riders, @riders) }
+  claim axle.has_rolled((old @riders)[id].scooter.axle, @riders[id].scooter.axle)
+  claim axle.has_every_skid(result, (old @riders)[id].scooter.axle, @riders[id].scooter.axle)
   claim stay_seated(old @riders, @riders)
 
   if @riders[id].errand == :chatting {

@@ -66,6 +66,7 @@ pub fn Scooter.drive(
   hurry: F32 = 1,
 ) -> List<Mark> {
   claim every mark in result { axle.has_left(mark, old @axle, @axle) }
+  claim axle.has_rolled(old @axle, @axle) and axle.has_every_skid(result, old @axle, @axle)
 
   @last_pose = @pose
   @skip_blocked_waypoints(cones)
@@ -105,6 +106,7 @@ fn Scooter.skip_blocked_waypoints(edit self, cones: Cones) {
 // Keeps to a place beside a friend or at a table, and only brakes once it's there.
 pub fn Scooter.keep_to(edit self, place: Pose, brake: Brake, cones: Cones) -> List<Mark> {
   claim every mark in result { axle.has_left(mark, old @axle, @axle) }
+  claim axle.has_rolled(old @axle, @axle) and axle.has_every_skid(result, old @axle, @axle)
 
   @last_pose = @pose
 

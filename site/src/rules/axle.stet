@@ -28,15 +28,10 @@ pub fn Axle.roll(edit self, to: Spot, places: [Spot], brake: Brake) -> List<Mark
   claim never panics
   claim @middle == (old @middle).toward(to, longest_step) and @wheels.size == before.size
   claim every k, one in @wheels { one.at == @middle.toward(places[k], longest_arm) }
-  claim every k, one in @wheels { before[k].at.is_within(longest_stride, one.at) }
+  claim every one in @wheels { one.brake == brake }
+  claim has_rolled(old self, self)
   claim every mark in result { has_left(mark, old self, self) }
-
-  // No skid is left out.
-  claim every k, one in @wheels {
-    if one.at != before[k].at and before[k].load > 0 and (brake > 0 or before[k].brake > 0) {
-      any mark in result { is_left_by(mark, before[k], one) }
-    }
-  }
+  claim has_every_skid(result, old self, self)
 
   (from, middle) = (@middle, @middle.toward(to, longest_step))
   var marks = List<Mark>()
@@ -48,6 +43,24 @@ pub fn Axle.roll(edit self, to: Spot, places: [Spot], brake: Brake) -> List<Mark
 
   @middle = middle
   marks
+}
+
+pub spec fn has_rolled(before: Axle, after: Axle) -> Bool {
+  after.wheels.size == before.wheels.size
+    and every k, one in after.wheels { wheel.has_rolled(before.wheels[k], one) }
+}
+
+// Whether each loaded wheel that has skidded has its mark among these.
+pub spec fn has_every_skid(marks: [Mark], before: Axle, after: Axle) -> Bool {
+  every k, one in after.wheels {
+    if before.wheels.get(k) is some(was) and has_skidded(was, one) {
+      any mark in marks { is_left_by(mark, was, one) }
+    }
+  }
+}
+
+spec fn has_skidded(before: Wheel, after: Wheel) -> Bool {
+  after.at != before.at and before.load > 0 and (after.brake > 0 or before.brake > 0)
 }
 
 // Whether one of an axle's wheels made this mark, on its way from one place to the next.

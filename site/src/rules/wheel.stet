@@ -79,6 +79,12 @@ fn Wheel.mark_to(self, to: Spot, brake: Brake) -> Mark? {
   Mark { before: @before, from: @at, to, from_brake: @brake, to_brake: brake, pigment }
 }
 
+// Whether a wheel has neither jumped, nor gained a colour from anywhere but the bed that it's in.
+pub spec fn has_rolled(before: Wheel, after: Wheel) -> Bool {
+  before.at.is_within(longest_stride, after.at)
+    and (if after.pigment is some(held) { before.pigment == held or held.bed().has(after.at) })
+}
+
 // Follows a new wheel along any journey, and says whether it ever leaves a forged mark: one that's
 // off the stride just taken, or has the colour of a bed that the wheel hasn't yet been in. A
 // stride that's too long is cut short, as an axle would cut it.
