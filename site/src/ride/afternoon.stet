@@ -35,6 +35,12 @@ pub type Afternoon {
   claim @riders.size == rider_count
   // Riders make for the seats that the plan has in their names, so no two make for the same one.
   claim every id, rider in @riders { rider.id == id and rider.seat() == @seating.seats[id] }
+  // The shine waits until everybody else is seated, and so does the slowest rider's own dinner.
+  claim every id, rider in @riders {
+    if rider.is_finishing() {
+      every k, other in @riders { k == id or other.errand is :seated(_) }
+    }
+  }
 
 pub fn Afternoon.new(seed: Int) -> Afternoon {
   claim result.tracks.is_empty()
@@ -78,7 +84,7 @@ pub fn Afternoon.tick(edit self) {
     has_every_skid(@tracks[old @tracks.size..], was, @riders[id])
   }
 
-  claim stay_seated(old @riders, @riders)
+  claim keep_their_seats(old @riders, @riders)
 
   @ticks += 1
   @painting.easel.now = @seconds()
@@ -86,6 +92,7 @@ pub fn Afternoon.tick(edit self) {
   traffic = @traffic()
   is_one_left = @seated() == rider_count - 1
   for id in 0..rider_count {
+    invariant not is_one_left or @seated() >= rider_count - 1
     invariant every later in id..rider_count {
       @riders[later].scooter.axle == (old @riders)[later].scooter.axle
     }
@@ -117,9 +124,10 @@ spec fn has_every_skid(tracks: [Track], before: Rider, after: Rider) -> Bool {
   axle.has_every_skid(tracks.map(track => track.mark), before.scooter.axle, after.scooter.axle)
 }
 
-spec fn stay_seated(before: [Rider], after: [Rider]) -> Bool {
+spec fn keep_their_seats(before: [Rider], after: [Rider]) -> Bool {
   every id, rider in before {
-    if rider.errand is :seated(_) { id < after.size and after[id].errand == rider.errand }
+    (if rider.seat() is some(seat) { id < after.size and after[id].seat() == seat })
+      and (if rider.errand is :seated(_) { id < after.size and after[id].errand == rider.errand })
   }
 }
 
@@ -134,8 +142,10 @@ fn Afternoon.traffic(self) -> Traffic {
 }
 
 fn Afternoon.decide(edit self, id: RiderId, is_one_left: Bool) {
+  proved require not is_one_left or @seated() >= rider_count - 1
+
   claim every k, rider in @riders { rider.scooter.axle == (old @riders)[k].scooter.axle }
-  claim stay_seated(old @riders, @riders)
+  claim keep_their_seats(old @riders, @riders)
 
   if @riders[id].is_tagging_along() {
     @riders[id].tag_along(@seconds(), @riders[id - 1].errand, edit @seating)
@@ -154,7 +164,7 @@ fn Afternoon.move(edit self, id: RiderId, traffic: Traffic) -> List<Mark> {
   claim every mark in result { is_fresh(Track { mark, rider: id }, old @riders, @riders) }
   claim axle.has_rolled((old @riders)[id].scooter.axle, @riders[id].scooter.axle)
   claim axle.has_every_skid(result, (old @riders)[id].scooter.axle, @riders[id].scooter.axle)
-  claim stay_seated(old @riders, @riders)
+  claim keep_their_seats(old @riders, @riders)
 
   if @riders[id].errand == :chatting {
     (first, second) = (@riders[id - 1].scooter, @riders[id].scooter)

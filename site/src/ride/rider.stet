@@ -72,6 +72,11 @@ pub spec fn Rider.seat(self) -> Seat? {
   }
 }
 
+// Whether this rider is adding the shine, or is the slowest and has gone in to dinner.
+pub spec fn Rider.is_finishing(self) -> Bool {
+  @errand == :shining or (@scooter.hand == :slowest and @seat() is not none)
+}
+
 // A stroke is given up if the tyre runs dry, or picks up another colour on the way to it.
 pub fn Rider.has_finished(self) -> Bool {
   @scooter.has_arrived() or (@errand is :painting(_, pigment) and @scooter.pigment() != pigment)
