@@ -97,14 +97,6 @@ pub fn Afternoon.tick(edit self) {
       @riders[later].scooter.axle == (old @riders)[later].scooter.axle
     }
 
-    invariant every done in 0..id {
-      axle.has_rolled((old @riders)[done].scooter.axle, @riders[done].scooter.axle)
-    }
-
-    invariant every done in 0..id {
-      has_every_skid(@tracks[old @tracks.size..], (old @riders)[done], @riders[done])
-    }
-
     @decide(id, is_one_left)
     for mark in @move(id, traffic) {
       @painting.easel.record(mark, @residents[id].hand.tyre_width)

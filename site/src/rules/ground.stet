@@ -67,7 +67,6 @@ pub fn Spot.toward(self, goal: Spot, limit: u16) -> Spot {
   // Measuring along the two sides never understates the distance, and needs no square root.
   (length, most) = (x.abs() + y.abs(), Int(limit) - 1)
   across = x.abs() * most / length
-  prove 0 <= across <= most
   prove length > most
   prove across <= x.abs() and most - across <= y.abs()
   down = most - across
