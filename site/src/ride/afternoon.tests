@@ -63,9 +63,11 @@ fn likeness(afternoon: Afternoon, subject: Subject, hidden_by: [Spot] = []) -> F
   F32(close) / F32(total)
 }
 
-// A dozen cones can stand on an eighth of the peas, where nobody can paint.
+// Bare tarmac passes for two thirds of the backdrop, so that has to do better than the rest. A
+// dozen cones can stand on an eighth of the peas, where nobody can paint.
 fn expect_a_recognisable_meal(afternoon: Afternoon) {
-  for subject in [Subject.backdrop, :cloth, :crockery, :food, :sauce, :mash] {
+  expect likeness(afternoon, :backdrop) > 0.9
+  for subject in [Subject.cloth, :crockery, :food, :sauce, :mash] {
     expect likeness(afternoon, subject) > 0.65
   }
 
