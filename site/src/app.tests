@@ -1,5 +1,6 @@
 import shading { Vec2, vec2 }
 import test_tabs { BoundingBox, BrowserTab, css, open_blank_tab, open_tab, wait }
+import ./still_life/study { Study, Subject }
 import ./village
 
 with test_tabs
@@ -333,6 +334,18 @@ test "the tracks show the meatloaf, and do again after the GPU is lost" {
   expect is_painted(tab, vec2(61, 38), 0xb02418) and is_painted(tab, vec2(86, 50), 0xefdca6)
 }
 
+// Of forty places that are spread over a subject, how many show the colour that the study has
+// there.
+fn likeness_on_screen(tab: BrowserTab, dinner: Study, subject: Subject) -> Int {
+  cells = List.filled_by(study.cell_count, k => k).filter(k => dinner.cells[k].subject == subject)
+  List.filled_by(40, k => cells[cells.size * (2 * k + 1) / 80]).count(cell => {
+    (x, y) = pixel_of(tab, study.middle_of(cell))
+    seen = tab.color_at(css("canvas"), x, y)
+    gap = shading.rgb(F32(seen.r), F32(seen.g), F32(seen.b)) / 255 - dinner.cells[cell].color
+    [gap.r, gap.g, gap.b].all(channel => channel.abs() < 0.15)
+  })
+}
+
 test "by dusk everybody is eating, and the cherry shines" {
   set_time_limit(15m)
   tab = open_village()
@@ -347,6 +360,10 @@ test "by dusk everybody is eating, and the cherry shines" {
   expect tab.has_text(css(".tally"), "· 240 of 240 seated")
   expect tab.is_visible("Everybody has a table. Dinner is served.")
   expect is_painted(tab, vec2(126, 24), 0x80101f)  // This is the claret.
+  dinner = Menu(0).study()
+  for subject in Subject.all.filter(one => one != :glint) {
+    expect likeness_on_screen(tab, dinner, subject) > (if subject == :backdrop { 36 } else { 26 })
+  }
 
   // The last seat is the slowest rider's, and the shine is the only part of the cherry that's
   // theirs.
