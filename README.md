@@ -7,33 +7,41 @@ At four o'clock the diner flips its sign, and 240 retirees race their scooters t
 
 - **Drop cones.** Tap the car park, and the detours leave a swirl. Tap a cone to pick it up.
 - **Pick a rider** to meet them, cheer them on, ride along, or see which tracks are theirs. Each of the eight ways of driving has its own paintwork. The slowest rider has a blue balloon.
-- **Drag, pinch or scroll** to look at the treads. On the canvas, the arrow keys, +, - and 0 do the same, and Enter taps the middle.
+- **Drag, pinch or scroll** to look at the treads. On the canvas, the arrow keys, +, - and 0 do the same, and Enter taps the ring in the middle.
 - **Rewind** the finished picture to its sketch, or go on to **Tomorrow**. The seed in the address, as in `/?seed=1`, chooses the riders and one of 36 menus.
+
+## Questions for the owner
+
+The spec doesn't settle these.
+- **May scooters overlap cones, and each other?** Only the middle of the back axle keeps clear of a cone, so a cone on the plate has somebody's basket under it about 6% of the time. Scooters lean away from each other, but in mid-afternoon 10 to 20 of them are overlapping. Making them solid would need wider berths, and so larger holes in the picture, and could cause jams.
+- **Is it enough that the peas look like peas?** With all twelve cones on them, as few as 57% have been close to their colour, against about 76% with none. The alternative is to allow fewer cones there.
+- **Should a painting outlast its day?** Tomorrow and a reload both discard it without asking, and Back doesn't return to it. The seed paints the same dinner again, but without the viewer's swirls.
+- **Should Ride along survive a zoom?** Steering the view stops the camera following, though the button stays on, until Follow the action is pressed. And pressing Pick a rider again moves on to someone else.
 
 ## The rules
 
 **Every mark comes from a wheel that rolled there, in a colour that it drove through.** A tread fills in a bed, holds its colour while it rolls freely, and gives it up under braking.
 - Proved: on any journey, each mark runs from where the wheel was to where it now is, and has the colour of a bed that the wheel has already been in. It records the braking at each end, and joins on to the stride before it. A loaded wheel always marks as it skids, and each mark uses up some of its load. No two beds overlap, and none is on the car park. Only rules/wheel.stet can make a mark.
-- Proved: each track that a tick adds is a stride that one of its own rider's wheels has just taken, and a tick never changes the earlier ones.
+- Proved: an afternoon starts with clean tyres and no tracks, and a rider's wheel only gains a colour in that colour's bed. Each track that a tick adds is a stride that one of its own rider's wheels has just taken, and no skid is left out. Neither a tick nor the viewer changes the earlier tracks.
 - Proved: a wheel moves less than three metres at a time, and stays within 56 cm of the middle of its axle, whatever the cones and the cheering. The axle cuts short any step that would be too long.
-- Only tested: that the axle stays under its scooter, that the wheels' marks do get into the picture, and that the marks and the beds are drawn in the right places and colours. The shaders add the tread's pattern and the wet sheen.
+- Only tested: that the axle stays under its scooter, and that the tracks and the beds are drawn in the right places and colours. The shaders add the tread's pattern and the wet sheen.
 
 **Everybody gets a table.**
 - Proved: every rider who asks for a seat gets one, no two riders are given the same seat, and nobody's seat is changed. Someone who's seated never sets off on another errand.
 - Only tested: that they all do ask, and are parked there within four and a half minutes, even if a cone is put in a rider's way on every tick. The driving is worked out in floats, and no proof says where it leads.
 
 **The slowest rider's shine is the last mark.**
-- Proved: only the slowest rider decides to start the shine, and only with a white tyre.
-- Only tested: that they wait until the others are seated, and then leave a whole white comma on a red cherry, after which nobody leaves a mark.
+- Proved: only the slowest rider decides to start the shine, and only with a white tyre. They neither start it nor go in to dinner until all the others are seated.
+- Only tested: that they do start it, and leave a whole white comma on a red cherry, after which nobody leaves a mark.
 
 **The meal stays recognisable despite the cones.**
 - Proved: there are at most twelve cones, all on the car park, and each is at least six metres from the others and from the middle of the study's cherry. That holds all afternoon, including after the cones are cleared. A cone is refused only if it would break one of those limits.
 - Proved: a tap less than three metres from a cone picks up that cone and no other. Any other tap drops one there, unless it's refused.
-- Only tested: which place a tap on the screen means, that the riders paint the cherry where the study has it, that scooters go round cones, and that the meal survives. Over 65% of the food, the sauce, the mash, the crockery, the cloth and the backdrop each end up close to their intended colour. So do over 58% of the peas, and over 65% of those that no cone hides. That's measured on the riders' coarse copy of the paint, and not on the screen.
+- Only tested: which place a tap on the screen means, that the riders paint the cherry where the study has it, that nobody drives their axle into a cone, that the sketch is whole except beside the cones, and that the meal survives. Over 65% of the food, the sauce, the mash, the crockery and the cloth each end up close to their intended colour. So do over 90% of the backdrop, over 58% of the peas, and over 65% of those that no cone hides. Any grapes count as peas. That's measured on the riders' coarse copy of the paint, and on the screen for just one afternoon, with no cones.
 
-The tests play 26 whole afternoons with cones, and check all four rules on each. The cones are packed onto a dish, set round the cherry, dropped at random or aimed at one rider, and six of the afternoons have cheering too. Other afternoons can do a little worse. Of 144 more with a dozen cones on one dish, the worst had them all on the peas, and left 59% of those close, or 63% of the ones in sight. With no cones, it's about 76%.
+The tests play 26 whole afternoons with cones, and check all four rules on each. The cones are packed onto a dish, set round the cherry, dropped at random or aimed at one rider, and six of the afternoons have cheering too. Other afternoons can do a little worse. Of 324 more with cones, everybody had a table and the shine was whole in every one. The worst left 57% of the peas close, or 66% of the ones in sight, and another left 69% of the sauce.
 
-Scooters lean away from each other, but they can overlap. The page's tests run on a software GPU, so its frame rate on a real one hasn't been measured.
+The page's tests run on a software GPU, so its frame rate on a real one hasn't been measured.
 
 ## The code
 
