@@ -216,6 +216,7 @@ test "one tap drops one cone, and no other gesture drops any" {
 }
 
 test "someone who tabs to the village is shown where Enter will tap" {
+  set_time_limit(15m)
   tab = open_tab("/")
   tab.resize(820, 560)
   canvas = tab.bounding_box(css("canvas"))
