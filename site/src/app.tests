@@ -272,6 +272,46 @@ test "a rider can be met, followed, cheered and traced" {
   expect tab.count(css(".rider")) == 0 and shows(tab, vec2(83, 15), 0x3e3a39)
 }
 
+fn ride_with_blodwen() -> BrowserTab {
+  tab = open_village()
+  tab.click("Pick a rider")
+  wait(22s)
+  tab.click("Someone else")
+  tab.click("Ride along")
+  wait(4s)
+  expect tab.texts(css(".rider h2")) == ["Blodwen Butterworth"]
+  tab
+}
+
+// How many pixels there are to a metre when a ride begins.
+fn usual_scale(tab: BrowserTab) -> F64 { tab.bounding_box(css("canvas")).height / 38 }
+
+// Whether the chosen rider's halo is round the middle of the canvas, at this many pixels to a
+// metre. It's a bright ring inside a dark one, in any light, and a heart or two may lie over it.
+fn follows_at(tab: BrowserTab, scale: F64) -> Bool {
+  skip(tab, 0s)
+  box = tab.bounding_box(css("canvas"))
+  matches = List.filled_by(8, k => F64(k) * 0.785).count(angle => {
+    (x, y) = (angle.cos() * scale, angle.sin() * scale)
+    bright = tab.color_at(css("canvas"), box.width / 2 + x * 2.5, box.height / 2 + y * 2.5)
+    dark = tab.color_at(css("canvas"), box.width / 2 + x * 2.75, box.height / 2 + y * 2.75)
+    dark.r < 70 and bright.r > max(dark.r + 50, bright.b)
+  })
+
+  matches >= 6
+}
+
+fn is_on(tab: BrowserTab, button: Str) -> Bool { tab.attribute(button, "aria-pressed") == "true" }
+
+test "Zoom in doesn't lose the rider who's being followed" {
+  set_time_limit(15m)
+  tab = ride_with_blodwen()
+  tab.click("Zoom in")
+  wait(3s)
+  expect not tab.is_visible("Follow the action") and is_on(tab, "Ride along")
+  expect follows_at(tab, usual_scale(tab) * 2)
+}
+
 test "on a phone that's held sideways, a rider's card doesn't cover Follow the action" {
   set_time_limit(15m)
   tab = open_village()
