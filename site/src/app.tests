@@ -1,5 +1,7 @@
 import shading { Vec2, vec2 }
-import test_tabs { BoundingBox, BrowserTab, css, open_blank_tab, open_tab, wait }
+import test_tabs { BoundingBox, BrowserTab, TestColor, css, open_blank_tab, open_tab, wait }
+import ./camera { Camera }
+import ./ride/afternoon { Afternoon }
 import ./still_life/study { Study, Subject }
 import ./village
 
@@ -288,13 +290,14 @@ fn usual_scale(tab: BrowserTab) -> F64 { tab.bounding_box(css("canvas")).height 
 
 // Whether the chosen rider's halo is round the middle of the canvas, at this many pixels to a
 // metre. It's a bright ring inside a dark one, in any light, and a heart or two may lie over it.
-fn follows_at(tab: BrowserTab, scale: F64) -> Bool {
+fn follows_at(tab: BrowserTab, scale: F64, right_of_middle: F64 = 0.0) -> Bool {
   skip(tab, 0s)
   box = tab.bounding_box(css("canvas"))
+  (left, top) = (box.width / 2 + right_of_middle, box.height / 2)
   matches = List.filled_by(8, k => F64(k) * 0.785).count(angle => {
     (x, y) = (angle.cos() * scale, angle.sin() * scale)
-    bright = tab.color_at(css("canvas"), box.width / 2 + x * 2.5, box.height / 2 + y * 2.5)
-    dark = tab.color_at(css("canvas"), box.width / 2 + x * 2.75, box.height / 2 + y * 2.75)
+    bright = tab.color_at(css("canvas"), left + x * 2.5, top + y * 2.5)
+    dark = tab.color_at(css("canvas"), left + x * 2.75, top + y * 2.75)
     dark.r < 70 and bright.r > max(dark.r + 50, bright.b)
   })
 
@@ -310,6 +313,136 @@ test "Zoom in doesn't lose the rider who's being followed" {
   wait(3s)
   expect not tab.is_visible("Follow the action") and is_on(tab, "Ride along")
   expect follows_at(tab, usual_scale(tab) * 2)
+}
+
+// Every way to move the view. `zoom` is none for those that take it somewhere else.
+table Move       | zoom: F64? {
+  zoom_in        | 2.0
+  zoom_out       | 0.5
+  plus           | 2.0
+  minus          | 0.5
+  wheel          | 1.35
+  sideways_wheel | 1.0
+  pinch          | 1.6
+  drag           | none
+  arrow          | none
+  show_all       | none
+  zero           | none
+}
+
+fn make(tab: BrowserTab, move: Move) {
+  canvas = css("canvas")
+  match move {
+    :zoom_in => tab.click("Zoom in")
+    :zoom_out => tab.click("Zoom out")
+    :plus => tab.press_in(canvas, "+")
+    :minus => tab.press_in(canvas, "-")
+    :wheel => tab.scroll_by(canvas, 0.0, -100.0)
+    :sideways_wheel => tab.scroll_by(canvas, 100.0, 0.0)
+    :pinch => {
+      // This is in a corner. Its middle moves 30 pixels, and one finger slides on after the other
+      // has lifted.
+      tab.finger_down(canvas, 640.0, 40.0, 1)
+      tab.finger_down(canvas, 740.0, 40.0, 2)
+      tab.finger_move(canvas, 800.0, 40.0, 2)
+      tab.finger_up(2)
+      tab.finger_move(canvas, 640.0, 60.0, 1)
+      tab.finger_up(1)
+    }
+    :drag => {
+      tab.finger_down(canvas, 500.0, 200.0)
+      tab.finger_move(canvas, 600.0, 200.0)
+      tab.finger_up()
+    }
+    :arrow => tab.press_in(canvas, "left")
+    :show_all => tab.click("Show all")
+    :zero => tab.press_in(canvas, "0")
+  }
+}
+
+test "a zoom only changes how close a ride is, and any other move of the view ends it" {
+  set_time_limit(15m)
+  tab = ride_with_blodwen()
+  tab.click("Their tracks")
+  var wrong = List<Move>()
+  for move in Move.all {
+    make(tab, move)
+    wait(3s)
+    (is_riding, is_steered) = (is_on(tab, "Ride along"), tab.is_visible("Follow the action"))
+    is_right = if move.zoom is some(zoom) {
+      is_riding and not is_steered and follows_at(tab, usual_scale(tab) * zoom)
+    } else {
+      is_steered and not is_riding
+    }
+
+    if not is_right { wrong.push(move) }
+    expect tab.texts(css(".rider h2")) == ["Blodwen Butterworth"] and is_on(tab, "Their tracks")
+
+    // The next ride starts from the usual close-up, whatever became of this one.
+    if is_riding { tab.click("Ride along") }
+    tab.click("Ride along")
+    wait(3s)
+  }
+
+  expect wrong == []
+}
+
+test "the closest ride keeps up with a speed demon at 5×, and carries on with someone else" {
+  set_time_limit(15m)
+  tab = ride_with_blodwen()
+  for _ in 0..3 { tab.click("Zoom in") }
+  tab.click("5×")
+  while not tab.has_text(css(".doing"), "Tucking in") {
+    wait(6s)
+    expect follows_at(tab, 60.0) and tab.is_disabled("Zoom in")
+  }
+
+  tab.click("Someone else")
+  wait(500ms)
+  expect tab.texts(css(".rider h2")) == ["Sidney Chen"] and is_on(tab, "Ride along")
+  expect follows_at(tab, 60.0)
+}
+
+// Where the camera means to settle at this time, if nobody has touched anything.
+fn usual_view(tab: BrowserTab, seed: Int, seconds: F32) -> Camera {
+  var afternoon = Afternoon(seed)
+  while afternoon.seconds() < seconds { afternoon.tick() }
+  box = tab.bounding_box(css("canvas"))
+  window = vec2(F32(box.width), F32(box.height))
+  Camera.framing(camera.best_view(afternoon, window), window)
+}
+
+// The colour where this camera would show a place, or none if that's off the screen.
+fn seen_through(tab: BrowserTab, lens: Camera, at: Vec2) -> TestColor? {
+  pixel = (at - lens.area().top_left) * lens.scale
+  if not (0 <= pixel.x < lens.window.x and 0 <= pixel.y < lens.window.y) { return none }
+  tab.color_at(css("canvas"), F64(pixel.x), F64(pixel.y))
+}
+
+// Whether all four corners of the gilded frame are where this camera would show them.
+fn shows_the_frame(tab: BrowserTab, lens: Camera) -> Bool {
+  [vec2(-1.3, -1.3), vec2(145.3, -1.3), vec2(-1.3, 91.3), vec2(145.3, 91.3)].all(corner => {
+    seen_through(tab, lens, corner) is some(seen) and seen.r > seen.g > seen.b + 40
+  })
+}
+
+test "after a drag has ended a ride, the view stays put, and then follows the action" {
+  set_time_limit(15m)
+  tab = ride_with_blodwen()
+  tab.click("Pause")
+  tab.click("Zoom in")
+  make(tab, :drag)
+  wait(3s)
+  expect follows_at(tab, usual_scale(tab) * 2, right_of_middle: 100.0)
+
+  tab.click("Follow the action")
+  skip(tab, 5s)
+  expect not is_on(tab, "Ride along") and not tab.is_visible("Follow the action")
+  expect shows_the_frame(tab, usual_view(tab, 0, 27))
+
+  tab.click("Ride along")
+  wait(3s)
+  expect follows_at(tab, usual_scale(tab))
 }
 
 test "on a phone that's held sideways, a rider's card doesn't cover Follow the action" {
