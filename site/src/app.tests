@@ -129,7 +129,7 @@ test "Show all and its key both work after a zoom into a corner, or a ride with 
   tab.click("Pick a rider")
   for (rides, uses_key) in [(false, false), (false, true), (true, false), (true, true)] {
     if rides {
-      tab.click(if uses_key { "Follow the action" } else { "Ride along" })
+      tab.click("Ride along")
     } else {
       tab.click("Zoom in")
       for key in ["right", "down", "right", "down"] { tab.press_in(css("canvas"), key) }
@@ -445,6 +445,19 @@ test "after a drag has ended a ride, the view stays put, and then follows the ac
   expect follows_at(tab, usual_scale(tab))
 }
 
+test "a ride with nobody, begun while the GPU was away, doesn't swallow the viewer's zooms" {
+  set_time_limit(15m)
+  tab = open_village()
+  tab.click("Pick a rider")
+  wait(500ms)
+  tab.lose_gpu(missing_for: 1s)
+  tab.click("Close")
+  tab.click("Ride along")
+  wait(5s)
+  tab.click("Zoom in")
+  expect tab.count(css(".rider")) == 0 and tab.is_visible("Follow the action")
+}
+
 test "on a phone that's held sideways, a rider's card doesn't cover Follow the action" {
   set_time_limit(15m)
   tab = open_village()
@@ -596,6 +609,7 @@ test "whatever was done today, tomorrow's page reads as it would on a first visi
     wait(500ms)
   }
 
+  if each(false, true) { tab.click("Show all") }
   if each(false, true) { tab.lose_gpu(missing_for: 1m) }
   tab.click("Tomorrow")
   wait(3s)

@@ -2,7 +2,7 @@
 import shading { Camera2d, Vec2, clamp, exp, mix, vec2 }
 import ./ride/afternoon { Afternoon }
 import ./ride/timetable
-import ./rules/seating { rider_count }
+import ./rules/seating { RiderId, rider_count }
 
 // `scale` is how many of the page's pixels there are to a metre, and `window` is in those pixels.
 pub type Camera { middle: Vec2, pub readonly scale: F32, pub readonly window: Vec2 }
@@ -26,15 +26,27 @@ pub fn Camera.area(self) -> Camera2d {
 pub fn Camera.place_under(self, pixel: Vec2) -> Vec2 { @middle + (pixel - @window / 2) / @scale }
 
 pub fn Camera.glide_to(edit self, area: Camera2d, seconds: F32) {
-  (goal, share) = (Camera.framing(area, @window), 1 - exp(seconds * -1.6))
-  @middle = @middle.mix(goal.middle, share)
-  @scale = 1 / mix(1 / @scale, 1 / goal.scale, share)
+  goal = Camera.framing(area, @window)
+  @middle = @middle.mix(goal.middle, progress(seconds))
+  @glide_to_scale(goal.scale, seconds)
+}
+
+fn Camera.glide_to_scale(edit self, scale: F32, seconds: F32) {
+  @scale = 1 / mix(1 / @scale, 1 / scale, progress(seconds))
+}
+
+// The share of the way that a glide goes in this time.
+fn progress(seconds: F32) -> F32 { 1 - exp(seconds * -1.6) }
+
+// The nearest scale to this one that a viewer may zoom to.
+fn Camera.allowed(self, scale: F32) -> F32 {
+  clamp(scale, Camera.framing(whole_village, @window).scale, closest_scale)
 }
 
 // Brings what's under one pixel to another, and zooms about it. The village can't be lost.
 pub fn Camera.drag(edit self, from: Vec2, to: Vec2, zoom: F32) {
   held = @place_under(from)
-  @scale = clamp(@scale * zoom, Camera.framing(whole_village, @window).scale, closest_scale)
+  @scale = @allowed(@scale * zoom)
   @middle += held - @place_under(to)
   @middle = @middle.max(whole_village.top_left).min(whole_village.top_left + whole_village.size)
 }
@@ -45,7 +57,48 @@ pub fn Camera.resize(edit self, window: Vec2) {
   @scale = max(@scale, Camera.framing(whole_village, window).scale)
 }
 
-pub fn close_up(at: Vec2) -> Camera2d { Camera2d { top_left: at - 19, size: vec2(38, 38) } }
+fn close_up(at: Vec2) -> Camera2d { Camera2d { top_left: at - 19, size: vec2(38, 38) } }
+
+// A ride along with somebody. The camera moves with them, so no speed or zoom can shake it off.
+// `to_go` is how many pixels it still is from them, and only shrinks until the rider is changed.
+pub type Ride { rider: RiderId? = none, to_go: Vec2 = Vec2.zero(), chosen_scale: F32? = none }
+
+pub fn Ride.new() -> Ride { Ride {} }
+
+// The scale that the camera is making for, which is a close-up's until the viewer zooms.
+pub fn Ride.scale(self, camera: Camera) -> F32 {
+  if @chosen_scale is some(chosen) { return camera.allowed(chosen) }
+  Camera.framing(close_up(camera.middle), camera.window).scale
+}
+
+pub fn Ride.zoom(edit self, edit camera: Camera, zoom: F32) {
+  before = @scale(camera)
+  @chosen_scale = camera.allowed(before * zoom)
+  camera.scale = camera.allowed(camera.scale * @scale(camera) / before)
+}
+
+// This is called on each frame, with the place where the rider is drawn.
+pub fn Ride.follow(
+  edit self,
+  edit camera: Camera,
+  window: Vec2,
+  rider: RiderId,
+  at: Vec2,
+  seconds: F32,
+) {
+  if @rider != rider {
+    (@rider, @to_go) = (rider, (at - camera.middle) * camera.scale)
+  }
+
+  if camera.window != window {
+    camera.window = window
+    (camera.scale, @to_go) = (@scale(camera), Vec2.zero())
+  }
+
+  camera.glide_to_scale(@scale(camera), seconds)
+  @to_go *= 1 - progress(seconds)
+  camera.middle = at - @to_go / camera.scale
+}
 
 // Where to look, if the viewer hasn't chosen. A tall window has no room for the diner.
 pub fn best_view(afternoon: Afternoon, window: Vec2) -> Camera2d {
@@ -82,5 +135,52 @@ test "however the view is dragged, zoomed and resized, the village spans the win
     share = whole_village.size / camera.area().size
     expect max(share.x, share.y) > 0.999
     expect -26 <= camera.middle.x <= 192 and -26 <= camera.middle.y <= 116
+  }
+}
+
+type RideStep = zoom(u8) | resize(u8, u8) | pick(RiderId) | frame(u8, u8, u8)
+
+test "whatever happens on a ride, the rider only ever comes nearer to the middle" (
+  steps: List<RideStep>,
+) {
+  var window = vec2(820, 444), rider: RiderId = 0, ride = Ride(), farthest: F32 = 1e6
+  var camera = Camera.framing(whole_village, window)
+  for step in steps {
+    match step {
+      :zoom(zoom) => ride.zoom(edit camera, F32(zoom) / 32)
+      :resize(x, y) => window = vec2(F32(x), F32(y)) * 8 + 1
+      :pick(id) => if replace(edit rider, id) != id { farthest = 1e6 }
+      :frame(x, y, hundredths) => {
+        at = vec2(F32(x), F32(y)) / 2
+        ride.follow(edit camera, window, rider, at, F32(hundredths) / 100)
+        pixels = (at - camera.middle).length() * camera.scale
+        expect pixels < farthest + 0.01
+        expect Camera.framing(whole_village, window).scale * 0.999 < camera.scale < 60.01
+        farthest = pixels
+      }
+    }
+  }
+}
+
+test "at the closest zoom, a cheered speed demon is in the middle of every frame until dinner" {
+  set_time_limit(120s)
+  var afternoon = Afternoon(0), ride = Ride()
+  var camera = Camera.framing(whole_village, vec2(820, 444))
+  (demon, ticks_per_frame) = (52, each(F32(0.25), 2.5, 37.5))  // These are ½×, 5× and a slow 5×.
+  afternoon.favourite = demon
+  ride.zoom(edit camera, 100)
+  ride.follow(edit camera, camera.window, demon, afternoon.riders[demon].scooter.middle_at(0), 8)
+  var unspent: F32 = 0
+  while afternoon.riders[demon].errand is not :seated(_) {
+    unspent += ticks_per_frame
+    while unspent >= 1 {
+      afternoon.cheer()
+      afternoon.tick()
+      unspent -= 1
+    }
+
+    at = afternoon.riders[demon].scooter.middle_at(unspent)
+    ride.follow(edit camera, camera.window, demon, at, ticks_per_frame / 15)
+    expect (camera.place_under(vec2(410, 222)) - at).length() < 0.01 and camera.scale > 59.9
   }
 }

@@ -2,6 +2,7 @@
 import icons { Icon }
 import ./commentary { Profile }
 import ./controls
+import ./looking
 import ./ride/hand
 
 pub view Card(profile: Profile) {
@@ -14,11 +15,7 @@ pub view Card(profile: Profile) {
     <p class="doing">{profile.doing}</p>
     <div class="choices">
       <button class="primary small" on.click={controls.ask(:cheer)}>"Cheer!"</button>
-      <button
-        class="small"
-        aria-pressed={controls.rides_along}
-        on.click={controls.toggle_riding_along()}
-      >
+      <button class="small" aria-pressed={looking.is_riding} on.click={looking.toggle_ride()}>
         "Ride along"
       </button>
       <button

@@ -17,7 +17,6 @@ pub table Tool | label: Str {
 }
 
 pub var tool = Tool.cones
-pub var rides_along = false
 pub var shows_tracks = false
 pub var pace = Pace.usual
 pub var percent_shown: Percent = 100
@@ -29,16 +28,12 @@ pub fn ask(wish: Wish) { @waiting.push(wish) }
 pub fn take_wishes() -> List<Wish> { replace(edit @waiting, []) }
 
 pub fn choose(chosen: Tool) {
-  (@tool, @rides_along, @shows_tracks) = (chosen, false, false)
+  (@tool, @shows_tracks) = (chosen, false)
+  looking.end_ride()
   ask(if chosen == :riders { :meet_another } else { :say_goodbye })
 }
 
 pub fn toggle_tracks() { @shows_tracks = not @shows_tracks }
-
-pub fn toggle_riding_along() {
-  @rides_along = not @rides_along
-  looking.let_go()
-}
 
 pub fn rewind_to(percent: Percent) { @percent_shown = percent }
 

@@ -73,11 +73,13 @@ fn grant_wishes(edit afternoon: Afternoon, share: F32) {
 fn aim_camera(canvas: HTMLCanvasElement, afternoon: Afternoon, share: F32, seconds: F32) {
   graphics.resize_to_display(canvas)
   size = vec2(F32(max(canvas.client_width, 1)), F32(max(canvas.client_height, 1)))
-  if controls.rides_along and afternoon.favourite is some(id) {
-    // The camera has to be quicker than usual to keep up with a scooter.
-    rider = camera.close_up(afternoon.riders[id].scooter.middle_at(share))
-    looking.update(size, rider, seconds * 2 * max(controls.pace.speed, 1))
+  if looking.is_riding and afternoon.favourite is some(id) {
+    // The camera hurries to reach a rider.
+    at = afternoon.riders[id].scooter.middle_at(share)
+    looking.follow(size, id, at, seconds * 2 * max(controls.pace.speed, 1))
   } else {
+    // While the GPU is away, a closed card stays up, and can start a ride with nobody.
+    looking.end_ride()
     looking.update(size, camera.best_view(afternoon, size), seconds)
   }
 }

@@ -3,7 +3,6 @@ import browser
 import shading { Vec2, vec2 }
 import extra/gestures
 import extra/zoomable/buttons
-import ./camera { closest_scale }
 import ./card { Card }
 import ./controls
 import ./looking
@@ -17,6 +16,9 @@ fn tap(pixel: Vec2) {
 pub view Stage(seed: u32) {
   var pointers = gestures.Pointers.new()
 
+  // Fingers never lift together, so a pinch lasts until the next press.
+  var is_pinch = false
+
   <section class="stage">
     <canvas
       role="img"
@@ -27,11 +29,17 @@ pub view Stage(seed: u32) {
         if event.key == "Enter" and not event.repeat { tap(looking.lens.window / 2) }
         looking.press_key(event)
       }
-      on.pointerdown={if event.button == 0 { @pointers.press(event) }}
-      on.pointermove={if @pointers.move(event) is some(motion) { looking.steer(motion) }}
+      on.pointerdown={
+        if event.button == 0 { @pointers.press(event) }
+        @is_pinch = @pointers.count() > 1
+      }
+      on.pointermove={
+        motion = @pointers.move(event) else return
+        if @is_pinch { looking.zoom(motion) } else { looking.steer(motion) }
+      }
       on.pointerup={if @pointers.lift(event) { tap(vec2(F32(event.x), F32(event.y))) }}
       on.pointercancel={@pointers.cancel(event)}
-      on.wheel.prevent={looking.steer(gestures.wheel(event, always_zooms: true))}
+      on.wheel.prevent={looking.zoom(gestures.wheel(event, always_zooms: true))}
     ></canvas>
     <div class="aim"></div>
     <ViewControls/>
@@ -60,9 +68,9 @@ view ViewControls() {
       <button on.click={looking.let_go()}>"Follow the action"</button>
     }
     <buttons.Buttons
-      can_zoom_in={looking.lens.scale < closest_scale}
+      can_zoom_in={looking.can_zoom_in}
       can_zoom_out={true}
-      on.zoom={looking.zoom(value)}
+      on.zoom={looking.press_button(value)}
     />
   </div>
 }
