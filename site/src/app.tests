@@ -458,6 +458,16 @@ test "a ride with nobody, begun while the GPU was away, doesn't swallow the view
   expect tab.count(css(".rider")) == 0 and tab.is_visible("Follow the action")
 }
 
+test "pressing Pick a rider again doesn't take the viewer's rider away" {
+  set_time_limit(15m)
+  tab = ride_with_blodwen()
+  tab.click("Their tracks")
+  tab.click("Pick a rider")
+  wait(500ms)
+  expect tab.texts(css(".rider h2")) == ["Blodwen Butterworth"]
+  expect is_on(tab, "Ride along") and is_on(tab, "Their tracks")
+}
+
 test "on a phone that's held sideways, a rider's card doesn't cover Follow the action" {
   set_time_limit(15m)
   tab = open_village()
