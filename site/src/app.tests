@@ -468,6 +468,25 @@ test "pressing Pick a rider again doesn't take the viewer's rider away" {
   expect is_on(tab, "Ride along") and is_on(tab, "Their tracks")
 }
 
+test "choosing what's already chosen changes nothing on the page" {
+  set_time_limit(15m)
+  tab = open_village()
+  tab.click("Pause")
+  var changed = Set<Text>()
+  for control in [css("canvas"), "Pick a rider", "Someone else", "Their tracks", "Ride along"] {
+    tab.click(control)
+    wait(500ms)
+    for chosen in tab.texts(css(".segmented [aria-pressed=true]")) {
+      before = tab.screen()
+      tab.click(chosen)
+      wait(500ms)
+      if tab.screen() != before { changed.add(chosen) }
+    }
+  }
+
+  expect changed == Set<Text>() and is_on(tab, "Ride along")
+}
+
 test "on a phone that's held sideways, a rider's card doesn't cover Follow the action" {
   set_time_limit(15m)
   tab = open_village()
