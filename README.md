@@ -6,7 +6,7 @@ At four o'clock the diner flips its sign, and 240 retirees race their scooters t
     stet prove --thorough && stet test --thorough --scripts
 
 - **Drop cones.** Tap the car park, and the detours leave a swirl. Tap a cone to pick it up.
-- **Pick a rider** to meet them, cheer them on, ride along, or see which tracks are theirs. Each of the eight ways of driving has its own paintwork. The slowest rider has a blue balloon.
+- **Pick a rider** to meet them, cheer them on, ride along, or see which tracks are theirs. Pressing it again changes nothing, and Someone else moves on. Each of the eight ways of driving has its own paintwork. The slowest rider has a blue balloon.
 - **Drag, pinch or scroll** to look at the treads. On the canvas, the arrow keys, +, - and 0 do the same, and Enter taps the ring in the middle.
 - **Ride along** starts at a close-up, and keeps your rider in the middle. A zoom then only changes how close you are, and picking someone else carries on with them, just as close. A drag, an arrow key, Show all or 0 ends the ride, and leaves the card and Their tracks as they were.
 - **Rewind** the finished picture to its sketch, or go on to **Tomorrow**. The seed in the address, as in `/?seed=1`, chooses the riders and one of 36 menus.
@@ -17,7 +17,6 @@ The spec doesn't settle these.
 - **May scooters overlap cones, and each other?** Only the middle of the back axle keeps clear of a cone, so a cone on the plate has somebody's basket under it about 6% of the time. Scooters lean away from each other, but in mid-afternoon 10 to 20 of them are overlapping. Making them solid would need wider berths, and so larger holes in the picture, and could cause jams.
 - **Is it enough that the peas look like peas?** With all twelve cones on them, as few as 57% have been close to their colour, against about 76% with none. The alternative is to allow fewer cones there.
 - **Should a painting outlast its day?** Tomorrow and a reload both discard it without asking, and Back doesn't return to it. The seed paints the same dinner again, but without the viewer's swirls.
-- **Should Pick a rider move on to someone else** when it's pressed again?
 
 ## The rules
 

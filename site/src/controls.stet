@@ -28,6 +28,7 @@ pub fn ask(wish: Wish) { @waiting.push(wish) }
 pub fn take_wishes() -> List<Wish> { replace(edit @waiting, []) }
 
 pub fn choose(chosen: Tool) {
+  if chosen == @tool { return }
   (@tool, @shows_tracks) = (chosen, false)
   looking.end_ride()
   ask(if chosen == :riders { :meet_another } else { :say_goodbye })
@@ -39,7 +40,6 @@ pub fn rewind_to(percent: Percent) { @percent_shown = percent }
 
 // Nothing that was chosen yesterday carries over to a new day.
 pub fn start_afresh() {
-  (@pace, @percent_shown, @waiting) = (:usual, 100, [])
-  choose(:cones)
+  (@tool, @shows_tracks, @pace, @percent_shown, @waiting) = (:cones, false, :usual, 100, [])
   looking.start_afresh()
 }
