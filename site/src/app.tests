@@ -497,6 +497,11 @@ test "on a phone that's held sideways, a rider's card doesn't cover Follow the a
 }
 
 // The middle of the canvas is where a rider is, when the viewer rides along.
+fn followed_rider(tab: BrowserTab) -> BoundingBox {
+  middle = middle_of(tab.bounding_box(css("canvas")))
+  BoundingBox { x: middle.x - 15, y: middle.y - 15, width: 30.0, height: 30.0 }
+}
+
 fn expect_room_for_everything(tab: BrowserTab) {
   parts = css(".rider, .rewind, .view-controls button, .remark, main > footer")
   upright = [(320, 520), (390, 660), (768, 950)]
@@ -504,18 +509,33 @@ fn expect_room_for_everything(tab: BrowserTab) {
   var crowded = Set<(Int, Int)>()
   for (width, height) in upright[..] + sideways {
     tab.resize(width, height)
-    (boxes, middle) = (tab.bounding_boxes(parts), middle_of(tab.bounding_box(css("canvas"))))
+    boxes = tab.bounding_boxes(parts)
     expect boxes.size == 8
     for k, box in boxes {
       is_cut_off = box.x < 0 or box.y < 0 or box.x + box.width > F64(width)
       if is_cut_off or boxes[..k].any(other => other.overlaps(box)) { crowded.add((width, height)) }
     }
 
-    rider = BoundingBox { x: middle.x - 15, y: middle.y - 15, width: 30.0, height: 30.0 }
-    if tab.bounding_box(css(".rider")).overlaps(rider) { crowded.add((width, height)) }
+    if tab.bounding_box(css(".rider")).overlaps(followed_rider(tab)) {
+      crowded.add((width, height))
+    }
   }
 
   expect crowded == Set<(Int, Int)>()
+}
+
+test "on a small phone that's held sideways, Rewind doesn't hide the rider who's being followed" {
+  set_time_limit(15m)
+  tab = open_village()
+  tab.click("5×")
+  wait(50s)
+  tab.click("Pick a rider")
+  wait(500ms)
+  tab.click("Ride along")
+  wait(4s)
+  tab.resize(568, 320)
+  expect tab.texts(css(".rider h2")) == ["Maud Pickles"]
+  expect not tab.bounding_box(css(".rewind")).overlaps(followed_rider(tab))
 }
 
 test "a browser without WebGPU is told so" {
