@@ -7,12 +7,13 @@ import ./village
 
 with test_tabs
 
-fn open_village() -> BrowserTab {
+fn open_village(seed: Int = 0, has_touch_screen: Bool = false) -> BrowserTab {
   tab = open_blank_tab()
   tab.add_gpu()
+  if has_touch_screen { tab.add_touch_screen() }
   tab.resize(820, 560)
   tab.set_frame_rate(4)
-  tab.visit("/")
+  tab.visit("/?seed={seed}")
   skip(tab, 250ms)
   tab.press_in(css("canvas"), "0")  // This holds the camera on the whole village.
   tab
@@ -502,26 +503,69 @@ fn followed_rider(tab: BrowserTab) -> BoundingBox {
   BoundingBox { x: middle.x - 15, y: middle.y - 15, width: 30.0, height: 30.0 }
 }
 
-fn expect_room_for_everything(tab: BrowserTab) {
-  parts = css(".rider, .rewind, .view-controls button, .remark, main > footer")
+// The sizes of window at which something is cut off or covered. The card always keeps off the
+// middle, and during a ride so does everything else.
+fn crowded_sizes(tab: BrowserTab) -> Set<(Int, Int)> {
   upright = [(320, 520), (390, 660), (768, 950)]
   sideways = [(568, 320), (667, 330), (844, 340), (640, 510), (1024, 600), (1280, 650), (820, 560)]
+  is_riding = is_on(tab, "Ride along")
   var crowded = Set<(Int, Int)>()
   for (width, height) in upright[..] + sideways {
     tab.resize(width, height)
-    boxes = tab.bounding_boxes(parts)
-    expect boxes.size == 8
+    boxes = tab.bounding_boxes(overlays())
     for k, box in boxes {
       is_cut_off = box.x < 0 or box.y < 0 or box.x + box.width > F64(width)
       if is_cut_off or boxes[..k].any(other => other.overlaps(box)) { crowded.add((width, height)) }
     }
 
-    if tab.bounding_box(css(".rider")).overlaps(followed_rider(tab)) {
-      crowded.add((width, height))
+    rider = followed_rider(tab)
+    kept_off = if is_riding { boxes } else { tab.bounding_boxes(css(".rider")) }
+    if kept_off.any(box => box.overlaps(rider)) { crowded.add((width, height)) }
+  }
+
+  crowded
+}
+
+fn overlays() -> Text {
+  css(".rider, .rewind, .view-controls button, .remark, .toasts [data-kind], main > footer")
+}
+
+fn expect_room_for_everything(tab: BrowserTab) {
+  expect tab.bounding_boxes(overlays()).size == 8
+  expect crowded_sizes(tab) == Set<(Int, Int)>()
+}
+
+// Seed 1026 has the longest title and very long names, and a touch screen has taller buttons.
+// Together they leave the least room for the village.
+test "all afternoon and at every size, nothing covers the followed rider or a control" {
+  set_time_limit(15m)
+  (seed, has_touch_screen) = each((0, false), (1026, false), (1026, true))
+  tab = open_village(seed: seed, has_touch_screen: has_touch_screen)
+
+  // The excuses for these two cones are still up when the ride begins.
+  tap(tab, vec2(157, 10))
+  tap(tab, vec2(157, 20))
+  expect tab.has_text(css(".toasts"), "Cones belong on the car park.")
+  for control in ["Pick a rider", "Ride along", "5×"] {
+    tab.click(control)
+    wait(250ms)
+  }
+
+  var remarks = Set<Text>(), crowded = Set<(Int, Int)>()
+  while not remarks.has("Everybody has a table. Dinner is served.") {
+    remark = tab.texts(css(".remark"))[0]
+    if not remarks.has(remark) {
+      for size in crowded_sizes(tab) { crowded.add(size) }
     }
+
+    remarks.add(remark)
+    wait(500ms)
   }
 
   expect crowded == Set<(Int, Int)>()
+  expect remarks.size >= 14 and tab.is_visible("Rewind")
+  tab.click("Show all")
+  expect_room_for_everything(tab)
 }
 
 test "on a small phone that's held sideways, Rewind doesn't hide the rider who's being followed" {
