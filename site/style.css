@@ -31,10 +31,16 @@ main > footer h1 { margin: 0; font: 600 1.25rem/1.2 var(--font-heading); }
 .tally { margin: 0; color: #e0b252; font-size: 0.72rem; letter-spacing: 0.08em; font-variant-numeric: tabular-nums; }
 .trimmings { margin: 0; color: #c9bca0; font: italic 0.85rem/1.3 var(--font-heading); }
 
-.view-controls { position: absolute; inset: auto 0 0; display: grid; justify-items: start; gap: 0.4rem; padding: 0.5rem; pointer-events: none; }
+.view-controls { position: absolute; inset: auto 0 0; display: grid; grid-template-columns: 100%; justify-items: start; gap: 0.4rem; padding: 0.5rem; pointer-events: none; }
 .view-controls > * { pointer-events: auto; }
-.rewind { display: flex; align-items: center; gap: 0.5rem; padding: 0.4rem 0.75rem; border-radius: 0.5rem; background: #1c1612; }
+
+/* Rewind shrinks to leave room for the zoom buttons beside it. */
+.rewind { display: flex; align-items: center; gap: 0.5rem; max-width: calc(100% - 6.75rem); padding: 0.4rem 0.75rem; border-radius: 0.5rem; background: #1c1612; }
+.rewind input { min-width: 0; }
+
+/* Every toast is about a cone, so it's stale once there's a rider, and might hide them. */
 .toasts { --toasts-inset: 0.75rem 0.75rem auto auto; }
+main:has(.rider) .toasts { display: none; }
 
 .rider {
   position: absolute; top: 0.75rem; left: 0.75rem; width: 17rem; padding: 0.75rem 0.9rem;
@@ -54,7 +60,18 @@ button[aria-pressed=true] { background: #f4ead0; color: #1c1612; }
   .remark { font-size: 0.85rem; }
 }
 
-/* On a phone, the card keeps off the middle, where its rider is when the viewer rides along. */
+/* The narrowest phone would otherwise lose two more rows of the village to the footer's buttons. */
+@media (max-width: 340px) {
+  main > footer { column-gap: 0.4rem; padding-inline: 0.5rem; }
+  main > footer button { padding-inline: 0.6rem; font-size: 0.875rem; }
+}
+
+/* On a phone, everything makes room for the middle, where the card's rider is when the viewer rides along. */
+@media (max-width: 640px), (max-height: 500px) {
+  .stage:has(.rider) .remark { bottom: 0.25rem; padding: 0.2rem 0.6rem; font-size: 0.78rem; line-height: 1.2; }
+  .stage:has(.rider) .view-controls { bottom: 2.1rem; }
+}
+
 @media (max-width: 640px) and (orientation: portrait) {
   .rider { inset: 0.4rem 0.4rem auto; width: auto; max-height: calc(50% - 1.5rem); padding: 0.5rem; font-size: 0.78rem; }
   .rider .doing { min-height: 0; }
@@ -67,4 +84,6 @@ button[aria-pressed=true] { background: #f4ead0; color: #1c1612; }
   .rider { top: 0.4rem; left: 0.4rem; width: var(--card-width); max-height: calc(100% - 0.8rem); padding: 0.5rem; font-size: 0.78rem; }
   .rider .doing { min-height: 0; }
   .stage:has(.rider) :is(.view-controls, .remark) { left: calc(var(--card-width) + 0.6rem); }
+  .stage:has(.rider) .view-controls { top: 0; bottom: auto; }
+  .stage:has(.rider) .zoomable-buttons { top: 0.5rem; bottom: auto; }
 }

@@ -545,7 +545,7 @@ test "all afternoon and at every size, nothing covers the followed rider or a co
   // The excuses for these two cones are still up when the ride begins.
   tap(tab, vec2(157, 10))
   tap(tab, vec2(157, 20))
-  expect tab.has_text(css(".toasts"), "Cones belong on the car park.")
+  expect tab.has_text(css(".toasts [data-kind]"), "Cones belong on the car park.")
   for control in ["Pick a rider", "Ride along", "5×"] {
     tab.click(control)
     wait(250ms)
