@@ -7,14 +7,24 @@ import ./village
 
 with test_tabs
 
-fn open_village(seed: Int = 0, has_touch_screen: Bool = false) -> BrowserTab {
+fn open_untouched(
+  seed: Int,
+  width: Int,
+  height: Int,
+  has_touch_screen: Bool = false,
+) -> BrowserTab {
   tab = open_blank_tab()
   tab.add_gpu()
   if has_touch_screen { tab.add_touch_screen() }
-  tab.resize(820, 560)
+  tab.resize(width, height)
   tab.set_frame_rate(4)
   tab.visit("/?seed={seed}")
   skip(tab, 250ms)
+  tab
+}
+
+fn open_village(seed: Int = 0, has_touch_screen: Bool = false) -> BrowserTab {
+  tab = open_untouched(seed, 820, 560, has_touch_screen: has_touch_screen)
   tab.press_in(css("canvas"), "0")  // This holds the camera on the whole village.
   tab
 }
@@ -600,6 +610,24 @@ test "at four o'clock the sign flips, the garages open, and the sketch begins" {
   // The top of the sundae is outlined in pink.
   skip(tab, 30s)
   expect List.filled_by(12, k => vec2(19, 9.5 + F32(k) * 0.15)).any(at => shows(tab, at, 0xb07c76))
+}
+
+test "in a wide window, the diner's whole sign is in view beside the whole picture" {
+  set_time_limit(15m)
+  tab = open_untouched(7, 1280, 800)
+  for (clock, seconds) in [("4:09", F32(29)), ("4:25", 77)] {
+    while not tab.has_text(css(".tally"), clock) { wait(1s) }
+    skip(tab, 0s)
+    lens = usual_view(tab, 7, seconds)
+    expect shows_the_frame(tab, lens)
+    for corner in [vec2(151.5, -22), vec2(190.5, 2.3)] {
+      expect seen_through(tab, lens, corner) is not none
+    }
+
+    // These are the clock's face, and the green above the word DINER.
+    expect seen_through(tab, lens, vec2(157, -13.5)) is some(face) and min(face.r, face.b) > 200
+    expect seen_through(tab, lens, vec2(176, -19.5)) is some(roof) and roof.g > roof.r + 40
+  }
 }
 
 test "the tracks show the meatloaf, and do again after the GPU is lost" {
