@@ -9,7 +9,7 @@ pub type Camera { middle: Vec2, pub readonly scale: F32, pub readonly window: Ve
 
 pub const whole_village = Camera2d { top_left: vec2(-26, -26), size: vec2(218, 142) }
 const park_only = Camera2d { top_left: vec2(-4, -14), size: vec2(152, 118) }
-const park_and_beds = Camera2d { top_left: vec2(-15, -14), size: vec2(208, 122) }
+const park_and_beds = Camera2d { top_left: vec2(-15, -23), size: vec2(208, 131) }
 const park_and_diner = Camera2d { top_left: vec2(-7, -23), size: vec2(201, 128) }
 pub const closest_scale: F32 = 60
 
