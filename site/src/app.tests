@@ -701,6 +701,47 @@ test "by dusk everybody is eating, and the cherry shines" {
   expect tab.texts(css(".tally")) == ["3:59 pm · 0 of 240 seated"] and shows(tab, bunker, 0xc89c52)
 }
 
+fn wait_for(tab: BrowserTab, target: Str, text: Str) {
+  while not tab.has_text(target, text) { wait(250ms) }
+  skip(tab, 0s)
+}
+
+// Whether the slowest rider's balloon is near enough to the middle for their table to be in view.
+// Nothing else at the diner is so wide and so blue.
+fn shows_the_balloon(tab: BrowserTab) -> Bool {
+  middle = middle_of(tab.bounding_box(css("canvas")))
+  places = List.filled_by(625, k => (vec2(F32(k % 25), F32(k / 25)) - 12) * 7)
+  places.sorted_by(at => at.length().to_int_clamped()).any(at => {
+    [vec2(-7, 0), vec2(7, 0), vec2(0, -7), vec2(0, 7)].all(edge => {
+      pixel = middle + at + edge
+      seen = tab.color_at(css("canvas"), F64(pixel.x), F64(pixel.y))
+      seen.b > seen.g > seen.r + 30
+    })
+  })
+}
+
+fn framing(tab: BrowserTab, top_left: Vec2, size: Vec2) -> Camera {
+  box = tab.bounding_box(css("canvas"))
+  Camera.framing(shading.Camera2d { top_left, size }, vec2(F32(box.width), F32(box.height)))
+}
+
+test "an upright phone shows the shine, then the slowest rider's table, and then the picture" {
+  set_time_limit(15m)
+  tab = open_untouched(10, 390, 800)
+  wait(190s)
+  wait_for(tab, css(".remark"), "is adding the shine")
+  cherry = Menu(10).study().cherry
+  for at in [cherry + vec2(2, 0), cherry - vec2(0, 2.5)] {
+    expect seen_through(tab, framing(tab, cherry - 19, vec2(38, 38)), at) is some(seen)
+      and seen.r > seen.g * 3
+  }
+
+  wait_for(tab, css(".tally"), "240 of 240")
+  expect shows_the_balloon(tab)
+  skip(tab, 9s)
+  expect shows_the_frame(tab, framing(tab, vec2(-4, -14), vec2(152, 118)))
+}
+
 test "the address chooses the menu, and tomorrow has another" {
   tab = open_tab("/?seed=1")
   expect tab.texts(css("h1")) == ["The Colonel's Trout, with Lemon"]
