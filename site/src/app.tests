@@ -742,6 +742,38 @@ test "an upright phone shows the shine, then the slowest rider's table, and then
   expect shows_the_frame(tab, framing(tab, vec2(-4, -14), vec2(152, 118)))
 }
 
+type Viewer = watching | dragged | riding
+
+test "at 5× too, a phone follows the slowest in to dinner, unless the viewer has the camera" {
+  set_time_limit(15m)
+  tab = open_untouched(4, 390, 800)  // This cherry is only a moment's dash from the diner.
+  viewer = each(Viewer.all)
+  tab.click("5×")
+  var dragged = framing(tab, vec2(-26, -26), vec2(218, 142))
+  match viewer {
+    :watching => {}
+    :dragged => {
+      tab.finger_down(css("canvas"), 200.0, 200.0)
+      tab.finger_move(css("canvas"), 230.0, 300.0)
+      tab.finger_up()
+      dragged.drag(vec2(200, 200), vec2(230, 300), 1)
+    }
+    :riding => {
+      tab.click("Pick a rider")
+      wait(250ms)
+      tab.click("Ride along")
+    }
+  }
+
+  wait(38s)
+  wait_for(tab, css(".tally"), "240 of 240")
+  match viewer {
+    :watching => expect shows_the_balloon(tab)
+    :dragged => expect shows_the_frame(tab, dragged)
+    :riding => expect follows_at(tab, 390.0 / 38)
+  }
+}
+
 test "the address chooses the menu, and tomorrow has another" {
   tab = open_tab("/?seed=1")
   expect tab.texts(css("h1")) == ["The Colonel's Trout, with Lemon"]

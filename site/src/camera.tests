@@ -40,3 +40,32 @@ test "but for close-ups, each view has the whole frame, and the whole sign if it
 
   expect cut_at == Set<Int>()
 }
+
+// Plays thirty frames a second, as the page would with nobody steering.
+fn play_a_frame(edit afternoon: Afternoon, edit cameras: List<Camera>, pace: Int) {
+  for _ in 0..pace { afternoon.tick() }
+  for edit camera in cameras {
+    camera.glide_to(best_view(afternoon, camera.window), 1.0 / 30)
+  }
+}
+
+test "in any window, the last diner is seen to arrive and stay a moment, and then the picture is" {
+  set_time_limit(120s)
+  var afternoon = Afternoon(each(10, 4))  // One's cherry is far from the diner, and one's is near.
+  var cameras = windows.map(window => Camera.framing(whole_village, window))
+  pace = each(1, 5)
+  while afternoon.seated() < 240 { play_a_frame(edit afternoon, edit cameras, pace) }
+
+  // The last seat is at the last table.
+  table = village.table_place(39)
+  sights = [afternoon.slowest().scooter.middle_at(1), table - 4, table + 4]
+  for _ in 0..90 {
+    expect cameras.count(camera => not sights.all(at => has(camera.area(), at))) == 0
+    play_a_frame(edit afternoon, edit cameras, pace)
+  }
+
+  for _ in 90..300 { play_a_frame(edit afternoon, edit cameras, pace) }
+  for camera in cameras {
+    expect has(camera.area(), vec2(-1.9, -1.9)) and has(camera.area(), village.park_size + 1.9)
+  }
+}
