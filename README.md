@@ -9,6 +9,7 @@ At four o'clock the diner flips its sign, and 240 retirees race their scooters t
 - **Pick a rider** to meet them, cheer them on, ride along, or see which tracks are theirs. Pressing it again changes nothing, and Someone else moves on. Each of the eight ways of driving has its own paintwork. The slowest rider has a blue balloon.
 - **Drag, pinch or scroll** to look at the treads. On the canvas, the arrow keys, +, - and 0 do the same, and Enter taps the ring in the middle.
 - **Ride along** starts at a close-up, and keeps your rider in the middle. A zoom then only changes how close you are, and picking someone else carries on with them, just as close. A drag, an arrow key, Show all or 0 ends the ride, and leaves the card and Their tracks as they were.
+- **Left alone,** the camera follows the action, with the diner's whole sign in view whenever a wide shot has the tables. A tall window has no room for those, so after the shine it follows the slowest rider to their table, stays four seconds, and goes back to the picture.
 - **Rewind** the finished picture to its sketch, or go on to **Tomorrow**. The seed in the address, as in `/?seed=1`, chooses the riders and one of 36 menus.
 
 ## Questions for the owner

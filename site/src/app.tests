@@ -420,7 +420,7 @@ fn usual_view(tab: BrowserTab, seed: Int, seconds: F32) -> Camera {
   while afternoon.seconds() < seconds { afternoon.tick() }
   box = tab.bounding_box(css("canvas"))
   window = vec2(F32(box.width), F32(box.height))
-  Camera.framing(camera.best_view(afternoon, window), window)
+  Camera.framing(camera.best_view(afternoon, window, 0), window)
 }
 
 // The colour where this camera would show a place, or none if that's off the screen.
@@ -762,6 +762,7 @@ test "at 5× too, a phone follows the slowest in to dinner, unless the viewer ha
       tab.click("Pick a rider")
       wait(250ms)
       tab.click("Ride along")
+      tab.click("Zoom in")
     }
   }
 
@@ -770,7 +771,7 @@ test "at 5× too, a phone follows the slowest in to dinner, unless the viewer ha
   match viewer {
     :watching => expect shows_the_balloon(tab)
     :dragged => expect shows_the_frame(tab, dragged)
-    :riding => expect follows_at(tab, 390.0 / 38)
+    :riding => expect follows_at(tab, 390.0 / 38 * 2)
   }
 }
 

@@ -13,6 +13,9 @@ const park_and_beds = Camera2d { top_left: vec2(-15, -23), size: vec2(208, 131) 
 const park_and_diner = Camera2d { top_left: vec2(-7, -23), size: vec2(201, 128) }
 pub const closest_scale: F32 = 60
 
+// This is in the viewer's seconds, so that no pace cuts it short and a pause doesn't prolong it.
+const lingers_for: F32 = 4
+
 // The closest view that shows all of an area.
 pub fn Camera.framing(area: Camera2d, window: Vec2) -> Camera {
   fit = window / area.size
@@ -100,16 +103,29 @@ pub fn Ride.follow(
   camera.middle = at - @to_go / camera.scale
 }
 
-// Where to look, if the viewer hasn't chosen. A tall window has no room for the diner.
-pub fn best_view(afternoon: Afternoon, window: Vec2) -> Camera2d {
+// Where to look, if the viewer hasn't chosen. `served_for` is how many seconds they've had to see
+// everybody seated.
+pub fn best_view(afternoon: Afternoon, window: Vec2, served_for: F32) -> Camera2d {
   (last, cherry) = (afternoon.slowest().scooter.pose.at, afternoon.painting.easel.study.cherry)
   if afternoon.seated() >= rider_count - 4 and (last - cherry).length() < 25 {
     return close_up(cherry)
   }
 
   if afternoon.seconds() < timetable.last_away { return whole_village }
-  if window.x < window.y * 1.3 { return park_only }
+
+  // A tall window has no room for the diner, so the camera goes there with the slowest rider.
+  if window.x < window.y * 1.3 {
+    is_dining = afternoon.slowest().booked_at is not none and served_for < lingers_for
+    return if is_dining { close_up(last) } else { park_only }
+  }
+
   if afternoon.seated() > 0 { park_and_diner } else { park_and_beds }
+}
+
+// How much faster than usual to glide, at this pace. The slowest rider dashes in to dinner, and
+// would be there before the camera.
+pub fn haste(afternoon: Afternoon, pace: F32) -> F32 {
+  if afternoon.slowest().errand is :heading_in(_) { max(pace, 1) } else { 1 }
 }
 
 test "a view is centred, and isn't stretched" {

@@ -28,7 +28,7 @@ test "but for close-ups, each view has the whole frame, and the whole sign if it
   for second in 0..260 by 4 {
     while afternoon.seconds() < F32(second) { afternoon.tick() }
     for window in windows {
-      chosen = best_view(afternoon, window)
+      chosen = best_view(afternoon, window, max(F32(second) - 240, 0))
       if chosen.size == vec2(38, 38) { continue }
       shown = Camera.framing(chosen, window).area()
       expect frame.all(corner => has(shown, corner))
@@ -41,11 +41,17 @@ test "but for close-ups, each view has the whole frame, and the whole sign if it
   expect cut_at == Set<Int>()
 }
 
-// Plays thirty frames a second, as the page would with nobody steering.
-fn play_a_frame(edit afternoon: Afternoon, edit cameras: List<Camera>, pace: Int) {
+// Plays one of a second's thirty frames, as the page would with nobody steering.
+fn play_a_frame(
+  edit afternoon: Afternoon,
+  edit cameras: List<Camera>,
+  pace: Int,
+  since_served: Int,
+) {
   for _ in 0..pace { afternoon.tick() }
   for edit camera in cameras {
-    camera.glide_to(best_view(afternoon, camera.window), 1.0 / 30)
+    action = best_view(afternoon, camera.window, F32(since_served) / 30)
+    camera.glide_to(action, haste(afternoon, F32(pace)) / 30)
   }
 }
 
@@ -54,17 +60,17 @@ test "in any window, the last diner is seen to arrive and stay a moment, and the
   var afternoon = Afternoon(each(10, 4))  // One's cherry is far from the diner, and one's is near.
   var cameras = windows.map(window => Camera.framing(whole_village, window))
   pace = each(1, 5)
-  while afternoon.seated() < 240 { play_a_frame(edit afternoon, edit cameras, pace) }
+  while afternoon.seated() < 240 { play_a_frame(edit afternoon, edit cameras, pace, 0) }
 
   // The last seat is at the last table.
   table = village.table_place(39)
   sights = [afternoon.slowest().scooter.middle_at(1), table - 4, table + 4]
-  for _ in 0..90 {
+  for frame in 0..90 {
     expect cameras.count(camera => not sights.all(at => has(camera.area(), at))) == 0
-    play_a_frame(edit afternoon, edit cameras, pace)
+    play_a_frame(edit afternoon, edit cameras, pace, frame)
   }
 
-  for _ in 90..300 { play_a_frame(edit afternoon, edit cameras, pace) }
+  for frame in 90..300 { play_a_frame(edit afternoon, edit cameras, pace, frame) }
   for camera in cameras {
     expect has(camera.area(), vec2(-1.9, -1.9)) and has(camera.area(), village.park_size + 1.9)
   }

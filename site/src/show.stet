@@ -36,7 +36,7 @@ task find_gpu {
 pub fn play(canvas: HTMLCanvasElement, seed: Int) {
   controls.start_afresh()
   @news = Bulletin {}
-  var afternoon = Afternoon(seed), unspent: F32 = 0
+  var afternoon = Afternoon(seed), unspent: F32 = 0, served_for: F32 = 0
   loop {
     var last_frame = await Window.next_frame()
     if @has_gpu != true { continue }
@@ -58,7 +58,8 @@ pub fn play(canvas: HTMLCanvasElement, seed: Int) {
       }
 
       @news = commentary.bulletin(afternoon)
-      aim_camera(canvas, afternoon, unspent, seconds)
+      aim_camera(canvas, afternoon, unspent, seconds, served_for)
+      if @news.is_served() { served_for += seconds }
       scene.draw(canvas, looking.lens.area(), afternoon, unspent, chosen_tracks(afternoon))
     }
   }
@@ -70,7 +71,7 @@ fn grant_wishes(edit afternoon: Afternoon, share: F32) {
   }
 }
 
-fn aim_camera(canvas: HTMLCanvasElement, afternoon: Afternoon, share: F32, seconds: F32) {
+fn aim_camera(canvas: HTMLCanvasElement, afternoon: Afternoon, share: F32, seconds: F32, served_for: F32) {
   graphics.resize_to_display(canvas)
   size = vec2(F32(max(canvas.client_width, 1)), F32(max(canvas.client_height, 1)))
   if looking.is_riding and afternoon.favourite is some(id) {
@@ -80,7 +81,8 @@ fn aim_camera(canvas: HTMLCanvasElement, afternoon: Afternoon, share: F32, secon
   } else {
     // While the GPU is away, a closed card stays up, and can start a ride with nobody.
     looking.end_ride()
-    looking.update(size, camera.best_view(afternoon, size), seconds)
+    action = camera.best_view(afternoon, size, served_for)
+    looking.update(size, action, seconds * camera.haste(afternoon, controls.pace.speed))
   }
 }
 
