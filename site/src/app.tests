@@ -469,6 +469,35 @@ test "a ride with nobody, begun while the GPU was away, doesn't swallow the view
   expect tab.count(css(".rider")) == 0 and tab.is_visible("Follow the action")
 }
 
+// The colours of a hundred places on the car park, a minute into the afternoon.
+fn picture_after_a_minute(looks_around: Bool) -> List<TestColor> {
+  tab = open_village()
+  tab.click("5×")
+  if looks_around { tab.click("Pick a rider") }
+  for move in Move.all {
+    wait(500ms)
+    if looks_around and not is_on(tab, "Ride along") { tab.click("Ride along") }
+    wait(500ms)
+    if looks_around { make(tab, move) }
+  }
+
+  for control in ["Pause", "Drop cones", "Show all"] { tab.click(control) }
+  skip(tab, 0s)
+  colors = List.filled_by(100, k => {
+    (x, y) = pixel_of(tab, vec2(F32(k % 10), F32(k / 10)) * vec2(10, 4) + vec2(25, 33))
+    tab.color_at(css("canvas"), x, y)
+  })
+
+  tab.close()
+  colors
+}
+
+test "looking around doesn't change the afternoon" {
+  set_time_limit(15m)
+  untouched = picture_after_a_minute(false)
+  expect Set.of(untouched).size > 50 and picture_after_a_minute(true) == untouched
+}
+
 test "pressing Pick a rider again doesn't take the viewer's rider away" {
   set_time_limit(15m)
   tab = ride_with_blodwen()

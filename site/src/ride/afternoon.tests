@@ -440,6 +440,27 @@ test "a space hunter isn't kept circling by a cone that's dropped on their tail"
   })
 }
 
+// Any change to how the riders drive changes these two numbers, and everybody's paintings with
+// them.
+test "the same seed, cones and cheers paint the same marks as they always have" {
+  set_time_limit(120s)
+  var afternoon = Afternoon(2), prankster = Dice(2), fingerprint = 0
+  while afternoon.seconds() < 270 {
+    if afternoon.ticks % 90 == 0 { cheer(edit afternoon, afternoon.ticks / 90) }
+    if afternoon.ticks % 200 == 0 { move_a_cone(edit afternoon, edit prankster) }
+    afternoon.tick()
+  }
+
+  for track in afternoon.tracks {
+    mark = track.mark
+    for part in [Int(track.rider), mark.to.x, mark.to.y, Int(mark.pigment), mark.to_brake] {
+      fingerprint = (fingerprint * 31 + part).floor_mod(1_000_000_007)
+    }
+  }
+
+  expect (afternoon.tracks.size, fingerprint) == (296_846, 98_582_504)
+}
+
 // A cheer lasts for 150 ticks, so two on each tick keep all 240 in a hurry.
 fn cheer_everybody(edit afternoon: Afternoon) {
   for half in 0..2 { cheer(edit afternoon, afternoon.ticks % 120 + half * 120) }
