@@ -2,6 +2,79 @@ import ./draw/diner
 import ./draw/shapes { Pen }
 import ./village
 
+test "a view is centred, and isn't stretched" {
+  shown = Camera.framing(whole_village, vec2(436, 1000)).area()
+  expect (shown.top_left, shown.size) == (vec2(-26, -205), vec2(218, 500))
+}
+
+test "what's dragged stays under the pointer, and zooming out stops at the whole village" {
+  var camera = Camera.framing(whole_village, vec2(436, 284))
+  camera.drag(vec2(100, 100), vec2(140, 120), 4)
+  expect (camera.place_under(vec2(140, 120)), camera.scale) == (vec2(24, 24), 8)
+  camera.drag(vec2(0, 0), vec2(9000, 9000), 0)
+  expect (camera.middle, camera.scale) == (vec2(-26, -26), 2)
+}
+
+test "however the view is dragged, zoomed and resized, the village spans the window" (
+  steps: List<(Bool, u8, u8, u8)>,
+) {
+  var camera = Camera.framing(whole_village, vec2(1, 1))
+  for (is_resized, x, y, zoom) in steps {
+    pixel = vec2(F32(x), F32(y)) * 16 + 1
+    if is_resized { camera.resize(pixel) } else { camera.drag(vec2(0, 0), pixel, F32(zoom) / 64) }
+    share = whole_village.size / camera.area().size
+    expect max(share.x, share.y) > 0.999
+    expect -26 <= camera.middle.x <= 192 and -26 <= camera.middle.y <= 116
+  }
+}
+
+type RideStep = zoom(u8) | resize(u8, u8) | pick(RiderId) | frame(u8, u8, u8)
+
+test "whatever happens on a ride, the rider only ever comes nearer to the middle" (
+  steps: List<RideStep>,
+) {
+  var window = vec2(820, 444), rider: RiderId = 0, ride = Ride(), farthest: F32 = 1e6
+  var camera = Camera.framing(whole_village, window)
+  for step in steps {
+    match step {
+      :zoom(zoom) => ride.zoom(edit camera, F32(zoom) / 32)
+      :resize(x, y) => window = vec2(F32(x), F32(y)) * 8 + 1
+      :pick(id) => if replace(edit rider, id) != id { farthest = 1e6 }
+      :frame(x, y, hundredths) => {
+        at = vec2(F32(x), F32(y)) / 2
+        ride.follow(edit camera, window, rider, at, F32(hundredths) / 100)
+        pixels = (at - camera.middle).length() * camera.scale
+        expect pixels < farthest + 0.01
+        expect Camera.framing(whole_village, window).scale * 0.999 < camera.scale < 60.01
+        farthest = pixels
+      }
+    }
+  }
+}
+
+test "at the closest zoom, a cheered speed demon is in the middle of every frame until dinner" {
+  set_time_limit(120s)
+  var afternoon = Afternoon(0), ride = Ride()
+  var camera = Camera.framing(whole_village, vec2(820, 444))
+  (demon, ticks_per_frame) = (52, each(F32(0.25), 2.5, 37.5))  // These are ½×, 5× and a slow 5×.
+  afternoon.favourite = demon
+  ride.zoom(edit camera, 100)
+  ride.follow(edit camera, camera.window, demon, afternoon.riders[demon].scooter.middle_at(0), 8)
+  var unspent: F32 = 0
+  while afternoon.riders[demon].errand is not :seated(_) {
+    unspent += ticks_per_frame
+    while unspent >= 1 {
+      afternoon.cheer()
+      afternoon.tick()
+      unspent -= 1
+    }
+
+    at = afternoon.riders[demon].scooter.middle_at(unspent)
+    ride.follow(edit camera, camera.window, demon, at, ticks_per_frame / 15)
+    expect (camera.place_under(vec2(410, 222)) - at).length() < 0.01 and camera.scale > 59.9
+  }
+}
+
 // Windows of every shape, from a narrow strip to a long one.
 const windows: List<Vec2> = List.filled_by(150, k => vec2(200 + F32(k) * 16, 600))
 
