@@ -12,12 +12,11 @@ At four o'clock the diner flips its sign, and 240 retirees race their scooters t
 - **Left alone,** the camera follows the action, with the diner's whole sign in view whenever a wide shot has the tables. A tall window has no room for those, so after the shine it follows the slowest rider to their table, stays four seconds, and goes back to the picture.
 - **Rewind** the finished picture to its sketch, or go on to **Tomorrow**. The seed in the address, as in `/?seed=1`, chooses the riders and one of 36 menus.
 
-## Questions for the owner
+## Limits
 
-The spec doesn't settle these.
-- **May scooters overlap cones, and each other?** Only the middle of the back axle keeps clear of a cone, so a cone on the plate has somebody's basket under it about 6% of the time. Scooters lean away from each other, but in mid-afternoon 10 to 20 of them are overlapping. Making them solid would need wider berths, and so larger holes in the picture, and could cause jams.
-- **Is it enough that the peas look like peas?** With all twelve cones on them, as few as 57% have been close to their colour, against about 76% with none. The alternative is to allow fewer cones there.
-- **Should a painting outlast its day?** Tomorrow and a reload both discard it without asking, and Back doesn't return to it. The seed paints the same dinner again, but without the viewer's swirls.
+- **Scooters may overlap each other and the cones.** Only the middle of the back axle keeps out of a cone, so a cone on the plate has somebody's basket under it about 6% of the time. Scooters lean away from each other, but in mid-afternoon 10 to 20 of them are overlapping.
+- **All twelve cones may stand on the peas,** which are then rougher, though still peas. As few as 57% have been close to their colour, against about 76% with no cones.
+- **A painting lasts for its day.** Tomorrow and a reload both discard it without asking, and Back doesn't return to it. The seed paints the same dinner again, but without the viewer's swirls.
 
 ## The rules
 
@@ -40,7 +39,19 @@ The spec doesn't settle these.
 - Proved: a tap less than three metres from a cone picks up that cone and no other. Any other tap drops one there, unless it's refused.
 - Only tested: which place a tap on the screen means, that the riders paint the cherry where the study has it, that nobody drives their axle into a cone, that the sketch is whole except beside the cones, and that the meal survives. Over 65% of the food, the sauce, the mash, the crockery and the cloth each end up close to their intended colour. So do over 90% of the backdrop, over 58% of the peas, and over 65% of those that no cone hides. Any grapes count as peas. That's measured on the riders' coarse copy of the paint, and on the screen for just one afternoon, with no cones.
 
-The tests play 26 whole afternoons with cones, and check all four rules on each. The cones are packed onto a dish, set round the cherry, dropped at random or aimed at one rider, and six of the afternoons have cheering too. Other afternoons can do a little worse. Of 324 more with cones, everybody had a table and the shine was whole in every one. The worst left 57% of the peas close, or 66% of the ones in sight, and another left 69% of the sauce.
+The tests play 26 whole afternoons with cones, and check those four rules on each. The cones are packed onto a dish, set round the cherry, dropped at random or aimed at one rider, and six of the afternoons have cheering too. Other afternoons can do a little worse. Of 324 more with cones, everybody had a table and the shine was whole in every one. The worst left 57% of the peas close, or 66% of the ones in sight, and another left 69% of the sauce.
+
+**Detours put swirls in the mash.**
+- Only tested: round two cones in the mash and one on the chicken, over half of the finished picture's paint runs in rings, and they differ enough from each other to be seen. Skids that are a fifth lighter fail. That's measured on one seed, from the marks and the riders' copy of the paint.
+
+**On a ride, the middle of your rider's scooter stays on the screen and uncovered,** once the camera has reached them, at any zoom and any pace.
+- Only tested: that the camera keeps them in the middle, and that no control, card, remark or toast comes within 15 pixels of it. That's tried at ten sizes of window from 320x520 and 568x320 up, through three afternoons, one of them on a touch screen. Toasts are hidden while there's a card. The ring that shows where Enter taps goes round your rider, and someone who's still in their garage is under its roof.
+
+**Looking around never changes the afternoon.** The same seed, cones and cheers paint the same marks.
+- The camera's code can only read the afternoon, which the compiler checks. A tap on a rider isn't just a look, since it cheers them.
+- Only tested: that the picture is the same with and without each move of the view, and that one afternoon's marks are those that it has always had.
+
+The views that the camera chooses by itself are only tested too, in 150 shapes of window.
 
 The page's tests run on a software GPU, so its frame rate on a real one hasn't been measured.
 
@@ -52,6 +63,7 @@ It's all in site/src.
 - still_life/ composes the *study*: the dinner that the riders have in mind, which is never drawn.
 - ride/ moves the riders. Start with afternoon.stet. Each rider tries a few strokes in their own style, and skids along whichever brings the paint nearest to the study, so they mend each other's accidents.
 - draw/ has the shaders. There are no images, and each frame draws the painting afresh from the list of marks.
+- camera.stet works out each view, and looking.stet knows whether the viewer is steering, riding along or neither.
 - app.stet is the page, and show.stet runs it. app.tests looks at its pixels.
 
 The page uses Stet's look, toasts, icons, extra/gestures and extra/zoomable's buttons. It leaves out `Zoomable` itself, which would enlarge the canvas's pixels where the camera redraws them sharply, and widgets/shortcuts, since extra/gestures already has the keys for the view.
