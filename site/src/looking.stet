@@ -15,6 +15,7 @@ var mode = Mode.following_the_action
 
 pub live is_steered = @mode is :steered
 pub live is_riding = @mode is :riding(_)
+
 pub live can_zoom_in =
   (if @mode is :riding(ride) { ride.scale(@lens) } else { @lens.scale }) < closest_scale
 
@@ -52,7 +53,9 @@ fn press(motion: Motion) {
 
 pub fn let_go() { @mode = :following_the_action }
 
-pub fn toggle_ride() { @mode = if @is_riding { :following_the_action } else { :riding(Ride()) } }
+pub fn toggle_ride() {
+  @mode = if @is_riding { :following_the_action } else { :riding(Ride()) }
+}
 
 pub fn end_ride() {
   if @is_riding { let_go() }

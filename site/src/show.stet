@@ -71,7 +71,13 @@ fn grant_wishes(edit afternoon: Afternoon, share: F32) {
   }
 }
 
-fn aim_camera(canvas: HTMLCanvasElement, afternoon: Afternoon, share: F32, seconds: F32, served_for: F32) {
+fn aim_camera(
+  canvas: HTMLCanvasElement,
+  afternoon: Afternoon,
+  share: F32,
+  seconds: F32,
+  served_for: F32,
+) {
   graphics.resize_to_display(canvas)
   size = vec2(F32(max(canvas.client_width, 1)), F32(max(canvas.client_height, 1)))
   if looking.is_riding and afternoon.favourite is some(id) {
