@@ -12,11 +12,21 @@ At four o'clock the diner flips its sign, and 240 retirees race their scooters t
 - **Left alone,** the camera follows the action, with the diner's whole sign in view whenever a wide shot has the tables. A tall window has no room for those, so after the shine it follows the slowest rider to their table, stays four seconds, and goes back to the picture.
 - **Rewind** the finished picture to its sketch, or go on to **Tomorrow**. The seed in the address, as in `/?seed=1`, chooses the riders and one of 36 menus.
 
+## Keeping an afternoon
+
+An *afternoon* is a seed, with every cone that was dropped, lifted or cleared and every cheer, each at its moment, until dinner is served. Looking around, a refused cone and anything after dinner are no part of it.
+
+- **A reload, Back and Forward** return to the afternoon or replay that was there. An unfinished one comes back paused, with every cone and cheer, and at most five seconds of riding lost. A plain seed in a new tab starts afresh.
+- **Save picture** downloads the painting in its frame, as far as Rewind shows it, as a PNG that's 2,400 pixels wide.
+- **Watch again** starts a replay, and **Copy link** copies an address that starts it in any browser. A damaged link says so, and its plain seed starts instead, or seed 0.
+- **In a replay,** nobody can move cones or cheer until dinner. **Take over** drops the rest of it, and makes a new afternoon from that moment.
+- **The scrapbook** gets a page for each afternoon that's played through to dinner, newest first and never twice. A page only leaves when it's removed, and then stays out until that afternoon is played through again.
+- **The beds** get a rut wherever a wheel goes through them, and keep their colours.
+
 ## Limits
 
 - **Scooters may overlap each other and the cones.** Only the middle of the back axle keeps out of a cone, so a cone on the plate has somebody's basket under it about 6% of the time. Scooters lean away from each other, but in mid-afternoon 10 to 20 of them are overlapping.
 - **All twelve cones may stand on the peas,** which are then rougher, though still peas. As few as 57% have been close to their colour, against about 76% with no cones.
-- **A painting lasts for its day.** Tomorrow and a reload both discard it without asking, and Back doesn't return to it. The seed paints the same dinner again, but without the viewer's swirls.
 
 ## The rules
 
