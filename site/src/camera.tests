@@ -57,14 +57,13 @@ test "at the closest zoom, a cheered speed demon is in the middle of every frame
   var afternoon = Afternoon(0), ride = Ride()
   var camera = Camera.framing(whole_village, vec2(820, 444))
   (demon, ticks_per_frame) = (52, each(F32(0.25), 2.5, 37.5))  // These are ½×, 5× and a slow 5×.
-  afternoon.favourite = demon
   ride.zoom(edit camera, 100)
   ride.follow(edit camera, camera.window, demon, afternoon.riders[demon].scooter.middle_at(0), 8)
   var unspent: F32 = 0
   while afternoon.riders[demon].errand is not :seated(_) {
     unspent += ticks_per_frame
     while unspent >= 1 {
-      afternoon.cheer()
+      afternoon.cheer(demon)
       afternoon.tick()
       unspent -= 1
     }

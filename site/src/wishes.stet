@@ -1,5 +1,6 @@
 // The things that a viewer can do to an afternoon.
 import shading { Vec2, vec2 }
+import ./diary { Entry }
 import ./ride/afternoon { Afternoon }
 import ./rules/cones { Cones, Refusal }
 import ./rules/ground { Spot, car_park }
@@ -41,12 +42,16 @@ pub fn grant(wish: Wish, edit afternoon: Afternoon, share: F32) {
     :clear_cones => afternoon.clear_cones()
     :pick_rider(at) => {
       afternoon.favourite = nearest_rider(afternoon, at, share)
-      afternoon.cheer()
+      cheer_the_favourite(edit afternoon)
     }
     :meet_another => afternoon.favourite = next_hand(afternoon)
-    :cheer => afternoon.cheer()
+    :cheer => cheer_the_favourite(edit afternoon)
     :say_goodbye => afternoon.favourite = none
   }
+}
+
+fn cheer_the_favourite(edit afternoon: Afternoon) {
+  afternoon.cheer(afternoon.favourite else return)
 }
 
 // A tap picks up the cone that's there, or else drops one. Cones move for no other wish but to be
@@ -90,6 +95,26 @@ test "meeting another rider goes through every hand, and round again" {
   }
 
   expect met.join(" ") == "friend demon cruiser surveyor dabber dancer parker slowest friend"
+}
+
+test "only what changes the afternoon is written down, in order and with its moment" {
+  var afternoon = Afternoon(2)
+  for wish in [Wish.clear_cones, :cheer, :meet_another, :meet_another] {
+    grant(wish, edit afternoon, 0)
+  }
+
+  for _ in 0..7 { afternoon.tick() }
+  for x in [F32(90), 91, 92] { grant(:toggle_cone(vec2(x, 51)), edit afternoon, 0) }
+  expect grant(:toggle_cone(vec2(96, 51)), edit afternoon, 0) fails Refusal.too_near_a_cone
+  afternoon.tick()
+  for wish in [Wish.cheer, :say_goodbye, :clear_cones] { grant(wish, edit afternoon, 0) }
+  expect afternoon.entries == [
+    Entry { ticks: 7, deed: :drop(Spot { x: 90_000, y: 51_000 }) },
+    Entry { ticks: 7, deed: :lift(Spot { x: 90_000, y: 51_000 }) },
+    Entry { ticks: 7, deed: :drop(Spot { x: 92_000, y: 51_000 }) },
+    Entry { ticks: 8, deed: :cheer(52) },
+    Entry { ticks: 8, deed: :clear },
+  ]
 }
 
 test "a rider who's picked is cheered, and hurries" {

@@ -1,5 +1,6 @@
 // One afternoon in the village, from the sign's flip to the last seat.
 import shading { Vec2 }
+import ../diary { Deed, Entry }
 import ../dice { Dice }
 import ../rules/axle
 import ../rules/cones { Cones }
@@ -18,6 +19,7 @@ import ./traffic { Traffic }
 pub data Track { mark: Mark, rider: RiderId }
 
 // `tracks` has every mark so far, in order. The picture on the screen is made from nothing else.
+// `entries` has all that the viewer did to the riders before dinner.
 pub type Afternoon {
   pub readonly menu: Menu,
   pub readonly residents: List<Resident>,
@@ -25,10 +27,11 @@ pub type Afternoon {
   pub readonly painting: Painting,
   pub readonly tracks: List<Track> = [],
   pub readonly cones: Cones,
+  pub readonly entries: List<Entry> = [],
+  pub readonly ticks: Size = 0,
   pub favourite: RiderId? = none,
   seating: Seating = Seating(),
   dice: Dice,
-  ticks: Int = 0,
 }
   // The cones keep away from the very cherry that the riders are painting.
   claim @cones.cherry == to_spot(@painting.easel.study.cherry)
@@ -43,7 +46,7 @@ pub type Afternoon {
   }
 
 pub fn Afternoon.new(seed: Int) -> Afternoon {
-  claim result.tracks.is_empty()
+  claim result.tracks.is_empty() and result.entries.is_empty()
   claim every rider in result.riders { has_clean_tyres(rider) }
 
   var dice = Dice(seed), riders = List<Rider>()
@@ -62,21 +65,62 @@ spec fn has_clean_tyres(rider: Rider) -> Bool {
 pub fn Afternoon.seconds(self) -> F32 { F32(@ticks) / ticks_per_second }
 pub fn Afternoon.seated(self) -> Int { @riders.count(rider => rider.errand is :seated(_)) }
 
+pub fn Afternoon.is_served(self) -> Bool { @seated() == rider_count }
+
 pub fn Afternoon.slowest(self) -> read Rider { @riders[rider_count - 1] }
 
-pub fn Afternoon.place_cone(edit self, spot: Spot) { @cones.place(spot) }
-pub fn Afternoon.lift_cone(edit self, near: Spot) -> Bool { @cones.lift(near) }
-pub fn Afternoon.clear_cones(edit self) { @cones.clear() }
+pub fn Afternoon.place_cone(edit self, spot: Spot) {
+  claim @entries == if fails { old @entries } else { (old self).entries_with(:drop(spot)) }
+
+  @cones.place(spot)
+  @note(:drop(spot))
+}
+
+pub fn Afternoon.lift_cone(edit self, near: Spot) -> Bool {
+  claim if not result { @entries == old @entries }
+  claim if result {
+    any cone in old @cones.spots {
+      not @cones.spots.has(cone) and @entries == (old self).entries_with(:lift(cone))
+    }
+  }
+
+  cone =
+    copy (@cones.spots.first_where(spot => spot.is_within(cones.reach, near)) else return false)
+  @note(:lift(cone))
+  @cones.lift(near)
+}
+
+pub fn Afternoon.clear_cones(edit self) {
+  claim @entries
+    == if old @cones.spots.is_empty() { old @entries } else { (old self).entries_with(:clear) }
+
+  if not @cones.spots.is_empty() { @note(:clear) }
+  @cones.clear()
+}
 
 // A friend shares the cheer, or one of the two would be left behind.
-pub fn Afternoon.cheer(edit self) {
-  (id, now) = (@favourite else return, @seconds())
+pub fn Afternoon.cheer(edit self, id: RiderId) {
+  claim @entries == (old self).entries_with(:cheer(id))
+
+  @note(:cheer(id))
+  now = @seconds()
   @riders[id].cheer(now)
   if @riders[id].friend() is some(friend) { @riders[friend].cheer(now) }
 }
 
+fn Afternoon.note(edit self, deed: Deed) {
+  if not @is_served() { @entries.push(Entry { ticks: @ticks, deed }) }
+}
+
+// A deed is written down with its moment, unless everybody is already seated.
+spec fn Afternoon.entries_with(self, deed: Deed) -> [Entry] {
+  if every rider in @riders { rider.errand is :seated(_) } { return @entries }
+  @entries + [Entry { ticks: @ticks, deed }]
+}
+
 pub fn Afternoon.tick(edit self) {
   claim @cones == old @cones
+  claim @entries == old @entries and @favourite == old @favourite and @ticks == old @ticks + 1
   claim @tracks.size >= old @tracks.size and @tracks[..old @tracks.size] == old @tracks
   claim every track in @tracks[old @tracks.size..] { is_fresh(track, old @riders, @riders) }
   claim every id, was in old @riders { axle.has_rolled(was.scooter.axle, @riders[id].scooter.axle) }

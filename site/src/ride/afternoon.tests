@@ -417,7 +417,7 @@ test "the cherry gets its shine inside a ring of cones, whether or not the slowe
     afternoon.place_cone(to_spot(afternoon.painting.easel.study.cherry + outward * 6.01))
   }
 
-  play_by_the_rules(edit afternoon, (edit day) => if is_cheered { cheer(edit day, 239) })
+  play_by_the_rules(edit afternoon, (edit day) => if is_cheered { day.cheer(239) })
 }
 
 test "the rules hold while everybody is cheered, and cones are dropped on them" {
@@ -446,7 +446,7 @@ test "the same seed, cones and cheers paint the same marks as they always have" 
   set_time_limit(120s)
   var afternoon = Afternoon(2), prankster = Dice(2), fingerprint = 0
   while afternoon.seconds() < 270 {
-    if afternoon.ticks % 90 == 0 { cheer(edit afternoon, afternoon.ticks / 90) }
+    if afternoon.ticks % 90 == 0 { afternoon.cheer(afternoon.ticks / 90) }
     if afternoon.ticks % 200 == 0 { move_a_cone(edit afternoon, edit prankster) }
     afternoon.tick()
   }
@@ -463,12 +463,7 @@ test "the same seed, cones and cheers paint the same marks as they always have" 
 
 // A cheer lasts for 150 ticks, so two on each tick keep all 240 in a hurry.
 fn cheer_everybody(edit afternoon: Afternoon) {
-  for half in 0..2 { cheer(edit afternoon, afternoon.ticks % 120 + half * 120) }
-}
-
-fn cheer(edit afternoon: Afternoon, rider: RiderId) {
-  afternoon.favourite = rider
-  afternoon.cheer()
+  for half in 0..2 { afternoon.cheer(afternoon.ticks % 120 + half * 120) }
 }
 
 // Moves the only cone to just by a rider, if it's allowed there.
