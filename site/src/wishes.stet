@@ -35,23 +35,25 @@ pub fn grant(wish: Wish, edit afternoon: Afternoon, share: F32) {
       and afternoon.riders[id].errand == rider.errand
   }
 
+  afternoon.favourite = favourite_after(wish, afternoon, share)
   match wish {
     :toggle_cone(at) => if not afternoon.lift_cone(to_spot(at)) {
       afternoon.place_cone(to_spot(at))
     }
     :clear_cones => afternoon.clear_cones()
-    :pick_rider(at) => {
-      afternoon.favourite = nearest_rider(afternoon, at, share)
-      cheer_the_favourite(edit afternoon)
-    }
-    :meet_another => afternoon.favourite = next_hand(afternoon)
-    :cheer => cheer_the_favourite(edit afternoon)
-    :say_goodbye => afternoon.favourite = none
+    :pick_rider(_) | :cheer => afternoon.cheer(afternoon.favourite else return)
+    :meet_another | :say_goodbye => {}
   }
 }
 
-fn cheer_the_favourite(edit afternoon: Afternoon) {
-  afternoon.cheer(afternoon.favourite else return)
+// This is all that a wish does in a replay.
+pub fn favourite_after(wish: Wish, afternoon: Afternoon, share: F32) -> RiderId? {
+  match wish {
+    :pick_rider(at) => nearest_rider(afternoon, at, share)
+    :meet_another => next_hand(afternoon)
+    :say_goodbye => none
+    :toggle_cone(_) | :clear_cones | :cheer => afternoon.favourite
+  }
 }
 
 // A tap picks up the cone that's there, or else drops one. Cones move for no other wish but to be

@@ -1,0 +1,143 @@
+import shading { vec2 }
+import ./dice { Dice }
+import ./rules/ground { Spot }
+import ./village { to_spot }
+
+fn afresh(seed: u32) -> Day {
+  var day = Day(Diary { seed })
+  day.take_over()
+  day
+}
+
+fn Day.run_until(edit self, seconds: F32) {
+  while @afternoon.seconds() < seconds { @tick() }
+}
+
+fn Day.run_to_dinner(edit self) {
+  while not @afternoon.is_served() { @tick() }
+}
+
+fn my_chicken() -> Day {
+  var day = afresh(2)
+  day.run_until(80)
+  for at in [vec2(90, 51), vec2(97, 52), vec2(55, 50)] { day.grant(:toggle_cone(at), 0) }
+  day.run_until(100)
+  for wish in [Wish.meet_another, :meet_another, :cheer] { day.grant(wish, 0) }
+  day.run_to_dinner()
+  day
+}
+
+fn expect_the_same(one: Day, other: Day) {
+  expect one.diary() == other.diary()
+  expect one.afternoon.tracks.size == other.afternoon.tracks.size
+  for k, track in one.afternoon.tracks { expect track == other.afternoon.tracks[k] }
+}
+
+test "a replay has the marks and the cones that there were at dinner, whatever its viewer tries" {
+  set_time_limit(120s)
+  var mine = my_chicken()
+  for wish in [Wish.clear_cones, :cheer, :toggle_cone(vec2(70, 70))] { mine.grant(wish, 0) }
+  expect mine.diary().entries.size == 4
+
+  var replay = Day(mine.diary())
+  while not replay.afternoon.is_served() {
+    for wish in [Wish.toggle_cone(vec2(90, 51)), :clear_cones, :pick_rider(vec2(90, 51)), :cheer] {
+      if replay.afternoon.ticks % 50 == 0 { replay.grant(wish, 0) }
+    }
+
+    replay.tick()
+  }
+
+  expect_the_same(replay, mine)
+  expect replay.afternoon.cones.spots.size == 3
+  replay.grant(:clear_cones, 0)
+  expect replay.afternoon.cones.spots.is_empty()
+}
+
+test "a replay's cheer hurries its rider at that very moment, and the viewer keeps their own" {
+  var replay = Day(Diary { seed: 2, entries: [Entry { ticks: 30, deed: :cheer(52) }] })
+  replay.grant(:meet_another, 0)
+  for ticks in 1..=30 {
+    replay.tick()
+    expect replay.afternoon.riders[52].is_cheered(replay.afternoon.seconds()) == (ticks == 30)
+  }
+
+  expect replay.afternoon.favourite == 0
+}
+
+test "taking over before the first cone paints the seed as if it had been left alone" {
+  set_time_limit(120s)
+  var day = Day(my_chicken().diary())
+  day.run_until(60)
+  day.take_over()
+  day.run_to_dinner()
+  expect day.diary() == Diary { seed: 2 } and day.afternoon.tracks.size == 290_651
+}
+
+test "taking over keeps the cones that are standing, even one that has only just been dropped" {
+  spots = [Spot { x: 90_000, y: 51_000 }, Spot { x: 97_000, y: 52_000 }]
+  entries = List.filled_by(2, k => Entry { ticks: k, deed: :drop(spots[k]) })
+  var day = Day(Diary { seed: 2, entries })
+  day.take_over()
+  day.run_until(1)
+  expect day.afternoon.cones.spots == spots[..1] and day.diary().entries == entries[..1]
+}
+
+// The viewer may do several things between two ticks, as they might while paused.
+fn meddle(edit day: Day, edit dice: Dice) {
+  while dice.chance(0.4) {
+    at = village.park_middle + dice.within(20)
+    wish = if dice.chance(0.03) {
+      Wish.clear_cones
+    } else {
+      dice.pick([Wish.toggle_cone(at), :toggle_cone(at), :pick_rider(at), :meet_another, :cheer])
+    }
+
+    day.grant(wish, dice.between(0, 1)) catch _ {}
+  }
+}
+
+test "an afternoon of over 2,000 cones and cheers is brought back midway, and then replayed" {
+  set_time_limit(120s)
+  seed = each(u32(2), 4_294_967_295)
+  var mine = afresh(seed), dice = Dice(seed)
+  while mine.afternoon.seconds() < 120 {
+    mine.tick()
+    meddle(edit mine, edit dice)
+  }
+
+  var back = Day(mine.diary()), same_dice = copy dice
+  back.run_until(120)
+  back.take_over()
+  back.afternoon.favourite = mine.afternoon.favourite
+  while not mine.afternoon.is_served() {
+    meddle(edit mine, edit dice)
+    meddle(edit back, edit same_dice)
+    mine.tick()
+    back.tick()
+  }
+
+  expect mine.diary().entries.size > 2000
+  expect_the_same(back, mine)
+  var replay = Day(mine.diary())
+  replay.run_to_dinner()
+  expect_the_same(replay, mine)
+}
+
+test "a diary that's made by hand gets no cone that a viewer would be refused" {
+  row = List.filled_by(13, k => Spot { x: i32(k * 10_000), y: 80_000 })
+  (cherry, far_away) = (to_spot(vec2(19, 13.5)), Spot { x: i32.min_value(), y: i32.max_value() })
+  asked = [cherry, far_away, row[0]][..] + row
+  day = Day(Diary { seed: 0, entries: asked.map(spot => Entry { ticks: 0, deed: :drop(spot) }) })
+  expect day.afternoon.cones.spots == row[..12] and day.diary().entries.size == 12
+}
+
+test "entries that are out of order are played late, and any that come after dinner aren't" {
+  set_time_limit(120s)
+  entries =
+    [(9, 1), (4, 2), (9000, 3)].map(((ticks, rider)) => Entry { ticks, deed: :cheer(rider) })
+  var day = Day(Diary { seed: 2, entries })
+  day.run_until(305)
+  expect day.diary().entries == [entries[0], Entry { ticks: 9, deed: :cheer(2) }]
+  expect not day.afternoon.riders[3].is_cheered(301)
+}
