@@ -22,6 +22,8 @@ canvas:focus-visible + .aim { display: block; }
   font: italic 1rem/1.35 var(--font-heading); text-align: center;
 }
 
+.bringing-back { position: absolute; inset: 0; width: min(20rem, 60%); margin: auto; }
+
 main > footer {
   display: flex; flex-wrap: wrap; align-items: center; gap: 0.5rem 0.75rem;
   padding: 0.5rem 1rem; border-top: 2px solid #a9843a;

@@ -5,13 +5,14 @@ import ./rules/seating { rider_count }
 import ./show
 import ./stage { Stage }
 import ./still_life/menu { Menu }
+import ./visit
 
-view Page(edit seed: u32 = 0) at "/" {
-  live special = Menu(@seed)
+view Page() {
+  live special = Menu(visit.opening.diary.seed)
 
   <title>"Tyre Tracks to Dinner"</title>
   <main class="dark">
-    <Stage key={@seed} seed={@seed}/>
+    if visit.opening.number > 0 { <Stage key={visit.opening.number}/> }
     <footer>
       <hgroup>
         <p class="tally">"{show.news.clock} pm · {show.news.seated} of {rider_count} seated"</p>
@@ -35,7 +36,7 @@ view Page(edit seed: u32 = 0) at "/" {
           </button>
         }
       </div>
-      <button class.primary={show.news.is_served()} on.click={@seed = @seed +% 1}>
+      <button class.primary={show.news.is_served()} on.click={visit.go_to_tomorrow()}>
         "Tomorrow"
       </button>
     </footer>

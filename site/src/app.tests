@@ -3,77 +3,13 @@ import test_tabs { BoundingBox, BrowserTab, TestColor, css, open_blank_tab, open
 import ./camera { Camera }
 import ./ride/afternoon { Afternoon }
 import ./still_life/study { Study, Subject }
+import ./tabs {
+  crowded_sizes, followed_rider, is_on, is_painted, middle_of, open_untouched, open_village,
+  overlays, pixel_of, pixel_shows, point_at, shows, skip, tap, wait_for,
+}
 import ./village
 
 with test_tabs
-
-fn open_untouched(
-  seed: Int,
-  width: Int,
-  height: Int,
-  has_touch_screen: Bool = false,
-) -> BrowserTab {
-  tab = open_blank_tab()
-  tab.add_gpu()
-  if has_touch_screen { tab.add_touch_screen() }
-  tab.resize(width, height)
-  tab.set_frame_rate(4)
-  tab.visit("/?seed={seed}")
-  skip(tab, 250ms)
-  tab
-}
-
-fn open_village(seed: Int = 0, has_touch_screen: Bool = false) -> BrowserTab {
-  tab = open_untouched(seed, 820, 560, has_touch_screen: has_touch_screen)
-  tab.press_in(css("canvas"), "0")  // This holds the camera on the whole village.
-  tab
-}
-
-// Lets time pass without drawing, which is slow in software, and then draws.
-fn skip(tab: BrowserTab, time: Duration) {
-  tab.set_gpu_drawing(false)
-  wait(time)
-  tab.set_gpu_drawing(true)
-  wait(500ms)
-  tab.set_gpu_drawing(false)
-}
-
-// Where a place is on the canvas, while that shows the whole village.
-fn pixel_of(tab: BrowserTab, at: Vec2) -> (F64, F64) {
-  box = tab.bounding_box(css("canvas"))
-  scale = min(box.width / 218, box.height / 142)
-  (box.width / 2 + F64(at.x - 83) * scale, box.height / 2 + F64(at.y - 45) * scale)
-}
-
-fn point_at(tab: BrowserTab, at: Vec2) {
-  (x, y) = pixel_of(tab, at)
-  tab.point_at(css("canvas"), x, y)
-}
-
-fn tap(tab: BrowserTab, at: Vec2) {
-  point_at(tab, at)
-  tab.pointer_down()
-  tab.pointer_up()
-  skip(tab, 0s)
-}
-
-// Whether a place in the village looks roughly this colour.
-fn shows(tab: BrowserTab, at: Vec2, hex: Int) -> Bool {
-  (x, y) = pixel_of(tab, at)
-  pixel_shows(tab, x, y, hex)
-}
-
-// The same for most of a small patch, since a scooter may be over any one pixel.
-fn is_painted(tab: BrowserTab, at: Vec2, hex: Int) -> Bool {
-  patch = List.filled_by(9, k => at + vec2(F32(k % 3 - 1) * 2.5, F32(k / 3 - 1)))
-  patch.count(place => shows(tab, place, hex)) >= 5
-}
-
-fn pixel_shows(tab: BrowserTab, x: F64, y: F64, hex: Int) -> Bool {
-  seen = tab.color_at(css("canvas"), x, y)
-  gaps = [Int(seen.r) - (hex >> 16), Int(seen.g) - ((hex >> 8) & 255), Int(seen.b) - (hex & 255)]
-  gaps.all(gap => gap.abs() < 40)
-}
 
 // In a close-up, whether this colour is anywhere on a circle of this many metres about the middle.
 fn close_up_shows(tab: BrowserTab, radius: F64, hex: Int) -> Bool {
@@ -253,10 +189,6 @@ test "Enter drops a cone where it's aimed, however the keys have moved the view"
   }
 }
 
-fn middle_of(box: BoundingBox) -> Vec2 {
-  vec2(F32(box.x + box.width / 2), F32(box.y + box.height / 2))
-}
-
 test "a rider can be met, followed, cheered and traced" {
   set_time_limit(15m)
   tab = open_village()
@@ -314,8 +246,6 @@ fn follows_at(tab: BrowserTab, scale: F64, right_of_middle: F64 = 0.0) -> Bool {
 
   matches >= 6
 }
-
-fn is_on(tab: BrowserTab, button: Str) -> Bool { tab.attribute(button, "aria-pressed") == "true" }
 
 test "Zoom in doesn't lose the rider who's being followed" {
   set_time_limit(15m)
@@ -536,39 +466,6 @@ test "on a phone that's held sideways, a rider's card doesn't cover Follow the a
   expect not tab.bounding_box(css(".rider")).overlaps(tab.bounding_box("Follow the action"))
 }
 
-// The middle of the canvas is where a rider is, when the viewer rides along.
-fn followed_rider(tab: BrowserTab) -> BoundingBox {
-  middle = middle_of(tab.bounding_box(css("canvas")))
-  BoundingBox { x: middle.x - 15, y: middle.y - 15, width: 30.0, height: 30.0 }
-}
-
-// The sizes of window at which something is cut off or covered. The card always keeps off the
-// middle, and during a ride so does everything else.
-fn crowded_sizes(tab: BrowserTab) -> Set<(Int, Int)> {
-  upright = [(320, 520), (390, 660), (768, 950)]
-  sideways = [(568, 320), (667, 330), (844, 340), (640, 510), (1024, 600), (1280, 650), (820, 560)]
-  is_riding = is_on(tab, "Ride along")
-  var crowded = Set<(Int, Int)>()
-  for (width, height) in upright[..] + sideways {
-    tab.resize(width, height)
-    boxes = tab.bounding_boxes(overlays())
-    for k, box in boxes {
-      is_cut_off = box.x < 0 or box.y < 0 or box.x + box.width > F64(width)
-      if is_cut_off or boxes[..k].any(other => other.overlaps(box)) { crowded.add((width, height)) }
-    }
-
-    rider = followed_rider(tab)
-    kept_off = if is_riding { boxes } else { tab.bounding_boxes(css(".rider")) }
-    if kept_off.any(box => box.overlaps(rider)) { crowded.add((width, height)) }
-  }
-
-  crowded
-}
-
-fn overlays() -> Text {
-  css(".rider, .rewind, .view-controls button, .remark, .toasts [data-kind], main > footer")
-}
-
 fn expect_room_for_everything(tab: BrowserTab) {
   expect tab.bounding_boxes(overlays()).size == 8
   expect crowded_sizes(tab) == Set<(Int, Int)>()
@@ -730,11 +627,6 @@ test "by dusk everybody is eating, and the cherry shines" {
   expect tab.texts(css(".tally")) == ["3:59 pm · 0 of 240 seated"] and shows(tab, bunker, 0xc89c52)
 }
 
-fn wait_for(tab: BrowserTab, target: Str, text: Str) {
-  while not tab.has_text(target, text) { wait(250ms) }
-  skip(tab, 0s)
-}
-
 // Whether the slowest rider's balloon is near enough to the middle for their table to be in view.
 // Nothing else at the diner is so wide and so blue.
 fn shows_the_balloon(tab: BrowserTab) -> Bool {
@@ -838,8 +730,11 @@ test "whatever was done today, tomorrow's page reads as it would on a first visi
   tab.click("Tomorrow")
   wait(3s)
   tomorrow = tab.screen()
-  tab.reload()
-  tab.set_gpu_drawing(false)
+  first_visit = open_blank_tab()
+  first_visit.resize(820, 560)
+  first_visit.set_frame_rate(4)
+  first_visit.visit("/?seed=1")
+  first_visit.set_gpu_drawing(false)
   wait(3s)
-  expect tomorrow == tab.screen()
+  expect tomorrow == first_visit.screen()
 }

@@ -14,7 +14,7 @@ const park_and_diner = Camera2d { top_left: vec2(-7, -23), size: vec2(201, 128) 
 pub const closest_scale: F32 = 60
 
 // This is in the viewer's seconds, so that no pace cuts it short and a pause doesn't prolong it.
-const lingers_for: F32 = 4
+pub const lingers_for: F32 = 4
 
 // The closest view that shows all of an area.
 pub fn Camera.framing(area: Camera2d, window: Vec2) -> Camera {

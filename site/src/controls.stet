@@ -39,7 +39,7 @@ pub fn toggle_tracks() { @shows_tracks = not @shows_tracks }
 pub fn rewind_to(percent: Percent) { @percent_shown = percent }
 
 // Nothing that was chosen yesterday carries over to a new day.
-pub fn start_afresh() {
-  (@tool, @shows_tracks, @pace, @percent_shown, @waiting) = (:cones, false, :usual, 100, [])
+pub fn start_afresh(first_pace: Pace) {
+  (@tool, @shows_tracks, @pace, @percent_shown, @waiting) = (:cones, false, first_pace, 100, [])
   looking.start_afresh()
 }

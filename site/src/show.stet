@@ -7,16 +7,26 @@ import widgets/toasts
 import ./camera
 import ./commentary { Bulletin }
 import ./controls
+import ./day { Day }
 import ./draw/scene { Scene }
 import ./draw/tracks
 import ./looking
 import ./ride/afternoon { Afternoon }
 import ./ride/scooter { ticks_per_second }
+import ./visit
 import ./wishes
+
+const ticks_at_a_time = 24
+
+// Dinner is served after about this many ticks.
+const usual_length = 220 * ticks_per_second
 
 // This is none while the page is looking for a GPU.
 pub var has_gpu: Bool? = none
 pub var news = Bulletin {}
+
+// How far the page has got with bringing an afternoon back, while it's doing that.
+pub var brought_back: F64? = none
 var gpus_lost = 0
 
 // A browser may take its GPU away, as after a long sleep, and then have none for a while.
@@ -33,10 +43,16 @@ task find_gpu {
   }
 }
 
-pub fn play(canvas: HTMLCanvasElement, seed: Int) {
-  controls.start_afresh()
-  @news = Bulletin {}
-  var afternoon = Afternoon(seed), unspent: F32 = 0, served_for: F32 = 0
+pub fn play(canvas: HTMLCanvasElement) {
+  opening = copy visit.opening
+  controls.start_afresh(if opening.is_paused { :paused } else { :usual })
+  (@news, @brought_back) = (Bulletin {}, none)
+  var day = Day(opening.diary), unspent: F32 = 0
+  await bring_back(edit day, opening.ticks)
+  day.take_over()
+
+  // Someone who comes back to a dinner has come for the picture.
+  var served_for = if day.afternoon.is_served() { camera.lingers_for } else { 0 }
   loop {
     var last_frame = await Window.next_frame()
     if @has_gpu != true { continue }
@@ -48,15 +64,20 @@ pub fn play(canvas: HTMLCanvasElement, seed: Int) {
       now = await Window.next_frame()
       if @gpus_lost != losses { break }
 
+      // The next visit may have begun since the page was last brought up to date.
+      if visit.opening.number != opening.number { return }
+
       // A hidden tab gets no frames, so the gap is limited.
       seconds = F32(min(now - replace(edit last_frame, now), 250.0)) / 1000
-      grant_wishes(edit afternoon, unspent)
+      grant_wishes(edit day, unspent)
       unspent += seconds * controls.pace.speed * ticks_per_second
       while unspent >= 1 {
-        afternoon.tick()
+        day.tick()
         unspent -= 1
       }
 
+      visit.keep_up_with(day, controls.pace == :paused)
+      afternoon = day.afternoon
       @news = commentary.bulletin(afternoon)
       aim_camera(canvas, afternoon, unspent, seconds, served_for)
       if @news.is_served() { served_for += seconds }
@@ -65,9 +86,27 @@ pub fn play(canvas: HTMLCanvasElement, seed: Int) {
   }
 }
 
-fn grant_wishes(edit afternoon: Afternoon, share: F32) {
+// Rides the afternoon again as fast as it'll go, a little at a time so that the page still answers.
+// Nothing is drawn meanwhile, which would only hold it up.
+fn bring_back(edit day: Day, ticks: Int?) {
+  goal = ticks else Int.max_value()
+  while day.afternoon.ticks < goal and not day.afternoon.is_served() {
+    if day.afternoon.ticks % ticks_at_a_time == 0 {
+      grant_wishes(edit day, 0)
+      @news = commentary.bulletin(day.afternoon)
+      @brought_back = F64(day.afternoon.ticks) / F64(min(goal, usual_length))
+      await sleep(4ms)
+    }
+
+    day.tick()
+  }
+
+  @brought_back = none
+}
+
+fn grant_wishes(edit day: Day, share: F32) {
   for wish in controls.take_wishes() {
-    wishes.grant(wish, edit afternoon, share) catch refusal { toasts.show(wishes.excuse(refusal)) }
+    day.grant(wish, share) catch refusal { toasts.show(wishes.excuse(refusal)) }
   }
 }
 

@@ -13,7 +13,7 @@ fn tap(pixel: Vec2) {
   controls.ask(if controls.tool == :cones { :toggle_cone(at) } else { :pick_rider(at) })
 }
 
-pub view Stage(seed: u32) {
+pub view Stage() {
   var pointers = gestures.Pointers.new()
 
   // Fingers never lift together, so a pinch lasts until the next press.
@@ -24,7 +24,7 @@ pub view Stage(seed: u32) {
       role="img"
       aria-label="A retirement village from above, where scooters' tyre tracks are painting dinner on the car park."
       tabindex="0"
-      on.mount={await show.play(element, seed)}
+      on.mount={await show.play(element)}
       on.keydown={
         if event.key == "Enter" and not event.repeat { tap(looking.lens.window / 2) }
         looking.press_key(event)
@@ -43,9 +43,18 @@ pub view Stage(seed: u32) {
     ></canvas>
     <div class="aim"></div>
     <ViewControls/>
+    if show.brought_back is some(share) {
+      <progress class="bringing-back" aria-label="Brought back so far" value={share}></progress>
+    }
     if show.news.favourite is some(profile) { <Card profile={profile}/> }
     <p class="remark" role="status">
-      if show.has_gpu == false { "This page needs WebGPU." } else { {show.news.remark} }
+      if show.has_gpu == false {
+        "This page needs WebGPU."
+      } else if show.brought_back is not none {
+        "Bringing back your afternoon…"
+      } else {
+        {show.news.remark}
+      }
     </p>
   </section>
 }

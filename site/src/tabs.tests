@@ -1,0 +1,169 @@
+// What the page's tests have in common.
+import shading { Vec2, vec2 }
+import test_tabs { BoundingBox, BrowserTab, TestColor, css, open_blank_tab, wait }
+
+pub fn open_untouched(
+  seed: Int,
+  width: Int,
+  height: Int,
+  has_touch_screen: Bool = false,
+) -> BrowserTab {
+  tab = open_blank_tab()
+  tab.add_gpu()
+  if has_touch_screen { tab.add_touch_screen() }
+  tab.resize(width, height)
+  tab.set_frame_rate(4)
+  tab.visit("/?seed={seed}")
+  skip(tab, 250ms)
+  tab
+}
+
+pub fn open_village(seed: Int = 0, has_touch_screen: Bool = false) -> BrowserTab {
+  tab = open_untouched(seed, 820, 560, has_touch_screen: has_touch_screen)
+  tab.press_in(css("canvas"), "0")  // This holds the camera on the whole village.
+  tab
+}
+
+// Lets time pass without drawing, which is slow in software, and then draws.
+pub fn skip(tab: BrowserTab, time: Duration) {
+  tab.set_gpu_drawing(false)
+  wait(time)
+  tab.set_gpu_drawing(true)
+  wait(500ms)
+  tab.set_gpu_drawing(false)
+}
+
+// Where a place is on the canvas, while that shows the whole village.
+pub fn pixel_of(tab: BrowserTab, at: Vec2) -> (F64, F64) {
+  box = tab.bounding_box(css("canvas"))
+  scale = min(box.width / 218, box.height / 142)
+  (box.width / 2 + F64(at.x - 83) * scale, box.height / 2 + F64(at.y - 45) * scale)
+}
+
+pub fn point_at(tab: BrowserTab, at: Vec2) {
+  (x, y) = pixel_of(tab, at)
+  tab.point_at(css("canvas"), x, y)
+}
+
+pub fn tap(tab: BrowserTab, at: Vec2) {
+  point_at(tab, at)
+  tab.pointer_down()
+  tab.pointer_up()
+  skip(tab, 0s)
+}
+
+// Whether a place in the village looks roughly this colour.
+pub fn shows(tab: BrowserTab, at: Vec2, hex: Int) -> Bool {
+  (x, y) = pixel_of(tab, at)
+  pixel_shows(tab, x, y, hex)
+}
+
+// The same for most of a small patch, since a scooter may be over any one pixel.
+pub fn is_painted(tab: BrowserTab, at: Vec2, hex: Int) -> Bool {
+  patch = List.filled_by(9, k => at + vec2(F32(k % 3 - 1) * 2.5, F32(k / 3 - 1)))
+  patch.count(place => shows(tab, place, hex)) >= 5
+}
+
+pub fn pixel_shows(tab: BrowserTab, x: F64, y: F64, hex: Int) -> Bool {
+  seen = tab.color_at(css("canvas"), x, y)
+  gaps = [Int(seen.r) - (hex >> 16), Int(seen.g) - ((hex >> 8) & 255), Int(seen.b) - (hex & 255)]
+  gaps.all(gap => gap.abs() < 40)
+}
+
+pub fn middle_of(box: BoundingBox) -> Vec2 {
+  vec2(F32(box.x + box.width / 2), F32(box.y + box.height / 2))
+}
+
+pub fn is_on(tab: BrowserTab, button: Str) -> Bool { tab.attribute(button, "aria-pressed") == "true" }
+
+pub fn wait_for(tab: BrowserTab, target: Str, text: Str) {
+  while not tab.has_text(target, text) { wait(250ms) }
+  skip(tab, 0s)
+}
+
+// The middle of the canvas is where a rider is, when the viewer rides along.
+pub fn followed_rider(tab: BrowserTab) -> BoundingBox {
+  middle = middle_of(tab.bounding_box(css("canvas")))
+  BoundingBox { x: middle.x - 15, y: middle.y - 15, width: 30.0, height: 30.0 }
+}
+
+// The sizes of window at which something is cut off or covered. The card always keeps off the
+// middle, and during a ride so does everything else.
+pub fn crowded_sizes(tab: BrowserTab) -> Set<(Int, Int)> {
+  upright = [(320, 520), (390, 660), (768, 950)]
+  sideways = [(568, 320), (667, 330), (844, 340), (640, 510), (1024, 600), (1280, 650), (820, 560)]
+  is_riding = is_on(tab, "Ride along")
+  var crowded = Set<(Int, Int)>()
+  for (width, height) in upright[..] + sideways {
+    tab.resize(width, height)
+    boxes = tab.bounding_boxes(overlays())
+    for k, box in boxes {
+      is_cut_off = box.x < 0 or box.y < 0 or box.x + box.width > F64(width)
+      if is_cut_off or boxes[..k].any(other => other.overlaps(box)) { crowded.add((width, height)) }
+    }
+
+    rider = followed_rider(tab)
+    kept_off = if is_riding { boxes } else { tab.bounding_boxes(css(".rider")) }
+    if kept_off.any(box => box.overlaps(rider)) { crowded.add((width, height)) }
+  }
+
+  crowded
+}
+
+pub fn overlays() -> Text {
+  css(".rider, .rewind, .view-controls button, .remark, .toasts [data-kind], main > footer")
+}
+
+// The diner's clock runs twenty times too fast, so this is good to three seconds.
+pub fn clock(tab: BrowserTab) -> Text { tab.texts(css(".tally"))[0].first_bytes(4) }
+
+pub fn is_coming_back(tab: BrowserTab) -> Bool {
+  tab.has_text(css(".remark"), "Bringing back your afternoon")
+}
+
+pub fn wait_to_come_back(tab: BrowserTab) {
+  tab.set_gpu_drawing(false)
+  while is_coming_back(tab) { wait(250ms) }
+  wait(500ms)
+}
+
+pub fn hurry_to(tab: BrowserTab, tally: Str) {
+  tab.click("5×")
+  while not tab.has_text(css(".tally"), tally) { wait(250ms) }
+}
+
+pub const chicken_cones = [vec2(90, 51), vec2(97, 52), vec2(55, 50)]
+
+// Plays the ticket's "my chicken" as far as its cheer.
+pub fn begin_my_chicken() -> BrowserTab {
+  tab = open_village(seed: 2)
+  hurry_to(tab, "4:26")
+  tab.click("Pause")
+  for at in chicken_cones {
+    point_at(tab, at)
+    tab.pointer_down()
+    tab.pointer_up()
+  }
+
+  hurry_to(tab, "4:33")
+  for control in ["Pause", "Pick a rider", "Someone else", "Cheer!"] {
+    tab.click(control)
+    wait(250ms)
+  }
+
+  expect tab.texts(css(".rider h2")) == ["Percy Higginbottom"]
+  tab.click("Close")
+  tab
+}
+
+// Draws the whole village, and gives the colours of a hundred places on the plate.
+pub fn plate(tab: BrowserTab) -> List<TestColor> {
+  tab.click("Show all")
+  skip(tab, 0s)
+  List.filled_by(100, k => {
+    (x, y) = pixel_of(tab, vec2(F32(k % 10), F32(k / 10)) * vec2(7, 3) + vec2(42, 38))
+    tab.color_at(css("canvas"), x, y)
+  })
+}
+
+pub fn has_a_cone(tab: BrowserTab, at: Vec2) -> Bool { shows(tab, at + vec2(0.75, 0.75), 0xe04e12) }

@@ -1,0 +1,99 @@
+// Which afternoon this tab is in. Each entry in its history is a *visit*, with a bookmark that says
+// how to bring that afternoon back. The router isn't used, since two visits can have one address.
+import browser
+import json { Json }
+import page
+import ./controls
+import ./day { Day }
+import ./diary { Diary }
+import ./link
+import ./ride/scooter { ticks_per_second }
+
+// The bookmark is saved at each cone or cheer, and otherwise after this much riding.
+const ticks_between_saves = 2 * ticks_per_second
+
+// `code` is the diary, as a link has it. `ticks` is none once dinner is served.
+data Bookmark { visit: Text, code: Text, ticks: Int? }
+Bookmark is Json { is_saved = true }
+
+// How a visit starts. Its diary is played back unseen for `ticks`, or to dinner if that's none.
+// `number` counts the visits since the page was loaded, and is 0 before the first.
+pub data Opening { number: Int = 0, diary: Diary, ticks: Int? = 0, is_paused: Bool = false }
+
+pub var opening = Opening { diary: Diary { seed: 0 } }
+var here = Bookmark { visit: "", code: "", ticks: 0 }
+var saved_ticks: Int? = 0
+var saved_entries = 0
+
+task follow_the_history {
+  arrive()
+  window.on_popstate(_ => {
+    _ = save_in_the_session()
+    arrive()
+  })
+
+  // A browser may freeze the page as it is, and bring it back without loading it again.
+  window.on_pagehide(_ => {
+    _ = save_in_the_session()
+    if @here.ticks is not none { controls.set_pace(:paused) }
+  })
+}
+
+fn arrive() {
+  if found_bookmark() is some(bookmark) and link.decode(bookmark.code) is some(diary) {
+    return open(bookmark, diary, is_paused: bookmark.ticks is not none)
+  }
+
+  query = URLSearchParams(window.location.search)
+  seed = u32.of(query.get("seed")?.to_int() else 0) else 0
+  begin(Diary { seed }, 0)
+  save_in_the_history()
+}
+
+// The history has a visit's first bookmark, and the session has any later one.
+fn found_bookmark() -> Bookmark? {
+  first = try json.try_decode<Bookmark>(try window.history.state?.as_text())
+  later = Storage.get(:session, "visit/{first.visit}") else return first
+  json.try_decode<Bookmark>(later) else first
+}
+
+fn begin(diary: Diary, ticks: Int?) {
+  open(Bookmark { visit: page.uuid(), code: link.encode(diary), ticks }, diary)
+}
+
+fn open(bookmark: Bookmark, diary: Diary, is_paused: Bool = false) {
+  @opening = Opening { number: @opening.number + 1, diary, ticks: bookmark.ticks, is_paused }
+  (@here, @saved_ticks, @saved_entries) = (bookmark, bookmark.ticks, diary.entries.size)
+}
+
+pub fn go_to_tomorrow() {
+  _ = save_in_the_session()
+  begin(Diary { seed: @opening.diary.seed +% 1 }, 0)
+  window.history.push_state(json.encode(@here), "", link.plain_address(@opening.diary.seed))
+}
+
+// This is called on each frame, once the afternoon has been brought back.
+pub fn keep_up_with(day: Day, is_still: Bool) {
+  if @here.ticks is none { return }
+  @here.ticks = if day.afternoon.is_served() { none } else { day.afternoon.ticks }
+  has_news = @here.ticks is none or day.afternoon.entries.size != @saved_entries
+  if has_news { @here.code = link.encode(day.diary()) }
+
+  unsaved = day.afternoon.ticks - (@saved_ticks else 0)
+  if has_news or unsaved >= (if is_still { 1 } else { ticks_between_saves }) {
+    (@saved_ticks, @saved_entries) = (@here.ticks, day.afternoon.entries.size)
+    if not save_in_the_session() { save_in_the_history() }
+  }
+}
+
+// This still works after Back has left the visit.
+fn save_in_the_session() -> Bool {
+  Storage.set(:session, "visit/{@here.visit}", json.encode(@here))
+}
+
+// This works when storage is full, but a browser limits how often. The visit gets a new name, so
+// that nothing older in the session is taken for a later bookmark.
+fn save_in_the_history() {
+  @here.visit = page.uuid()
+  window.history.replace_state(json.encode(@here), "") catch _ {}
+}

@@ -1,0 +1,114 @@
+import shading { vec2 }
+import test_tabs { BrowserTab, css, open_tab, wait }
+import ./tabs {
+  begin_my_chicken, chicken_cones, clock, has_a_cone, hurry_to, is_coming_back, is_on, open_village,
+  plate, tap, wait_to_come_back,
+}
+
+with test_tabs
+
+test "my chicken outlasts a reload, Tomorrow, Back and Forward" {
+  set_time_limit(15m)
+  tab = begin_my_chicken()
+  hurry_to(tab, "4:40")
+  tab.click("Pause")
+  wait(250ms)
+  before = plate(tab)
+  tab.reload()
+  expect is_coming_back(tab)
+  wait_to_come_back(tab)
+  expect is_on(tab, "Pause") and clock(tab) == "4:40"
+  after = plate(tab)
+  expect chicken_cones.all(at => has_a_cone(tab, at))
+
+  // The riders come back at the start of a stride, and so may cover other places.
+  expect List.filled_by(100, k => k).count(k => before[k] == after[k]) > 80
+
+  hurry_to(tab, "240 of 240")
+  tab.click("Tomorrow")
+  wait(20s)
+  expect tab.texts(css("h1")) == ["Bingo Night Bangers"] and tab.address() == "/?seed=3"
+  left_at = clock(tab)
+
+  tab.back()
+  wait_to_come_back(tab)
+  expect tab.has_text(css("h1"), "Chicken") and tab.has_text(css(".tally"), "240 of 240 seated")
+  _ = plate(tab)
+  expect chicken_cones.all(at => has_a_cone(tab, at))
+
+  tab.forward()
+  wait_to_come_back(tab)
+  wait(10s)
+  expect tab.has_text(css("h1"), "Bangers") and is_on(tab, "Pause") and clock(tab) == left_at
+}
+
+fn bookmark_of(tab: BrowserTab) -> Bookmark {
+  [key] = tab.stored_keys(:session) else panic("there isn't just one visit")
+  json.try_decode<Bookmark>(tab.stored(:session, key) else "") else panic("it can't be read")
+}
+
+test "at 5×, the saved bookmark is never five seconds of riding behind" {
+  set_time_limit(15m)
+  tab = open_village()
+  tab.set_frame_rate(20)
+  tab.click("5×")
+  wait(1s)
+  var last = bookmark_of(tab).ticks else 0
+  for _ in 0..60 {
+    wait(50ms)
+    now = bookmark_of(tab).ticks else 0
+    expect now - last < 5 * 30
+    last = now
+  }
+
+  expect last > 15 * 30
+}
+
+test "a cone survives a reload that comes straight after it, even when storage is full" {
+  set_time_limit(15m)
+  tab = open_village()
+  wait(10s)
+  tab.set_storage_full(each(false, true))
+  wait(20s)
+  tap(tab, vec2(70, 40))
+  tab.reload()
+  wait_to_come_back(tab)
+  expect tab.is_enabled("Clear cones") and is_on(tab, "Pause") and clock(tab) == "4:09"
+}
+
+test "the page answers while it's bringing an afternoon back, but no cone goes in too early" {
+  set_time_limit(15m)
+  tab = open_village()
+  hurry_to(tab, "4:20")
+  tab.reload()
+  tab.press_in(css("canvas"), "enter")
+  for control in ["Pick a rider", "1×"] { tab.click(control) }
+  wait(20ms)
+  expect is_coming_back(tab) and tab.texts(css(".rider h2")) == ["Maud Pickles"]
+  wait_to_come_back(tab)
+  expect is_on(tab, "1×") and tab.is_disabled("Clear cones")
+
+  tab.reload()
+  tab.click("Tomorrow")
+  wait(1s)
+  expect tab.has_text(css("h1"), "Trout") and clock(tab) == "3:59" and not is_coming_back(tab)
+  tab.back()
+  wait_to_come_back(tab)
+  expect clock(tab) == "4:20"
+}
+
+test "a plain seed starts afresh in a new tab, while the first tab keeps its own" {
+  set_time_limit(15m)
+  first = open_village()
+  tap(first, vec2(70, 40))
+  wait(20s)
+  second = open_village()
+  expect clock(second) == "3:59" and second.is_disabled("Clear cones") and is_on(second, "1×")
+  first.reload()
+  wait_to_come_back(first)
+  expect first.is_enabled("Clear cones")
+}
+
+test "a seed that can't be read is 0" {
+  expect open_tab(each("/", "/?seed=soup", "/?seed=-1")).has_text(css("h1"), "Meatloaf")
+}
