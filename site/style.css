@@ -22,16 +22,23 @@ canvas:focus-visible + .aim { display: block; }
   font: italic 1rem/1.35 var(--font-heading); text-align: center;
 }
 
+.remark.notice { background: #f4ead0; color: #1c1612; }
 .bringing-back { position: absolute; inset: 0; width: min(20rem, 60%); margin: auto; }
 
 main > footer {
-  display: flex; flex-wrap: wrap; align-items: center; gap: 0.5rem 0.75rem;
+  position: relative; display: flex; flex-wrap: wrap; align-items: center; gap: 0.5rem 0.75rem;
   padding: 0.5rem 1rem; border-top: 2px solid #a9843a;
 }
 main > footer hgroup { flex: 1 1 20rem; display: block; }
 main > footer h1 { margin: 0; font: 600 1.25rem/1.2 var(--font-heading); }
 .tally { margin: 0; color: #e0b252; font-size: 0.72rem; letter-spacing: 0.08em; font-variant-numeric: tabular-nums; }
 .trimmings { margin: 0; color: #c9bca0; font: italic 0.85rem/1.3 var(--font-heading); }
+
+/* These lie over the village, above the zoom buttons. On a phone they go in the footer. */
+.keepsakes { position: absolute; right: 0.5rem; bottom: calc(100% + 3.4rem); display: flex; align-items: center; gap: 0.3rem; }
+.keepsakes button { white-space: nowrap; }
+.keepsakes input { width: 16rem; min-width: 0; }
+.replay { display: flex; align-items: center; align-self: stretch; gap: 0.4rem; margin: 0; padding-inline: 0.75rem; border-radius: 0.5rem; background: #1c1612; color: #e0b252; font: italic 600 1rem var(--font-heading); }
 
 .view-controls { position: absolute; inset: auto 0 0; display: grid; grid-template-columns: 100%; justify-items: start; gap: 0.4rem; padding: 0.5rem; pointer-events: none; }
 .view-controls > * { pointer-events: auto; }
@@ -59,11 +66,12 @@ button[aria-pressed=true] { background: #f4ead0; color: #1c1612; }
 
 @media (max-width: 1200px) {
   .view-controls { bottom: 3.3rem; }
+  .keepsakes { bottom: calc(100% + 6.7rem); }
   .remark { font-size: 0.85rem; }
 }
 
 /* The narrowest phone would otherwise lose two more rows of the village to the footer's buttons. */
-@media (max-width: 340px) {
+@media (max-width: 340px), (max-height: 500px) {
   main > footer { column-gap: 0.4rem; padding-inline: 0.5rem; }
   main > footer button { padding-inline: 0.6rem; font-size: 0.875rem; }
 }
@@ -72,6 +80,11 @@ button[aria-pressed=true] { background: #f4ead0; color: #1c1612; }
 @media (max-width: 640px), (max-height: 500px) {
   .stage:has(.rider) .remark { bottom: 0.25rem; padding: 0.2rem 0.6rem; font-size: 0.78rem; line-height: 1.2; }
   .stage:has(.rider) .view-controls { bottom: 2.1rem; }
+  .keepsakes { position: static; }
+  main > footer .keepsakes :is(button, input) { min-height: 0; height: 2.2rem; padding-block: 0; padding-inline: 0.5rem; }
+  main > footer .keepsakes button { font-size: 0.8rem; }
+  .keepsakes input { width: 11rem; flex: 1; }
+  .replay { padding-inline: 0 0.4rem; }
 }
 
 @media (max-width: 640px) and (orientation: portrait) {
@@ -79,9 +92,14 @@ button[aria-pressed=true] { background: #f4ead0; color: #1c1612; }
   .rider .doing { min-height: 0; }
   .rider .choices { grid-template-columns: repeat(4, auto); }
   .rider .choices button { padding-inline: 0.3rem; font-size: 0.78rem; }
+
+  /* There's no room for another row, so the trimmings give up theirs. */
+  main > footer:has(.keepsakes) .trimmings { display: none; }
+  .keepsakes { flex: 0 0 100%; margin-top: -0.5rem; }
 }
 
 @media (orientation: landscape) and ((max-width: 640px) or (max-height: 500px)) {
+  .keepsakes { order: 1; }
   .stage:has(.rider) { --card-width: min(17rem, 40%); }
   .rider { top: 0.4rem; left: 0.4rem; width: var(--card-width); max-height: calc(100% - 0.8rem); padding: 0.5rem; font-size: 0.78rem; }
   .rider .doing { min-height: 0; }

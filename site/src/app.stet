@@ -1,11 +1,14 @@
 // The page: the village, with today's menu and the controls below it.
 import widgets/toasts
 import ./controls { Pace, Tool }
+import ./keepsakes { BrowserCopier, Copier, Keepsakes }
 import ./rules/seating { rider_count }
 import ./show
 import ./stage { Stage }
 import ./still_life/menu { Menu }
 import ./visit
+
+with Copier = BrowserCopier {}
 
 view Page() {
   live special = Menu(visit.opening.diary.seed)
@@ -19,6 +22,7 @@ view Page() {
         <h1>{@special.main.title}</h1>
         <p class="trimmings">{@special.trimmings()}</p>
       </hgroup>
+      <Keepsakes key={visit.opening.number}/>
       <div class="segmented" role="group" aria-label="What a tap does">
         for tool in Tool.all {
           <button aria-pressed={controls.tool == tool} on.click={controls.choose(tool)}>
@@ -26,7 +30,7 @@ view Page() {
           </button>
         }
       </div>
-      <button disabled={show.news.cones == 0} on.click={controls.ask(:clear_cones)}>
+      <button disabled={show.news.cones == 0 or not show.may_meddle} on.click={controls.ask(:clear_cones)}>
         "Clear cones"
       </button>
       <div class="segmented" role="group" aria-label="Pace">

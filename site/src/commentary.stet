@@ -17,10 +17,10 @@ pub data Bulletin {
   favourite: Profile? = none,
 }
 
-pub fn bulletin(afternoon: Afternoon) -> Bulletin {
+pub fn bulletin(afternoon: Afternoon, is_replay: Bool) -> Bulletin {
   Bulletin {
     clock: clock(afternoon.seconds()),
-    remark: remark(afternoon),
+    remark: remark(afternoon, is_replay),
     seated: afternoon.seated(),
     cones: afternoon.cones.spots.size,
     favourite: afternoon.favourite.map(id => Profile {
@@ -39,21 +39,22 @@ fn clock(seconds: F32) -> Text {
 
 expect [F32(0), 2, 182, 1500, 1622].map(clock) == ["3:59", "4:00", "5:00", "12:19", "1:00"]
 
-fn remark(afternoon: Afternoon) -> Text {
+fn remark(afternoon: Afternoon, is_replay: Bool) -> Text {
   last = someone(afternoon, :slowest)
   match afternoon.slowest().errand {
     :seated(_) => "Everybody has a table. Dinner is served."
     :heading_in(_) => "There. And now {last} finds the switch with the hare on it."
     :shining => "Hush. {last} is adding the shine on the cherry."
     _ if afternoon.seated() > rider_count * 3 / 4 => "Has anybody seen {last}?"
-    else => remark_on_the_race(afternoon)
+    else => remark_on_the_race(afternoon, is_replay)
   }
 }
 
-fn remark_on_the_race(afternoon: Afternoon) -> Text {
+fn remark_on_the_race(afternoon: Afternoon, is_replay: Bool) -> Text {
   match afternoon.seconds().to_int_clamped() {
     0..=1 => "It's one minute to four, and not a curtain is still."
     2..=8 => "Four o'clock! The diner flips its sign, and nobody uses the path."
+    9..=17 if is_replay => "This is a replay, and everybody remembers their part."
     9..=17 => "Tap the car park to drop a cone, or pick a rider to cheer."
     18..=29 => "{someone(afternoon, :surveyor)} and the other sticklers keep strictly to the line."
     30..=47 =>

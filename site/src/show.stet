@@ -29,6 +29,8 @@ pub var news = Bulletin {}
 pub var brought_back: F64? = none
 var gpus_lost = 0
 
+pub live may_meddle = not visit.is_replay and @brought_back is none
+
 // A browser may take its GPU away, as after a long sleep, and then have none for a while.
 task find_gpu {
   loop {
@@ -49,7 +51,6 @@ pub fn play(canvas: HTMLCanvasElement) {
   (@news, @brought_back) = (Bulletin {}, none)
   var day = Day(opening.diary), unspent: F32 = 0
   await bring_back(edit day, opening.ticks)
-  day.take_over()
 
   // Someone who comes back to a dinner has come for the picture.
   var served_for = if day.afternoon.is_served() { camera.lingers_for } else { 0 }
@@ -69,6 +70,7 @@ pub fn play(canvas: HTMLCanvasElement) {
 
       // A hidden tab gets no frames, so the gap is limited.
       seconds = F32(min(now - replace(edit last_frame, now), 250.0)) / 1000
+      if not visit.is_replay { day.take_over() }
       grant_wishes(edit day, unspent)
       unspent += seconds * controls.pace.speed * ticks_per_second
       while unspent >= 1 {
@@ -78,7 +80,7 @@ pub fn play(canvas: HTMLCanvasElement) {
 
       visit.keep_up_with(day, controls.pace == :paused)
       afternoon = day.afternoon
-      @news = commentary.bulletin(afternoon)
+      @news = commentary.bulletin(afternoon, visit.is_replay)
       aim_camera(canvas, afternoon, unspent, seconds, served_for)
       if @news.is_served() { served_for += seconds }
       scene.draw(canvas, looking.lens.area(), afternoon, unspent, chosen_tracks(afternoon))
@@ -93,7 +95,7 @@ fn bring_back(edit day: Day, ticks: Int?) {
   while day.afternoon.ticks < goal and not day.afternoon.is_served() {
     if day.afternoon.ticks % ticks_at_a_time == 0 {
       grant_wishes(edit day, 0)
-      @news = commentary.bulletin(day.afternoon)
+      @news = commentary.bulletin(day.afternoon, visit.is_replay)
       @brought_back = F64(day.afternoon.ticks) / F64(min(goal, usual_length))
       await sleep(4ms)
     }

@@ -3,14 +3,21 @@ import browser
 import shading { Vec2, vec2 }
 import extra/gestures
 import extra/zoomable/buttons
+import widgets/toasts
 import ./card { Card }
 import ./controls
 import ./looking
+import ./notice
 import ./show
+import ./visit
 
 fn tap(pixel: Vec2) {
   at = looking.lens.place_under(pixel)
-  controls.ask(if controls.tool == :cones { :toggle_cone(at) } else { :pick_rider(at) })
+  match controls.tool {
+    :riders => controls.ask(:pick_rider(at))
+    :cones if visit.is_replay => toasts.show("This is a replay. Take over, and the cones are yours.")
+    :cones => controls.ask(:toggle_cone(at))
+  }
 }
 
 pub view Stage() {
@@ -47,8 +54,10 @@ pub view Stage() {
       <progress class="bringing-back" aria-label="Brought back so far" value={share}></progress>
     }
     if show.news.favourite is some(profile) { <Card profile={profile}/> }
-    <p class="remark" role="status">
-      if show.has_gpu == false {
+    <p class="remark" class.notice={notice.text is not none} role="status">
+      if notice.text is some(text) {
+        {text}
+      } else if show.has_gpu == false {
         "This page needs WebGPU."
       } else if show.brought_back is not none {
         "Bringing back your afternoon…"

@@ -1,6 +1,8 @@
 // What the page's tests have in common.
 import shading { Vec2, vec2 }
 import test_tabs { BoundingBox, BrowserTab, TestColor, css, open_blank_tab, wait }
+import ./diary { Diary }
+import ./link
 
 pub fn open_untouched(
   seed: Int,
@@ -166,4 +168,36 @@ pub fn plate(tab: BrowserTab) -> List<TestColor> {
   })
 }
 
-pub fn has_a_cone(tab: BrowserTab, at: Vec2) -> Bool { shows(tab, at + vec2(0.75, 0.75), 0xe04e12) }
+// This asks more than `shows` does, since a roast chicken is nearly the colour of a cone.
+pub fn has_a_cone(tab: BrowserTab, at: Vec2) -> Bool {
+  (x, y) = pixel_of(tab, at + vec2(0.75, 0.75))
+  seen = tab.color_at(css("canvas"), x, y)
+  seen.r > 185 and 55 < seen.g < 110 and seen.b < 30
+}
+
+// Opens an address in a browser that has never seen the page.
+pub fn open_elsewhere(address: Str, width: Int = 820, height: Int = 560) -> BrowserTab {
+  tab = open_blank_tab(browser: "elsewhere")
+  tab.add_gpu()
+  tab.resize(width, height)
+  tab.set_frame_rate(4)
+  tab.visit(address)
+  tab.set_gpu_drawing(false)
+  wait(250ms)
+  tab
+}
+
+// Presses Copy link, and gives the address without its site.
+pub fn copy_link(tab: BrowserTab) -> Text {
+  tab.click("Copy link")
+  whole = tab.copied() else panic("nothing was copied")
+  (site, some(query)) = whole.cut('?') else panic("the link has no query")
+  expect site.starts_with("http") and tab.is_visible("The link is copied.")
+  "/?{query}"
+}
+
+pub fn diary_in(address: Str) -> Diary {
+  link.decode(address.cut('#').1 else "") else panic("the link is damaged")
+}
+
+pub fn link_to(diary: Diary) -> Text { link.replay_address(diary.seed, link.encode(diary)) }

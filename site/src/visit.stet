@@ -7,13 +7,15 @@ import ./controls
 import ./day { Day }
 import ./diary { Diary }
 import ./link
+import ./notice
 import ./ride/scooter { ticks_per_second }
 
 // The bookmark is saved at each cone or cheer, and otherwise after this much riding.
 const ticks_between_saves = 2 * ticks_per_second
 
-// `code` is the diary, as a link has it. `ticks` is none once dinner is served.
-data Bookmark { visit: Text, code: Text, ticks: Int? }
+// `code` is the diary, as a link has it. `ticks` is none once dinner is served, and by then a
+// replay is over.
+data Bookmark { visit: Text, code: Text, ticks: Int?, is_replay: Bool = false }
 Bookmark is Json { is_saved = true }
 
 // How a visit starts. Its diary is played back unseen for `ticks`, or to dinner if that's none.
@@ -24,6 +26,8 @@ pub var opening = Opening { diary: Diary { seed: 0 } }
 var here = Bookmark { visit: "", code: "", ticks: 0 }
 var saved_ticks: Int? = 0
 var saved_entries = 0
+
+pub live is_replay = @here.is_replay
 
 task follow_the_history {
   arrive()
@@ -45,8 +49,17 @@ fn arrive() {
   }
 
   query = URLSearchParams(window.location.search)
-  seed = u32.of(query.get("seed")?.to_int() else 0) else 0
-  begin(Diary { seed }, 0)
+  fragment = window.location.hash.strip_prefix("#") else ""
+  match link.request(query.get("seed"), query.has("replay"), fragment) {
+    :plain(seed) => begin(Diary { seed }, 0)
+    :replay(diary) => begin(diary, 0, is_replay: true)
+    :damaged(seed) => {
+      begin(Diary { seed }, 0)
+      window.history.replace_state(none, "", link.plain_address(seed))
+      notice.show("That link is damaged, so here's a fresh afternoon.", lasts: 15s)
+    }
+  }
+
   save_in_the_history()
 }
 
@@ -57,31 +70,54 @@ fn found_bookmark() -> Bookmark? {
   json.try_decode<Bookmark>(later) else first
 }
 
-fn begin(diary: Diary, ticks: Int?) {
-  open(Bookmark { visit: page.uuid(), code: link.encode(diary), ticks }, diary)
+fn begin(diary: Diary, ticks: Int?, is_replay: Bool = false) {
+  open(Bookmark { visit: page.uuid(), code: link.encode(diary), ticks, is_replay }, diary)
 }
 
 fn open(bookmark: Bookmark, diary: Diary, is_paused: Bool = false) {
   @opening = Opening { number: @opening.number + 1, diary, ticks: bookmark.ticks, is_paused }
   (@here, @saved_ticks, @saved_entries) = (bookmark, bookmark.ticks, diary.entries.size)
+  notice.clear()
 }
 
 pub fn go_to_tomorrow() {
   _ = save_in_the_session()
   begin(Diary { seed: @opening.diary.seed +% 1 }, 0)
-  window.history.push_state(json.encode(@here), "", link.plain_address(@opening.diary.seed))
+  add_to_the_history()
+}
+
+pub fn watch_again() {
+  _ = save_in_the_session()
+  begin(link.decode(@here.code) else panic("a bookmark's code is damaged"), 0, is_replay: true)
+  add_to_the_history()
+}
+
+// The riders carry on as they are, but in a new visit, so that Back returns to the replay.
+pub fn take_over() {
+  _ = save_in_the_session()
+  (@here.visit, @here.is_replay) = (page.uuid(), false)
+  add_to_the_history()
+}
+
+pub fn replay_address() -> Text { link.replay_address(@opening.diary.seed, @here.code) }
+
+fn add_to_the_history() {
+  address = if @is_replay { replay_address() } else { link.plain_address(@opening.diary.seed) }
+  window.history.push_state(json.encode(@here), "", address)
 }
 
 // This is called on each frame, once the afternoon has been brought back.
 pub fn keep_up_with(day: Day, is_still: Bool) {
   if @here.ticks is none { return }
   @here.ticks = if day.afternoon.is_served() { none } else { day.afternoon.ticks }
-  has_news = @here.ticks is none or day.afternoon.entries.size != @saved_entries
-  if has_news { @here.code = link.encode(day.diary()) }
+  @here.is_replay = day.is_scripted()
+  entries = day.afternoon.entries.size
+  has_news = @here.ticks is none or (not @is_replay and entries != @saved_entries)
+  if has_news { (@here.code, @saved_entries) = (link.encode(day.diary()), entries) }
 
   unsaved = day.afternoon.ticks - (@saved_ticks else 0)
   if has_news or unsaved >= (if is_still { 1 } else { ticks_between_saves }) {
-    (@saved_ticks, @saved_entries) = (@here.ticks, day.afternoon.entries.size)
+    @saved_ticks = @here.ticks
     if not save_in_the_session() { save_in_the_history() }
   }
 }

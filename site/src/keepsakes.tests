@@ -1,0 +1,129 @@
+import shading { vec2 }
+import test_tabs { css, open_tab, wait }
+import ./diary { Diary, Entry }
+import ./tabs {
+  begin_my_chicken, chicken_cones, clock, copy_link, diary_in, has_a_cone, hurry_to, is_on, link_to,
+  open_elsewhere, plate, shows, skip, tap, wait_to_come_back,
+}
+import ./village { to_spot }
+
+with test_tabs
+
+test "a link replays my chicken in another browser" {
+  set_time_limit(15m)
+  mine = begin_my_chicken()
+  hurry_to(mine, "240 of 240")
+  mine.click("Clear cones")
+  wait(250ms)
+  address = copy_link(mine)
+  mine.close()
+  expect diary_in(address).entries.size == 4
+
+  theirs = open_elsewhere(address, 568, 320)
+  expect theirs.is_visible("Replay")
+    and clock(theirs) == "3:59"
+    and theirs.is_disabled("Clear cones")
+  theirs.click(css("canvas"))
+  for control in ["Pick a rider", "Ride along"] {
+    theirs.click(control)
+    wait(250ms)
+  }
+
+  expect theirs.is_disabled("Cheer!") and theirs.is_disabled("Clear cones")
+  hurry_to(theirs, "4:36")
+  expect theirs.texts(css(".rider h2")) == ["Beryl Pickles"] and is_on(theirs, "Ride along")
+  expect theirs.is_disabled("Clear cones")
+
+  hurry_to(theirs, "240 of 240")
+  expect theirs.is_enabled("Cheer!") and theirs.is_enabled("Clear cones")
+  expect not theirs.is_visible("Take over") and copy_link(theirs) == address
+  theirs.click("Close")
+  theirs.resize(820, 560)
+  wait(250ms)
+  _ = plate(theirs)
+  expect chicken_cones.all(at => has_a_cone(theirs, at))
+}
+
+const two_cones = Diary {
+  seed: 2,
+  entries: [
+    Entry { ticks: 150, deed: :drop(to_spot(vec2(90, 51))) },
+    Entry { ticks: 600, deed: :drop(to_spot(vec2(55, 50))) },
+  ],
+}
+
+test "Take over keeps the cones that are standing, and Back returns to the whole replay" {
+  set_time_limit(15m)
+  tab = open_elsewhere(link_to(two_cones))
+  tab.click("Show all")
+  wait(10s)
+  tab.reload()
+  wait_to_come_back(tab)
+  expect tab.is_visible("Replay") and is_on(tab, "Pause") and clock(tab) == "4:02"
+
+  tab.press_in("Take over", "enter")
+  expect tab.address() == "/?seed=2" and not tab.is_visible("Replay")
+  hurry_to(tab, "4:08")
+  tab.reload()
+  wait_to_come_back(tab)
+  tab.click("Show all")
+  tap(tab, vec2(70, 70))
+  expect [vec2(90, 51), vec2(55, 50), vec2(70, 70)].map(at => has_a_cone(tab, at))
+    == [true, false, true]
+
+  tab.back()
+  wait_to_come_back(tab)
+  expect tab.is_visible("Replay") and clock(tab) == "4:02"
+  hurry_to(tab, "4:08")
+  _ = plate(tab)
+  expect [vec2(90, 51), vec2(55, 50), vec2(70, 70)].map(at => has_a_cone(tab, at))
+    == [true, true, false]
+}
+
+test "a damaged link says so, and its plain seed starts" {
+  whole = link_to(two_cones)
+  (address, seed) = each(
+    (whole.first_bytes(whole.size - 3), 2),
+    (whole.first_bytes(22) + "x" + whole[23..], 2),
+    (whole.cut('#').0 + "", 2),
+    (whole.replace("seed=2", "seed=z"), 0),
+  )
+  tab = open_tab(address)
+  expect tab.has_text(css(".remark"), "That link is damaged") and not tab.is_visible("Replay")
+  expect tab.address() == "/?seed={seed}"
+    and tab.has_text(css("h1"), if seed == 2 { "Chicken" } else { "Meatloaf" })
+  wait(16s)
+  expect not tab.has_text(css(".remark"), "damaged")
+}
+
+test "a link that's pasted over another of the same seed starts its own replay" {
+  tab = open_tab(link_to(Diary { seed: 2 }))
+  tab.visit(link_to(two_cones) + "x")
+  expect tab.has_text(css(".remark"), "That link is damaged")
+  tab.back()
+  expect tab.is_visible("Replay") and not tab.has_text(css(".remark"), "damaged")
+}
+
+data Refusing {}
+
+Refusing is Copier {
+  fn write(self, _: Str) -> Copier.write { :refused }
+}
+
+test "if the browser won't copy the link, it's there to select" with Copier = Refusing {} {
+  set_time_limit(15m)
+  tab = open_elsewhere(link_to(two_cones))
+  hurry_to(tab, "240 of 240")
+  tab.press_in("Copy link", "enter")
+  expect tab.has_text(css(".remark"), "wouldn't copy") and tab.is_focused("Link to this afternoon")
+  expect tab.value("Link to this afternoon").ends_with(link_to(two_cones))
+  tab.press("escape")
+  expect tab.is_focused("Copy link")
+
+  tab.click("Watch again")
+  wait(250ms)
+  expect tab.is_visible("Replay") and clock(tab) == "3:59" and tab.address() == link_to(two_cones)
+  tab.back()
+  wait_to_come_back(tab)
+  expect tab.has_text(css(".tally"), "240 of 240")
+}
