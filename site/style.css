@@ -34,7 +34,7 @@ main > footer h1 { margin: 0; font: 600 1.25rem/1.2 var(--font-heading); }
 .tally { margin: 0; color: #e0b252; font-size: 0.72rem; letter-spacing: 0.08em; font-variant-numeric: tabular-nums; }
 .trimmings { margin: 0; color: #c9bca0; font: italic 0.85rem/1.3 var(--font-heading); }
 
-/* These lie over the village, above the zoom buttons. On a phone they go in the footer. */
+/* A wide window's footer has just one row, so there these lie over the diner, above the zoom buttons. */
 .keepsakes { position: absolute; right: 0.5rem; bottom: calc(100% + 3.4rem); display: flex; align-items: center; gap: 0.3rem; }
 .keepsakes button { white-space: nowrap; }
 .keepsakes input { width: 16rem; min-width: 0; }
@@ -66,7 +66,8 @@ button[aria-pressed=true] { background: #f4ead0; color: #1c1612; }
 
 @media (max-width: 1200px) {
   .view-controls { bottom: 3.3rem; }
-  .keepsakes { bottom: calc(100% + 6.7rem); }
+  .keepsakes { position: static; order: 1; }
+  main > footer .keepsakes button { padding-inline: 0.5rem; font-size: 0.875rem; }
   .remark { font-size: 0.85rem; }
 }
 
@@ -80,7 +81,6 @@ button[aria-pressed=true] { background: #f4ead0; color: #1c1612; }
 @media (max-width: 640px), (max-height: 500px) {
   .stage:has(.rider) .remark { bottom: 0.25rem; padding: 0.2rem 0.6rem; font-size: 0.78rem; line-height: 1.2; }
   .stage:has(.rider) .view-controls { bottom: 2.1rem; }
-  .keepsakes { position: static; }
   main > footer .keepsakes :is(button, input) { min-height: 0; height: 2.2rem; padding-block: 0; padding-inline: 0.5rem; }
   main > footer .keepsakes button { font-size: 0.8rem; }
   .keepsakes input { width: 11rem; flex: 1; }
@@ -95,11 +95,10 @@ button[aria-pressed=true] { background: #f4ead0; color: #1c1612; }
 
   /* There's no room for another row, so the trimmings give up theirs. */
   main > footer:has(.keepsakes) .trimmings { display: none; }
-  .keepsakes { flex: 0 0 100%; margin-top: -0.5rem; }
+  .keepsakes { order: 0; flex: 0 0 100%; margin-top: -0.5rem; }
 }
 
 @media (orientation: landscape) and ((max-width: 640px) or (max-height: 500px)) {
-  .keepsakes { order: 1; }
   .stage:has(.rider) { --card-width: min(17rem, 40%); }
   .rider { top: 0.4rem; left: 0.4rem; width: var(--card-width); max-height: calc(100% - 0.8rem); padding: 0.5rem; font-size: 0.78rem; }
   .rider .doing { min-height: 0; }

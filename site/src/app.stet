@@ -30,7 +30,10 @@ view Page() {
           </button>
         }
       </div>
-      <button disabled={show.news.cones == 0 or not show.may_meddle} on.click={controls.ask(:clear_cones)}>
+      <button
+        disabled={show.news.cones == 0 or not show.may_meddle}
+        on.click={controls.ask(:clear_cones)}
+      >
         "Clear cones"
       </button>
       <div class="segmented" role="group" aria-label="Pace">

@@ -15,7 +15,9 @@ pub view Card(profile: Profile) {
     <p class="story">"{resident.story} {hand.habit(resident.hand)}"</p>
     <p class="doing">{profile.doing}</p>
     <div class="choices">
-      <button class="primary small" disabled={not show.may_meddle} on.click={controls.ask(:cheer)}>"Cheer!"</button>
+      <button class="primary small" disabled={not show.may_meddle} on.click={controls.ask(:cheer)}>
+        "Cheer!"
+      </button>
       <button class="small" aria-pressed={looking.is_riding} on.click={looking.toggle_ride()}>
         "Ride along"
       </button>

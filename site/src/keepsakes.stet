@@ -1,6 +1,7 @@
 // The controls for a replay, and those for keeping an afternoon once dinner is served.
 import browser
 import icons { Icon }
+import ./controls
 import ./notice
 import ./show
 import ./visit
@@ -56,6 +57,7 @@ pub view Keepsakes() {
     </div>
   } else if show.news.is_served() {
     <div class="keepsakes">
+      <button on.click={controls.ask_for_a_picture()}>"Save picture"</button>
       <button on.click={visit.watch_again()}>"Watch again"</button>
       <button id="copy-link" on.click={copy_link()}>"Copy link"</button>
     </div>

@@ -1,6 +1,8 @@
 import shading { vec2 }
-import test_tabs { css, open_tab, wait }
+import test_tabs { BrowserTab, TestColor, TestFile, becomes_true, css, open_tab, wait }
 import ./diary { Diary, Entry }
+import ./png { Png }
+import ./still_life/menu { Menu }
 import ./tabs {
   begin_my_chicken, chicken_cones, clock, copy_link, diary_in, has_a_cone, hurry_to, is_on, link_to,
   open_elsewhere, plate, shows, skip, tap, wait_to_come_back,
@@ -9,10 +11,13 @@ import ./village { to_spot }
 
 with test_tabs
 
-test "a link replays my chicken in another browser" {
+test "a link replays my chicken in another browser, to the very same picture" {
   set_time_limit(15m)
   mine = begin_my_chicken()
   hurry_to(mine, "240 of 240")
+  picture = save_picture(mine)
+  expect picture.name == "somebodys-birthday-roast-chicken-2.png"
+  expect_a_framed_chicken(Png(picture.body))
   mine.click("Clear cones")
   wait(250ms)
   address = copy_link(mine)
@@ -37,11 +42,56 @@ test "a link replays my chicken in another browser" {
   hurry_to(theirs, "240 of 240")
   expect theirs.is_enabled("Cheer!") and theirs.is_enabled("Clear cones")
   expect not theirs.is_visible("Take over") and copy_link(theirs) == address
+
+  // Neither the window, the view nor Their tracks is any part of the picture.
+  theirs.resize(390, 800)
+  for control in ["Someone else", "Their tracks", "Zoom in"] { theirs.click(control) }
+  wait(3s)
+  is_the_same = save_picture(theirs) == picture
+  expect is_the_same
+
+  theirs.type("Rewind", "10")
+  sketch = Png(save_picture(theirs).body)
+  expect sketch.count_round(vec2(126, 30), 4, is_tarmac) > 55
+  expect sketch.count_round(vec2(45, 20), 4, is_tarmac) == 72
+  expect sketch.count_round(Menu(2).study().cherry, 2.5, seen => not is_tarmac(seen)) > 0
+
   theirs.click("Close")
   theirs.resize(820, 560)
   wait(250ms)
   _ = plate(theirs)
   expect chicken_cones.all(at => has_a_cone(theirs, at))
+}
+
+fn save_picture(tab: BrowserTab) -> TestFile {
+  before = tab.downloads().size
+  tab.set_gpu_drawing(true)
+  tab.click("Save picture")
+  wait(250ms)
+  tab.set_gpu_drawing(false)
+  expect becomes_true(2s, () => tab.downloads().size == before + 1)
+  tab.downloads()[before]
+}
+
+// The lines of the parking bays count too.
+fn is_tarmac(seen: TestColor) -> Bool {
+  [seen.r, seen.g, seen.b].all(channel => 40 < channel < 105)
+}
+
+fn expect_a_framed_chicken(picture: Png) {
+  expect (picture.width, picture.height) == (2400, 1523)
+  for side in [vec2(72, -1.8), vec2(72, 91.8), vec2(-1.8, 45), vec2(145.8, 45)] {
+    expect picture.count_round(side, 0.05, seen => seen.r > seen.g > seen.b + 30) == 72
+  }
+
+  cherry = Menu(2).study().cherry
+  expect picture.color_at(cherry - 1.25).b > 200
+  expect picture.color_at(cherry + vec2(0.5, 0)).r > picture.color_at(cherry + vec2(0.5, 0)).g * 3
+
+  // These two cones stood in the mash, where nothing else is so orange.
+  for cone in chicken_cones[..2] {
+    expect picture.count_round(cone, 0.85, seen => seen.r > seen.g + 100) == 0
+  }
 }
 
 const two_cones = Diary {

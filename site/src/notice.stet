@@ -1,5 +1,5 @@
-// What the page has to tell the viewer. It takes the remark's place, since that keeps off a followed
-// rider, where a toast wouldn't.
+// What the page has to tell the viewer. It takes the remark's place, since that keeps off a
+// followed rider, where a toast wouldn't.
 
 pub var text: Text? = none
 

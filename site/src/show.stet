@@ -11,6 +11,7 @@ import ./day { Day }
 import ./draw/scene { Scene }
 import ./draw/tracks
 import ./looking
+import ./notice
 import ./ride/afternoon { Afternoon }
 import ./ride/scooter { ticks_per_second }
 import ./visit
@@ -84,7 +85,22 @@ pub fn play(canvas: HTMLCanvasElement) {
       aim_camera(canvas, afternoon, unspent, seconds, served_for)
       if @news.is_served() { served_for += seconds }
       scene.draw(canvas, looking.lens.area(), afternoon, unspent, chosen_tracks(afternoon))
+      if controls.take_picture_request() {
+        download(scene.picture(afternoon, controls.percent_shown), afternoon.menu.file_name())
+      }
     }
+  }
+}
+
+action download(picture: HTMLCanvasElement, name: Text) {
+  overlap if running
+
+  // Drawing isn't sent to the GPU until the page next waits, and the canvas is blank till then.
+  await sleep(0s)
+  if await picture.blob("image/png") is some(png) {
+    Files.download(File([png], name, type: "image/png"))
+  } else {
+    notice.show("The browser couldn't make the picture.")
   }
 }
 

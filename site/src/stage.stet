@@ -15,7 +15,8 @@ fn tap(pixel: Vec2) {
   at = looking.lens.place_under(pixel)
   match controls.tool {
     :riders => controls.ask(:pick_rider(at))
-    :cones if visit.is_replay => toasts.show("This is a replay. Take over, and the cones are yours.")
+    :cones if visit.is_replay =>
+      toasts.show("This is a replay. Take over, and the cones are yours.")
     :cones => controls.ask(:toggle_cone(at))
   }
 }

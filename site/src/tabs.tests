@@ -76,7 +76,9 @@ pub fn middle_of(box: BoundingBox) -> Vec2 {
   vec2(F32(box.x + box.width / 2), F32(box.y + box.height / 2))
 }
 
-pub fn is_on(tab: BrowserTab, button: Str) -> Bool { tab.attribute(button, "aria-pressed") == "true" }
+pub fn is_on(tab: BrowserTab, button: Str) -> Bool {
+  tab.attribute(button, "aria-pressed") == "true"
+}
 
 pub fn wait_for(tab: BrowserTab, target: Str, text: Str) {
   while not tab.has_text(target, text) { wait(250ms) }

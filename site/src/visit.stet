@@ -113,7 +113,9 @@ pub fn keep_up_with(day: Day, is_still: Bool) {
   @here.is_replay = day.is_scripted()
   entries = day.afternoon.entries.size
   has_news = @here.ticks is none or (not @is_replay and entries != @saved_entries)
-  if has_news { (@here.code, @saved_entries) = (link.encode(day.diary()), entries) }
+  if has_news {
+    (@here.code, @saved_entries) = (link.encode(day.diary()), entries)
+  }
 
   unsaved = day.afternoon.ticks - (@saved_ticks else 0)
   if has_news or unsaved >= (if is_still { 1 } else { ticks_between_saves }) {

@@ -4,7 +4,7 @@ import shading { Rgb, Vec2, rgb, smoothstep }
 import ../village { park_middle, park_size }
 
 const candlelight = rgb(1.05, 0.82, 0.55)
-const floodlight = rgb(1.06, 1, 0.9)
+pub const floodlight = rgb(1.06, 1, 0.9)
 
 pub fn sky(seconds: F32) -> Rgb {
   rgb(1, 0.97, 0.9)

@@ -1,9 +1,15 @@
 // The ground: lawns, the lane, and the car park inside its gilded kerb.
-import shading { Rgb, Vec2, abs, modulo, noise, saturate, sin, smoothstep }
+import shading { Camera2d, Rgb, Vec2, abs, modulo, noise, saturate, sin, smoothstep, vec2 }
 import ../colors { from_hex }
 import ../village { lane_width, park_middle, park_size }
 
 const kerb_width: F32 = 1.9
+
+// The car park, out to the edge of its kerb.
+pub const framed = Camera2d {
+  top_left: vec2(-kerb_width, -kerb_width),
+  size: park_size + kerb_width * 2,
+}
 
 // `pixel` is the size of one in metres.
 pub fn color_at(at: Vec2, pixel: F32) -> Rgb {

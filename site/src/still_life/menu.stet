@@ -49,6 +49,14 @@ pub fn Menu.trimmings(self) -> Text {
   "with buttered mash and peas, {@drink.title}, and {@pudding.title}"
 }
 
+pub fn Menu.file_name(self) -> Text {
+  words = @main.title.lower_ascii().replace("'", "").replace(",", "")
+  "{words.replace(" ", "-")}-{@seed}.png"
+}
+
+expect Menu(1).file_name() == "the-colonels-trout-with-lemon-1.png"
+expect Menu(40).file_name() == "dots-sunday-meatloaf-40.png"
+
 pub fn Menu.study(self) -> Study {
   var dice = Dice(~@seed)
   cloth = in_turn(Cloth.all, @seed - @seed.floor_div(5))
