@@ -64,6 +64,53 @@ main:has(.rider) .toasts { display: none; }
 .rider .close { position: absolute; top: 0.4rem; right: 0.4rem; }
 button[aria-pressed=true] { background: #f4ead0; color: #1c1612; }
 
+/* The scrapbook has a leather cover, and two pages that face each other if there's room. */
+dialog.album {
+  display: grid; grid-template: auto minmax(0, 1fr) / minmax(0, 1fr); gap: 0; box-sizing: border-box;
+  width: min(62rem, 100vw - 1rem); max-width: none; height: min(34rem, 100dvh - 1rem); max-height: none; margin: auto; padding: 0.25rem 0.9rem 1rem; overflow: hidden;
+  border: 0; border-radius: 0.9rem; outline: 1px dashed #e0b25266; outline-offset: -5px;
+  background: linear-gradient(#5d2420, #431815); color: #f4ead0; box-shadow: 0 1rem 3rem #000c;
+}
+.album > * { margin: 0; }
+.album header { grid-area: 1 / 1; display: flex; align-items: center; justify-content: space-between; padding-block: 0.2rem; }
+.album h2 { margin: 0 0 0 0.3rem; color: #e0b252; font: italic 600 1.35rem var(--font-heading); }
+.album :is(header, .turning) button { color: #f4ead0; }
+.album .turning { grid-area: 1 / 1; place-self: center end; display: flex; margin-right: 3rem; }
+.album .turning [aria-disabled=true] { opacity: 0.35; }
+
+.leaves {
+  --paper: #f1e5c6; --fold: #b9a577;
+  grid-area: 2 / 1; display: grid; grid-auto-flow: column; grid-auto-columns: 50%; grid-template-rows: 100%; padding: 0; list-style: none; outline: 0;
+  overflow: auto hidden; overscroll-behavior: contain; scroll-snap-type: x mandatory; scrollbar-width: none;
+  border-radius: 0.25rem; color: #3b2a1a; font-family: var(--font-heading);
+  background: linear-gradient(90deg, var(--paper) 44%, var(--fold) 50%, var(--paper) 56%);
+  box-shadow: 0 2px #cdbd94, 0 4px #efe3c4, 0 6px #bfae84, 0 8px 6px #0008;
+}
+@media (prefers-reduced-motion: no-preference) { .leaves { scroll-behavior: smooth; } }
+.leaves.blank p { place-self: center; max-width: 20rem; margin: 0; padding: 1.25rem; font-size: 1.1rem; font-style: italic; text-align: center; }
+.leaves li {
+  --tilt: -1.5deg;
+  display: grid; grid-template: minmax(0, 1fr) auto / 1fr auto; align-items: center; margin: 0; padding: 0.9rem 1.1rem 0.3rem; scroll-snap-align: start;
+  background: linear-gradient(90deg, var(--paper) 88%, var(--fold));
+}
+.leaves li:nth-child(even) { --tilt: 1.2deg; background: linear-gradient(270deg, var(--paper) 88%, var(--fold)); }
+.leaves .keepsake { grid-column: 1 / -1; display: flex; flex-direction: column; align-items: center; justify-content: center; height: 100%; margin: 0; padding: 0; color: inherit; background: none; font: inherit; text-align: center; white-space: normal; }
+.leaves button:focus-visible { outline: 2px solid #5d2420; }
+.leaves .mount { container-type: size; display: grid; place-items: center; flex: 0 1 min(18rem, 56vw); width: 100%; min-height: 0; }
+.leaves .mount > * {
+  display: grid; place-items: center; box-sizing: border-box; width: min(94cqw, 146cqh); aspect-ratio: 8 / 5; rotate: var(--tilt); transition: rotate 0.2s;
+  border: clamp(4px, 2cqw, 9px) ridge #d9ab4c; border-radius: 0; background: #e2d3ab; box-shadow: 0 2px 6px #0007; font-style: italic;
+}
+.leaves .keepsake:is(:hover, :focus-visible) .mount > * { rotate: 0deg; }
+.leaves .dish { margin-top: 0.3rem; font-size: clamp(0.9rem, 4vmin, 1.3rem); font-style: italic; font-weight: 600; line-height: 1.15; }
+.leaves :is(.seed, .folio) { color: #6b5434; font-size: 0.85rem; }
+.leaves .remove { color: #8c1f24; }
+
+@media (max-width: 800px) and (orientation: portrait) {
+  .leaves { grid-auto-columns: 100%; }
+  .leaves, .leaves li:nth-child(n) { background: linear-gradient(270deg, var(--paper) 88%, var(--fold)); }
+}
+
 @media (max-width: 1200px) {
   .view-controls { bottom: 3.3rem; }
   .keepsakes { position: static; order: 1; }
@@ -85,6 +132,7 @@ button[aria-pressed=true] { background: #f4ead0; color: #1c1612; }
   main > footer .keepsakes button { font-size: 0.8rem; }
   .keepsakes input { width: 11rem; flex: 1; }
   .replay { padding-inline: 0 0.4rem; }
+  .scrapbook span { display: none; }
 }
 
 @media (max-width: 640px) and (orientation: portrait) {

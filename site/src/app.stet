@@ -1,12 +1,19 @@
 // The page: the village, with today's menu and the controls below it.
+import icons { Icon }
+import widgets/dialog
 import widgets/toasts
+import ./album { Album }
 import ./controls { Pace, Tool }
 import ./keepsakes { BrowserCopier, Copier, Keepsakes }
 import ./rules/seating { rider_count }
+import ./scrapbook
 import ./show
 import ./stage { Stage }
 import ./still_life/menu { Menu }
 import ./visit
+
+// A page leaves the scrapbook only when the viewer has been asked, and has said yes.
+claim before Storage.set(_, _, value) { value is not none or dialog.confirm returned true }
 
 with Copier = BrowserCopier {}
 
@@ -46,7 +53,13 @@ view Page() {
       <button class.primary={show.news.is_served()} on.click={visit.go_to_tomorrow()}>
         "Tomorrow"
       </button>
+      <button class="scrapbook" aria-label="Scrapbook" on.click={scrapbook.open()}>
+        <Icon name={icons.book_image}/>
+        <span>"Scrapbook"</span>
+      </button>
     </footer>
+    if scrapbook.is_open { <Album/> }
+    <dialog.ConfirmDialog/>
     <toasts.ToastList/>
   </main>
 }

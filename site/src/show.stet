@@ -6,7 +6,7 @@ import shading { vec2 }
 import widgets/toasts
 import ./camera
 import ./commentary { Bulletin }
-import ./controls
+import ./controls { Pace }
 import ./day { Day }
 import ./draw/scene { Scene }
 import ./draw/tracks
@@ -14,6 +14,7 @@ import ./looking
 import ./notice
 import ./ride/afternoon { Afternoon }
 import ./ride/scooter { ticks_per_second }
+import ./scrapbook
 import ./visit
 import ./wishes
 
@@ -73,13 +74,17 @@ pub fn play(canvas: HTMLCanvasElement) {
       seconds = F32(min(now - replace(edit last_frame, now), 250.0)) / 1000
       if not visit.is_replay { day.take_over() }
       grant_wishes(edit day, unspent)
-      unspent += seconds * controls.pace.speed * ticks_per_second
+      pace: Pace = if scrapbook.is_open { :paused } else { controls.pace }
+      was_served = day.afternoon.is_served()
+      unspent += seconds * pace.speed * ticks_per_second
       while unspent >= 1 {
         day.tick()
         unspent -= 1
       }
 
-      visit.keep_up_with(day, controls.pace == :paused)
+      // A dinner that's only been brought back isn't kept, or no page would stay removed.
+      if day.afternoon.is_served() and not was_served { scrapbook.keep(day) }
+      visit.keep_up_with(day, pace == :paused)
       afternoon = day.afternoon
       @news = commentary.bulletin(afternoon, visit.is_replay)
       aim_camera(canvas, afternoon, unspent, seconds, served_for)

@@ -8,6 +8,7 @@ import ./day { Day }
 import ./diary { Diary }
 import ./link
 import ./notice
+import ./scrapbook
 import ./ride/scooter { ticks_per_second }
 
 // The bookmark is saved at each cone or cheer, and otherwise after this much riding.
@@ -78,6 +79,7 @@ fn open(bookmark: Bookmark, diary: Diary, is_paused: Bool = false) {
   @opening = Opening { number: @opening.number + 1, diary, ticks: bookmark.ticks, is_paused }
   (@here, @saved_ticks, @saved_entries) = (bookmark, bookmark.ticks, diary.entries.size)
   notice.clear()
+  scrapbook.close()
 }
 
 pub fn go_to_tomorrow() {
@@ -89,6 +91,12 @@ pub fn go_to_tomorrow() {
 pub fn watch_again() {
   _ = save_in_the_session()
   begin(link.decode(@here.code) else panic("a bookmark's code is damaged"), 0, is_replay: true)
+  add_to_the_history()
+}
+
+pub fn return_to_dinner(diary: Diary) {
+  _ = save_in_the_session()
+  begin(diary, none)
   add_to_the_history()
 }
 

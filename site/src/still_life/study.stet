@@ -4,8 +4,8 @@ import ../rules/ground { car_park }
 import ./form { Form, Point }
 
 pub const cells_per_metre = 3
-const columns = Int(car_park.width) * cells_per_metre
-const rows = Int(car_park.height) * cells_per_metre
+pub const columns = Int(car_park.width) * cells_per_metre
+pub const rows = Int(car_park.height) * cells_per_metre
 pub const cell_count = columns * rows
 
 pub type Subject = backdrop | cloth | crockery | food | sauce | mash | pea | glint
