@@ -73,7 +73,7 @@ dialog.album {
 }
 .album > * { margin: 0; }
 .album header { grid-area: 1 / 1; display: flex; align-items: center; justify-content: space-between; padding-block: 0.2rem; }
-.album h2 { margin: 0 0 0 0.3rem; color: #e0b252; font: italic 600 1.35rem var(--font-heading); }
+.album h2 { flex: none; margin: 0 0 0 0.3rem; color: #e0b252; font: italic 600 1.35rem var(--font-heading); }
 .album :is(header, .turning) button { color: #f4ead0; }
 .album .turning { grid-area: 1 / 1; place-self: center end; display: flex; margin-right: 3rem; }
 .album .turning [aria-disabled=true] { opacity: 0.35; }
@@ -118,21 +118,24 @@ dialog.album {
   .remark { font-size: 0.85rem; }
 }
 
-/* The narrowest phone would otherwise lose two more rows of the village to the footer's buttons. */
-@media (max-width: 340px), (max-height: 500px) {
+/* A phone would otherwise lose more rows of the village to the footer's buttons. */
+@media (max-width: 640px), (max-height: 500px) {
   main > footer { column-gap: 0.4rem; padding-inline: 0.5rem; }
   main > footer button { padding-inline: 0.6rem; font-size: 0.875rem; }
+  main > footer .keepsakes :is(button, input) { min-height: 0; height: 2.2rem; padding-block: 0; padding-inline: 0.5rem; }
+  main > footer .keepsakes button { font-size: 0.8rem; }
+  .keepsakes input { width: 11rem; flex: 1; }
+  .replay { padding-inline: 0 0.4rem; }
 }
+
+@media (max-width: 630px) { main > footer hgroup { flex-basis: 100%; } }
+@media (width < 375px) { .scrapbook span { display: none; } }
+@media (375px <= width <= 800px) { .scrapbook svg { display: none; } }
 
 /* On a phone, everything makes room for the middle, where the card's rider is when the viewer rides along. */
 @media (max-width: 640px), (max-height: 500px) {
   .stage:has(.rider) .remark { bottom: 0.25rem; padding: 0.2rem 0.6rem; font-size: 0.78rem; line-height: 1.2; }
   .stage:has(.rider) .view-controls { bottom: 2.1rem; }
-  main > footer .keepsakes :is(button, input) { min-height: 0; height: 2.2rem; padding-block: 0; padding-inline: 0.5rem; }
-  main > footer .keepsakes button { font-size: 0.8rem; }
-  .keepsakes input { width: 11rem; flex: 1; }
-  .replay { padding-inline: 0 0.4rem; }
-  .scrapbook span { display: none; }
 }
 
 @media (max-width: 640px) and (orientation: portrait) {

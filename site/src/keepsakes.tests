@@ -4,8 +4,8 @@ import ./diary { Diary, Entry }
 import ./png { Png }
 import ./still_life/menu { Menu }
 import ./tabs {
-  begin_my_chicken, chicken_cones, clock, copy_link, diary_in, has_a_cone, hurry_to, is_on, link_to,
-  open_elsewhere, plate, shows, skip, tap, wait_to_come_back,
+  crowded_sizes, open_village, begin_my_chicken, chicken_cones, clock, copy_link, diary_in,
+  has_a_cone, hurry_to, is_on, link_to, open_elsewhere, plate, shows, skip, tap, wait_to_come_back,
 }
 import ./village { to_spot }
 
@@ -158,6 +158,33 @@ data Refusing {}
 
 Refusing is Copier {
   fn write(self, _: Str) -> Copier.write { :refused }
+}
+
+// Seed 1026 has the longest title, and a touch screen has taller buttons.
+test "a replay's controls, a link to select and each notice all fit, and keep off the rider"
+    with Copier = Refusing {} {
+  set_time_limit(15m)
+  tab = open_village(seed: 1026, has_touch_screen: true)
+  tab.set_storage_full(true)
+  for address in [link_to(Diary { seed: 1026 }) + "x", link_to(Diary { seed: 1026 })] {
+    tab.visit(address)
+    tab.set_gpu_drawing(false)
+    for control in ["Pick a rider", "Ride along"] {
+      wait(250ms)
+      tab.tap(control)
+    }
+
+    expect tab.is_visible("Take over") != tab.has_text(css(".remark"), "damaged")
+    expect crowded_sizes(tab) == Set<(Int, Int)>()
+  }
+
+  hurry_to(tab, "240 of 240")
+  expect tab.has_text(css(".remark"), "couldn't be kept")
+    and crowded_sizes(tab) == Set<(Int, Int)>()
+  tab.tap("Copy link")
+  expect tab.is_visible("Link to this afternoon") and crowded_sizes(tab) == Set<(Int, Int)>()
+  tab.tap("Show all")
+  expect crowded_sizes(tab) == Set<(Int, Int)>()
 }
 
 test "if the browser won't copy the link, it's there to select" with Copier = Refusing {} {

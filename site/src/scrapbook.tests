@@ -1,6 +1,7 @@
 import test_tabs { BrowserTab, css, open_tab, wait }
 import ./tabs {
-  begin_my_chicken, clock, copy_link, diary_in, hurry_to, is_on, open_village, wait_to_come_back,
+  all_fit, windows, begin_my_chicken, clock, copy_link, diary_in, hurry_to, is_on, open_village,
+  wait_to_come_back,
 }
 
 with test_tabs
@@ -142,4 +143,19 @@ test "the pages turn two at a time, by touch and by keyboard" {
   expect (tab.bounding_boxes(css(".leaves li"))[0].x - left).abs() < 2
   for key in ["tab", "tab", "enter"] { tab.press(key) }
   expect tab.count(css(".album")) == 0 and tab.address() == "/?seed=5"
+}
+
+test "a page, its controls and the question before it's removed all fit every window" {
+  set_time_limit(15m)
+  tab = open_village(has_touch_screen: true)
+  paste_in(tab, 4_294_967_294, 1)
+  tab.tap("Scrapbook")
+  for target in [".album :is(h2, button.icon, .mount, .dish, .seed, .folio, .remove)", ".confirm"] {
+    if target == ".confirm" { tab.tap("Remove page 1") }
+    for (width, height) in windows {
+      tab.resize(width, height)
+      expect all_fit(tab.bounding_boxes(css(target)), width, height)
+      expect tab.bounding_box(css(".mount")).height > 100
+    }
+  }
 }

@@ -91,31 +91,44 @@ pub fn followed_rider(tab: BrowserTab) -> BoundingBox {
   BoundingBox { x: middle.x - 15, y: middle.y - 15, width: 30.0, height: 30.0 }
 }
 
+pub const windows = [(320, 520), (390, 660), (768, 950), (568, 320), (667, 330), (844, 340), (640, 510), (1024, 600), (1280, 650), (820, 560)]
+
 // The sizes of window at which something is cut off or covered. The card always keeps off the
 // middle, and during a ride so does everything else.
 pub fn crowded_sizes(tab: BrowserTab) -> Set<(Int, Int)> {
-  upright = [(320, 520), (390, 660), (768, 950)]
-  sideways = [(568, 320), (667, 330), (844, 340), (640, 510), (1024, 600), (1280, 650), (820, 560)]
   is_riding = is_on(tab, "Ride along")
   var crowded = Set<(Int, Int)>()
-  for (width, height) in upright[..] + sideways {
+  for (width, height) in windows {
     tab.resize(width, height)
-    boxes = tab.bounding_boxes(overlays())
-    for k, box in boxes {
-      is_cut_off = box.x < 0 or box.y < 0 or box.x + box.width > F64(width)
-      if is_cut_off or boxes[..k].any(other => other.overlaps(box)) { crowded.add((width, height)) }
-    }
-
     rider = followed_rider(tab)
-    kept_off = if is_riding { boxes } else { tab.bounding_boxes(css(".rider")) }
-    if kept_off.any(box => box.overlaps(rider)) { crowded.add((width, height)) }
+    if tab.bounding_box(css(".rider")).overlaps(rider) { crowded.add((width, height)) }
+
+    // Some of the footer's controls lie over the village in a wide window.
+    for target in [overlays(), css("{over_the_village}, footer > :not(.keepsakes), .keepsakes > *")] {
+      boxes = tab.bounding_boxes(target)
+      if not all_fit(boxes, width, height) or (is_riding and boxes.any(box => box.overlaps(rider))) {
+        crowded.add((width, height))
+      }
+    }
   }
 
   crowded
 }
 
+// Whether each of these is wholly in the window, and clear of the others.
+pub fn all_fit(boxes: [BoundingBox], width: Int, height: Int) -> Bool {
+  for k, box in boxes {
+    is_cut_off = min(box.x, box.y) < 0 or box.x + box.width > F64(width) or box.y + box.height > F64(height)
+    if is_cut_off or boxes[..k].any(other => other.overlaps(box)) { return false }
+  }
+
+  true
+}
+
+const over_the_village = ".rider, .rewind, .view-controls button, .remark, .toasts [data-kind]"
+
 pub fn overlays() -> Text {
-  css(".rider, .rewind, .view-controls button, .remark, .toasts [data-kind], main > footer")
+  css("{over_the_village}, main > footer")
 }
 
 // The diner's clock runs twenty times too fast, so this is good to three seconds.
