@@ -19,7 +19,9 @@ pub view Album() {
     </header>
     if scrapbook.pages.is_empty() {
       <div class="leaves blank">
-        <p>"Nothing is pasted in yet. Stay until dinner is served, and that afternoon gets a page."</p>
+        <p>
+          "Nothing is pasted in yet. Stay until dinner is served, and that afternoon gets a page."
+        </p>
       </div>
     } else {
       <Leaves/>
@@ -56,10 +58,20 @@ view Leaves() {
   }
 
   <div class="turning">
-    <button class="icon ghost" aria-label="Newer pages" aria-disabled={not @has_newer} on.click={turn(-1)}>
+    <button
+      class="icon ghost"
+      aria-label="Newer pages"
+      aria-disabled={not @has_newer}
+      on.click={turn(-1)}
+    >
       <Icon name={icons.chevron_left}/>
     </button>
-    <button class="icon ghost" aria-label="Older pages" aria-disabled={not @has_older} on.click={turn(1)}>
+    <button
+      class="icon ghost"
+      aria-label="Older pages"
+      aria-disabled={not @has_older}
+      on.click={turn(1)}
+    >
       <Icon name={icons.chevron_right}/>
     </button>
   </div>
@@ -71,7 +83,8 @@ view Leaves() {
 }
 
 view Leaf(page: Page, number: Int) {
-  title = page.diary.map(diary => "{Menu(diary.seed).main.title}, seed {diary.seed}") else "this page"
+  title =
+    page.diary.map(diary => "{Menu(diary.seed).main.title}, seed {diary.seed}") else "this page"
 
   <li>
     if page.diary is some(diary) {

@@ -54,6 +54,7 @@ pub fn Png.color_at(self, at: Vec2) -> TestColor {
 
 // Of 72 places on a circle, how many have a colour that passes.
 pub fn Png.count_round(self, middle: Vec2, radius: F32, passes: fn(TestColor) -> Bool) -> Int {
-  List.filled_by(72, k => middle + direction(F32(k) * tau / 72) * radius)
+  List
+    .filled_by(72, k => middle + direction(F32(k) * tau / 72) * radius)
     .count(at => passes(@color_at(at)))
 }

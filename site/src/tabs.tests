@@ -91,7 +91,10 @@ pub fn followed_rider(tab: BrowserTab) -> BoundingBox {
   BoundingBox { x: middle.x - 15, y: middle.y - 15, width: 30.0, height: 30.0 }
 }
 
-pub const windows = [(320, 520), (390, 660), (768, 950), (568, 320), (667, 330), (844, 340), (640, 510), (1024, 600), (1280, 650), (820, 560)]
+pub const windows = [
+  (320, 520), (390, 660), (768, 950), (568, 320), (667, 330), (844, 340), (640, 510), (1024, 600),
+  (1280, 650), (820, 560),
+]
 
 // The sizes of window at which something is cut off or covered. The card always keeps off the
 // middle, and during a ride so does everything else.
@@ -104,9 +107,13 @@ pub fn crowded_sizes(tab: BrowserTab) -> Set<(Int, Int)> {
     if tab.bounding_box(css(".rider")).overlaps(rider) { crowded.add((width, height)) }
 
     // Some of the footer's controls lie over the village in a wide window.
-    for target in [overlays(), css("{over_the_village}, footer > :not(.keepsakes), .keepsakes > *")] {
+    for target in [
+      overlays(),
+      css("{over_the_village}, footer > :not(.keepsakes), .keepsakes > *"),
+    ] {
       boxes = tab.bounding_boxes(target)
-      if not all_fit(boxes, width, height) or (is_riding and boxes.any(box => box.overlaps(rider))) {
+      if not all_fit(boxes, width, height)
+          or (is_riding and boxes.any(box => box.overlaps(rider))) {
         crowded.add((width, height))
       }
     }
@@ -118,7 +125,8 @@ pub fn crowded_sizes(tab: BrowserTab) -> Set<(Int, Int)> {
 // Whether each of these is wholly in the window, and clear of the others.
 pub fn all_fit(boxes: [BoundingBox], width: Int, height: Int) -> Bool {
   for k, box in boxes {
-    is_cut_off = min(box.x, box.y) < 0 or box.x + box.width > F64(width) or box.y + box.height > F64(height)
+    is_cut_off =
+      min(box.x, box.y) < 0 or box.x + box.width > F64(width) or box.y + box.height > F64(height)
     if is_cut_off or boxes[..k].any(other => other.overlaps(box)) { return false }
   }
 
@@ -127,9 +135,7 @@ pub fn all_fit(boxes: [BoundingBox], width: Int, height: Int) -> Bool {
 
 const over_the_village = ".rider, .rewind, .view-controls button, .remark, .toasts [data-kind]"
 
-pub fn overlays() -> Text {
-  css("{over_the_village}, main > footer")
-}
+pub fn overlays() -> Text { css("{over_the_village}, main > footer") }
 
 // The diner's clock runs twenty times too fast, so this is good to three seconds.
 pub fn clock(tab: BrowserTab) -> Text { tab.texts(css(".tally"))[0].first_bytes(4) }

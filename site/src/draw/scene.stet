@@ -10,6 +10,7 @@ import ./diner
 import ./figures
 import ./gardens
 import ./homes
+import ./ruts { Ruts }
 import ./shapes { Pen, Shape }
 import ./tarmac
 import ./tracks { Paint, Percent, Tracks }
@@ -20,7 +21,7 @@ const picture_width = 2400
 const usual_sun: F32 = 3.8
 
 // What's kept on the GPU from one frame to the next.
-pub type Scene { scenery: gpu.Buffer<Shape>, roofs: gpu.Buffer<Shape>, tracks: Tracks }
+pub type Scene { scenery: gpu.Buffer<Shape>, roofs: gpu.Buffer<Shape>, tracks: Tracks, ruts: Ruts }
 
 pub fn Scene.new() -> Scene {
   var low = Pen {}, high = Pen {}
@@ -29,7 +30,12 @@ pub fn Scene.new() -> Scene {
   homes.add_roofs(edit high)
   homes.add_trees(edit high)
   diner.add_roof(edit high)
-  Scene { scenery: gpu.Buffer.of(low.shapes), roofs: gpu.Buffer.of(high.shapes), tracks: Tracks() }
+  Scene {
+    scenery: gpu.Buffer.of(low.shapes),
+    roofs: gpu.Buffer.of(high.shapes),
+    tracks: Tracks(),
+    ruts: Ruts(),
+  }
 }
 
 pub fn Scene.draw(
@@ -41,6 +47,7 @@ pub fn Scene.draw(
   choice: tracks.Choice,
 ) {
   @tracks.catch_up(afternoon)
+  @ruts.catch_up(afternoon)
   sun = direction(usual_sun + sin(afternoon.seconds() * 0.35) * 0.7)
   sky = daylight.sky(afternoon.seconds())
   var frame = Frame.new(canvas)
@@ -49,6 +56,7 @@ pub fn Scene.draw(
   frame.render_to_screen(black, (edit pass) => {
     draw_the_ground(edit pass, area, pixel, paint, sun, sky)
     shapes.draw(edit pass, @scenery, sky, pixel)
+    @ruts.draw(edit pass, area, sky, pixel)
     shapes.draw(edit pass, gpu.Buffer.of(figures.on_the_ground(afternoon, share)), sky, pixel)
     shapes.draw(edit pass, @roofs, sky, pixel)
     shapes.draw(edit pass, gpu.Buffer.of(figures.overhead(afternoon, share)), sky, pixel)

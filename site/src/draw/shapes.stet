@@ -26,7 +26,7 @@ pub type Finish =
 pub data Shape { pose: Pose, half: Vec2, corner: F32, hex: u32, opacity: F32, finish: Finish }
 
 // The afternoon sun casts shadows this way.
-const shadow_direction = vec2(0.8, 0.6)
+pub const shadow_direction = vec2(0.8, 0.6)
 
 // A Pen collects shapes. Its x runs ahead of `pose`, and its y to the right.
 pub data Pen { shapes: List<Shape> = [], pose: Pose = Pose { at: vec2(0, 0), facing: vec2(1, 0) } }

@@ -1,5 +1,5 @@
-// A small picture of a painting, for the scrapbook. It's the riders' coarse copy of the paint, which
-// is made from the same marks, and needs no waiting for the GPU.
+// A small picture of a painting, for the scrapbook. It's the riders' coarse copy of the paint,
+// which is made from the same marks, and needs no waiting for the GPU.
 import browser
 import codec
 import ../ride/easel { Easel }

@@ -8,12 +8,12 @@ import ../rules/seating { RiderId }
 import ./strip { Strip }
 
 // Strips go to the GPU in batches, and only the last batch ever has to be sent again.
-const batch_size = 2048
+pub const batch_size = 2048
 const corner_order = [0, 1, 2, 2, 1, 3]
 
 const veil = shading.rgba(0.04, 0.04, 0.05, 0.78)
 
-const layering = PipelineOptions {
+pub const layering = PipelineOptions {
   blend: :alpha,
   depth: :ignore,
   cull: :neither,
@@ -31,9 +31,10 @@ pub data Choice { percent: Percent, spotlight: RiderId? }
 // One frame's pictures of the paint's colour and of its thickness.
 pub type Paint { colors: Texture, relief: Texture }
 
-pub fn Tracks.new() -> Tracks {
-  corners = List.filled_by(batch_size * 6, k => u32(k / 6 * 4 + corner_order[k % 6]))
-  Tracks { corners: gpu.Buffer.of(corners) }
+pub fn Tracks.new() -> Tracks { Tracks { corners: corners_of_a_batch() } }
+
+pub fn corners_of_a_batch() -> gpu.Buffer<u32> {
+  gpu.Buffer.of(List.filled_by(batch_size * 6, k => u32(k / 6 * 4 + corner_order[k % 6])))
 }
 
 pub fn Tracks.catch_up(edit self, afternoon: Afternoon) {

@@ -2,11 +2,11 @@
 import shading { Vec2 }
 import ../diary { Deed, Entry }
 import ../dice { Dice }
-import ../rules/axle
+import ../rules/axle { Axle }
 import ../rules/cones { Cones }
 import ../rules/ground { Spot }
 import ../rules/seating { RiderId, Seating, rider_count }
-import ../rules/wheel { Brake, Mark }
+import ../rules/wheel { Brake, Mark, Rut }
 import ../still_life/menu { Menu }
 import ../village { Pose, to_spot }
 import ./hand { abreast }
@@ -17,15 +17,18 @@ import ./scooter { ticks_per_second }
 import ./traffic { Traffic }
 
 pub data Track { mark: Mark, rider: RiderId }
+pub data Furrow { rut: Rut, rider: RiderId }
 
 // `tracks` has every mark so far, in order. The picture on the screen is made from nothing else.
-// `entries` has all that the viewer did to the riders before dinner.
+// `furrows` has every rut in the beds, and `entries` has all that the viewer did to the riders
+// before dinner.
 pub type Afternoon {
   pub readonly menu: Menu,
   pub readonly residents: List<Resident>,
   pub readonly riders: List<Rider>,
   pub readonly painting: Painting,
   pub readonly tracks: List<Track> = [],
+  pub readonly furrows: List<Furrow> = [],
   pub readonly cones: Cones,
   pub readonly entries: List<Entry> = [],
   pub readonly ticks: Size = 0,
@@ -46,7 +49,7 @@ pub type Afternoon {
   }
 
 pub fn Afternoon.new(seed: Int) -> Afternoon {
-  claim result.tracks.is_empty() and result.entries.is_empty()
+  claim result.tracks.is_empty() and result.furrows.is_empty() and result.entries.is_empty()
   claim every rider in result.riders { has_clean_tyres(rider) }
 
   var dice = Dice(seed), riders = List<Rider>()
@@ -129,7 +132,16 @@ pub fn Afternoon.tick(edit self) {
   }
 
   claim keep_their_seats(old @riders, @riders)
+  claim @furrows.size >= old @furrows.size and @furrows[..old @furrows.size] == old @furrows
+  claim every furrow in @furrows[old @furrows.size..] {
+    axle.has_dug(
+      furrow.rut,
+      (old @riders)[furrow.rider].scooter.axle,
+      @riders[furrow.rider].scooter.axle,
+    )
+  }
 
+  axles = @riders.map(rider => rider.scooter.axle)
   @ticks += 1
   @painting.easel.now = @seconds()
   @painting.cones = @cones.spots.map(village.to_metres)
@@ -147,6 +159,23 @@ pub fn Afternoon.tick(edit self) {
       @tracks.push(Track { mark, rider: id })
     }
   }
+
+  @furrows.append(furrows_since(axles, @riders))
+}
+
+fn furrows_since(axles: [Axle], riders: [Rider]) -> List<Furrow> {
+  claim every furrow in result {
+    axle.has_dug(furrow.rut, axles[furrow.rider], riders[furrow.rider].scooter.axle)
+  }
+
+  var furrows = List<Furrow>()
+  for id in 0..rider_count {
+    for rut in riders[id].scooter.axle.ruts_since(axles[id]) {
+      furrows.push(Furrow { rut, rider: id })
+    }
+  }
+
+  furrows
 }
 
 // Whether a track is the stride that one of its own rider's wheels has just taken.

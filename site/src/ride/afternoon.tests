@@ -474,6 +474,30 @@ fn block(edit afternoon: Afternoon, victim: RiderId, ahead: F32 = 1, right: F32 
   ) catch _ {}
 }
 
+test "each stride that touches a bed leaves one rut there, and nothing else does" {
+  set_time_limit(120s)
+  var afternoon = Afternoon(0)
+  while not afternoon.is_served() {
+    (before, riders) = (afternoon.furrows.size, copy afternoon.riders)
+    afternoon.tick()
+    var strides = List<(Int, Spot, Spot)>()
+    for id, was in riders {
+      for k, tyre in afternoon.riders[id].scooter.axle.wheels {
+        (from, to) = (was.scooter.axle.wheels[k].at, tyre.at)
+        if from != to and [from, to].any(end => ground.pigment_at(end) is not none) {
+          strides.push((id, from, to))
+        }
+      }
+    }
+
+    expect afternoon.furrows[before..].map(one => (Int(one.rider), one.rut.from, one.rut.to))
+      == strides
+    expect afternoon.seconds() > 3 or afternoon.furrows.is_empty()
+  }
+
+  expect Set.of(afternoon.furrows.map(one => one.rut.bed)).size == 18
+}
+
 test "a rider who clips another bed on the way to a stroke gives it up" {
   set_time_limit(120s)
   var afternoon = Afternoon(0)

@@ -1,7 +1,7 @@
 // A scooter's back axle. The driving is worked out in floats, and only proposes where the axle and
 // its wheels should go. They follow it here, in whole numbers, as far as one stride allows.
 import ./ground { Spot }
-import ./wheel { Brake, Mark, Wheel, longest_stride }
+import ./wheel { Brake, Mark, Rut, Wheel, longest_stride }
 
 // The middle of an axle moves less than this many millimetres at a time.
 pub const longest_step = 1880
@@ -43,6 +43,32 @@ pub fn Axle.roll(edit self, to: Spot, places: [Spot], brake: Brake) -> List<Mark
 
   @middle = middle
   marks
+}
+
+// `was` is this axle as it was one step ago.
+pub fn Axle.ruts_since(self, was: Axle) -> List<Rut> {
+  require was.wheels.size == @wheels.size
+
+  claim every rut in result { has_dug(rut, was, self) }
+  claim every k, one in @wheels {
+    if wheel.has_ploughed(was.wheels[k], one) {
+      any rut in result { rut.from == was.wheels[k].at and rut.to == one.at }
+    }
+  }
+
+  var ruts = List<Rut>()
+  for k, one in @wheels {
+    if one.rut_since(was.wheels[k]) is some(rut) { ruts.push(rut) }
+  }
+
+  ruts
+}
+
+// Whether a rut runs from where one of an axle's wheels was to where it now is.
+pub spec fn has_dug(rut: Rut, before: Axle, after: Axle) -> Bool {
+  any k, one in after.wheels {
+    k < before.wheels.size and rut.from == before.wheels[k].at and rut.to == one.at
+  }
 }
 
 pub spec fn has_rolled(before: Axle, after: Axle) -> Bool {

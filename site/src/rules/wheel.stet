@@ -24,6 +24,15 @@ pub type Mark {
 }
   claim @from != @to and @from.is_within(longest_stride, @to)
 
+// One stride into, through or out of a bed, whether or not the wheel is braked.
+pub type Rut {
+  pub readonly before: Spot,
+  pub readonly from: Spot,
+  pub readonly to: Spot,
+  pub readonly bed: Pigment,
+}
+  claim @from != @to and (@bed.bed().has(@from) or @bed.bed().has(@to))
+
 pub type Wheel {
   pub readonly at: Spot,
   pub readonly pigment: Pigment? = none,
@@ -77,6 +86,21 @@ fn Wheel.mark_to(self, to: Spot, brake: Brake) -> Mark? {
   if to == @at or (brake == 0 and @brake == 0) { return none }
   pigment = try @pigment
   Mark { before: @before, from: @at, to, from_brake: @brake, to_brake: brake, pigment }
+}
+
+// `was` is this wheel as it was one stride ago.
+pub fn Wheel.rut_since(self, was: Wheel) -> Rut? {
+  claim (result is not none) == has_ploughed(was, self)
+  claim if result is some(rut) { rut.from == was.at and rut.to == @at }
+
+  if @at == was.at { return none }
+  bed = pigment_at(@at) else try pigment_at(was.at)
+  Rut { before: was.before, from: was.at, to: @at, bed }
+}
+
+pub spec fn has_ploughed(before: Wheel, after: Wheel) -> Bool {
+  after.at != before.at
+    and any pigment: Pigment { pigment.bed().has(before.at) or pigment.bed().has(after.at) }
 }
 
 // Whether a wheel has neither jumped, nor gained a colour from anywhere but the bed that it's in.
