@@ -1,4 +1,5 @@
 // The page: the village, with today's menu and the controls below it.
+import browser
 import icons { Icon }
 import widgets/dialog
 import widgets/toasts
@@ -18,6 +19,12 @@ claim before Storage.set(_, _, value) { value is not none or dialog.confirm retu
 with Copier = BrowserCopier {}
 
 view Page() {
+  var is_home = window.location.pathname == "/"
+
+  if @is_home { <Village/> } else { <p>"There's nothing at this address."</p> }
+}
+
+view Village() {
   live special = Menu(visit.opening.diary.seed)
 
   <title>"Tyre Tracks to Dinner"</title>

@@ -112,3 +112,7 @@ test "a plain seed starts afresh in a new tab, while the first tab keeps its own
 test "a seed that can't be read is 0" {
   expect open_tab(each("/", "/?seed=soup", "/?seed=-1")).has_text(css("h1"), "Meatloaf")
 }
+
+test "there's nothing at any other path" {
+  expect open_tab("/kitchen?seed=2").is_visible("There's nothing at this address.")
+}
