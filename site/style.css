@@ -72,10 +72,10 @@ dialog.album {
   background: linear-gradient(#5d2420, #431815); color: #f4ead0; box-shadow: 0 1rem 3rem #000c;
 }
 .album > * { margin: 0; }
-.album header { grid-area: 1 / 1; display: flex; align-items: center; justify-content: space-between; padding-block: 0.2rem; }
+.album header { grid-area: 1 / 1; display: flex; align-items: center; justify-content: space-between; padding: 0.25rem 0.4rem 0.35rem 0; }
 .album h2 { flex: none; margin: 0 0 0 0.3rem; color: #e0b252; font: italic 600 1.35rem var(--font-heading); }
 .album :is(header, .turning) button { color: #f4ead0; }
-.album .turning { grid-area: 1 / 1; place-self: center end; display: flex; margin-right: 3rem; }
+.album .turning { grid-area: 1 / 1; place-self: center end; display: flex; margin-right: 3.4rem; }
 .album .turning [aria-disabled=true] { opacity: 0.35; }
 
 .leaves {
