@@ -16,6 +16,12 @@ import ./visit
 // A page leaves the scrapbook only when the viewer has been asked, and has said yes.
 claim before Storage.set(_, _, value) { value is not none or dialog.confirm returned true }
 
+claim never uses Storage.set except [
+  scrapbook.keep,
+  scrapbook.ask_to_remove,
+  visit.save_in_the_session,
+]
+
 with Copier = BrowserCopier {}
 
 view Page() {
