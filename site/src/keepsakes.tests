@@ -1,6 +1,6 @@
 import shading { vec2 }
 import test_tabs { BrowserTab, TestColor, TestFile, becomes_true, css, open_tab, wait }
-import ./diary { Diary, Entry }
+import ./diary { Deed, Diary, Entry }
 import ./png { Png }
 import ./still_life/menu { Menu }
 import ./tabs {
@@ -41,6 +41,9 @@ test "a link replays my chicken in another browser, to the very same picture" {
 
   hurry_to(theirs, "240 of 240")
   expect theirs.is_enabled("Cheer!") and theirs.is_enabled("Clear cones")
+  theirs.click("Scrapbook")
+  expect theirs.count(css(".keepsake")) == 1
+  theirs.press("escape")
   expect not theirs.is_visible("Take over") and copy_link(theirs) == address
 
   // Neither the window, the view nor Their tracks is any part of the picture.
@@ -187,19 +190,33 @@ test "a replay's controls, a link to select and each notice all fit, and keep of
   expect crowded_sizes(tab) == Set<(Int, Int)>()
 }
 
-test "if the browser won't copy the link, it's there to select" with Copier = Refusing {} {
+// A cone is dropped and lifted at one place after another, with two cheers between.
+fn busy_entry(k: Int) -> Entry {
+  spot = to_spot(vec2(F32(30 + k / 4 % 80), 50))
+  deed: Deed = match k % 4 {
+    0 => :drop(spot)
+    3 => :lift(spot)
+    else => :cheer(k % 240)
+  }
+
+  Entry { ticks: k * 3, deed }
+}
+
+test "a link to 2,000 deeds replays them all, and if it can't be copied it's there to select"
+    with Copier = Refusing {} {
   set_time_limit(15m)
-  tab = open_elsewhere(link_to(two_cones))
+  address = link_to(Diary { seed: 2, entries: List.filled_by(2000, busy_entry) })
+  tab = open_elsewhere(address)
   hurry_to(tab, "240 of 240")
   tab.press_in("Copy link", "enter")
   expect tab.has_text(css(".remark"), "wouldn't copy") and tab.is_focused("Link to this afternoon")
-  expect tab.value("Link to this afternoon").ends_with(link_to(two_cones))
+  expect tab.value("Link to this afternoon").ends_with(address)
   tab.press("escape")
   expect tab.is_focused("Copy link")
 
   tab.click("Watch again")
   wait(250ms)
-  expect tab.is_visible("Replay") and clock(tab) == "3:59" and tab.address() == link_to(two_cones)
+  expect tab.is_visible("Replay") and clock(tab) == "3:59" and tab.address() == address
   tab.back()
   wait_to_come_back(tab)
   expect tab.has_text(css(".tally"), "240 of 240")

@@ -1,8 +1,8 @@
 import shading { vec2 }
 import test_tabs { BrowserTab, css, open_tab, wait }
 import ./tabs {
-  begin_my_chicken, chicken_cones, clock, has_a_cone, hurry_to, is_coming_back, is_on, open_village,
-  plate, tap, wait_to_come_back,
+  copy_link, diary_in, begin_my_chicken, chicken_cones, clock, has_a_cone, hurry_to, is_coming_back,
+  is_on, open_village, plate, tap, wait_to_come_back,
 }
 
 with test_tabs
@@ -25,6 +25,8 @@ test "my chicken outlasts a reload, Tomorrow, Back and Forward" {
   expect List.filled_by(100, k => k).count(k => before[k] == after[k]) > 80
 
   hurry_to(tab, "240 of 240")
+  mine = copy_link(tab)
+  expect diary_in(mine).entries.size == 4
   tab.click("Tomorrow")
   wait(20s)
   expect tab.texts(css("h1")) == ["Bingo Night Bangers"] and tab.address() == "/?seed=3"
@@ -34,7 +36,7 @@ test "my chicken outlasts a reload, Tomorrow, Back and Forward" {
   wait_to_come_back(tab)
   expect tab.has_text(css("h1"), "Chicken") and tab.has_text(css(".tally"), "240 of 240 seated")
   _ = plate(tab)
-  expect chicken_cones.all(at => has_a_cone(tab, at))
+  expect chicken_cones.all(at => has_a_cone(tab, at)) and copy_link(tab) == mine
 
   tab.forward()
   wait_to_come_back(tab)
