@@ -16,17 +16,21 @@ At four o'clock the diner flips its sign, and 240 retirees race their scooters t
 
 An *afternoon* is a seed, with every cone that was dropped, lifted or cleared and every cheer, each at its moment, until dinner is served. Looking around, a refused cone and anything after dinner are no part of it.
 
-- **A reload, Back and Forward** return to the afternoon or replay that was there. An unfinished one comes back paused, with every cone and cheer, and at most five seconds of riding lost. A plain seed in a new tab starts afresh.
+- **A reload, Back and Forward** return to the afternoon or replay that was there. An unfinished one comes back paused, with every cone and cheer, and at most five seconds of riding lost. A finished one comes back as it was when dinner was served. A plain seed in a new tab starts afresh.
 - **Save picture** downloads the painting in its frame, as far as Rewind shows it, as a PNG that's 2,400 pixels wide.
-- **Watch again** starts a replay, and **Copy link** copies an address that starts it in any browser. A damaged link says so, and its plain seed starts instead, or seed 0.
-- **In a replay,** nobody can move cones or cheer until dinner. **Take over** drops the rest of it, and makes a new afternoon from that moment.
-- **The scrapbook** gets a page for each afternoon that's played through to dinner, newest first and never twice. A page only leaves when it's removed, and then stays out until that afternoon is played through again.
-- **The beds** get a rut wherever a wheel goes through them, and keep their colours.
+- **Watch again** starts a replay, and **Copy link** copies an address that starts it in any browser. That takes up to 12 characters for each cone or cheer. A damaged link says so, and its plain seed starts instead, or seed 0. A link that's made by hand plays without any cone that would be refused.
+- **In a replay,** nobody can move cones or cheer until dinner, and Pick a rider only picks. **Take over** drops the rest of it, and makes a new afternoon from that moment. Back returns to the replay.
+- **The scrapbook** gets a page for each afternoon that's played through to dinner, newest first and never twice. A page only leaves when it's removed, and then stays out until that afternoon is played through again. Pages that can't be read go at the back, and can still be opened if only the picture is lost.
+- **The beds** get a rut wherever a wheel goes through them, and keep their colours. Rewind and Their tracks leave the ruts alone.
 
 ## Limits
 
 - **Scooters may overlap each other and the cones.** Only the middle of the back axle keeps out of a cone, so a cone on the plate has somebody's basket under it about 6% of the time. Scooters lean away from each other, but in mid-afternoon 10 to 20 of them are overlapping.
 - **All twelve cones may stand on the peas,** which are then rougher, though still peas. As few as 57% have been close to their colour, against about 76% with no cones.
+- **An afternoon is brought back by riding it again,** which takes about ten seconds for a finished one on our test machine. Meanwhile the page shows a progress bar, and no village.
+- **The scrapbook has room for about 130 pages** in Chromium, or fewer if they have thousands of cones and cheers. It's in the browser's local storage, so clearing the site's data empties it. Its pictures come from the riders' coarse copy of the paint, and are too small to show treads.
+- **Links and pages hold what was done, and not the marks.** So any change to how the riders drive would repaint them all.
+- **On an upright phone,** the controls for a replay or a dinner take the place of the menu's second line.
 
 ## The rules
 
@@ -55,11 +59,25 @@ The tests play 26 whole afternoons with cones, and check those four rules on eac
 - Only tested: round two cones in the mash and one on the chicken, over half of the finished picture's paint runs in rings, and they differ enough from each other to be seen. Skids that are a fifth lighter fail. That's measured on one seed, from the marks and the riders' copy of the paint.
 
 **On a ride, the middle of your rider's scooter stays on the screen and uncovered,** once the camera has reached them, at any zoom and any pace.
-- Only tested: that the camera keeps them in the middle, and that no control, card, remark or toast comes within 15 pixels of it. That's tried at ten sizes of window from 320x520 and 568x320 up, through three afternoons, one of them on a touch screen. Toasts are hidden while there's a card. The ring that shows where Enter taps goes round your rider, and someone who's still in their garage is under its roof.
+- Only tested: that the camera keeps them in the middle, and that no control, card, remark or toast comes within 15 pixels of it. That's tried at ten sizes of window from 320x520 and 568x320 up, through three afternoons, one of them on a touch screen. The controls for a replay and a dinner, a link to select and the page's notices are tried too, and only the open scrapbook covers the village. Toasts are hidden while there's a card. The ring that shows where Enter taps goes round your rider, and someone who's still in their garage is under its roof.
 
 **Looking around never changes the afternoon.** The same seed, cones and cheers paint the same marks.
 - The camera's code can only read the afternoon, which the compiler checks. A tap on a rider isn't just a look, since it cheers them.
 - Only tested: that the picture is the same with and without each move of the view, and that one afternoon's marks are those that it has always had.
+
+**An afternoon that's brought back or replayed has exactly the marks that it had.**
+- Proved: each cone that's dropped, lifted or cleared before dinner, and each cheer, is written down with its moment. A refused cone isn't, and nor is anything after dinner.
+- Proved: the part of a link after its # reads back as exactly the seed, cones and cheers that it was made from. If any one byte of it is changed, none of it is read.
+- Proved: while an afternoon is being played back, nothing that the viewer asks for changes a cone or a rider, and the playback never changes which rider they've picked. All that's proved above holds for any link or page, however it was made.
+- Only tested: that playing it back does each thing at its moment, and so paints the same marks. That's compared mark for mark, with over 2,000 cones and cheers, and by saving the picture in two browsers, which are both Chromium. A link that's cut short or has the wrong seed is only tested too, and so are a reload, Back, Forward and Take over.
+
+**A page leaves the scrapbook only when it's removed.**
+- Proved: nothing that's stored is erased unless the viewer has just said yes to a question. A new page is only written where no readable page was found. Nothing else writes to storage, except to save a tab's place.
+- Only tested: that the page which goes is the one that was asked about, that each dinner gets a page, their order, and that two tabs keep each other's.
+
+**Every rut lies where a wheel went.**
+- Proved: an afternoon starts with no ruts. Each one that a tick adds is a stride that one of its rider's wheels has just taken, and starts or ends in its bed. A tick doesn't change the earlier ones.
+- Only tested: that no such stride is left out of an afternoon, that the ruts are drawn in those places, and that the geraniums stay red.
 
 The views that the camera chooses by itself are only tested too, in 150 shapes of window.
 
@@ -72,8 +90,9 @@ It's all in site/src.
 - rules/ has the proved rules, in whole numbers. The claims in ride/ and wishes.stet tie them to the riders and the viewer.
 - still_life/ composes the *study*: the dinner that the riders have in mind, which is never drawn.
 - ride/ moves the riders. Start with afternoon.stet. Each rider tries a few strokes in their own style, and skids along whichever brings the paint nearest to the study, so they mend each other's accidents.
-- draw/ has the shaders. There are no images, and each frame draws the painting afresh from the list of marks.
+- draw/ has the shaders. There are no images, and each frame draws the painting afresh from the list of marks, and the ruts from theirs.
 - camera.stet works out each view, and looking.stet knows whether the viewer is steering, riding along or neither.
-- app.stet is the page, and show.stet runs it. app.tests looks at its pixels.
+- diary.stet is what the viewer did, day.stet plays it back, and link.stet writes it as text. visit.stet keeps the tab's place in its history, and scrapbook.stet stores the pages that album.stet shows.
+- app.stet is the page, and show.stet runs it. The tests that open it share tabs.tests, and look at its pixels.
 
-The page uses Stet's look, toasts, icons, extra/gestures and extra/zoomable's buttons. It leaves out `Zoomable` itself, which would enlarge the canvas's pixels where the camera redraws them sharply, and widgets/shortcuts, since extra/gestures already has the keys for the view.
+The page uses Stet's look, toasts, dialogs, icons, extra/gestures and extra/zoomable's buttons. It leaves out `Zoomable` itself, which would enlarge the canvas's pixels where the camera redraws them sharply, and widgets/shortcuts, since extra/gestures already has the keys for the view. Notices that aren't about cones go in the remark's place, since a toast could cover a followed rider. The page reads its own address, because Stet's router takes two entries in the history with one address for the same one, and two afternoons can share a seed. The scrapbook doesn't use `storage.records`, which would show a page that the browser had refused to store.
