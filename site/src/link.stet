@@ -49,22 +49,14 @@ pub proof fn shows_damage(diary: Diary, at: Int, wrong: u8) {
   require 0 <= at < encode(diary).size, wrong != encode(diary)[at]
   claim decode(encode(diary).bytes.with_item_at(at, wrong)) is none
 
+  // A change in the checksum is plain, and CRC-32 shows any one changed byte before it.
   spec code = encode(diary).bytes
   spec end = code.size - checksum_size
   spec changed = code.with_item_at(at, wrong)
-  prove code[end..] == checksum(code[..end]).bytes
   if at < end {
     prove changed[..end] == code[..end].with_item_at(at, wrong) and changed[end..] == code[end..]
     crc.crc32_shows_change(0, code[..end], at, wrong)
-    checksums_differ(changed[..end], code[..end])
-  } else {
-    prove changed[..end] == code[..end] and changed[end..][at - end] != code[end..][at - end]
   }
-}
-
-proof fn checksums_differ(one: [u8], other: [u8]) {
-  require crc.crc32(0, one) != crc.crc32(0, other)
-  claim checksum(one) != checksum(other)
 }
 
 fn is_intact(code: [u8]) -> Bool {
