@@ -30,7 +30,7 @@ pub view Keepsakes() {
       notice.show("The link is copied.", lasts: 4s)
     } else {
       @uncopied_link = address
-      notice.show("The browser wouldn't copy the link. Select it below.")
+      notice.show("The browser wouldn't copy the link, so here it is to select.")
     }
   }
 
