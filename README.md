@@ -7,6 +7,7 @@ At four o'clock the diner flips its sign, and 240 retirees race their scooters t
 
 - **Drop cones.** Tap the car park, and the detours leave a swirl. Tap a cone to pick it up.
 - **Pick a rider** to meet them, cheer them on, ride along, or see which tracks are theirs. Pressing it again changes nothing, and Someone else moves on. Each of the eight ways of driving has its own paintwork. The slowest rider has a blue balloon.
+- **Friends sit together.** The two of each pair get neighbouring seats at one table, among everybody else. From when they head in, each one's card names the table and the other friend.
 - **Drag, pinch or scroll** to look at the treads. On the canvas, the arrow keys, +, - and 0 do the same, and Enter taps the ring in the middle.
 - **Ride along** starts at a close-up, and keeps your rider in the middle. A zoom then only changes how close you are, and picking someone else carries on with them, just as close. A drag, an arrow key, Show all or 0 ends the ride, and leaves the card and Their tracks as they were.
 - **Left alone,** the camera follows the action, with the diner's whole sign in view whenever a wide shot has the tables. A tall window has no room for those, so after the shine it follows the slowest rider to their table, stays four seconds, and goes back to the picture.
@@ -43,6 +44,10 @@ An *afternoon* is a seed, with every cone that was dropped, lifted or cleared an
 **Everybody gets a table.**
 - Proved: every rider who asks for a seat gets one, no two riders are given the same seat, and nobody's seat is changed. Someone who's seated never sets off on another errand.
 - Only tested: that they all do ask, and are parked there within four and a half minutes, even if a cone is put in a rider's way on every tick. The driving is worked out in floats, and no proof says where it leads.
+
+**Each pair of friends ends up side by side at one table,** whatever the seed, cones and cheers. Nobody moves to make room, and the riders paint what they painted before.
+
+**A card never says that a rider is at a table with someone who's at another.**
 
 **The slowest rider's shine is the last mark.**
 - Proved: only the slowest rider decides to start the shine, and only with a white tyre. They neither start it nor go in to dinner until all the others are seated.
