@@ -41,6 +41,12 @@ pub type Afternoon {
   claim @riders.size == rider_count
   // Riders make for the seats that the plan has in their names, so no two make for the same one.
   claim every id, rider in @riders { rider.id == id and rider.seat() == @seating.seats[id] }
+  // Two friends set off for dinner together, and for neighbouring seats at one table.
+  claim every rider in @riders {
+    if rider.seat() is some(seat) and rider.friend() is some(friend) {
+      @riders[friend].seat() is some(other) and seating.are_side_by_side(seat, other)
+    }
+  }
   // The shine waits until everybody else is seated, and so does the slowest rider's own dinner.
   claim every id, rider in @riders {
     if rider.is_finishing() {
@@ -213,9 +219,16 @@ fn Afternoon.decide(edit self, id: RiderId, is_one_left: Bool) {
   claim keep_their_seats(old @riders, @riders)
 
   if @riders[id].is_tagging_along() {
-    @riders[id].tag_along(@seconds(), @riders[id - 1].errand, edit @seating)
+    @riders[id].tag_along(@riders[id - 1].errand)
   } else if @riders[id].has_finished() {
     @riders[id].decide(is_one_left, edit @painting, edit @seating, edit @dice)
+
+    // A booking is for both friends, so they go in together.
+    if @riders[id].seat() is not none
+        and @riders[id].friend() is some(friend)
+        and @riders[friend].seat() is none {
+      @riders[friend].head_in(@painting.easel.now, edit @seating)
+    }
   } else {
     @riders[id].notice(@cones, edit @painting, edit @dice)
   }

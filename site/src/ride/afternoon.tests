@@ -287,6 +287,7 @@ fn play_by_the_rules(edit afternoon: Afternoon, viewer: fn(edit Afternoon)) {
   }
 
   expect_everybody_parked(afternoon)
+  expect_friends_side_by_side(afternoon)
   expect_a_recognisable_meal(afternoon)
   expect_the_shine(afternoon, afternoon.tracks[before_shine..])
 }
@@ -440,25 +441,30 @@ test "a space hunter isn't kept circling by a cone that's dropped on their tail"
   })
 }
 
+fn fingerprint(afternoon: Afternoon) -> Int {
+  var hash = 0
+  for track in afternoon.tracks {
+    mark = track.mark
+    for part in [Int(track.rider), mark.to.x, mark.to.y, Int(mark.pigment), mark.to_brake] {
+      hash = (hash * 31 + part).floor_mod(1_000_000_007)
+    }
+  }
+
+  hash
+}
+
 // Any change to how the riders drive changes these two numbers, and everybody's paintings with
 // them.
 test "the same seed, cones and cheers paint the same marks as they always have" {
   set_time_limit(120s)
-  var afternoon = Afternoon(2), prankster = Dice(2), fingerprint = 0
+  var afternoon = Afternoon(2), prankster = Dice(2)
   while afternoon.seconds() < 270 {
     if afternoon.ticks % 90 == 0 { afternoon.cheer(afternoon.ticks / 90) }
     if afternoon.ticks % 200 == 0 { move_a_cone(edit afternoon, edit prankster) }
     afternoon.tick()
   }
 
-  for track in afternoon.tracks {
-    mark = track.mark
-    for part in [Int(track.rider), mark.to.x, mark.to.y, Int(mark.pigment), mark.to_brake] {
-      fingerprint = (fingerprint * 31 + part).floor_mod(1_000_000_007)
-    }
-  }
-
-  expect (afternoon.tracks.size, fingerprint) == (296_846, 98_582_504)
+  expect (afternoon.tracks.size, fingerprint(afternoon)) == (296_846, 98_582_504)
 }
 
 // A cheer lasts for 150 ticks, so two on each tick keep all 240 in a hurry.
@@ -510,4 +516,89 @@ test "a rider who clips another bed on the way to a stroke gives it up" {
       }
     }
   }
+}
+
+fn table_of(rider: Rider) -> Spot { to_spot(village.nearest_table(rider.scooter.pose.at)) }
+
+// This goes by where the scooters stand. Neighbouring seats are 3.9 metres apart.
+fn are_neighbours(one: Rider, other: Rider) -> Bool {
+  apart = (one.scooter.pose.at - other.scooter.pose.at).length()
+  table_of(one) == table_of(other) and 3.8 < apart < 4
+}
+
+fn expect_friends_side_by_side(afternoon: Afternoon) {
+  for first in 0..52 by 2 {
+    expect are_neighbours(afternoon.riders[first], afternoon.riders[first + 1])
+  }
+}
+
+fn id_of(afternoon: Afternoon, name: Str) -> RiderId {
+  afternoon.residents.find_where(one => one.name == name) else panic("nobody has that name")
+}
+
+fn sit_together(afternoon: Afternoon, one: Str, other: Str) -> Bool {
+  are_neighbours(afternoon.riders[id_of(afternoon, one)], afternoon.riders[id_of(afternoon, other)])
+}
+
+// Each seed's fingerprint and the tick of its dinner, from before friends were seated together.
+const left_alone = [
+  (391_832_761, 6649), (789_741_261, 6633), (662_675_804, 6753), (481_336, 6658),
+  (750_129_177, 6446), (74_260_860, 6669), (729_295_206, 6573), (786_911_063, 6648),
+  (771_118_388, 6659), (260_602_800, 6719), (273_364_644, 6606), (915_942_563, 6619),
+  (482_051_699, 6437), (428_597_371, 6699), (427_415_884, 6591), (393_761_271, 6678),
+  (30_505_037, 6376), (236_144_209, 6598), (469_792_197, 6386), (10_000_059, 6765),
+  (336_487_845, 6339), (945_287_265, 6385), (685_324_554, 6464), (503_574_569, 6377),
+]
+
+test "friends sit side by side all over the diner, with the same marks and dinner time as ever" {
+  set_time_limit(10m)
+  seed = each(0..24)
+  var afternoon = Afternoon(seed)
+  while not afternoon.is_served() { afternoon.tick() }
+  expect (fingerprint(afternoon), afternoon.ticks) == left_alone[seed]
+  expect_friends_side_by_side(afternoon)
+  expect Set.of(afternoon.riders[..52].map(table_of)).size >= 15
+}
+
+test "three pairs who used to be parted sit together, and so does one that always did" {
+  set_time_limit(120s)
+  var afternoon = Afternoon(0)
+  run_until(edit afternoon, 270)
+  expect sit_together(afternoon, "Bernard Birtwistle", "Winston Chen")
+  expect sit_together(afternoon, "Gordon Wimbush", "Gordon Nettle")
+  expect sit_together(afternoon, "Cecil Merriweather", "Thelma Quill")
+  expect sit_together(afternoon, "Maud Pickles", "Wanda Bellweather")
+}
+
+test "a friend who's cheered all the way in to dinner still sits with the other" {
+  set_time_limit(120s)
+  var afternoon = Afternoon(2)
+  beryl = id_of(afternoon, "Beryl Pickles")
+  run_until(edit afternoon, 80)
+  for cone in [vec2(90, 51), vec2(97, 52), vec2(55, 50)] { afternoon.place_cone(to_spot(cone)) }
+  run_until(edit afternoon, 150)
+  play_to_dinner(edit afternoon, (edit day) => {
+    if day.ticks % 90 == 0 and day.riders[beryl].errand is not :seated(_) { day.cheer(beryl) }
+  })
+
+  expect sit_together(afternoon, "Beryl Pickles", "Pearl Pickles")
+  expect_friends_side_by_side(afternoon)
+  expect (fingerprint(afternoon), afternoon.ticks) == (428_333_696, 6556)
+}
+
+fn play_to_dinner(edit afternoon: Afternoon, viewer: fn(edit Afternoon)) {
+  while not afternoon.is_served() {
+    viewer(edit afternoon)
+    afternoon.tick()
+  }
+}
+
+// The cheers hurry the last few past a friend whose seat was changed. Dinner used to be at 6,574.
+test "the shine waits for a friend who has farther to go, and the marks are still the same" {
+  set_time_limit(120s)
+  var afternoon = Afternoon(8)
+  run_until(edit afternoon, 194)
+  for id in 52..239 { afternoon.cheer(id) }
+  play_to_dinner(edit afternoon, just_watch)
+  expect (fingerprint(afternoon), afternoon.ticks) == (771_118_388, 6574 + 31)
 }

@@ -82,7 +82,7 @@ table paintworks(hand: Hand) -> [u32; 2] {
   :slowest  => [0xf4ead0, 0xf4ead0]
 }
 
-// Friends come first, so each one with an even number is paired with the next.
+// Friends come first, which is where `seating.friend_of` expects them.
 pub fn invent(edit dice: Dice) -> List<Resident> {
   var residents = List<Resident>()
   for hand in Hand.all {
@@ -120,4 +120,11 @@ test "a seed always gives the same 240 people, each with a name of their own" {
   residents = invent(edit first)
   expect residents.size == rider_count and Set.of(residents.map(one => one.name)).size == 240
   expect residents == invent(edit again) and residents != invent(edit other)
+}
+
+test "the chatterboxes are just those who are seated with a friend" {
+  var dice = Dice(0)
+  for id, resident in invent(edit dice) {
+    expect (resident.hand == :friend) == (seating.friend_of(id) is not none)
+  }
 }

@@ -3,7 +3,7 @@ import shading { Vec2, mix }
 import ../dice { Dice }
 import ../rules/cones { Cones }
 import ../rules/ground { Pigment }
-import ../rules/seating { RiderId, Seat, Seating }
+import ../rules/seating { RiderId, Seat, Seating, friend_of }
 import ../still_life/study { Subject }
 import ../village { Pose, garage_count }
 import ./cherry
@@ -65,7 +65,7 @@ fn garage_of(id: RiderId, hand: Hand) -> Int {
 }
 
 // The seat that this rider is in, or is on the way to.
-pub spec fn Rider.seat(self) -> Seat? {
+pub fn Rider.seat(self) -> Seat? {
   match @errand {
     :heading_in(seat) | :seated(seat) => seat
     else => none
@@ -134,25 +134,15 @@ fn Rider.dawdle(edit self, now: F32, at_cherry: Vec2, is_alone: Bool, edit seati
 }
 
 // The rider that this one rides abreast with, if any.
-pub fn Rider.friend(self) -> Int? {
-  if @scooter.hand == :friend {
-    @id + (if @id % 2 == 0 { 1 } else { -1 })
-  } else {
-    none
-  }
-}
+pub fn Rider.friend(self) -> RiderId? { friend_of(@id) }
 
 // The second of two friends leaves all the decisions to the first, until it's time to eat.
 pub fn Rider.is_tagging_along(self) -> Bool {
   @friend() == @id - 1 and @errand is :waiting | :chatting
 }
 
-pub fn Rider.tag_along(edit self, now: F32, friends_errand: Errand, edit seating: Seating) {
-  match friends_errand {
-    :waiting => return
-    :heading_in(_) => @head_in(now, edit seating)
-    else => @errand = :chatting
-  }
+pub fn Rider.tag_along(edit self, friends_errand: Errand) {
+  if friends_errand != :waiting { @errand = :chatting }
 }
 
 pub fn Rider.cheer(edit self, now: F32) { @cheered_until = now + 5 }
@@ -202,8 +192,8 @@ fn Rider.begin(edit self, errand: Errand, route: [Waypoint]) {
   @scooter.follow(route)
 }
 
-fn Rider.head_in(edit self, now: F32, edit seating: Seating) {
-  seat = seating.book(@id)
+pub fn Rider.head_in(edit self, now: F32, edit seating: Seating) {
+  booking = seating.book(@id)
   @booked_at = now
-  @begin(:heading_in(seat), routes.to_seat(seat))
+  @begin(:heading_in(booking.seat), routes.to_seat(booking))
 }

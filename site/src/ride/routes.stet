@@ -3,7 +3,7 @@ import math { pi }
 import shading { Vec2, cos, sin, vec2 }
 import ../dice { Dice }
 import ../rules/ground { Pigment }
-import ../rules/seating { Seat, seats_per_table }
+import ../rules/seating { Booking, Seat, seats_per_table }
 import ../rules/wheel { Brake }
 import ../village { Pose, park_middle, park_size }
 import ./scooter { Waypoint }
@@ -56,11 +56,23 @@ pub fn skid_along(path: [Vec2], brake: Brake) -> List<Waypoint> {
 }
 
 // Goes along the aisle between two rows of tables, and turns in to park.
-pub fn to_seat(seat: Seat) -> List<Waypoint> {
-  (pose, table) = (village.seat_pose(seat), village.table_place(seat / seats_per_table))
-  aisle = table.y + (if pose.at.y > table.y + 1 { 4.6 } else { -4.6 })
-  turning = [vec2(148, aisle), vec2(pose.place(-1, 0).x, aisle), pose.place(-1, 0), pose.at]
-  turning.map(at => Waypoint { at })
+//
+// The way across the car park goes by the rider's turn and not their seat. The painters dodge
+// whoever passes, so otherwise each change to the seating would repaint every link and scrapbook
+// page. Someone whose seat is elsewhere then goes along the terrace's edge, out of everybody's way.
+pub fn to_seat(booking: Booking) -> List<Waypoint> {
+  pose = village.seat_pose(booking.seat)
+  (way_in, aisle) = (aisle_of(booking.turn), aisle_of(booking.seat))
+  var places: List<Vec2> = [vec2(148, way_in)]
+  if aisle != way_in { places.extend([vec2(149.5, way_in), vec2(149.5, aisle)]) }
+  places.extend([vec2(pose.place(-1, 0).x, aisle), pose.place(-1, 0), pose.at])
+  places.map(at => Waypoint { at })
+}
+
+// How far down the terrace a seat's aisle is.
+fn aisle_of(seat: Seat) -> F32 {
+  table = village.table_place(seat / seats_per_table)
+  table.y + (if village.seat_pose(seat).at.y > table.y + 1 { 4.6 } else { -4.6 })
 }
 
 test "the way through a bed touches no other bed" {
