@@ -60,7 +60,9 @@ main:has(.rider) .toasts { display: none; }
 .rider p { margin: 0 0 0.4rem; line-height: 1.35; }
 .rider .hand { margin: 0; color: #e0b252; font-size: 0.7rem; letter-spacing: 0.1em; text-transform: uppercase; }
 .rider .doing { min-height: 2.7em; color: #e0b252; font-family: var(--font-heading); font-style: italic; }
-.rider .choices { display: grid; grid-template-columns: 1fr 1fr; gap: 0.3rem; position: sticky; bottom: 0; background: #1c1612; box-shadow: 0 0.5rem #1c1612; }
+.rider .choices { display: grid; grid-template-columns: 1fr 1fr; gap: 0.3rem; }
+/* If the card has to scroll, what the rider is doing stays in sight with the buttons. */
+.rider .pinned { position: sticky; bottom: 0; background: #1c1612; box-shadow: 0 0.5rem #1c1612; }
 .rider .close { position: absolute; top: 0.4rem; right: 0.4rem; }
 button[aria-pressed=true] { background: #f4ead0; color: #1c1612; }
 
@@ -136,13 +138,17 @@ dialog.album {
 @media (max-width: 640px), (max-height: 500px) {
   .stage:has(.rider) .remark { bottom: 0.25rem; padding: 0.2rem 0.6rem; font-size: 0.78rem; line-height: 1.2; }
   .stage:has(.rider) .view-controls { bottom: 2.1rem; }
+  .rider { padding: 0.35rem 0.5rem; font-size: 0.78rem; }
+  .rider :is(.hand, h2) { display: inline-block; margin: 0 0.4rem 0.1rem 0; }
+  .rider h2 { margin-right: 1.2rem; font-size: 1rem; }
+  .rider :is(.story, .doing) { min-height: 0; margin-bottom: 0.2rem; line-height: 1.2; }
+  .rider .choices { grid-template-columns: repeat(4, auto); }
+  .rider .choices button { padding-inline: 0.3rem; font-size: 0.78rem; }
+  .rider .close { top: 0; right: 0; }
 }
 
 @media (max-width: 640px) and (orientation: portrait) {
-  .rider { inset: 0.4rem 0.4rem auto; width: auto; max-height: calc(50% - 1.5rem); padding: 0.5rem; font-size: 0.78rem; }
-  .rider .doing { min-height: 0; }
-  .rider .choices { grid-template-columns: repeat(4, auto); }
-  .rider .choices button { padding-inline: 0.3rem; font-size: 0.78rem; }
+  .rider { inset: 0.4rem 0.4rem auto; width: auto; max-height: calc(50% - 1.5rem); }
 
   /* There's no room for another row, so the trimmings give up theirs. */
   main > footer:has(.keepsakes) .trimmings { display: none; }
@@ -150,9 +156,9 @@ dialog.album {
 }
 
 @media (orientation: landscape) and ((max-width: 640px) or (max-height: 500px)) {
-  .stage:has(.rider) { --card-width: min(17rem, 40%); }
-  .rider { top: 0.4rem; left: 0.4rem; width: var(--card-width); max-height: calc(100% - 0.8rem); padding: 0.5rem; font-size: 0.78rem; }
-  .rider .doing { min-height: 0; }
+  .stage:has(.rider) { --card-width: min(17rem, 45%); }
+  .rider { top: 0.4rem; left: 0.4rem; width: var(--card-width); max-height: calc(100% - 0.8rem); }
+  .rider .choices button { height: auto; padding: 0.1rem 0.2rem; line-height: 1.05; white-space: normal; }
   .stage:has(.rider) :is(.view-controls, .remark) { left: calc(var(--card-width) + 0.6rem); }
   .stage:has(.rider) .view-controls { top: 0; bottom: auto; }
   .stage:has(.rider) .zoomable-buttons { top: 0.5rem; bottom: auto; }

@@ -2,9 +2,8 @@
 import ./ride/afternoon { Afternoon }
 import ./ride/hand { Hand }
 import ./ride/residents { Resident }
-import ./ride/rider { Rider }
 import ./ride/timetable
-import ./rules/seating { rider_count }
+import ./rules/seating { RiderId, Seat, rider_count, seats_per_table }
 import ./still_life/study { Subject }
 
 pub data Profile { resident: Resident, doing: Text }
@@ -25,7 +24,7 @@ pub fn bulletin(afternoon: Afternoon, is_replay: Bool) -> Bulletin {
     cones: afternoon.cones.spots.size,
     favourite: afternoon.favourite.map(id => Profile {
       resident: afternoon.residents[id],
-      doing: doing(afternoon.riders[id], afternoon),
+      doing: doing(id, afternoon),
     }),
   }
 }
@@ -75,7 +74,8 @@ fn someone(afternoon: Afternoon, hand: Hand, position: Int = 0) -> Text {
   afternoon.residents[first + position].name
 }
 
-fn doing(rider: Rider, afternoon: Afternoon) -> Text {
+fn doing(id: RiderId, afternoon: Afternoon) -> Text {
+  rider = afternoon.riders[id]
   load = if rider.scooter.pigment() is some(held) { ", fresh from {held.source}" } else { "" }
   match rider.errand {
     :waiting => "Waiting in the garage, with the motor running."
@@ -88,9 +88,16 @@ fn doing(rider: Rider, afternoon: Afternoon) -> Text {
     :chatting => "Telling {afternoon.residents[rider.id - 1].name} everything."
     :dawdling => "Getting there."
     :shining => "Adding the shine on the cherry."
-    :heading_in(seat) => "On the way to table {seat / seating.seats_per_table + 1}."
-    :seated(seat) => "Tucking in at table {seat / seating.seats_per_table + 1}."
+    :heading_in(seat) => "On the way to {table_for(id, seat, afternoon)}."
+    :seated(seat) => "Tucking in at {table_for(id, seat, afternoon)}."
   }
+}
+
+// An afternoon has two friends at one table from the moment that they head in.
+fn table_for(id: RiderId, seat: Seat, afternoon: Afternoon) -> Text {
+  number = seat / seats_per_table + 1
+  friend = afternoon.riders[id].friend() else return "table {number}"
+  "table {number} with {afternoon.residents[friend].name}"
 }
 
 table describe(subject: Subject) -> Str {

@@ -1,0 +1,69 @@
+import test_tabs { BoundingBox, BrowserTab, css, wait }
+import ./tabs { all_fit, crowded_sizes, middle_of, open_untouched, wait_for, windows }
+import ./village
+
+with test_tabs
+
+// Rides along with the first of the friends.
+fn ride_with(seed: Int, width: Int, height: Int, has_touch_screen: Bool = false) -> BrowserTab {
+  tab = open_untouched(seed, width, height, has_touch_screen: has_touch_screen)
+  for control in ["Pick a rider", "Ride along", "5×"] {
+    tab.click(control)
+    wait(250ms)
+  }
+
+  tab
+}
+
+fn card(tab: BrowserTab) -> List<Text> { tab.texts(css(".rider h2, .doing")) }
+
+test "Rosa goes in to dinner with Stanley, and he's in the next seat" {
+  set_time_limit(15m)
+  tab = ride_with(8, 820, 560)
+  wait_for(tab, css(".doing"), "On the way")
+  expect card(tab) == ["Rosa Nakamura", "On the way to table 6 with Stanley Sprout."]
+  wait_for(tab, css(".doing"), "Tucking in")
+  expect card(tab) == ["Rosa Nakamura", "Tucking in at table 6 with Stanley Sprout."]
+
+  // Rosa has seat 31 and is in the middle of a close-up, which is 38 metres high.
+  box = tab.bounding_box(css("canvas"))
+  next_seat = village.seat_pose(30).place(0.95, 0) - village.seat_pose(31).place(0.95, 0)
+  pixel = middle_of(box) + next_seat * F32(box.height / 38)
+  tab.point_at(css("canvas"), F64(pixel.x), F64(pixel.y))
+  tab.pointer_down()
+  tab.pointer_up()
+  wait(500ms)
+  expect card(tab) == ["Stanley Sprout", "Tucking in at table 6 with Rosa Nakamura."]
+}
+
+// Whether these parts of the card are all within it, with none of them over another.
+fn card_shows(tab: BrowserTab, parts: Str) -> Bool {
+  whole = tab.bounding_box(css(".rider"))
+  boxes = tab.bounding_boxes(css(".rider :is({parts})"))
+  within = boxes.map(box => BoundingBox { ..box, x: box.x - whole.x, y: box.y - whole.y })
+  all_fit(within, whole.width.to_int_clamped(), whole.height.to_int_clamped())
+}
+
+test "on a small phone, all of Rosa's card shows as she goes in and parks, and she isn't covered" {
+  set_time_limit(15m)
+  (width, height) = each((320, 520), (568, 320))
+  tab = ride_with(8, width, height)
+  for doing in ["On the way", "Tucking in"] {
+    wait_for(tab, css(".doing"), doing)
+    expect card_shows(tab, ".hand, h2, .story, .doing, .choices button")
+    expect crowded_sizes(tab) == Set<(Int, Int)>()
+    tab.resize(width, height)
+  }
+}
+
+// Seed 1026 has very long names, and a touch screen has taller buttons.
+test "where a card has to scroll, it still shows who's dining with whom" {
+  set_time_limit(15m)
+  tab = ride_with(1026, 320, 520, has_touch_screen: true)
+  wait_for(tab, css(".doing"), "Tucking in")
+  expect card(tab) == ["Hyacinth Winterbottom", "Tucking in at table 3 with Chandra Higginbottom."]
+  for (width, height) in windows {
+    tab.resize(width, height)
+    expect card_shows(tab, "h2, .doing, .choices button")
+  }
+}
