@@ -17,6 +17,12 @@ pub data Bulletin {
 }
 
 pub fn bulletin(afternoon: Afternoon, is_replay: Bool) -> Bulletin {
+  claim if afternoon.favourite is some(id) {
+    result.favourite is some(card)
+      and card.resident == afternoon.residents[id]
+      and tells_of_dinner(card.doing, id, afternoon)
+  }
+
   Bulletin {
     clock: clock(afternoon.seconds()),
     remark: remark(afternoon, is_replay),
@@ -74,7 +80,22 @@ fn someone(afternoon: Afternoon, hand: Hand, position: Int = 0) -> Text {
   afternoon.residents[first + position].name
 }
 
+// A diner's card has their own table, and names their friend, who has a seat at that same table.
+spec fn tells_of_dinner(line: Str, id: RiderId, afternoon: Afternoon) -> Bool {
+  rider = afternoon.riders[id]
+  seat = rider.seat() else return true
+  number = seat / seats_per_table + 1
+  start = if rider.errand is :seated(_) { "Tucking in at" } else { "On the way to" }
+  friend = rider.friend() else return line == "{start} table {number}."
+  afternoon.residents.get(friend) is some(companion)
+    and line == "{start} table {number} with {companion.name}."
+    and afternoon.riders[friend].seat() is some(theirs)
+    and theirs / seats_per_table + 1 == number
+}
+
 fn doing(id: RiderId, afternoon: Afternoon) -> Text {
+  claim tells_of_dinner(result, id, afternoon)
+
   rider = afternoon.riders[id]
   load = if rider.scooter.pigment() is some(held) { ", fresh from {held.source}" } else { "" }
   match rider.errand {

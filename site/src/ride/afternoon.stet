@@ -41,6 +41,10 @@ pub type Afternoon {
   claim @riders.size == rider_count
   // Riders make for the seats that the plan has in their names, so no two make for the same one.
   claim every id, rider in @riders { rider.id == id and rider.seat() == @seating.seats[id] }
+  // The friends that the plan knows of are the riders who go abreast.
+  claim every rider in @riders {
+    (rider.scooter.hand == :friend) == (rider.friend() is not none)
+  }
   // Two friends set off for dinner together, and for neighbouring seats at one table.
   claim every rider in @riders {
     if rider.seat() is some(seat) and rider.friend() is some(friend) {

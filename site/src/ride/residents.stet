@@ -1,6 +1,6 @@
 // The people who live in the village, whom a seed chooses.
 import ../dice { Dice }
-import ../rules/seating { rider_count }
+import ../rules/seating { friend_count, rider_count }
 import ./hand { Hand }
 
 pub type Hat = perm | flat_cap | sun_hat | bald | bun | helmet
@@ -84,9 +84,15 @@ table paintworks(hand: Hand) -> [u32; 2] {
 
 // Friends come first, which is where `seating.friend_of` expects them.
 pub fn invent(edit dice: Dice) -> List<Resident> {
+  claim every id, resident in result { (resident.hand == :friend) == (id < friend_count) }
+
   var residents = List<Resident>()
-  for hand in Hand.all {
-    for _ in 0..hand.count {
+  for k, hand in Hand.all {
+    invariant if k == 0 { residents.is_empty() } else { residents.size >= friend_count }
+
+    for n in 0..hand.count {
+      invariant if k == 0 { residents.size == n } else { residents.size >= friend_count }
+
       name = unused_name(edit dice, residents)
       residents.push(Resident {
         name,

@@ -58,6 +58,9 @@ pub fn Seating.book(edit self, rider: RiderId) -> Booking {
   turn: Seat = @taken
   var seat = turn
   if friend_of(rider) is some(friend) {
+    // Neither of the two has a seat yet, so there are two left.
+    prove @seats.with_item_at(friend, some(0)).count(held => held is not none) < rider_count
+
     // The friend is next in the queue and always gets that seat, so this rider goes on whichever
     // side of them is free and at their table.
     if @spare is none and (turn + 1) % seats_per_table == 0 { @spare = turn }
