@@ -7,7 +7,7 @@ At four o'clock the diner flips its sign, and 240 retirees race their scooters t
 
 - **Drop cones.** Tap the car park, and the detours leave a swirl. Tap a cone to pick it up.
 - **Pick a rider** to meet them, cheer them on, ride along, or see which tracks are theirs. Pressing it again changes nothing, and Someone else moves on. Each of the eight ways of driving has its own paintwork. The slowest rider has a blue balloon.
-- **Friends sit together.** The two of each pair get neighbouring seats at one table, among everybody else. From when they head in, each one's card names the table and the other friend.
+- **Friends sit together.** The two of each pair get neighbouring seats at one table, among everybody else. From when they head in, each one's card names the table and the other friend. If two would be parted, both go to the next table, and the next rider who comes alone takes the seat that they passed over. Someone whose seat changes in that way crosses the car park as they always did, and then drives along the terrace's edge.
 - **Drag, pinch or scroll** to look at the treads. On the canvas, the arrow keys, +, - and 0 do the same, and Enter taps the ring in the middle.
 - **Ride along** starts at a close-up, and keeps your rider in the middle. A zoom then only changes how close you are, and picking someone else carries on with them, just as close. A drag, an arrow key, Show all or 0 ends the ride, and leaves the card and Their tracks as they were.
 - **Left alone,** the camera follows the action, with the diner's whole sign in view whenever a wide shot has the tables. A tall window has no room for those, so after the shine it follows the slowest rider to their table, stays four seconds, and goes back to the picture.
@@ -26,11 +26,13 @@ An *afternoon* is a seed, with every cone that was dropped, lifted or cleared an
 
 ## Limits
 
+- **Seating friends together can, rarely, alter the shine in an older link or page.** About nine riders an afternoon have a changed seat, and take up to seven seconds longer to park. If one of them is the last in, the shine waits, so a cheer for the slowest rider, or a cone beside them, meets it at another point. It's the same comma, laid in slightly different strides, and no other mark changes. It takes aimed cheers to show this on seed 8, and it happened in none of 496 afternoons that were compared with the older program. Whether that's acceptable is open: the alternatives are to part that pair, or to let the shine start before they're seated.
 - **Scooters may overlap each other and the cones.** Only the middle of the back axle keeps out of a cone, so a cone on the plate has somebody's basket under it about 6% of the time. Scooters lean away from each other, but in mid-afternoon 10 to 20 of them are overlapping.
 - **All twelve cones may stand on the peas,** which are then rougher, though still peas. As few as 57% have been close to their colour, against about 76% with no cones.
 - **An afternoon is brought back by riding it again,** which takes about ten seconds for a finished one on our test machine. Meanwhile the page shows a progress bar, and no village.
 - **The scrapbook has room for about 130 pages** in Chromium, or fewer if they have thousands of cones and cheers. It's in the browser's local storage, so clearing the site's data empties it. Its pictures come from the riders' coarse copy of the paint, and are too small to show treads.
 - **Links and pages hold what was done, and not the marks.** So any change to how the riders drive would repaint them all.
+- **On a small phone, a long story scrolls** within its card. What the rider is doing stays in sight, with the buttons.
 - **On an upright phone,** the controls for a replay or a dinner take the place of the menu's second line.
 
 ## The rules
@@ -45,9 +47,13 @@ An *afternoon* is a seed, with every cone that was dropped, lifted or cleared an
 - Proved: every rider who asks for a seat gets one, no two riders are given the same seat, and nobody's seat is changed. Someone who's seated never sets off on another errand.
 - Only tested: that they all do ask, and are parked there within four and a half minutes, even if a cone is put in a rider's way on every tick. The driving is worked out in floats, and no proof says where it leads.
 
-**Each pair of friends ends up side by side at one table,** whatever the seed, cones and cheers. Nobody moves to make room, and the riders paint what they painted before.
+**Each pair of friends ends up side by side at one table,** whatever the seed, cones and cheers.
+- Proved: the two set off for dinner on the same tick, with consecutive seats at one table, and neither seat is ever changed. That holds in whatever order the riders ask.
+- Only tested: that they do set off and are parked there, 3.9 metres apart, and that on each of seeds 0 to 23 at least fifteen tables have a pair. Those seeds also have the marks and the moment of dinner that they had before friends were seated together.
 
 **A card never says that a rider is at a table with someone who's at another.**
+- Proved: the line for a rider who's heading in or parked has the number of their own table. It names their friend if they have one, and that friend's seat is at the same table. Anybody else's names nobody.
+- Only tested: that the page shows that line, and that it's in sight on a small phone.
 
 **The slowest rider's shine is the last mark.**
 - Proved: only the slowest rider decides to start the shine, and only with a white tyre. They neither start it nor go in to dinner until all the others are seated.
@@ -58,7 +64,7 @@ An *afternoon* is a seed, with every cone that was dropped, lifted or cleared an
 - Proved: a tap less than three metres from a cone picks up that cone and no other. Any other tap drops one there, unless it's refused.
 - Only tested: which place a tap on the screen means, that the riders paint the cherry where the study has it, that nobody drives their axle into a cone, that the sketch is whole except beside the cones, and that the meal survives. Over 65% of the food, the sauce, the mash, the crockery and the cloth each end up close to their intended colour. So do over 90% of the backdrop, over 58% of the peas, and over 65% of those that no cone hides. Any grapes count as peas. That's measured on the riders' coarse copy of the paint, and on the screen for just one afternoon, with no cones.
 
-The tests play 26 whole afternoons with cones, and check those four rules on each. The cones are packed onto a dish, set round the cherry, dropped at random or aimed at one rider, and six of the afternoons have cheering too. Other afternoons can do a little worse. Of 324 more with cones, everybody had a table and the shine was whole in every one. The worst left 57% of the peas close, or 66% of the ones in sight, and another left 69% of the sauce.
+The tests play 26 whole afternoons with cones, and check the rules for marks, tables, the shine and the meal on each, and that friends end up side by side. The cones are packed onto a dish, set round the cherry, dropped at random or aimed at one rider, and six of the afternoons have cheering too. Other afternoons can do a little worse. Of 324 more with cones, everybody had a table and the shine was whole in every one. The worst left 57% of the peas close, or 66% of the ones in sight, and another left 69% of the sauce.
 
 **Detours put swirls in the mash.**
 - Only tested: round two cones in the mash and one on the chicken, over half of the finished picture's paint runs in rings, and they differ enough from each other to be seen. Skids that are a fifth lighter fail. That's measured on one seed, from the marks and the riders' copy of the paint.
@@ -68,7 +74,7 @@ The tests play 26 whole afternoons with cones, and check those four rules on eac
 
 **Looking around never changes the afternoon.** The same seed, cones and cheers paint the same marks.
 - The camera's code can only read the afternoon, which the compiler checks. A tap on a rider isn't just a look, since it cheers them.
-- Only tested: that the picture is the same with and without each move of the view, and that one afternoon's marks are those that it has always had.
+- Only tested: that the picture is the same with and without each move of the view, and that 27 afternoons' marks are those that they have always had.
 
 **An afternoon that's brought back or replayed has exactly the marks that it had.**
 - Proved: each cone that's dropped, lifted or cleared before dinner, and each cheer, is written down with its moment. A refused cone isn't, and nor is anything after dinner.
@@ -92,7 +98,7 @@ The page's tests run on a software GPU, so its frame rate on a real one hasn't b
 
 It's all in site/src.
 
-- rules/ has the proved rules, in whole numbers. The claims in ride/ and wishes.stet tie them to the riders and the viewer.
+- rules/ has the proved rules, in whole numbers. The claims in ride/, wishes.stet and commentary.stet tie them to the riders and the viewer.
 - still_life/ composes the *study*: the dinner that the riders have in mind, which is never drawn.
 - ride/ moves the riders. Start with afternoon.stet. Each rider tries a few strokes in their own style, and skids along whichever brings the paint nearest to the study, so they mend each other's accidents.
 - draw/ has the shaders. There are no images, and each frame draws the painting afresh from the list of marks, and the ruts from theirs.
