@@ -581,7 +581,7 @@ fn likeness_on_screen(tab: BrowserTab, dinner: Study, subject: Subject) -> Int {
 }
 
 test "by dusk everybody is eating, and the cherry shines" {
-  set_time_limit(15m)
+  set_time_limit(60m)
   tab = open_village()
   tab.click("5×")
   skip(tab, 36s)

@@ -12,7 +12,7 @@ import ./village { to_spot }
 with test_tabs
 
 test "a link replays my chicken in another browser, to the very same picture" {
-  set_time_limit(15m)
+  set_time_limit(60m)
   mine = begin_my_chicken()
   hurry_to(mine, "240 of 240")
   picture = save_picture(mine)

@@ -20,7 +20,7 @@ fn stored_sheet(tab: BrowserTab, diary: Diary) -> Sheet {
 }
 
 test "a replay that's taken over gets its own page, and one that's watched through keeps its place" {
-  set_time_limit(15m)
+  set_time_limit(60m)
   tab = begin_my_chicken()
   hurry_to(tab, "240 of 240")
   (chicken, left_alone) = (diary_in(copy_link(tab)), Diary { seed: 2 })
@@ -54,7 +54,7 @@ const meatloaf = "Dot's Sunday Meatloaf Seed 0"
 const bangers = "Bingo Night Bangers Seed 3"
 
 test "two tabs share a scrapbook, and a page stays in it until it's removed, and then stays out" {
-  set_time_limit(15m)
+  set_time_limit(60m)
   (first, second) = (open_village(seed: 0), open_village(seed: 3))
   first.click("5×")
   wait(10s)

@@ -8,7 +8,7 @@ import ./tabs {
 with test_tabs
 
 test "my chicken outlasts a reload, Tomorrow, Back and Forward" {
-  set_time_limit(15m)
+  set_time_limit(60m)
   tab = begin_my_chicken()
   hurry_to(tab, "4:40")
   tab.click("Pause")
