@@ -37,23 +37,28 @@ An *afternoon* is a seed, with every cone that was dropped, lifted or cleared an
 
 ## The rules
 
+The riders move thirty times a second. Each of those moments is a *tick*, and a wheel's move in one tick is a *stride*. The *study* is the dinner that the riders have in mind.
+
+The proofs are about the afternoon that the program works out. It's only tested that the page draws it faithfully, shows its words, and takes a tap to mean the right place. Where the riders steer is only tested too.
+
 **Every mark comes from a wheel that rolled there, in a colour that it drove through.** A tread fills in a bed, holds its colour while it rolls freely, and gives it up under braking.
-- Proved: on any journey, each mark runs from where the wheel was to where it now is, and has the colour of a bed that the wheel has already been in. It records the braking at each end, and joins on to the stride before it. A loaded wheel always marks as it skids, and each mark uses up some of its load. No two beds overlap, and none is on the car park. Only rules/wheel.stet can make a mark.
-- Proved: an afternoon starts with clean tyres and no tracks, and a rider's wheel only gains a colour in that colour's bed. Each track that a tick adds is a stride that one of its own rider's wheels has just taken, and no skid is left out. Neither a tick nor the viewer changes the earlier tracks.
-- Proved: a wheel moves less than three metres at a time, and stays within 56 cm of the middle of its axle, whatever the cones and the cheering. The axle cuts short any step that would be too long.
-- Only tested: that the axle stays under its scooter, and that the tracks and the beds are drawn in the right places and colours. The shaders add the tread's pattern and the wet sheen.
+- Proved: an afternoon starts with clean tyres and no marks, and a wheel only gains a colour in that colour's bed. No two beds overlap, and none is on the car park.
+- Proved: each new mark is a stride that one of its rider's wheels has just taken, in the colour that the wheel held. It joins on to the stride before it, and records the braking at each end. Neither the riders nor the viewer can change an earlier mark.
+- Proved: a wheel that holds a colour always marks as it skids, and uses some up unless it's in a bed.
+- Proved: a stride is under three metres, and a wheel stays within 56 cm of the middle of its axle, whatever the cones and the cheering. A longer step is cut short.
+- Only tested: that the axle stays under its scooter. The tread's pattern and the wet sheen are added as a mark is drawn.
 
 **Everybody gets a table.**
-- Proved: every rider who asks for a seat gets one, no two riders are given the same seat, and nobody's seat is changed. Someone who's seated never sets off on another errand.
-- Only tested: that they all do ask, and are parked there within four and a half minutes, even if a cone is put in a rider's way on every tick. The driving is worked out in floats, and no proof says where it leads.
+- Proved: every rider who asks for a seat gets one, no two riders are given the same seat, and nobody's seat is changed. Someone who's seated stays seated.
+- Only tested: that they all do ask, and are parked there within four and a half minutes, even if a cone is put in a rider's way on every tick. A cone that's kept just beside the slowest rider can make that a second longer (see REVIEWS.md).
 
 **Each pair of friends ends up side by side at one table,** whatever the seed, cones and cheers.
-- Proved: the two set off for dinner on the same tick, with consecutive seats at one table, and neither seat is ever changed. That holds in whatever order the riders ask.
-- Only tested: that they do set off and are parked there, 3.9 metres apart, and that on each of seeds 0 to 23 at least fifteen tables have a pair. Those seeds also have the marks and the moment of dinner that they had before friends were seated together.
+- Proved: when either sets off for dinner, both do, and their seats have consecutive numbers at one table. That holds in whatever order the riders ask.
+- Only tested: that those seats are next to each other, and that the two do set off and park there. On each of seeds 0 to 23, at least fifteen tables have a pair. Those seeds also have the marks and the moment of dinner that they had before friends were seated together.
 
 **A card never says that a rider is at a table with someone who's at another.**
-- Proved: the line for a rider who's heading in or parked has the number of their own table. It names their friend if they have one, and that friend's seat is at the same table. Anybody else's names nobody.
-- Only tested: that the page shows that line, and that it's in sight on a small phone.
+- Proved: once a rider is heading in or parked, their card gives the number of their own table. It names their friend, whose seat is at that table, or nobody if they came alone.
+- Only tested: that this line is in sight on a small phone.
 
 **The slowest rider's shine is the last mark.**
 - Proved: only the slowest rider decides to start the shine, and only with a white tyre. They neither start it nor go in to dinner until all the others are seated.
@@ -61,8 +66,8 @@ An *afternoon* is a seed, with every cone that was dropped, lifted or cleared an
 
 **The meal stays recognisable despite the cones.**
 - Proved: there are at most twelve cones, all on the car park, and each is at least six metres from the others and from the middle of the study's cherry. That holds all afternoon, including after the cones are cleared. A cone is refused only if it would break one of those limits.
-- Proved: a tap less than three metres from a cone picks up that cone and no other. Any other tap drops one there, unless it's refused.
-- Only tested: which place a tap on the screen means, that the riders paint the cherry where the study has it, that nobody drives their axle into a cone, that the sketch is whole except beside the cones, and that the meal survives. Over 65% of the food, the sauce, the mash, the crockery and the cloth each end up close to their intended colour. So do over 90% of the backdrop, over 58% of the peas, and over 65% of those that no cone hides. Any grapes count as peas. That's measured on the riders' coarse copy of the paint, and on the screen for just one afternoon, with no cones.
+- Proved: when the viewer is dropping cones, a tap less than three metres from one picks up that cone and no other. Any other tap drops one there, unless it's refused.
+- Only tested: that the riders paint the cherry where the study has it, that nobody drives their axle into a cone, that the sketch is whole except beside the cones, and that the meal survives. Over 65% of the food, the sauce, the mash, the crockery and the cloth each end up close to their intended colour. So do over 90% of the backdrop, over 58% of the peas, and over 65% of those that no cone hides. Any grapes count as peas. That's measured on the riders' coarse copy of the paint, and on the screen for just one afternoon, with no cones.
 
 The tests play 26 whole afternoons with cones, and check the rules for marks, tables, the shine and the meal on each, and that friends end up side by side. The cones are packed onto a dish, set round the cherry, dropped at random or aimed at one rider, and six of the afternoons have cheering too. Other afternoons can do a little worse. Of 324 more with cones, everybody had a table and the shine was whole in every one. The worst left 57% of the peas close, or 66% of the ones in sight, and another left 69% of the sauce.
 
@@ -77,18 +82,19 @@ The tests play 26 whole afternoons with cones, and check the rules for marks, ta
 - Only tested: that the picture is the same with and without each move of the view, and that 27 afternoons' marks are those that they have always had.
 
 **An afternoon that's brought back or replayed has exactly the marks that it had.**
-- Proved: each cone that's dropped, lifted or cleared before dinner, and each cheer, is written down with its moment. A refused cone isn't, and nor is anything after dinner.
+- Proved: each cone that's dropped, lifted or cleared before dinner, and each cheer, is noted with its moment. A refused cone isn't, and nor is anything after dinner.
 - Proved: the part of a link after its # reads back as exactly the seed, cones and cheers that it was made from. If any one byte of it is changed, none of it is read.
-- Proved: while an afternoon is being played back, nothing that the viewer asks for changes a cone or a rider, and the playback never changes which rider they've picked. All that's proved above holds for any link or page, however it was made.
+- Proved: while an afternoon is being played back, the viewer can't move a cone or cheer, and the playback never changes which rider they've picked. All that's proved above holds for any link or scrapbook page, however it was made.
+- Only tested: that all that was noted goes into the link, the scrapbook and the tab's saved place, and that a replay runs until dinner or Take over.
 - Only tested: that playing it back does each thing at its moment, and so paints the same marks. That's compared mark for mark, with over 2,000 cones and cheers, and by saving the picture in two browsers, which are both Chromium. A link that's cut short or has the wrong seed is only tested too, and so are a reload, Back, Forward and Take over.
 
 **A page leaves the scrapbook only when it's removed.**
-- Proved: nothing that's stored is erased unless the viewer has just said yes to a question. A new page is only written where no readable page was found. Nothing else writes to storage, except to save a tab's place.
-- Only tested: that the page which goes is the one that was asked about, that each dinner gets a page, their order, and that two tabs keep each other's.
+- Proved: nothing that's stored is deleted unless the viewer has just said yes to a question. A new page is only written where no readable page was found. Nothing else writes to storage, except to save a tab's place in its afternoon.
+- Only tested: that saving a tab's place never overwrites a page, that only the page that was asked about goes, that each dinner gets a page, their order, and that two tabs keep each other's.
 
 **Every rut lies where a wheel went.**
-- Proved: an afternoon starts with no ruts. Each one that a tick adds is a stride that one of its rider's wheels has just taken, and starts or ends in its bed. A tick doesn't change the earlier ones.
-- Only tested: that no such stride is left out of an afternoon, that the ruts are drawn in those places, and that the geraniums stay red.
+- Proved: an afternoon starts with no ruts. Each new one is a stride that one of its rider's wheels has just taken, and starts or ends in a bed. Riding never changes the earlier ones.
+- Only tested: that every stride in a bed leaves a rut, and that the geraniums stay red.
 
 The views that the camera chooses by itself are only tested too, in 150 shapes of window.
 
@@ -99,7 +105,7 @@ The page's tests run on a software GPU, so its frame rate on a real one hasn't b
 It's all in site/src.
 
 - rules/ has the proved rules, in whole numbers. The claims in ride/, wishes.stet and commentary.stet tie them to the riders and the viewer.
-- still_life/ composes the *study*: the dinner that the riders have in mind, which is never drawn.
+- still_life/ composes the study, which is never drawn.
 - ride/ moves the riders. Start with afternoon.stet. Each rider tries a few strokes in their own style, and skids along whichever brings the paint nearest to the study, so they mend each other's accidents.
 - draw/ has the shaders. There are no images, and each frame draws the painting afresh from the list of marks, and the ruts from theirs.
 - camera.stet works out each view, and looking.stet knows whether the viewer is steering, riding along or neither.
