@@ -54,6 +54,23 @@ pub fn tap(tab: BrowserTab, at: Vec2) {
   skip(tab, 0s)
 }
 
+pub type Pointer = mouse | finger
+
+// Presses whatever is at a point of the window.
+pub fn press_at(tab: BrowserTab, pointer: Pointer, at: Vec2) {
+  match pointer {
+    :mouse => {
+      tab.point_at(css("main"), F64(at.x), F64(at.y))
+      tab.pointer_down()
+      tab.pointer_up()
+    }
+    :finger => {
+      tab.finger_down(css("main"), F64(at.x), F64(at.y))
+      tab.finger_up()
+    }
+  }
+}
+
 // Whether a place in the village looks roughly this colour.
 pub fn shows(tab: BrowserTab, at: Vec2, hex: Int) -> Bool {
   (x, y) = pixel_of(tab, at)
@@ -195,6 +212,9 @@ pub fn has_a_cone(tab: BrowserTab, at: Vec2) -> Bool {
   seen = tab.color_at(css("canvas"), x, y)
   seen.r > 185 and 55 < seen.g < 110 and seen.b < 30
 }
+
+// The ticket's replay of seed 2, with one cone at (90, 51) at 20 seconds.
+pub const one_cone_link = "/?replay&seed=2#AgHYBACQvwW4jgM81248e14"
 
 // Opens an address in a browser that has never seen the page.
 pub fn open_elsewhere(address: Str, width: Int = 820, height: Int = 560) -> BrowserTab {
