@@ -1,9 +1,11 @@
 import shading { Vec2, vec2 }
 import test_tabs { BrowserTab, css, wait }
 import ./diary { Diary }
+import ./link
+import ./scrapbook
 import ./tabs {
-  Pointer, clock, copy_link, diary_in, has_a_cone, hurry_to, middle_of, one_cone_link,
-  open_elsewhere, open_untouched, pixel_of, plate, press_at, wait_to_come_back,
+  Pointer, clock, copy_link, deeds_saved, link_to, diary_in, has_a_cone, hurry_to, middle_of,
+  one_cone_link, open_elsewhere, open_untouched, pixel_of, plate, press_at, wait_to_come_back,
 }
 
 with test_tabs
@@ -94,4 +96,89 @@ test "a double tap on Watch again runs the replay, and a later tap takes it over
   wait(1s)
   press_at(tab, :finger, at)
   expect tab.address() == "/?seed=2" and not tab.is_visible("Replay")
+}
+
+// What's open, and the controls that open it.
+table Scene | steps: List<Text>                            | within: Str {
+  village   | ["Drop cones"]                               | "main"
+  card      | ["Pick a rider"]                             | ".stage"
+  album     | ["Drop cones", "Scrapbook"]                  | ".album"
+  question  | ["Drop cones", "Scrapbook", "Remove page 1"] | ".confirm"
+}
+
+// Puts the tab back at `home`, paused in a close-up of the car park. Only the keyboard is used.
+fn set_up(tab: BrowserTab, home: Str, scene: Scene) {
+  while tab.count(css("dialog[open]")) > 0 { tab.press("escape") }
+  while tab.address() != home {
+    tab.back()
+    wait_to_come_back(tab)
+  }
+
+  tab.store(:local, scrapbook.key_prefix + link.encode(Diary { seed: 1 }), "no picture")
+  for key in "0 + + + +".words() { tab.press_in(css("canvas"), key) }
+  for control in ["Pause"] + scene.steps { tab.press_in(control, "enter") }
+  wait(500ms)
+}
+
+// Presses each button of each scene twice, across its middle, and gives those that did harm.
+fn harmful_controls(tab: BrowserTab, pointer: Pointer, scenes: [Scene]) -> List<Text> {
+  (home, was_replay) = (tab.address(), tab.is_visible("Replay"))
+  var harmful = List<Text>()
+  tab.set_frame_rate(6)
+  for scene in scenes {
+    set_up(tab, home, scene)
+    buttons = css("{scene.within} button:enabled:not(.toasts *)")
+    for k, label in tab.texts(buttons) {
+      set_up(tab, home, scene)
+      (box, deeds) = (tab.bounding_boxes(buttons)[k], deeds_saved(tab))
+      slip = vec2(min(14, F32(box.width) / 2 - 4), 0)
+      press_at(tab, pointer, middle_of(box) + slip)
+      wait(180ms)
+      press_at(tab, pointer, middle_of(box) - slip)
+      wait(500ms)
+      is_for_leaving = label == "Take over" or label == "Tomorrow" or label.ends_with("Seed 1")
+      is_replay = label == "Watch again" or (was_replay and not is_for_leaving)
+      cheers = if label == "Cheer!" { 2 } else { 0 }
+      if deeds_saved(tab) != deeds + cheers
+          or tab.count(css("button:disabled", text: "Clear cones")) == 0
+          or (tab.count(css(".replay")) == 1) != is_replay {
+        harmful.push("{scene.name} {k}: {label}")
+        while tab.count(css("dialog[open]")) > 0 { tab.press("escape") }
+        if tab.is_enabled("Clear cones") { tab.press_in("Clear cones", "enter") }
+      }
+    }
+  }
+
+  harmful
+}
+
+fn open_with(pointer: Pointer) -> BrowserTab {
+  match pointer {
+    :mouse => open_untouched(2, 1280, 800)
+    :finger => open_untouched(2, 390, 660, has_touch_screen: true)
+  }
+}
+
+test "no control that's pressed twice drops a cone or cheers, unless it's for that" {
+  set_time_limit(30m)
+  pointer = each(Pointer.all)
+  expect harmful_controls(open_with(pointer), pointer, Scene.all) == []
+}
+
+test "no control that's pressed twice ends a replay, unless it's for that" {
+  set_time_limit(30m)
+  pointer = each(Pointer.all)
+  tab = open_with(pointer)
+  tab.visit(link_to(Diary { seed: 2 }))
+  tab.set_gpu_drawing(false)
+  wait(250ms)
+  expect harmful_controls(tab, pointer, Scene.all) == []
+}
+
+test "nor does any control that's pressed twice at dinner" {
+  set_time_limit(30m)
+  pointer = each(Pointer.all)
+  tab = open_with(pointer)
+  hurry_to(tab, "240 of 240")
+  expect harmful_controls(tab, pointer, [:village]) == []
 }

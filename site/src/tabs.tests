@@ -1,4 +1,5 @@
 // What the page's tests have in common.
+import json { Json }
 import shading { Vec2, vec2 }
 import test_tabs { BoundingBox, BrowserTab, TestColor, css, open_blank_tab, wait }
 import ./diary { Diary }
@@ -58,14 +59,17 @@ pub type Pointer = mouse | finger
 
 // Presses whatever is at a point of the window.
 pub fn press_at(tab: BrowserTab, pointer: Pointer, at: Vec2) {
+  on_top = css([".confirm", ".album"].first_where(one => tab.count(css(one)) > 0) else "main")
+  box = tab.bounding_box(on_top)
+  (x, y) = (F64(at.x) - box.x, F64(at.y) - box.y)
   match pointer {
     :mouse => {
-      tab.point_at(css("main"), F64(at.x), F64(at.y))
+      tab.point_at(on_top, x, y)
       tab.pointer_down()
       tab.pointer_up()
     }
     :finger => {
-      tab.finger_down(css("main"), F64(at.x), F64(at.y))
+      tab.finger_down(on_top, x, y)
       tab.finger_up()
     }
   }
@@ -242,3 +246,14 @@ pub fn diary_in(address: Str) -> Diary {
 }
 
 pub fn link_to(diary: Diary) -> Text { link.replay_address(diary.seed, link.encode(diary)) }
+
+data Saved { code: Text }
+Saved is Json
+
+// How many cones and cheers there are in all the afternoons that a tab could bring back.
+pub fn deeds_saved(tab: BrowserTab) -> Int {
+  tab.stored_keys(:session).sum(key => {
+    saved = json.try_decode<Saved>(tab.stored(:session, key) else "") else panic("it can't be read")
+    (link.decode(saved.code) else panic("its code is damaged")).entries.size
+  })
+}
