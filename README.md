@@ -9,6 +9,7 @@ At four o'clock the diner flips its sign, and 240 retirees race their scooters t
 - **Pick a rider** to meet them, cheer them on, ride along, or see which tracks are theirs. Pressing it again changes nothing, and Someone else moves on. Each of the eight ways of driving has its own paintwork. The slowest rider has a blue balloon.
 - **Friends sit together.** The two of each pair get neighbouring seats at one table, among everybody else. From when they head in, each one's card names the table and the other friend. If two would be parted, both go to the next table, and the next rider who comes alone takes the seat that they passed over. Someone whose seat changes in that way crosses the car park as they always did, and then drives along the terrace's edge.
 - **Drag, pinch or scroll** to look at the treads. On the canvas, the arrow keys, +, - and 0 do the same, and Enter taps the ring in the middle.
+- **A double click or tap** only does what its first press meant. If you press a control and something else takes its place, a second press within half a second and 30 pixels does nothing. A control that stays where it is counts both. A press outside the scrapbook closes it, and so counts as a control.
 - **Ride along** starts at a close-up, and keeps your rider in the middle. A zoom then only changes how close you are, and picking someone else carries on with them, just as close. A drag, an arrow key, Show all or 0 ends the ride, and leaves the card and Their tracks as they were.
 - **Left alone,** the camera follows the action, with the diner's whole sign in view whenever a wide shot has the tables. A tall window has no room for those, so after the shine it follows the slowest rider to their table, stays four seconds, and goes back to the picture.
 - **Rewind** the finished picture to its sketch, or go on to **Tomorrow**. The seed in the address, as in `/?seed=1`, chooses the riders and one of 36 menus.
@@ -81,6 +82,9 @@ The tests play 26 whole afternoons with cones, and check the rules for marks, ta
 - The camera's code can only read the afternoon, which the compiler checks. A tap on a rider isn't just a look, since it cheers them.
 - Only tested: that the picture is the same with and without each move of the view, and that 27 afternoons' marks are those that they have always had.
 
+**Pressing a control twice never drops or lifts a cone, cheers a rider or ends a replay,** unless that's what the control is for.
+- Only tested: every button is pressed twice, by a mouse at 1280x800 and a finger at 390x660, with a card, the scrapbook or its question open, in a replay and at dinner. Both sides of the half second and the 30 pixels are tried too. A page that's too busy to hear the second press at once has only been tried by hand.
+
 **An afternoon that's brought back or replayed has exactly the marks that it had.**
 - Proved: each cone that's dropped, lifted or cleared before dinner, and each cheer, is noted with its moment. A refused cone isn't, and nor is anything after dinner.
 - Proved: the part of a link after its # reads back as exactly the seed, cones and cheers that it was made from. If any one byte of it is changed, none of it is read.
@@ -110,6 +114,6 @@ It's all in site/src.
 - draw/ has the shaders. There are no images, and each frame draws the painting afresh from the list of marks, and the ruts from theirs.
 - camera.stet works out each view, and looking.stet knows whether the viewer is steering, riding along or neither.
 - diary.stet is what the viewer did, day.stet plays it back, and link.stet writes it as text. visit.stet keeps the tab's place in its history, and scrapbook.stet stores the pages that album.stet shows.
-- app.stet is the page, and show.stet runs it. The tests that open it share tabs.tests, and look at its pixels.
+- app.stet is the page, show.stet runs it, and presses.stet drops a stray second press. The tests that open it share tabs.tests, and look at its pixels.
 
 The page uses Stet's look, toasts, dialogs, icons, extra/gestures and extra/zoomable's buttons. It leaves out `Zoomable` itself, which would enlarge the canvas's pixels where the camera redraws them sharply, and widgets/shortcuts, since extra/gestures already has the keys for the view. Notices that aren't about cones go in the remark's place, since a toast could cover a followed rider. The page reads its own address, because Stet's router takes two entries in the history with one address for the same one, and two afternoons can share a seed. The scrapbook doesn't use `storage.records`, which would show a page that the browser had refused to store.

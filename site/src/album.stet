@@ -3,6 +3,7 @@ import browser
 import icons { Icon }
 import storage
 import widgets/dialog
+import ./presses
 import ./scrapbook { Page }
 import ./still_life/menu { Menu }
 import ./visit
@@ -10,7 +11,12 @@ import ./visit
 pub view Album() {
   live other_tabs = storage.watch(scrapbook.key_prefix, on.outside_change: scrapbook.read_again())
 
-  <dialog.Dialog class="album" aria-label="Scrapbook" on.close={scrapbook.close()}>
+  <dialog.Dialog
+    class="album"
+    aria-label="Scrapbook"
+    on.close={scrapbook.close()}
+    on.pointerdown={presses.begin(event)}
+  >
     <header>
       <h2>"Scrapbook"</h2>
       <button class="icon ghost" aria-label="Close the scrapbook" on.click={scrapbook.close()}>

@@ -6,6 +6,7 @@ import widgets/toasts
 import ./album { Album }
 import ./controls { Pace, Tool }
 import ./keepsakes { BrowserCopier, Copier, Keepsakes }
+import ./presses
 import ./rules/seating { rider_count }
 import ./scrapbook
 import ./show
@@ -34,7 +35,7 @@ view Village() {
   live special = Menu(visit.opening.diary.seed)
 
   <title>"Tyre Tracks to Dinner"</title>
-  <main class="dark">
+  <main class="dark" on.pointerdown={presses.begin(event)} on.pointerup={presses.end(event)}>
     if visit.opening.number > 0 { <Stage key={visit.opening.number}/> }
     <footer>
       <hgroup>

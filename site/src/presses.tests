@@ -4,7 +4,7 @@ import ./diary { Diary }
 import ./link
 import ./scrapbook
 import ./tabs {
-  Pointer, clock, copy_link, deeds_saved, link_to, diary_in, has_a_cone, hurry_to, middle_of,
+  Pointer, clock, copy_link, deeds_saved, link_to, diary_in, has_a_cone, hurry_to, is_on, middle_of,
   one_cone_link, open_elsewhere, open_untouched, pixel_of, plate, press_at, wait_to_come_back,
 }
 
@@ -98,6 +98,120 @@ test "a double tap on Watch again runs the replay, and a later tap takes it over
   expect tab.address() == "/?seed=2" and not tab.is_visible("Replay")
 }
 
+// Whether a press drops a cone, when it comes this long after one at `first` and this far from it.
+fn second_press_drops(
+  tab: BrowserTab,
+  pointer: Pointer,
+  first: Vec2,
+  gap: Duration,
+  slip: Vec2,
+) -> Bool {
+  press_at(tab, pointer, first)
+  wait(gap)
+  press_at(tab, pointer, first + slip)
+  wait(750ms)
+  has_dropped = tab.is_enabled("Clear cones")
+  if has_dropped { tab.press_in("Clear cones", "enter") }
+  has_dropped
+}
+
+test "a second press does nothing only within half a second and 30 pixels of a control that's gone" {
+  set_time_limit(15m)
+  pointer = each(Pointer.all)
+  tab = open_with(pointer)
+  tab.set_frame_rate(6)
+  for (gap, right, down, drops) in [
+    (490ms, 0, 0, false), (510ms, 0, 0, true), (180ms, -20, 20, false), (180ms, -23, 23, true),
+    (180ms, 0, 29, false), (180ms, 0, 32, true),
+  ] {
+    set_up(tab, "/?seed=2", :card)
+    (first, slip) = (place_of(tab, "Close"), vec2(F32(right), F32(down)))
+    expect second_press_drops(tab, pointer, first, gap, slip) == drops
+  }
+
+  // Zoom out stays where it is, so a press just above it is meant for the car park.
+  set_up(tab, "/?seed=2", :village)
+  expect second_press_drops(tab, pointer, place_of(tab, "Zoom out"), 180ms, vec2(0, -29))
+
+  // Nor is the car park a control, so its second press picks the cone up again.
+  expect not second_press_drops(tab, pointer, place_of(tab, css("canvas")), 180ms, vec2(0, 0))
+}
+
+test "a control that stays where it is counts both presses, and so does its neighbour" {
+  set_time_limit(15m)
+  pointer = each(Pointer.all)
+  tab = open_with(pointer)
+  tab.press_in(css("canvas"), "0")
+  var zooms = 0
+  while tab.is_enabled("Zoom in") {
+    tab.press_in("Zoom in", "enter")
+    zooms += 1
+  }
+
+  tab.press_in(css("canvas"), "0")
+  for _ in 0..zooms - 2 { tab.press_in("Zoom in", "enter") }
+  press_twice(tab, pointer, place_of(tab, "Zoom in"))
+  expect tab.is_disabled("Zoom in")
+
+  // The first of these presses disables Zoom in, and the second is on Zoom out.
+  tab.press_in("Zoom out", "enter")
+  press_at(tab, pointer, place_of(tab, "Zoom in") + vec2(6, 0))
+  expect tab.is_disabled("Zoom in")
+  press_at(tab, pointer, place_of(tab, "Zoom out") - vec2(6, 0))
+  expect tab.is_enabled("Zoom in")
+}
+
+test "a double press opens the scrapbook, and one outside it only closes it" {
+  set_time_limit(15m)
+  pointer = each(Pointer.all)
+  tab = open_untouched(2, 1280, 800, has_touch_screen: pointer == :finger)
+  set_up(tab, "/?seed=2", :village)
+  press_twice(tab, pointer, place_of(tab, "Scrapbook"))
+  expect tab.count(css(".album")) == 1
+  press_twice(tab, pointer, vec2(60, 300))
+  expect tab.count(css(".album")) == 0 and tab.is_disabled("Clear cones")
+}
+
+test "after a press has been dropped, the scrapbook and its question take the next ones" {
+  set_time_limit(15m)
+  pointer = each(Pointer.all)
+  tab = open_with(pointer)
+  set_up(tab, "/?seed=2", :question)
+  press_twice(tab, pointer, place_of(tab, "Keep it"))
+  expect tab.count(css(".confirm")) == 0 and tab.count(css(".keepsake")) == 1
+  press_twice(tab, pointer, place_of(tab, "Remove page 1"))
+  expect tab.count(css(".confirm")) == 1
+  press_at(tab, pointer, place_of(tab, "Remove it"))
+  expect tab.count(css(".keepsake")) == 0
+}
+
+test "a press that's dropped does nothing when it's let go later, and keys still work" {
+  set_time_limit(15m)
+  tab = open_with(:mouse)
+  set_up(tab, "/?seed=2", :village)
+  press_at(tab, :mouse, place_of(tab, "Follow the action"))
+  wait(180ms)
+  tab.pointer_down()
+  wait(1s)
+  tab.pointer_up()
+  tab.press_in("5×", "enter")
+  wait(500ms)
+  expect tab.is_disabled("Clear cones") and is_on(tab, "5×")
+}
+
+test "a double press on Follow the action doesn't move Rewind, which takes its place" {
+  set_time_limit(15m)
+  pointer = each(Pointer.all)
+  tab = open_with(pointer)
+  hurry_to(tab, "240 of 240")
+  set_up(tab, "/?seed=2", :village)
+  at = place_of(tab, "Follow the action") + vec2(30, 0)
+  press_twice(tab, pointer, at)
+  expect tab.value("Rewind") == "100"
+  press_at(tab, pointer, at)
+  expect tab.value("Rewind") != "100"
+}
+
 // What's open, and the controls that open it.
 table Scene | steps: List<Text>                            | within: Str {
   village   | ["Drop cones"]                               | "main"
@@ -175,7 +289,7 @@ test "no control that's pressed twice ends a replay, unless it's for that" {
   expect harmful_controls(tab, pointer, Scene.all) == []
 }
 
-test "nor does any control that's pressed twice at dinner" {
+test "no control that's pressed twice at dinner does any such harm" {
   set_time_limit(30m)
   pointer = each(Pointer.all)
   tab = open_with(pointer)

@@ -8,6 +8,7 @@ import ./card { Card }
 import ./controls
 import ./looking
 import ./notice
+import ./presses
 import ./show
 import ./visit
 
@@ -38,7 +39,7 @@ pub view Stage() {
         looking.press_key(event)
       }
       on.pointerdown={
-        if event.button == 0 { @pointers.press(event) }
+        if event.button == 0 and not presses.is_stray(event) { @pointers.press(event) }
         @is_pinch = @pointers.count() > 1
       }
       on.pointermove={
