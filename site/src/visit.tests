@@ -2,7 +2,7 @@ import shading { vec2 }
 import test_tabs { BrowserTab, css, open_tab, wait }
 import ./tabs {
   copy_link, diary_in, begin_my_chicken, chicken_cones, clock, has_a_cone, hurry_to, is_coming_back,
-  is_on, open_village, plate, tap, wait_to_come_back,
+  is_on, one_cone_link, open_elsewhere, open_village, plate, tap, wait_to_come_back,
 }
 
 with test_tabs
@@ -76,6 +76,27 @@ test "a cone survives a reload that comes straight after it, even when storage i
   tab.reload()
   wait_to_come_back(tab)
   expect tab.is_enabled("Clear cones") and is_on(tab, "Pause") and clock(tab) == "4:09"
+}
+
+test "a cone that's dropped straight after Take over, with the GPU away, outlasts a reload" {
+  set_time_limit(15m)
+  tab = open_elsewhere(one_cone_link)
+  tab.click("Show all")
+  while clock(tab) != "4:01" { wait(250ms) }
+  tab.lose_gpu(missing_for: 1s)
+  tab.click("Take over")
+  tap(tab, vec2(55, 50))
+  hurry_to(tab, "4:12")
+  tab.click("Pause")
+  wait(250ms)
+  before = plate(tab)
+  tab.reload()
+  wait_to_come_back(tab)
+  after = plate(tab)
+  expect has_a_cone(tab, vec2(55, 50)) and not has_a_cone(tab, vec2(90, 51))
+
+  // The riders come back at the start of a stride, and so may cover other places.
+  expect List.filled_by(100, k => k).count(k => before[k] == after[k]) > 80
 }
 
 test "the page answers while it's bringing an afternoon back, but no cone goes in too early" {
