@@ -1,8 +1,10 @@
 import shading { vec2 }
 import test_tabs { BrowserTab, css, open_tab, wait }
+import ./diary { Entry }
+import ./village { to_spot }
 import ./tabs {
   copy_link, diary_in, begin_my_chicken, chicken_cones, clock, has_a_cone, hurry_to, is_coming_back,
-  is_on, one_cone_link, open_elsewhere, open_village, plate, tap, wait_to_come_back,
+  is_on, link_to, one_cone_link, open_elsewhere, open_village, plate, tap, wait_to_come_back,
 }
 
 with test_tabs
@@ -44,9 +46,15 @@ test "my chicken outlasts a reload, Tomorrow, Back and Forward" {
   expect tab.has_text(css("h1"), "Bangers") and is_on(tab, "Pause") and clock(tab) == left_at
 }
 
+fn bookmarks_of(tab: BrowserTab) -> List<Bookmark> {
+  tab.stored_keys(:session).map(key => {
+    json.try_decode<Bookmark>(tab.stored(:session, key) else "") else panic("it can't be read")
+  })
+}
+
 fn bookmark_of(tab: BrowserTab) -> Bookmark {
-  [key] = tab.stored_keys(:session) else panic("there isn't just one visit")
-  json.try_decode<Bookmark>(tab.stored(:session, key) else "") else panic("it can't be read")
+  [bookmark] = bookmarks_of(tab) else panic("there isn't just one visit")
+  bookmark
 }
 
 test "at 5×, the saved bookmark is never five seconds of riding behind" {
@@ -97,6 +105,53 @@ test "a cone that's dropped straight after Take over, with the GPU away, outlast
 
   // The riders come back at the start of a stride, and so may cover other places.
   expect List.filled_by(100, k => k).count(k => before[k] == after[k]) > 80
+}
+
+// When the GPU goes, and whether it's back before the reload.
+type Outage = never_away | over_by_the_reload | lasting | from_the_start
+
+// The replay has one deed that's been played by Take over, and two that haven't. The viewer does as
+// many or fewer, so a mere count can't tell the two afternoons apart.
+test "whatever the GPU does round Take over, a reload has just the viewer's cones and cheers" {
+  set_time_limit(30m)
+  (outage, cheers) = (each(Outage.all), each(0, 1))
+  entries = [(0, 30), (600, 90), (600, 100)].map(((ticks, x)) => {
+    Entry { ticks, deed: :drop(to_spot(vec2(F32(x), 51))) }
+  })
+
+  tab = open_elsewhere(link_to(Diary { seed: 2, entries }))
+  for control in ["Pause", "Show all", "Pick a rider"] { tab.click(control) }
+  wait(500ms)
+  if outage != :never_away {
+    tab.lose_gpu(missing_for: if outage == :lasting { 1m } else { 2s })
+  }
+
+  if outage == :from_the_start {
+    tab.reload()
+    wait_to_come_back(tab)
+    tab.click("Pick a rider")
+  }
+
+  // This only picks a rider, since it's still a replay.
+  tab.press_in(css("canvas"), "enter")
+  wait(500ms)
+  tab.click("Take over")
+  for _ in 0..cheers { tab.press_in(css("canvas"), "enter") }
+  tab.click("Drop cones")
+  tab.press_in(css("canvas"), "enter")
+  wait(if outage == :lasting { 500ms } else { 5s })
+  tab.reload()
+  wait_to_come_back(tab)
+  mine = own_diary(tab).entries
+  expect mine.size == 2 + cheers and mine[0] == entries[0]
+  expect mine.count(entry => entry.deed is :cheer(_)) == cheers
+  expect mine.last()?.deed is some(:drop(spot)) and spot.is_within(1000, to_spot(vec2(83, 45)))
+}
+
+// What's saved of the tab's one afternoon that isn't a replay.
+fn own_diary(tab: BrowserTab) -> Diary {
+  [own] = bookmarks_of(tab).filter(one => not one.is_replay) else panic("there isn't just one")
+  link.decode(own.code) else panic("its code is damaged")
 }
 
 test "the page answers while it's bringing an afternoon back, but no cone goes in too early" {
