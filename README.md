@@ -18,7 +18,7 @@ At four o'clock the diner flips its sign, and 240 retirees race their scooters t
 
 An *afternoon* is a seed, with every cone that was dropped, lifted or cleared and every cheer, each at its moment, until dinner is served. Looking around, a refused cone and anything after dinner are no part of it.
 
-- **A reload, Back and Forward** return to the afternoon or replay that was there. An unfinished one comes back paused, with every cone and cheer, and at most five seconds of riding lost. A finished one comes back as it was when dinner was served. A plain seed in a new tab starts afresh.
+- **A reload, Back and Forward** return to the afternoon or replay that was there. An unfinished one comes back paused, with every cone and cheer, and at most five seconds of riding lost. A finished one comes back as it was when dinner was served. A plain seed in a new tab starts afresh. While the GPU is away the riders wait, but a cone, a cheer or Take over still counts, and is saved.
 - **Save picture** downloads the painting in its frame, as far as Rewind shows it, as a PNG that's 2,400 pixels wide.
 - **Watch again** starts a replay, and **Copy link** copies an address that starts it in any browser. That takes up to 12 characters for each cone or cheer. A damaged link says so, and its plain seed starts instead, or seed 0. A link that's made by hand plays without any cone that would be refused.
 - **In a replay,** nobody can move cones or cheer until dinner, and Pick a rider only picks. **Take over** drops the rest of it, and makes a new afternoon from that moment. Back returns to the replay.
@@ -89,7 +89,8 @@ The tests play 26 whole afternoons with cones, and check the rules for marks, ta
 - Proved: each cone that's dropped, lifted or cleared before dinner, and each cheer, is noted with its moment. A refused cone isn't, and nor is anything after dinner.
 - Proved: the part of a link after its # reads back as exactly the seed, cones and cheers that it was made from. If any one byte of it is changed, none of it is read.
 - Proved: while an afternoon is being played back, the viewer can't move a cone or cheer, and the playback never changes which rider they've picked. All that's proved above holds for any link or scrapbook page, however it was made.
-- Only tested: that all that was noted goes into the link, the scrapbook and the tab's saved place, and that a replay runs until dinner or Take over.
+- Proved: whenever the tab's place is brought up to date outside a replay, it has exactly what was noted and the moment that's been reached, whatever it held before. An unfinished replay's place keeps all that's still to come.
+- Only tested: that the place is brought up to date and stored in time, with or without a GPU, that all that was noted goes into the link and the scrapbook, and that a replay runs until dinner or Take over.
 - Only tested: that playing it back does each thing at its moment, and so paints the same marks. That's compared mark for mark, with over 2,000 cones and cheers, and by saving the picture in two browsers, which are both Chromium. A link that's cut short or has the wrong seed is only tested too, and so are a reload, Back, Forward and Take over.
 
 **A page leaves the scrapbook only when it's removed.**

@@ -58,7 +58,14 @@ pub fn play(canvas: HTMLCanvasElement) {
   var served_for = if day.afternoon.is_served() { camera.lingers_for } else { 0 }
   loop {
     var last_frame = await Window.next_frame()
-    if @has_gpu != true { continue }
+    if visit.opening.number != opening.number { return }
+
+    // The riders wait for a GPU, but what the viewer does meanwhile counts, and is saved.
+    if @has_gpu != true {
+      heed_the_viewer(edit day, unspent)
+      visit.keep_up_with(day, true)
+      continue
+    }
 
     // The afternoon outlives a lost GPU, and a new scene draws all of its tracks again.
     var scene = Scene()
@@ -72,8 +79,7 @@ pub fn play(canvas: HTMLCanvasElement) {
 
       // A hidden tab gets no frames, so the gap is limited.
       seconds = F32(min(now - replace(edit last_frame, now), 250.0)) / 1000
-      if not visit.is_replay { day.take_over() }
-      grant_wishes(edit day, unspent)
+      heed_the_viewer(edit day, unspent)
       pace: Pace = if scrapbook.is_open { :paused } else { controls.pace }
       was_served = day.afternoon.is_served()
       unspent += seconds * pace.speed * ticks_per_second
@@ -125,6 +131,11 @@ fn bring_back(edit day: Day, ticks: Int?) {
   }
 
   @brought_back = none
+}
+
+fn heed_the_viewer(edit day: Day, share: F32) {
+  if not visit.is_replay { day.take_over() }
+  grant_wishes(edit day, share)
 }
 
 fn grant_wishes(edit day: Day, share: F32) {

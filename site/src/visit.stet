@@ -41,8 +41,7 @@ fn Place.keep_up_with(edit self, day: Day) -> Bool {
 
   @bookmark.ticks = if day.afternoon.is_served() { none } else { day.afternoon.ticks }
   @bookmark.is_replay = day.is_scripted()
-  has_news = @bookmark.ticks is none
-    or (not day.is_scripted() and day.afternoon.entries.size != @diary.entries.size)
+  has_news = @bookmark.ticks is none or (not day.is_scripted() and day.diary() != @diary)
   if has_news {
     @diary = day.diary()
     @bookmark.code = link.encode(@diary)

@@ -95,16 +95,21 @@ test "a cone that's dropped straight after Take over, with the GPU away, outlast
   tab.click("Take over")
   tap(tab, vec2(55, 50))
   hurry_to(tab, "4:12")
-  tab.click("Pause")
-  wait(250ms)
+
+  // The riders come back at the start of a stride, so they're stopped at one. A frame is 7½ ticks.
+  loop {
+    tab.click("Pause")
+    wait(250ms)
+    if bookmarks_of(tab).any(one => not one.is_replay and (one.ticks else 1) % 15 == 0) { break }
+    tab.click("1×")
+    wait(250ms)
+  }
+
   before = plate(tab)
   tab.reload()
   wait_to_come_back(tab)
-  after = plate(tab)
+  expect plate(tab) == before
   expect has_a_cone(tab, vec2(55, 50)) and not has_a_cone(tab, vec2(90, 51))
-
-  // The riders come back at the start of a stride, and so may cover other places.
-  expect List.filled_by(100, k => k).count(k => before[k] == after[k]) > 80
 }
 
 // When the GPU goes, and whether it's back before the reload.
