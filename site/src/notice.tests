@@ -1,6 +1,9 @@
 import shading { Vec2, vec2 }
 import test_tabs { BrowserTab, css, wait }
-import ./tabs { all_fit, open_untouched, pixel_of, press_at }
+import ./still_life/menu { Menu }
+import ./tabs {
+  all_fit, deeds_saved, hurry_to, open_untouched, open_village, pixel_of, press_at, windows,
+}
 
 with test_tabs
 
@@ -30,5 +33,45 @@ test "on a small phone that's held sideways, only the latest refusal shows, and 
   expect shows_only(tab, "Cones belong on the car park.", 568, 320)
   for at in [vec2(20, 45), vec2(24.5, 45)] { touch(tab, at) }
   expect shows_only(tab, "Leave room for a scooter between the cones.", 568, 320)
-  expect tabs.deeds_saved(tab) == 1
+  expect deeds_saved(tab) == 1
+}
+
+// Taps a place, and gives the sizes of window at which its message doesn't show as it should.
+fn bad_sizes(tab: BrowserTab, at: Vec2, message: Str) -> List<(Int, Int)> {
+  touch(tab, at)
+  var bad = List<(Int, Int)>()
+  for (width, height) in windows {
+    tab.resize(width, height)
+    if not shows_only(tab, message, width, height) { bad.push((width, height)) }
+  }
+
+  wait(250ms)
+  tab.press_in(css("canvas"), "0")
+  bad
+}
+
+// Each of these comes while the one before it is still up.
+fn expect_room_for_every_refusal(tab: BrowserTab) {
+  expect bad_sizes(tab, vec2(-8, 45), "Cones belong on the car park.") == []
+  cherry = Menu(1026).study().cherry
+  expect bad_sizes(tab, cherry, "Not there. That's where the cherry goes.") == []
+  for k in 0..11 { touch(tab, vec2(F32(40 + k % 6 * 10), F32(35 + k / 6 * 10))) }
+  expect bad_sizes(tab, vec2(44.5, 35), "Leave room for a scooter between the cones.") == []
+  touch(tab, vec2(90, 45))
+  expect bad_sizes(tab, vec2(70, 58), "The village owns twelve cones. Tap one to pick it up.") == []
+  tab.click("Clear cones")
+}
+
+// Seed 1026 has the longest title, which leaves the least room for the village.
+test "at every size, each message about cones is the only one, and is clear of every control" {
+  set_time_limit(30m)
+  tab = open_village(seed: 1026, has_touch_screen: each(true, false))
+  expect_room_for_every_refusal(tab)
+  hurry_to(tab, "240 of 240")
+  expect_room_for_every_refusal(tab)
+
+  tab.click("Watch again")
+  wait(250ms)
+  tab.click("Show all")
+  expect bad_sizes(tab, vec2(70, 40), "This is a replay. Take over, and the cones are yours.") == []
 }
