@@ -5,7 +5,7 @@ At four o'clock the diner flips its sign, and 240 retirees race their scooters t
     stet run    # serves it at http://127.0.0.1:8080
     stet prove --thorough && stet test --thorough --scripts
 
-- **Drop cones.** Tap the car park, and the detours leave a swirl. Tap a cone to pick it up.
+- **Drop cones.** Tap the car park, and the detours leave a swirl. Tap a cone to pick it up. If a cone is refused, the reason takes the remark's place for five seconds, or until the next message.
 - **Pick a rider** to meet them, cheer them on, ride along, or see which tracks are theirs. Pressing it again changes nothing, and Someone else moves on. Each of the eight ways of driving has its own paintwork. The slowest rider has a blue balloon.
 - **Friends sit together.** The two of each pair get neighbouring seats at one table, among everybody else. From when they head in, each one's card names the table and the other friend. If two would be parted, both go to the next table, and the next rider who comes alone takes the seat that they passed over. Someone whose seat changes in that way crosses the car park as they always did, and then drives along the terrace's edge.
 - **Drag, pinch or scroll** to look at the treads. On the canvas, the arrow keys, +, - and 0 do the same, and Enter taps the ring in the middle.
@@ -72,11 +72,14 @@ The proofs are about the afternoon that the program works out. It's only tested 
 
 The tests play 26 whole afternoons with cones, and check the rules for marks, tables, the shine and the meal on each, and that friends end up side by side. The cones are packed onto a dish, set round the cherry, dropped at random or aimed at one rider, and six of the afternoons have cheering too. Other afternoons can do a little worse. Of 324 more with cones, everybody had a table and the shine was whole in every one. The worst left 57% of the peas close, or 66% of the ones in sight, and another left 69% of the sauce.
 
+**Only the latest message about cones shows, wholly in the window and clear of every control.**
+- Only tested: each of the five messages, in ten sizes of window from 320x520 and 568x320 up, with and without touch. The refusals are tried before and after dinner.
+
 **Detours put swirls in the mash.**
 - Only tested: round two cones in the mash and one on the chicken, over half of the finished picture's paint runs in rings, and they differ enough from each other to be seen. Skids that are a fifth lighter fail. That's measured on one seed, from the marks and the riders' copy of the paint.
 
 **On a ride, the middle of your rider's scooter stays on the screen and uncovered,** once the camera has reached them, at any zoom and any pace.
-- Only tested: that the camera keeps them in the middle, and that no control, card, remark or toast comes within 15 pixels of it. That's tried at ten sizes of window from 320x520 and 568x320 up, through three afternoons, one of them on a touch screen. The controls for a replay and a dinner, a link to select and the page's notices are tried too, and only the open scrapbook covers the village. Toasts are hidden while there's a card. The ring that shows where Enter taps goes round your rider, and someone who's still in their garage is under its roof.
+- Only tested: that the camera keeps them in the middle, and that no control, card or remark comes within 15 pixels of it. That's tried at ten sizes of window from 320x520 and 568x320 up, through three afternoons, one of them on a touch screen. The controls for a replay and a dinner, a link to select and the page's notices are tried too, and only the open scrapbook covers the village. A message about cones is hidden while there's a card. The ring that shows where Enter taps goes round your rider, and someone who's still in their garage is under its roof.
 
 **Looking around never changes the afternoon.** The same seed, cones and cheers paint the same marks.
 - The camera's code can only read the afternoon, which the compiler checks. A tap on a rider isn't just a look, since it cheers them.
@@ -117,4 +120,4 @@ It's all in site/src.
 - diary.stet is what the viewer did, day.stet plays it back, and link.stet writes it as text. visit.stet keeps the tab's place in its history, and scrapbook.stet stores the pages that album.stet shows.
 - app.stet is the page, show.stet runs it, and presses.stet drops a stray second press. The tests that open it share tabs.tests, and look at its pixels.
 
-The page uses Stet's look, toasts, dialogs, icons, extra/gestures and extra/zoomable's buttons. It leaves out `Zoomable` itself, which would enlarge the canvas's pixels where the camera redraws them sharply, and widgets/shortcuts, since extra/gestures already has the keys for the view. Notices that aren't about cones go in the remark's place, since a toast could cover a followed rider. The page reads its own address, because Stet's router takes two entries in the history with one address for the same one, and two afternoons can share a seed. The scrapbook doesn't use `storage.records`, which would show a page that the browser had refused to store.
+The page uses Stet's look, dialogs, icons, extra/gestures and extra/zoomable's buttons. It leaves out `Zoomable` itself, which would enlarge the canvas's pixels where the camera redraws them sharply, and widgets/shortcuts, since extra/gestures already has the keys for the view. Messages go in the remark's place and not in toasts, since those pile up, could cover a followed rider, and have no room between the controls on a small phone. The page reads its own address, because Stet's router takes two entries in the history with one address for the same one, and two afternoons can share a seed. The scrapbook doesn't use `storage.records`, which would show a page that the browser had refused to store.

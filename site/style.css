@@ -47,10 +47,6 @@ main > footer h1 { margin: 0; font: 600 1.25rem/1.2 var(--font-heading); }
 .rewind { display: flex; align-items: center; gap: 0.5rem; max-width: calc(100% - 6.75rem); padding: 0.4rem 0.75rem; border-radius: 0.5rem; background: #1c1612; }
 .rewind input { min-width: 0; }
 
-/* Every toast is about a cone, so it's stale once there's a rider, and might hide them. */
-.toasts { --toasts-inset: 0.75rem 0.75rem auto auto; }
-main:has(.rider) .toasts { display: none; }
-
 .rider {
   position: absolute; top: 0.75rem; left: 0.75rem; width: 17rem; padding: 0.75rem 0.9rem;
   border: 1px solid #a9843a; border-radius: 0.6rem; background: #1c1612ee; font-size: 0.85rem;

@@ -2,7 +2,6 @@
 import browser
 import icons { Icon }
 import widgets/dialog
-import widgets/toasts
 import ./album { Album }
 import ./controls { Pace, Tool }
 import ./keepsakes { BrowserCopier, Copier, Keepsakes }
@@ -74,6 +73,5 @@ view Village() {
     </footer>
     if scrapbook.is_open { <Album/> }
     <dialog.ConfirmDialog/>
-    <toasts.ToastList/>
   </main>
 }

@@ -99,14 +99,14 @@ test "a tap drops a cone, and another picks it up" {
 
   tap(tab, place)
   tap(tab, place + vec2(4, 0))
-  expect tab.has_text(css(".toasts"), "Leave room for a scooter between the cones.")
+  expect tab.has_text(css(".remark"), "Leave room for a scooter between the cones.")
   tab.click("Clear cones")
   skip(tab, 0s)
   expect shows(tab, corner, 0x3e3a39)
 
   // The test at dusk finds the cherry here.
   tap(tab, vec2(19.5, 13.5))
-  expect tab.has_text(css(".toasts"), "That's where the cherry goes.")
+  expect tab.has_text(css(".remark"), "That's where the cherry goes.")
   expect tab.is_disabled("Clear cones")
 }
 
@@ -478,10 +478,10 @@ test "all afternoon and at every size, nothing covers the followed rider or a co
   (seed, has_touch_screen) = each((0, false), (1026, false), (1026, true))
   tab = open_village(seed: seed, has_touch_screen: has_touch_screen)
 
-  // The excuses for these two cones are still up when the ride begins.
+  // The excuse for these two cones is still up when the ride begins.
   tap(tab, vec2(157, 10))
   tap(tab, vec2(157, 20))
-  expect tab.has_text(css(".toasts [data-kind]"), "Cones belong on the car park.")
+  expect tab.has_text(css(".remark"), "Cones belong on the car park.")
   for control in ["Pick a rider", "Ride along", "5×"] {
     tab.click(control)
     wait(250ms)

@@ -1,18 +1,29 @@
 // What the page has to tell the viewer. It takes the remark's place, since that keeps off a
-// followed rider, where a toast wouldn't.
+// followed rider and the controls, where a toast wouldn't.
 
 pub var text: Text? = none
+
+// This is kept apart, so that a notice which it covers for a while isn't lost.
+pub var about_cones: Text? = none
 
 // With no `lasts`, it stays until the next notice or the next visit.
 pub action show(words: Text, lasts: Duration? = 10s) {
   restart if running
 
-  @text = words
+  (@text, @about_cones) = (words, none)
 
   // A tab that was opened in the background has no frames until somebody looks at it.
   _ = await Window.next_frame()
   await sleep(lasts else return)
-  clear()
+  @text = none
 }
 
-pub fn clear() { @text = none }
+pub action show_about_cones(words: Text) {
+  restart if running
+
+  @about_cones = words
+  await sleep(5s)
+  @about_cones = none
+}
+
+pub fn clear() { (@text, @about_cones) = (none, none) }

@@ -7,7 +7,7 @@ import ./tabs {
 
 with test_tabs
 
-const messages = ".toast, .remark.notice"
+const messages = ".notice"
 
 fn touch(tab: BrowserTab, at: Vec2) {
   (x, y) = pixel_of(tab, at)
@@ -19,7 +19,7 @@ fn touch(tab: BrowserTab, at: Vec2) {
 fn shows_only(tab: BrowserTab, message: Str, width: Int, height: Int) -> Bool {
   if tab.count(css(messages)) != 1 or not tab.has_text(css(messages), message) { return false }
   box = tab.bounding_box(css(messages))
-  controls = tab.bounding_boxes(css(":is(button, input, label):not(.toast *)"))
+  controls = tab.bounding_boxes(css("button, input, label"))
   all_fit([box], width, height)
     and not tab.overflows_horizontally(css(messages))
     and not controls.any(control => control.overlaps(box))
@@ -74,4 +74,25 @@ test "at every size, each message about cones is the only one, and is clear of e
   wait(250ms)
   tab.click("Show all")
   expect bad_sizes(tab, vec2(70, 40), "This is a replay. Take over, and the cones are yours.") == []
+}
+
+test "a message about cones lasts five seconds, and a notice that it covered comes back" {
+  set_time_limit(15m)
+  tab = open_village()
+  tab.visit("/?replay&seed=1#damaged")
+  tab.set_gpu_drawing(false)
+  wait(500ms)
+  tab.click("Show all")
+  touch(tab, vec2(-8, 45))
+  wait(4s)
+  expect tab.texts(css(messages)) == ["Cones belong on the car park."]
+  wait(1.25s)
+  expect tab.has_text(css(messages), "That link is damaged")
+}
+
+test "a tap doesn't hide that the page needs WebGPU" {
+  tab = test_tabs.open_tab("/")
+  tab.click(css("canvas"))
+  wait(1s)
+  expect tab.is_visible("This page needs WebGPU.")
 }

@@ -241,7 +241,7 @@ fn harmful_controls(tab: BrowserTab, pointer: Pointer, scenes: [Scene]) -> List<
   tab.set_frame_rate(6)
   for scene in scenes {
     set_up(tab, home, scene)
-    buttons = css("{scene.within} button:enabled:not(.toasts *)")
+    buttons = css("{scene.within} button:enabled")
     for k, label in tab.texts(buttons) {
       set_up(tab, home, scene)
       (box, deeds) = (tab.bounding_boxes(buttons)[k], deeds_saved(tab))

@@ -3,7 +3,6 @@ import browser
 import gpu
 import graphics
 import shading { vec2 }
-import widgets/toasts
 import ./camera
 import ./commentary { Bulletin }
 import ./controls { Pace }
@@ -140,7 +139,7 @@ fn heed_the_viewer(edit day: Day, share: F32) {
 
 fn grant_wishes(edit day: Day, share: F32) {
   for wish in controls.take_wishes() {
-    day.grant(wish, share) catch refusal { toasts.show(wishes.excuse(refusal)) }
+    day.grant(wish, share) catch refusal { notice.show_about_cones(wishes.excuse(refusal)) }
   }
 }
 

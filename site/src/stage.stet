@@ -3,7 +3,6 @@ import browser
 import shading { Vec2, vec2 }
 import extra/gestures
 import extra/zoomable/buttons
-import widgets/toasts
 import ./card { Card }
 import ./controls
 import ./looking
@@ -17,7 +16,7 @@ fn tap(pixel: Vec2) {
   match controls.tool {
     :riders => controls.ask(:pick_rider(at))
     :cones if visit.is_replay =>
-      toasts.show("This is a replay. Take over, and the cones are yours.")
+      notice.show_about_cones("This is a replay. Take over, and the cones are yours.")
     :cones => controls.ask(:toggle_cone(at))
   }
 }
@@ -27,6 +26,11 @@ pub view Stage() {
 
   // Fingers never lift together, so a pinch lasts until the next press.
   var is_pinch = false
+
+  // A message about cones is stale once there's a rider, and no use without a village.
+  live tells_of_cones =
+    notice.about_cones is not none and show.news.favourite is none and show.has_gpu != false
+  live message = if @tells_of_cones { notice.about_cones } else { notice.text }
 
   <section class="stage">
     <canvas
@@ -56,8 +60,8 @@ pub view Stage() {
       <progress class="bringing-back" aria-label="Brought back so far" value={share}></progress>
     }
     if show.news.favourite is some(profile) { <Card profile={profile}/> }
-    <p class="remark" class.notice={notice.text is not none} role="status">
-      if notice.text is some(text) {
+    <p class="remark" class.notice={@message is not none} role="status">
+      if @message is some(text) {
         {text}
       } else if show.has_gpu == false {
         "This page needs WebGPU."

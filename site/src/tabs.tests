@@ -154,7 +154,7 @@ pub fn all_fit(boxes: [BoundingBox], width: Int, height: Int) -> Bool {
   true
 }
 
-const over_the_village = ".rider, .rewind, .view-controls button, .remark, .toasts [data-kind]"
+const over_the_village = ".rider, .rewind, .view-controls button, .remark"
 
 pub fn overlays() -> Text { css("{over_the_village}, main > footer") }
 
