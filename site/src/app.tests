@@ -4,8 +4,8 @@ import ./camera { Camera }
 import ./ride/afternoon { Afternoon }
 import ./still_life/study { Study, Subject }
 import ./tabs {
-  crowded_sizes, followed_rider, is_on, is_painted, middle_of, open_untouched, open_village,
-  overlays, pixel_of, pixel_shows, point_at, shows, skip, tap, wait_for,
+  crowded_sizes, followed_rider, hurry_to, is_on, is_painted, middle_of, open_untouched,
+  open_village, overlays, pixel_of, pixel_shows, point_at, shows, skip, tap, wait_for,
 }
 import ./village
 
@@ -536,6 +536,15 @@ test "at four o'clock the sign flips, the garages open, and the sketch begins" {
   // The top of the sundae is outlined in pink.
   skip(tab, 30s)
   expect List.filled_by(12, k => vec2(19, 9.5 + F32(k) * 0.15)).any(at => shows(tab, at, 0xb07c76))
+}
+
+test "after 11:59 pm comes 12:00 am" {
+  set_time_limit(30m)
+  tab = open_untouched(8, 320, 520)
+  hurry_to(tab, "11:59")
+  expect tab.texts(css(".tally")) == ["11:59 pm · 240 of 240 seated"]
+  while tab.has_text(css(".tally"), "11:59") { wait(250ms) }
+  expect tab.texts(css(".tally")) == ["12:00 am · 240 of 240 seated"]
 }
 
 test "in a wide window, the diner's whole sign is in view beside the whole picture" {
