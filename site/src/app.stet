@@ -38,7 +38,7 @@ view Village() {
     if visit.opening.number > 0 { <Stage key={visit.opening.number}/> }
     <footer>
       <hgroup>
-        <p class="tally">"{show.news.clock} pm · {show.news.seated} of {rider_count} seated"</p>
+        <p class="tally">"{show.news.clock} · {show.news.seated} of {rider_count} seated"</p>
         <h1>{@special.main.title}</h1>
         <p class="trimmings">{@special.trimmings()}</p>
       </hgroup>

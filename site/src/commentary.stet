@@ -9,7 +9,7 @@ import ./still_life/study { Subject }
 pub data Profile { resident: Resident, doing: Text }
 
 pub data Bulletin {
-  clock: Text = "3:59",
+  clock: Text = "3:59 pm",
   remark: Text = "",
   seated: Int = 0,
   cones: Int = 0,
@@ -39,10 +39,11 @@ pub fn Bulletin.is_served(self) -> Bool { @seated == rider_count }
 
 fn clock(seconds: F32) -> Text {
   minutes = (timetable.minutes_past_four(seconds) + 180).to_int_clamped()
-  "{minutes / 60 % 12 + 1}:{(minutes % 60).zero_pad(2)}"
+  "{minutes / 60 % 12 + 1}:{(minutes % 60).zero_pad(2)} pm"
 }
 
-expect [F32(0), 2, 182, 1500, 1622].map(clock) == ["3:59", "4:00", "5:00", "12:19", "1:00"]
+expect [F32(0), 2, 182, 1500, 1622].map(clock)
+  == ["3:59 pm", "4:00 pm", "5:00 pm", "12:19 am", "1:00 am"]
 
 fn remark(afternoon: Afternoon, is_replay: Bool) -> Text {
   last = someone(afternoon, :slowest)

@@ -66,3 +66,17 @@ test "at the dinner where Beryl was cheered in, only friends' cards name anybody
   expect card_of("Percy Higginbottom", edit afternoon) == "Tucking in at table {his}."
   expect card_of("Gladys Crumb", edit afternoon) == "Tucking in at table 40."
 }
+
+test "the clock goes through every minute of the day in order, for a week" {
+  var day = List<Text>()
+  for half in ["am", "pm"] {
+    for hour in [12, 1, 2, 3, 4, 5, 6, 7, 8, 9, 10, 11] {
+      for minute in 0..60 { day.push("{hour}:{minute.zero_pad(2)} {half}") }
+    }
+  }
+
+  start = day.find("3:59 pm") else panic("there's no such time")
+  for minutes in 0..7 * day.size {
+    expect clock(F32(minutes * 3)) == day[(start + minutes) % day.size]
+  }
+}
