@@ -38,8 +38,10 @@ pub fn bulletin(afternoon: Afternoon, is_replay: Bool) -> Bulletin {
 pub fn Bulletin.is_served(self) -> Bool { @seated == rider_count }
 
 fn clock(seconds: F32) -> Text {
-  minutes = (timetable.minutes_past_four(seconds) + 180).to_int_clamped()
-  "{minutes / 60 % 12 + 1}:{(minutes % 60).zero_pad(2)} pm"
+  since_midnight = (timetable.minutes_past_four(seconds) + 16 * 60).to_int_clamped()
+  (hour, minute) = (since_midnight / 60 % 24, since_midnight % 60)
+  half = if hour < 12 { "am" } else { "pm" }
+  "{(hour + 11) % 12 + 1}:{minute.zero_pad(2)} {half}"
 }
 
 expect [F32(0), 2, 182, 1500, 1622].map(clock)
