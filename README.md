@@ -27,13 +27,15 @@ An *afternoon* is a seed, with every cone that was dropped, lifted or cleared an
 
 ## Limits
 
-- **Seating friends together can, rarely, alter the shine in an older link or page.** About nine riders an afternoon have a changed seat, and take up to seven seconds longer to park. If one of them is the last in, the shine waits, so a cheer for the slowest rider, or a cone beside them, meets it at another point. It's the same comma, laid in slightly different strides, and no other mark changes. It takes aimed cheers to show this on seed 8, and it happened in none of 496 afternoons that were compared with the older program. Whether that's acceptable is open: the alternatives are to part that pair, or to let the shine start before they're seated.
+- **A link doesn't say whether it's from before friends sat together,** so every link and page plays the same way: friends sit together, and the shine waits for them. In one from before then, a late cheer or cone can make the shine's strides slightly different. That's the last exception to "exactly the marks that it had".
 - **Scooters may overlap each other and the cones.** Only the middle of the back axle keeps out of a cone, so a cone on the plate has somebody's basket under it about 6% of the time. Scooters lean away from each other, but in mid-afternoon 10 to 20 of them are overlapping.
 - **All twelve cones may stand on the peas,** which are then rougher, though still peas. As few as 57% have been close to their colour, against about 76% with no cones.
 - **An afternoon is brought back by riding it again,** which takes about ten seconds for a finished one on our test machine. Meanwhile the page shows a progress bar, and no village.
 - **The scrapbook has room for about 130 pages** in Chromium, or fewer if they have thousands of cones and cheers. It's in the browser's local storage, so clearing the site's data empties it. Its pictures come from the riders' coarse copy of the paint, and are too small to show treads.
-- **Links and pages hold what was done, and not the marks.** So any change to how the riders drive would repaint them all.
-- **On a small phone, a long story scrolls** within its card. What the rider is doing stays in sight, with the buttons.
+- **Links and pages hold what was done, and not the marks.** So how the riders drive must never change, or it would repaint them all.
+- **In any short window, a long story may scroll** within its card. What the rider is doing stays in sight, with the buttons.
+- **A seed that isn't a whole number from 0 to 4,294,967,295 starts seed 0.**
+- **Dinner may take five minutes** if a cone is moved beside the slowest rider on every tick. It has taken 272 seconds on seed 6.
 - **On an upright phone,** the controls for a replay or a dinner take the place of the menu's second line.
 
 ## The rules
@@ -51,7 +53,7 @@ The proofs are about the afternoon that the program works out. It's only tested 
 
 **Everybody gets a table.**
 - Proved: every rider who asks for a seat gets one, no two riders are given the same seat, and nobody's seat is changed. Someone who's seated stays seated.
-- Only tested: that they all do ask, and are parked there within four and a half minutes, even if a cone is put in a rider's way on every tick. A cone that's kept just beside the slowest rider can make that a second longer (see REVIEWS.md).
+- Only tested: that they all do ask, and are parked there within four and a half minutes, even if a cone is put in a rider's way on every tick. With a cone kept just beside the slowest rider, they're parked within five minutes, which is tried on seed 6.
 
 **Each pair of friends ends up side by side at one table,** whatever the seed, cones and cheers.
 - Proved: when either sets off for dinner, both do, and their seats have consecutive numbers at one table. That holds in whatever order the riders ask.
@@ -95,6 +97,7 @@ The tests play 26 whole afternoons with cones, and check the rules for marks, ta
 - Proved: whenever the tab's place is brought up to date outside a replay, it has exactly what was noted and the moment that's been reached, whatever it held before. An unfinished replay's place keeps all that's still to come.
 - Only tested: that the place is brought up to date and stored in time, with or without a GPU, that all that was noted goes into the link and the scrapbook, and that a replay runs until dinner or Take over.
 - Only tested: that playing it back does each thing at its moment, and so paints the same marks. That's compared mark for mark, with over 2,000 cones and cheers, and by saving the picture in two browsers, which are both Chromium. A link that's cut short or has the wrong seed is only tested too, and so are a reload, Back, Forward and Take over.
+- Only tested: that a link or page keeps its marks from one version of the program to the next. Six afternoons with cheers near dinner are checked against a hash of every part of every mark, five of them live, brought back at the shine and replayed.
 
 **A page leaves the scrapbook only when it's removed.**
 - Proved: nothing that's stored is deleted unless the viewer has just said yes to a question. A new page is only written where no readable page was found. Nothing else writes to storage, except to save a tab's place in its afternoon.

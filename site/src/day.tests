@@ -1,6 +1,9 @@
 import shading { vec2 }
 import ./dice { Dice }
+import ./link
+import ./ride/afternoon { expect_friends_side_by_side }
 import ./rules/ground { Spot }
+import ./rules/wheel { Mark }
 import ./village { to_spot }
 
 fn afresh(seed: u32) -> Day {
@@ -122,6 +125,85 @@ test "an afternoon of over 2,000 cones and cheers is brought back midway, and th
   var replay = Day(mine.diary())
   replay.run_to_dinner()
   expect_the_same(replay, mine)
+}
+
+// The tick of dinner, the number of marks, and a hash of every part of each.
+fn painting_of(day: Day) -> (Int, Int, Int) {
+  var hash = 0
+  for track in day.afternoon.tracks {
+    Mark { before, from, to, pigment, from_brake, to_brake } = track.mark
+    places = [before, from, to].flat_map(spot => [Int(spot.x), spot.y])
+    for part in places + [track.rider, Int(pigment), from_brake, to_brake] {
+      hash = (hash * 31 + part).floor_mod(1_000_000_007)
+    }
+  }
+
+  (day.afternoon.ticks, day.afternoon.tracks.size, hash)
+}
+
+fn through_a_link(diary: Diary) -> Day {
+  Day(link.decode(link.encode(diary)) else panic("the link is damaged"))
+}
+
+// The figures in these two tests are those of links that are out in the world, so they can't
+// change.
+test "a link whose cheers meet the shine keeps exactly the marks that it had" {
+  set_time_limit(120s)
+  hurried = List.filled_by(187, k => Entry { ticks: 5820, deed: :cheer(52 + k) })
+  entries = hurried + [Entry { ticks: 6000, deed: :cheer(239) }]
+  var replay = through_a_link(Diary { seed: 8, entries })
+  replay.run_to_dinner()
+  expect painting_of(replay) == (6565, 277_197, 889_000_044)
+  expect_friends_side_by_side(replay.afternoon)
+}
+
+// Cheers somebody who's still on their way, and the slowest rider most of all.
+fn cheer_a_straggler(edit day: Day, edit dice: Dice) {
+  stragglers = day.afternoon.riders.filter(rider => rider.errand is not :seated(_))
+  day.afternoon.favourite = if dice.chance(0.2) {
+    239
+  } else {
+    dice.pick(stragglers.map(one => one.id))
+  }
+
+  day.grant(:cheer, 0)
+}
+
+test "cheers near dinner paint the marks that they always have, live, brought back or replayed" {
+  set_time_limit(5m)
+  (seed, chance, expected) = each(
+    (u32(8), F32(0.5), (6440, 277_065, 617_107_327)),
+    (u32(8), F32(0.02), (6584, 277_173, 495_381_872)),
+    (u32(2), F32(0.1), (6559, 290_610, 113_086_732)),
+    (u32(4), F32(1), (6145, 273_255, 163_214_847)),
+    (u32(4_294_967_295), F32(0.05), (6571, 282_090, 660_900_588)),
+  )
+  var mine = afresh(seed), dice = Dice(seed)
+  mine.run_until(180)
+  while mine.afternoon.slowest().errand != :shining {
+    if dice.chance(chance) { cheer_a_straggler(edit mine, edit dice) }
+    mine.tick()
+  }
+
+  var back = through_a_link(mine.diary())
+  while back.afternoon.ticks < mine.afternoon.ticks { back.tick() }
+  back.take_over()
+  while not mine.afternoon.is_served() {
+    if dice.chance(chance) {
+      var same_dice = copy dice
+      cheer_a_straggler(edit mine, edit dice)
+      cheer_a_straggler(edit back, edit same_dice)
+    }
+
+    mine.tick()
+    back.tick()
+  }
+
+  var replay = through_a_link(mine.diary())
+  replay.run_to_dinner()
+  expect_the_same(back, mine)
+  expect_the_same(replay, mine)
+  expect painting_of(mine) == expected
 }
 
 test "a diary that's made by hand gets no cone that a viewer would be refused" {

@@ -409,6 +409,29 @@ test "a cone that's put in a rider's way on every tick doesn't hold up dinner" {
   play_by_the_rules(edit afternoon, (edit day) => block(edit day, victim))
 }
 
+// The cone is two metres from their back axle, and 40° to the right of where they're going.
+test "dinner comes within five minutes, though a cone is kept beside the slowest rider" {
+  set_time_limit(120s)
+  var afternoon = Afternoon(6)
+  play_to_dinner(edit afternoon, (edit day) => {
+    expect day.seconds() < 300
+    at = day.slowest().scooter.pose.at
+    cherry = day.painting.easel.study.cherry
+    goal = if day.slowest().errand is :fetching(_) {
+      vec2(72, -3.5)
+    } else {
+      cherry + vec2(-2.3, 2.6)
+    }
+
+    towards = Pose { at, facing: (goal - at).normalize_or_zero() }
+    day.clear_cones()
+    day.place_cone(to_spot(towards.place(1.532, 1.286))) catch _ {}
+  })
+
+  expect afternoon.seconds() > 270  // Or these aren't the cones that hold dinner up.
+  expect_everybody_parked(afternoon)
+}
+
 test "the cherry gets its shine inside a ring of cones, whether or not the slowest is cheered" {
   set_time_limit(120s)
   var afternoon = Afternoon(each(3, 4))  // One has its cherry on the left, and one on the right.
@@ -526,7 +549,7 @@ fn are_neighbours(one: Rider, other: Rider) -> Bool {
   table_of(one) == table_of(other) and 3.8 < apart < 4
 }
 
-fn expect_friends_side_by_side(afternoon: Afternoon) {
+pub fn expect_friends_side_by_side(afternoon: Afternoon) {
   for first in 0..52 by 2 {
     expect are_neighbours(afternoon.riders[first], afternoon.riders[first + 1])
   }
