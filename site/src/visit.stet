@@ -30,7 +30,10 @@ fn Place.new(diary: Diary, visit: Text, ticks: Int?, is_replay: Bool) -> Place {
 // Returns whether the bookmark has news that has to be saved at once.
 fn Place.keep_up_with(edit self, day: Day) -> Bool {
   // Once the viewer has the cones, the bookmark has just what has happened in their afternoon.
-  claim if not day.is_scripted() { @diary == day.diary() }
+  claim if not day.is_scripted() {
+    @diary == day.diary() and @diary.entries == day.afternoon.entries
+  }
+
   claim @bookmark.ticks == if day.afternoon.is_served() { none } else { some(day.afternoon.ticks) }
   claim result or @bookmark.code == old @bookmark.code
 
