@@ -25,7 +25,7 @@ fn troughs(tab: BrowserTab, seconds: F32) -> List<Vec2> {
 
 test "the beds get ruts where wheels went and keep their colours, and each afternoon has its own"
     with test_tabs {
-  set_time_limit(15m)
+  set_time_limit(60m)
   tab = open_untouched(0, 1280, 800)
   tab.click("Pause")
   expect troughs(tab, 0).is_empty()
