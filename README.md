@@ -37,6 +37,8 @@ An *afternoon* is a seed, with every cone that was dropped, lifted or cleared an
 - **A seed that isn't a whole number from 0 to 4,294,967,295 starts seed 0.**
 - **Dinner may take five minutes** if a cone is moved beside the slowest rider on every tick. It has taken 272 seconds on seed 6.
 - **On an upright phone,** the controls for a replay or a dinner take the place of the menu's second line.
+- **On a 568x320 touch screen,** zooming in after dinner pushes the top 8 pixels of Rewind out of the window.
+- **On a very busy page,** the scrapbook's question may let a stray second press through.
 
 ## The rules
 
