@@ -2,7 +2,8 @@ import shading { Vec2, vec2 }
 import test_tabs { BrowserTab, css, wait }
 import ./still_life/menu { Menu }
 import ./tabs {
-  all_fit, deeds_saved, hurry_to, open_untouched, open_village, pixel_of, press_at, windows,
+  all_fit, copy_link, deeds_saved, hurry_to, open_untouched, open_village, pixel_of, press_at,
+  windows,
 }
 
 with test_tabs
@@ -95,4 +96,16 @@ test "a tap doesn't hide that the page needs WebGPU" {
   tab.click(css("canvas"))
   wait(1s)
   expect tab.is_visible("This page needs WebGPU.")
+}
+
+test "a notice takes a refusal's place at once, and the refusal doesn't come back" {
+  set_time_limit(15m)
+  tab = open_village(seed: 2)
+  hurry_to(tab, "240 of 240")
+  touch(tab, vec2(-8, 45))
+  expect tab.texts(css(".remark")) == ["Cones belong on the car park."]
+  expect copy_link(tab) == "/?replay&seed=2#AgAa57eb283"
+  expect tab.texts(css(".remark")) == ["The link is copied."]
+  wait(4.5s)
+  expect tab.texts(css(".remark")) == ["Everybody has a table. Dinner is served."]
 }

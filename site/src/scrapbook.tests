@@ -1,7 +1,8 @@
+import shading { vec2 }
 import test_tabs { BrowserTab, css, open_tab, wait }
 import ./tabs {
   all_fit, windows, begin_my_chicken, clock, copy_link, diary_in, hurry_to, is_on, open_village,
-  wait_to_come_back,
+  has_a_cone, one_cone_link, plate, wait_to_come_back,
 }
 
 with test_tabs
@@ -158,4 +159,47 @@ test "a page, its controls and the question before it's removed all fit every wi
       expect tab.bounding_box(css(".mount")).height > 100
     }
   }
+}
+
+test "a page that has lost its picture still brings back its dinner, behind a progress bar" {
+  set_time_limit(15m)
+  tab = open_village()
+  tab.store(:local, key_prefix + link.encode(diary_in(one_cone_link)), "gravy")
+  tab.click("Scrapbook")
+  expect tab.is_visible("The picture has come unstuck.")
+  wait(1s)
+  tab.click("Open page 1: Somebody's Birthday Roast Chicken, seed 2")
+  expect tab.is_visible(css("progress")) and tab.is_visible("Bringing back your afternoon…")
+
+  wait_to_come_back(tab)
+  expect tab.count(css("progress")) == 0 and tab.has_text(css(".tally"), "240 of 240 seated")
+  wait(1s)
+  _ = plate(tab)
+  expect has_a_cone(tab, vec2(90, 51))
+  wait(1s)
+  expect copy_link(tab) == one_cone_link
+}
+
+test "a page that can't be read can be removed, and Escape closes just the question" {
+  set_time_limit(15m)
+  (tab, key) = (open_village(), "{key_prefix}gravy")
+  tab.store(:local, key, "\{")
+  for control in ["Scrapbook", "Remove page 1"] {
+    tab.click(control)
+    wait(1s)
+  }
+
+  expect tab.is_visible("Remove this page?")
+  tab.press("escape")
+  wait(1s)
+  expect tab.count(css(".confirm")) == 0 and tab.has_text(css(".album"), "can't be read")
+  expect tab.stored(:local, key) == "\{"
+
+  for control in ["Remove page 1", "Remove it"] {
+    tab.click(control)
+    wait(1s)
+  }
+
+  expect tab.stored(:local, key) is none
+  expect tab.has_text(css(".album"), "Nothing is pasted in yet.")
 }

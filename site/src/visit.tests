@@ -4,7 +4,8 @@ import ./diary { Entry }
 import ./village { to_spot }
 import ./tabs {
   copy_link, diary_in, begin_my_chicken, chicken_cones, clock, has_a_cone, hurry_to, is_coming_back,
-  is_on, link_to, one_cone_link, open_elsewhere, open_village, plate, tap, wait_to_come_back,
+  is_on, link_to, one_cone_link, open_elsewhere, open_untouched, open_village, plate, tap,
+  wait_to_come_back,
 }
 
 with test_tabs
@@ -198,4 +199,34 @@ test "a seed that can't be read is 0" {
 
 test "there's nothing at any other path" {
   expect open_tab("/kitchen?seed=2").is_visible("There's nothing at this address.")
+}
+
+test "the day after the last seed is seed 0, and Back returns to the last" {
+  set_time_limit(15m)
+  tab = open_untouched(4_294_967_295, 820, 560)
+  expect tab.texts(css("h1")) == ["Bingo Night Bangers"]
+  tab.click("Tomorrow")
+  expect tab.address() == "/?seed=0" and tab.texts(css("h1")) == ["Dot's Sunday Meatloaf"]
+  tab.back()
+  expect tab.address() == "/?seed=4294967295" and tab.texts(css("h1")) == ["Bingo Night Bangers"]
+}
+
+test "Tomorrow leaves a replay and its cone behind, and Back returns to both" {
+  set_time_limit(15m)
+  tab = open_elsewhere(one_cone_link)
+  while clock(tab) != "4:03" { wait(250ms) }
+  tab.click("Pause")
+  tab.click("Tomorrow")
+  expect tab.address() == "/?seed=3" and is_on(tab, "1×") and not tab.is_visible("Replay")
+  while clock(tab) != "4:08" { wait(250ms) }
+  _ = plate(tab)
+  expect tab.is_disabled("Clear cones") and not has_a_cone(tab, vec2(90, 51))
+
+  tab.back()
+  wait_to_come_back(tab)
+  expect tab.address() == one_cone_link and tab.is_visible("Replay")
+  expect is_on(tab, "Pause") and clock(tab) == "4:03"
+  hurry_to(tab, "4:08")
+  _ = plate(tab)
+  expect has_a_cone(tab, vec2(90, 51))
 }
