@@ -8,6 +8,7 @@ import ./controls
 import ./looking
 import ./notice
 import ./presses
+import ./screen
 import ./show
 import ./visit
 
@@ -29,7 +30,7 @@ pub view Stage() {
 
   // A message about cones is stale once there's a rider, and no use without a village.
   live tells_of_cones =
-    notice.about_cones is not none and show.news.favourite is none and show.has_gpu != false
+    notice.about_cones is not none and show.news.favourite is none and screen.has_gpu != false
   live message = if @tells_of_cones { notice.about_cones } else { notice.text }
 
   <section class="stage">
@@ -63,7 +64,7 @@ pub view Stage() {
     <p class="remark" class.notice={@message is not none} role="status">
       if @message is some(text) {
         {text}
-      } else if show.has_gpu == false {
+      } else if screen.has_gpu == false {
         "This page needs WebGPU."
       } else if show.brought_back is not none {
         "Bringing back your afternoon…"
