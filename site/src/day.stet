@@ -5,7 +5,8 @@ import ./ride/afternoon { Afternoon }
 import ./wishes { Wish }
 
 // `script` has the entries that are still to be played, with the next one at its end. It's none
-// once the viewer has the cones.
+// once the viewer has the cones. A replay has a script, and so has any afternoon while it's being
+// brought back.
 pub type Day { seed: u32, pub readonly afternoon: Afternoon, script: List<Entry>? }
 
 // Begins to play a diary back.

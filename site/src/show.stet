@@ -7,7 +7,7 @@ import ./notice
 import ./ride/scooter { ticks_per_second }
 import ./scrapbook
 import ./screen { Screen }
-import ./visit
+import ./visit { Progress }
 import ./wishes
 
 const ticks_at_a_time = 24
@@ -27,7 +27,7 @@ pub fn play(canvas: HTMLCanvasElement) {
   controls.start_afresh(if opening.is_paused { :paused } else { :usual })
   (@news, @brought_back) = (Bulletin {}, none)
   var day = Day(opening.diary)
-  await bring_back(edit day, opening.ticks)
+  await bring_back(edit day, opening.progress)
 
   var display = Screen(canvas, day.afternoon), share: F32 = 0, last_frame = 0.0
   loop {
@@ -55,8 +55,12 @@ pub fn play(canvas: HTMLCanvasElement) {
 
 // Rides the afternoon again as fast as it'll go, a little at a time so that the page still answers.
 // Nothing is drawn meanwhile, which would only hold it up.
-fn bring_back(edit day: Day, ticks: Int?) {
-  goal = ticks else Int.max_value()
+fn bring_back(edit day: Day, progress: Progress) {
+  goal = match progress {
+    :playing(ticks) | :replaying(ticks) => ticks
+    :served => Int.max_value()
+  }
+
   while day.afternoon.ticks < goal and not day.afternoon.is_served() {
     if day.afternoon.ticks % ticks_at_a_time == 0 {
       grant_wishes(edit day, 0)
@@ -71,6 +75,7 @@ fn bring_back(edit day: Day, ticks: Int?) {
   @brought_back = none
 }
 
+// Every visit begins by playing its diary back, and only a replay goes on with that.
 fn heed_the_viewer(edit day: Day, share: F32) {
   if not visit.is_replay { day.take_over() }
   grant_wishes(edit day, share)

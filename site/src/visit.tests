@@ -47,6 +47,19 @@ test "my chicken outlasts a reload, Tomorrow, Back and Forward" {
   expect tab.has_text(css("h1"), "Bangers") and is_on(tab, "Pause") and clock(tab) == left_at
 }
 
+// These are as tabs store them.
+test "each kind of saved place opens where it was, and is saved in the same words" {
+  for (fields, progress) in [
+    (`"ticks":90,"is_replay":false`, Progress.playing(90)),
+    (`"ticks":90,"is_replay":true`, :replaying(90)),
+    (`"is_replay":false`, :served),
+  ] {
+    stored = `{"visit":"first","code":"AgAa57eb283",` + fields + "}"
+    expect json.decode<Bookmark>(stored).progress() == progress
+    expect json.encode(Place("first", Diary { seed: 2 }, progress).bookmark()) == stored
+  }
+}
+
 fn bookmarks_of(tab: BrowserTab) -> List<Bookmark> {
   tab.stored_keys(:session).map(key => {
     json.try_decode<Bookmark>(tab.stored(:session, key) else "") else panic("it can't be read")
