@@ -1,50 +1,43 @@
 // The ruts in the beds, with flattened flowers along each side. Like the paint, they're drawn
 // afresh on every frame from the wheels' strides and nothing else.
-import gpu
 import graphics { Output, RenderPass }
-import shading { Camera2d, Rgb, Rgba, Vec2, abs, noise, saturate, sin, smoothstep }
+import shading { Camera2d, Rgb, Rgba, Vec2, abs, noise, saturate, sin }
 import ../colors { from_hex }
 import ../ride/afternoon { Afternoon }
 import ../rules/wheel { Rut }
-import ../village { to_metres }
+import ../village
+import ./band { Band }
+import ./batches { Batches, layering }
 import ./daylight
 import ./shapes
-import ./tracks { batch_size, layering }
 
 const earth = from_hex(0x24170d)
 
 // Whatever grows within this many metres of a tyre is flattened too.
 const flattened: F32 = 0.22
 
-// `right` points across the rut.
-data End { at: Vec2, right: Vec2 }
+// One rut as the GPU has it. `middle` and `half` are the bed's, and nothing is drawn beyond its
+// edge.
+data RutStrip { band: Band, half_width: F32, hex: u32, middle: Vec2, half: Vec2 }
 
-// `middle` and `half` are the bed's, and nothing is drawn beyond its edge.
-data Groove { from: End, to: End, half_width: F32, hex: u32, middle: Vec2, half: Vec2 }
-
-// A point of a groove. `across` is in metres from its middle, `inside` is how far the point is from
-// the bed's middle as a share of the way to its edges, and `right` is as for an End.
+// A point of a rut. `across` is in metres from its middle, `inside` is how far the point is from
+// the bed's middle as a share of the way to its edges, and `right` points across the rut.
 data Point { at: Vec2, across: F32, right: Vec2, half_width: F32, color: Rgb, inside: Vec2 }
 
-pub type Ruts { batches: List<gpu.Buffer<Groove>> = [], count: Size = 0, corners: gpu.Buffer<u32> }
+pub type Ruts { strips: Batches<RutStrip> }
 
-pub fn Ruts.new() -> Ruts { Ruts { corners: tracks.corners_of_a_batch() } }
+pub fn Ruts.new() -> Ruts { Ruts { strips: Batches() } }
 
 pub fn Ruts.catch_up(edit self, afternoon: Afternoon) {
-  if @count == afternoon.furrows.size { return }
-  @batches.truncate(@count / batch_size)
-  for batch in afternoon.furrows[@batches.size * batch_size..].chunks(batch_size) {
-    grooves = batch.map(one => groove(one.rut, afternoon.residents[one.rider].hand.tyre_width))
-    @batches.push(gpu.Buffer.of(grooves))
-  }
-
-  @count = afternoon.furrows.size
+  @strips.catch_up(afternoon.ruts, one => {
+    RutStrip(one.rut, afternoon.residents[one.rider].hand.tyre_width)
+  })
 }
 
 pub fn Ruts.draw(self, edit pass: RenderPass, area: Camera2d, sky: Rgb, pixel: F32) {
-  for batch in @batches {
+  for batch in @strips.buffers {
     pass.draw_indexed(
-      @corners,
+      @strips.corners,
       1,
       layering,
       (corner, _) => {
@@ -56,15 +49,11 @@ pub fn Ruts.draw(self, edit pass: RenderPass, area: Camera2d, sky: Rgb, pixel: F
   }
 }
 
-fn groove(rut: Rut, tyre_width: F32) -> Groove {
-  (from, to) = (to_metres(rut.from), to_metres(rut.to))
-  right = (to - from).normalize_or_zero().perpendicular()
-
-  // A groove starts along the same line that the last one ended on, so that they leave no seam.
-  earlier = (from - to_metres(rut.before)).normalize_or_zero().perpendicular()
-  Groove {
-    from: End { at: from, right: if earlier.dot(right) > 0 { earlier } else { right } },
-    to: End { at: to, right },
+fn RutStrip.new(rut: Rut, tyre_width: F32) -> RutStrip {
+  RutStrip {
+    // A wheel ploughs whether or not it's braked, so unlike a strip of paint, a rut always joins
+    // on.
+    band: Band(rut.before, rut.from, rut.to, was_drawn: true),
     half_width: tyre_width / 2,
     hex: rut.bed.hex,
     middle: village.middle_of(rut.bed.bed()),
@@ -72,8 +61,8 @@ fn groove(rut: Rut, tyre_width: F32) -> Groove {
   }
 }
 
-fn Groove.corner(self, number: Int) -> Point {
-  end = if number < 2 { @from } else { @to }
+fn RutStrip.corner(self, number: Int) -> Point {
+  end = if number < 2 { @band.from } else { @band.to }
   across = (@half_width + flattened) * (if number % 2 == 0 { -1 } else { 1 })
   at = end.at + end.right * across
   Point {
@@ -89,7 +78,7 @@ fn Groove.corner(self, number: Int) -> Point {
 // Both the trough and its banks are made from the bed's own colour, so no number of ruts hides it.
 fn Point.color_in(self, sky: Rgb, pixel: F32) -> Rgba {
   if max(abs(@inside.x), abs(@inside.y)) > 1 { return shading.transparent }
-  detail = smoothstep(0.26, 0.08, pixel)
+  detail = band.detail(pixel)
   petals = (noise(@at * 5) - 0.5) * (0.4 + detail * 0.6)
   sunward = @right.dot(shapes.shadow_direction) * @across / (@half_width + flattened)
   bank = @color * (0.95 + petals * 0.5 - sunward * 0.14) + 0.05
@@ -102,12 +91,12 @@ fn Point.color_in(self, sky: Rgb, pixel: F32) -> Rgba {
   lit.with_alpha(cover * 0.9)
 }
 
-test "a groove lies where its wheel rolled, and a little to each side" {
+test "a rut lies where its wheel rolled, and a little to each side" {
   was = wheel.Wheel(village.to_spot(shading.vec2(30, -8)))
   var tyre = copy was
   _ = tyre.roll(village.to_spot(shading.vec2(30, -7)), 0)
   rut = tyre.rut_since(was) else panic("no rut")
   for k, (x, y) in [(F32(30.72), F32(-8)), (29.28, -8), (30.72, -7), (29.28, -7)] {
-    expect (groove(rut, 1).corner(k).at - shading.vec2(x, y)).length() < 0.001
+    expect (RutStrip(rut, 1).corner(k).at - shading.vec2(x, y)).length() < 0.001
   }
 }

@@ -38,7 +38,7 @@ test "the beds get ruts where wheels went and keep their colours, and each after
   rutted = troughs(tab, afternoon.seconds())
   expect rutted.size > 25
   for at in rutted {
-    expect afternoon.furrows.any(one => one.rut.to.is_within(800, village.to_spot(at)))
+    expect afternoon.ruts.any(one => one.rut.to.is_within(800, village.to_spot(at)))
   }
 
   // A trough is dark and has no leaves in it, and most of the bed is still bright red.

@@ -1,18 +1,18 @@
 // How one mark looks: a strip of paint with a tyre's tread in it.
 import math { tau }
-import shading { Rgba, Vec2, Vec3, abs, gray, noise, saturate, sin, smoothstep, vec3 }
+import shading { Rgba, Vec2, Vec3, abs, gray, noise, saturate, sin, vec3 }
 import ../colors { from_hex }
 import ../ride/hand { Hand }
 import ../rules/wheel { Mark }
-import ../village { to_metres }
+import ./band { Band, detail }
+import ../village
 
-// `right` points across the track, and `brake` runs from 0 to 1.
-data End { at: Vec2, right: Vec2, brake: F32 }
-
+// The braking at each end runs from 0 to 1.
 pub type Strip {
   pub readonly rider: u32,
-  from: End,
-  to: End,
+  band: Band,
+  from_brake: F32,
+  to_brake: F32,
   half_width: F32,
   hex: u32,
   tread: Vec3,
@@ -33,20 +33,13 @@ table tread_of(hand: Hand) -> Vec3 {
 }
 
 pub fn Strip.new(mark: Mark, rider: u32, hand: Hand) -> Strip {
-  (from, to) = (to_metres(mark.from), to_metres(mark.to))
-  right = (to - from).normalize_or_zero().perpendicular()
-
-  // A strip starts along the same line that the last one ended on, so that they leave no seam.
-  earlier = (from - to_metres(mark.before)).normalize_or_zero().perpendicular()
-  is_joined = mark.from_brake > 0 and earlier.dot(right) > 0
+  // Where a skid begins, there's no strip before this one to join.
+  band = Band(mark.before, mark.from, mark.to, was_drawn: mark.from_brake > 0)
   Strip {
     rider,
-    from: End {
-      at: from,
-      right: if is_joined { earlier } else { right },
-      brake: F32(mark.from_brake) / 100,
-    },
-    to: End { at: to, right, brake: F32(mark.to_brake) / 100 },
+    band,
+    from_brake: F32(mark.from_brake) / 100,
+    to_brake: F32(mark.to_brake) / 100,
     half_width: hand.tyre_width / 2,
     hex: mark.pigment.hex,
     tread: tread_of(hand),
@@ -55,17 +48,17 @@ pub fn Strip.new(mark: Mark, rider: u32, hand: Hand) -> Strip {
 
 // The corners stand half a pixel beyond the tyre, which leaves room for a smooth edge.
 pub fn Strip.corner(self, number: Int, pixel: F32) -> Contact {
-  end = if number < 2 { @from } else { @to }
+  (end, brake) = if number < 2 { (@band.from, @from_brake) } else { (@band.to, @to_brake) }
   reach = (@half_width + pixel / 2) * (if number % 2 == 0 { -1 } else { 1 })
 
   // A whole number of waves fits each strip, so that the pattern carries on into the next.
-  waves = ((end.at - @from.at).length() * @tread.x / tau).round()
+  waves = ((end.at - @band.from.at).length() * @tread.x / tau).round()
   Contact {
     at: end.at + end.right * reach,
     across: reach / @half_width,
     phase: waves * tau,
     half_width: @half_width,
-    color: from_hex(@hex).with_alpha(end.brake),
+    color: from_hex(@hex).with_alpha(brake),
     tread: @tread,
   }
 }
@@ -96,9 +89,6 @@ fn Contact.cover(self, pixel: F32) -> F32 {
 fn Contact.imprint(self, pixel: F32) -> F32 {
   sin(@phase + abs(@across) * @tread.y) * @tread.z * detail(pixel)
 }
-
-// Patterns fade as they become too fine for the screen, or they'd shimmer.
-fn detail(pixel: F32) -> F32 { smoothstep(0.26, 0.08, pixel) }
 
 test "a strip lies where its wheel rolled, and is as wide as the tyre" {
   var tyre = wheel.Wheel(village.to_spot(shading.vec2(30, -7)))

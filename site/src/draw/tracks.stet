@@ -1,26 +1,16 @@
 // The paint on the ground. Every frame draws it afresh from the wheels' marks and nothing else, so
 // it stays sharp at any zoom.
 import gpu
-import graphics { Frame, Output, PipelineOptions, RenderPass, Texture }
+import graphics { Frame, Output, RenderPass, Texture }
 import shading { Camera2d, Rgb, Vec2, smoothstep }
 import ../ride/afternoon { Afternoon }
 import ../rules/seating { RiderId }
+import ./batches { Batches, layering }
 import ./strip { Strip }
-
-// Strips go to the GPU in batches, and only the last batch ever has to be sent again.
-pub const batch_size = 2048
-const corner_order = [0, 1, 2, 2, 1, 3]
 
 const veil = shading.rgba(0.04, 0.04, 0.05, 0.78)
 
-pub const layering = PipelineOptions {
-  blend: :alpha,
-  depth: :ignore,
-  cull: :neither,
-  smooth_edges: false,
-}
-
-pub type Tracks { batches: List<gpu.Buffer<Strip>> = [], count: Size = 0, corners: gpu.Buffer<u32> }
+pub type Tracks { strips: Batches<Strip> }
 
 pub type Percent = Int where 0 <= it <= 100
 
@@ -31,26 +21,16 @@ pub data Choice { percent: Percent, spotlight: RiderId? }
 // One frame's pictures of the paint's colour and of its thickness.
 pub type Paint { colors: Texture, relief: Texture }
 
-pub fn Tracks.new() -> Tracks { Tracks { corners: corners_of_a_batch() } }
-
-pub fn corners_of_a_batch() -> gpu.Buffer<u32> {
-  gpu.Buffer.of(List.filled_by(batch_size * 6, k => u32(k / 6 * 4 + corner_order[k % 6])))
-}
+pub fn Tracks.new() -> Tracks { Tracks { strips: Batches() } }
 
 pub fn Tracks.catch_up(edit self, afternoon: Afternoon) {
-  if @count == afternoon.tracks.size { return }
-  @batches.truncate(@count / batch_size)
-  for batch in afternoon.tracks[@batches.size * batch_size..].chunks(batch_size) {
-    strips =
-      batch.map(track => Strip(track.mark, u32(track.rider), afternoon.residents[track.rider].hand))
-    @batches.push(gpu.Buffer.of(strips))
-  }
-
-  @count = afternoon.tracks.size
+  @strips.catch_up(afternoon.tracks, track => {
+    Strip(track.mark, u32(track.rider), afternoon.residents[track.rider].hand)
+  })
 }
 
 pub fn Tracks.render(self, edit frame: Frame, area: Camera2d, choice: Choice) -> Paint {
-  shown = @batches[..(@batches.size * choice.percent).ceil_div(100)]
+  shown = @strips.buffers[..(@strips.buffers.size * choice.percent).ceil_div(100)]
   pixel = area.size.y / F32(frame.height)
   layers = frame.render_to_textures(
     frame.width,
@@ -76,7 +56,7 @@ fn Tracks.draw(
   only: u32?,
 ) {
   pass.draw_indexed(
-    @corners,
+    @strips.corners,
     1,
     layering,
     (corner, _) => {

@@ -16,11 +16,12 @@ import ./rider { Rider }
 import ./scooter { ticks_per_second }
 import ./traffic { Traffic }
 
+// A mark and a rut, each with the rider whose wheel left it.
 pub data Track { mark: Mark, rider: RiderId }
-pub data Furrow { rut: Rut, rider: RiderId }
+pub data RiderRut { rut: Rut, rider: RiderId }
 
 // `tracks` has every mark so far, in order. The picture on the screen is made from nothing else.
-// `furrows` has every rut in the beds, and `entries` has all that the viewer did to the riders
+// `ruts` has every rut in the beds, and `entries` has all that the viewer did to the riders
 // before dinner.
 pub type Afternoon {
   pub readonly menu: Menu,
@@ -28,7 +29,7 @@ pub type Afternoon {
   pub readonly riders: List<Rider>,
   pub readonly painting: Painting,
   pub readonly tracks: List<Track> = [],
-  pub readonly furrows: List<Furrow> = [],
+  pub readonly ruts: List<RiderRut> = [],
   pub readonly cones: Cones,
   pub readonly entries: List<Entry> = [],
   pub readonly ticks: Size = 0,
@@ -59,7 +60,7 @@ pub type Afternoon {
   }
 
 pub fn Afternoon.new(seed: Int) -> Afternoon {
-  claim result.tracks.is_empty() and result.furrows.is_empty() and result.entries.is_empty()
+  claim result.tracks.is_empty() and result.ruts.is_empty() and result.entries.is_empty()
   claim every rider in result.riders { has_clean_tyres(rider) }
 
   var dice = Dice(seed), riders = List<Rider>()
@@ -142,13 +143,9 @@ pub fn Afternoon.tick(edit self) {
   }
 
   claim keep_their_seats(old @riders, @riders)
-  claim @furrows.size >= old @furrows.size and @furrows[..old @furrows.size] == old @furrows
-  claim every furrow in @furrows[old @furrows.size..] {
-    axle.has_dug(
-      furrow.rut,
-      (old @riders)[furrow.rider].scooter.axle,
-      @riders[furrow.rider].scooter.axle,
-    )
+  claim @ruts.size >= old @ruts.size and @ruts[..old @ruts.size] == old @ruts
+  claim every dug in @ruts[old @ruts.size..] {
+    axle.has_dug(dug.rut, (old @riders)[dug.rider].scooter.axle, @riders[dug.rider].scooter.axle)
   }
 
   axles = @riders.map(rider => rider.scooter.axle)
@@ -170,22 +167,22 @@ pub fn Afternoon.tick(edit self) {
     }
   }
 
-  @furrows.append(furrows_since(axles, @riders))
+  @ruts.append(ruts_since(axles, @riders))
 }
 
-fn furrows_since(axles: [Axle], riders: [Rider]) -> List<Furrow> {
-  claim every furrow in result {
-    axle.has_dug(furrow.rut, axles[furrow.rider], riders[furrow.rider].scooter.axle)
+fn ruts_since(axles: [Axle], riders: [Rider]) -> List<RiderRut> {
+  claim every dug in result {
+    axle.has_dug(dug.rut, axles[dug.rider], riders[dug.rider].scooter.axle)
   }
 
-  var furrows = List<Furrow>()
+  var ruts = List<RiderRut>()
   for id in 0..rider_count {
     for rut in riders[id].scooter.axle.ruts_since(axles[id]) {
-      furrows.push(Furrow { rut, rider: id })
+      ruts.push(RiderRut { rut, rider: id })
     }
   }
 
-  furrows
+  ruts
 }
 
 // Whether a track is the stride that one of its own rider's wheels has just taken.

@@ -507,7 +507,7 @@ test "each stride that touches a bed leaves one rut there, and nothing else does
   set_time_limit(120s)
   var afternoon = Afternoon(0)
   while not afternoon.is_served() {
-    (before, riders) = (afternoon.furrows.size, copy afternoon.riders)
+    (before, riders) = (afternoon.ruts.size, copy afternoon.riders)
     afternoon.tick()
     var strides = List<(Int, Spot, Spot)>()
     for id, was in riders {
@@ -519,12 +519,12 @@ test "each stride that touches a bed leaves one rut there, and nothing else does
       }
     }
 
-    expect afternoon.furrows[before..].map(one => (Int(one.rider), one.rut.from, one.rut.to))
+    expect afternoon.ruts[before..].map(one => (Int(one.rider), one.rut.from, one.rut.to))
       == strides
-    expect afternoon.seconds() > 3 or afternoon.furrows.is_empty()
+    expect afternoon.seconds() > 3 or afternoon.ruts.is_empty()
   }
 
-  expect Set.of(afternoon.furrows.map(one => one.rut.bed)).size == 18
+  expect Set.of(afternoon.ruts.map(one => one.rut.bed)).size == 18
 }
 
 test "a rider who clips another bed on the way to a stroke gives it up" {
