@@ -116,22 +116,20 @@ dialog.album {
   .remark { font-size: 0.85rem; }
 }
 
-/* A phone would otherwise lose more rows of the village to the footer's buttons. */
+@media (max-width: 630px) { main > footer hgroup { flex-basis: 100%; } }
+@media (width < 375px) { .scrapbook span { display: none; } }
+@media (375px <= width <= 800px) { .scrapbook svg { display: none; } }
+
 @media (max-width: 640px), (max-height: 500px) {
+  /* A phone would otherwise lose more rows of the village to the footer's buttons. */
   main > footer { column-gap: 0.4rem; padding-inline: 0.5rem; }
   main > footer button { padding-inline: 0.6rem; font-size: 0.875rem; }
   main > footer .keepsakes :is(button, input) { min-height: 0; height: 2.2rem; padding-block: 0; padding-inline: 0.5rem; }
   main > footer .keepsakes button { font-size: 0.8rem; }
   .keepsakes input { width: 11rem; flex: 1; }
   .replay { padding-inline: 0 0.4rem; }
-}
 
-@media (max-width: 630px) { main > footer hgroup { flex-basis: 100%; } }
-@media (width < 375px) { .scrapbook span { display: none; } }
-@media (375px <= width <= 800px) { .scrapbook svg { display: none; } }
-
-/* On a phone, everything makes room for the middle, where the card's rider is when the viewer rides along. */
-@media (max-width: 640px), (max-height: 500px) {
+  /* Everything makes room for the middle, where the card's rider is when the viewer rides along. */
   .stage:has(.rider) .remark { bottom: 0.25rem; padding: 0.2rem 0.6rem; font-size: 0.78rem; line-height: 1.2; }
   .stage:has(.rider) .view-controls { bottom: 2.1rem; }
   .rider { padding: 0.35rem 0.5rem; font-size: 0.78rem; }

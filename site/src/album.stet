@@ -15,7 +15,7 @@ pub view Album() {
     class="album"
     aria-label="Scrapbook"
     on.close={scrapbook.close()}
-    on.pointerdown={presses.begin(event)}
+    on.pointerdown={presses.correct_the_time(event)}
   >
     <header>
       <h2>"Scrapbook"</h2>

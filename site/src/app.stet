@@ -34,7 +34,11 @@ view Village() {
   live special = Menu(visit.opening.diary.seed)
 
   <title>"Tyre Tracks to Dinner"</title>
-  <main class="dark" on.pointerdown={presses.begin(event)} on.pointerup={presses.end(event)}>
+  <main
+    class="dark"
+    on.pointerdown={presses.correct_the_time(event)}
+    on.pointerup={presses.end(event)}
+  >
     if visit.opening.number > 0 { <Stage key={visit.opening.number}/> }
     <footer>
       <hgroup>

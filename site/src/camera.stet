@@ -115,7 +115,7 @@ pub fn best_view(afternoon: Afternoon, window: Vec2, served_for: F32) -> Camera2
 
   // A tall window has no room for the diner, so the camera goes there with the slowest rider.
   if window.x < window.y * 1.3 {
-    is_dining = afternoon.slowest().booked_at is not none and served_for < lingers_for
+    is_dining = afternoon.slowest().shine_done_at is not none and served_for < lingers_for
     return if is_dining { close_up(last) } else { park_only }
   }
 

@@ -1,10 +1,16 @@
 // What the page has to tell the viewer. It takes the remark's place, since that keeps off a
 // followed rider and the controls, where a toast wouldn't.
 
-pub var text: Text? = none
+var text: Text? = none
 
 // This is kept apart, so that a notice which it covers for a while isn't lost.
-pub var about_cones: Text? = none
+var about_cones: Text? = none
+
+// The later of the two shows, but a message about cones is stale once there's a rider's card, and
+// no use without a village.
+pub fn message(has_card: Bool, lacks_webgpu: Bool) -> Text? {
+  if has_card or lacks_webgpu or @about_cones is none { @text } else { @about_cones }
+}
 
 // With no `lasts`, it stays until the next notice or the next visit.
 pub action show(words: Text, lasts: Duration? = 10s) {

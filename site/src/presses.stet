@@ -14,18 +14,23 @@ data Press { control: Element, box: DOMRect, x: F64, y: F64, time: F64 }
 
 var last_on_a_control: Press? = none
 
-// These are about the latest press of all. The times come from Stet's events, since those that the
-// browser gives a listener don't follow a test's clock.
+// These are about the latest press of all.
 var began_at = 0.0
 var ended_at = 0.0
 var began_astray = false
 
-// A pointerdown never leaves a dialog, so the scrapbook calls this as well as the page.
-pub fn begin(event: PointerEvent) { begin_at(event.client_x, event.client_y, event.time_stamp) }
-
-fn begin_at(x: F64, y: F64, time: F64) {
-  (@began_at, @began_astray) = (time, is_stray_at(x, y, time))
+// Each press is begun twice if it can be, and the later call wins. First the window's listener
+// begins it at the time that it's heard, since the time that the browser gives a listener doesn't
+// follow a test's clock. Then Stet's event comes here with the time that it was really made, which
+// is earlier on a busy page.
+//
+// A pointerdown never leaves a dialog, so the scrapbook calls this as well as the page. Stet's own
+// question can't, and so its presses keep the first time.
+pub fn correct_the_time(event: PointerEvent) {
+  begin(event.client_x, event.client_y, event.time_stamp)
 }
+
+fn begin(x: F64, y: F64, time: F64) { (@began_at, @began_astray) = (time, is_stray_at(x, y, time)) }
 
 pub fn end(event: PointerEvent) { @ended_at = event.time_stamp }
 
@@ -49,9 +54,9 @@ fn shows_at(control: Element, x: F64, y: F64) -> Bool {
 }
 
 task keep_strays_from_the_controls {
-  // Stet's own question can't call `begin`, so there a press counts from when it's heard.
+  // This hears every press, and does so before `correct_the_time`.
   window.on_pointerdown(
-    event => begin_at(event.client_x, event.client_y, window.performance.now()),
+    event => begin(event.client_x, event.client_y, window.performance.now()),
     capture: true,
   )
 

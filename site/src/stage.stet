@@ -28,10 +28,8 @@ pub view Stage() {
   // Fingers never lift together, so a pinch lasts until the next press.
   var is_pinch = false
 
-  // A message about cones is stale once there's a rider, and no use without a village.
-  live tells_of_cones =
-    notice.about_cones is not none and show.news.favourite is none and screen.has_gpu != false
-  live message = if @tells_of_cones { notice.about_cones } else { notice.text }
+  live lacks_webgpu = screen.has_gpu == false
+  live message = notice.message(show.news.favourite is not none, @lacks_webgpu)
 
   <section class="stage">
     <canvas
@@ -64,7 +62,7 @@ pub view Stage() {
     <p class="remark" class.notice={@message is not none} role="status">
       if @message is some(text) {
         {text}
-      } else if screen.has_gpu == false {
+      } else if @lacks_webgpu {
         "This page needs WebGPU."
       } else if show.brought_back is not none {
         "Bringing back your afternoon…"

@@ -52,7 +52,7 @@ pub fn overhead(afternoon: Afternoon, share: F32) -> List<Shape> {
     add_flourishes(edit pen, rider, now)
   }
 
-  if afternoon.slowest().booked_at is some(finished) {
+  if afternoon.slowest().shine_done_at is some(finished) {
     pen.move_to(afternoon.painting.easel.study.cherry - vec2(1.25, 1.25))
     flourishes.add_twinkle(edit pen, modulo(now - finished, 7))
   }

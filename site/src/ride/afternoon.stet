@@ -228,7 +228,7 @@ fn Afternoon.decide(edit self, id: RiderId, is_one_left: Bool) {
     if @riders[id].seat() is not none
         and @riders[id].friend() is some(friend)
         and @riders[friend].seat() is none {
-      @riders[friend].head_in(@painting.easel.now, edit @seating)
+      @riders[friend].head_in(edit @seating)
     }
   } else {
     @riders[id].notice(@cones, edit @painting, edit @dice)

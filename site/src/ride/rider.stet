@@ -32,7 +32,7 @@ pub type Errand =
 pub type Rider {
   pub readonly id: RiderId,
   pub readonly errand: Errand = :waiting,
-  pub readonly booked_at: F32? = none,
+  pub readonly shine_done_at: F32? = none,  // Only the slowest rider ever has one.
   pub scooter: Scooter,
   leaves_at: F32,
   hungry_at: F32,
@@ -101,7 +101,7 @@ pub fn Rider.decide(
     :heading_in(seat) => @errand = :seated(seat)
     _ if @scooter.hand == :slowest =>
       @dawdle(now, painting.easel.study.cherry, is_alone, edit seating)
-    _ if now >= @hungry_at => @head_in(now, edit seating)
+    _ if now >= @hungry_at => @head_in(edit seating)
     else => {
       if @try_to_sketch(edit painting, edit dice) or @try_to_paint(edit painting, edit dice) {
         return
@@ -125,7 +125,10 @@ pub fn Rider.notice(edit self, cones: Cones, edit painting: Painting, edit dice:
 
 fn Rider.dawdle(edit self, now: F32, at_cherry: Vec2, is_alone: Bool, edit seating: Seating) {
   match @errand {
-    :shining => @head_in(now, edit seating)
+    :shining => {
+      @shine_done_at = now
+      @head_in(edit seating)
+    }
     _ if @scooter.pigment() != cherry.white =>
       @begin(:fetching(cherry.white), cherry.to_the_fence())
     :dawdling => if is_alone { @begin(:shining, cherry.shine(at_cherry)) }
@@ -192,8 +195,7 @@ fn Rider.begin(edit self, errand: Errand, route: [Waypoint]) {
   @scooter.follow(route)
 }
 
-pub fn Rider.head_in(edit self, now: F32, edit seating: Seating) {
+pub fn Rider.head_in(edit self, edit seating: Seating) {
   booking = seating.book(@id)
-  @booked_at = now
   @begin(:heading_in(booking.seat), routes.to_seat(booking))
 }
