@@ -5,7 +5,7 @@ import ./ride/afternoon { Afternoon }
 import ./still_life/study { Study, Subject }
 import ./tabs {
   crowded_sizes, followed_rider, hurry_to, is_on, is_painted, middle_of, open_untouched,
-  open_village, overlays, pixel_of, pixel_shows, point_at, shows, skip, tap, wait_for,
+  open_village, overlays, pixel_of, pixel_shows, point_at, show_all, shows, skip, tap, wait_for,
 }
 import ./village
 
@@ -64,8 +64,7 @@ test "Show all brings back the whole village" {
   set_time_limit(15m)
   tab = open_village()
   for _ in 0..5 { tab.press_in(css("canvas"), "left") }
-  tab.click("Show all")
-  skip(tab, 0s)
+  show_all(tab)
   expect shows_the_whole_village(tab)
 }
 
@@ -93,8 +92,10 @@ test "a tap drops a cone, and another picks it up" {
   set_time_limit(15m)
   (tab, place, corner) = (open_village(), vec2(70, 40), vec2(70.75, 40.75))
   tap(tab, place)
+  skip(tab, 0s)
   expect shows(tab, corner, 0xe04e12)
   tap(tab, place)
+  skip(tab, 0s)
   expect shows(tab, corner, 0x3e3a39) and tab.is_disabled("Clear cones")
 
   tap(tab, place)
@@ -211,6 +212,7 @@ test "a rider can be met, followed, cheered and traced" {
   tab.click("Ride along")
   skip(tab, 4s)
   tap(tab, vec2(130, 80))
+  skip(tab, 0s)
   expect tab.texts(css(".rider h2")) != ["Blodwen Butterworth"] and shows(tab, vec2(83, 15), veil)
   tab.click("Close")
   skip(tab, 0s)
@@ -411,8 +413,8 @@ fn picture_after_a_minute(looks_around: Bool) -> List<TestColor> {
     if looks_around { make(tab, move) }
   }
 
-  for control in ["Pause", "Drop cones", "Show all"] { tab.click(control) }
-  skip(tab, 0s)
+  for control in ["Pause", "Drop cones"] { tab.click(control) }
+  show_all(tab)
   colors = List.filled_by(100, k => {
     (x, y) = pixel_of(tab, vec2(F32(k % 10), F32(k / 10)) * vec2(10, 4) + vec2(25, 33))
     tab.color_at(css("canvas"), x, y)
@@ -551,7 +553,7 @@ test "in a wide window, the diner's whole sign is in view beside the whole pictu
   set_time_limit(15m)
   tab = open_untouched(7, 1280, 800)
   for (clock, seconds) in [("4:09", F32(29)), ("4:25", 77)] {
-    while not tab.has_text(css(".tally"), clock) { wait(1s) }
+    wait_for(tab, clock)
     skip(tab, 0s)
     lens = usual_view(tab, 7, seconds)
     expect shows_the_frame(tab, lens)
@@ -659,14 +661,16 @@ test "an upright phone shows the shine, then the slowest rider's table, and then
   set_time_limit(15m)
   tab = open_untouched(10, 390, 800)
   wait(190s)
-  wait_for(tab, css(".remark"), "is adding the shine")
+  wait_for(tab, "is adding the shine", within: ".remark")
+  skip(tab, 0s)
   cherry = Menu(10).study().cherry
   for at in [cherry + vec2(2, 0), cherry - vec2(0, 2.5)] {
     expect seen_through(tab, framing(tab, cherry - 19, vec2(38, 38)), at) is some(seen)
       and seen.r > seen.g * 3
   }
 
-  wait_for(tab, css(".tally"), "240 of 240")
+  wait_for(tab, "240 of 240")
+  skip(tab, 0s)
   expect shows_the_balloon(tab)
   skip(tab, 9s)
   expect shows_the_frame(tab, framing(tab, vec2(-4, -14), vec2(152, 118)))
@@ -697,7 +701,8 @@ test "at 5× too, a phone follows the slowest in to dinner, unless the viewer ha
   }
 
   wait(38s)
-  wait_for(tab, css(".tally"), "240 of 240")
+  wait_for(tab, "240 of 240")
+  skip(tab, 0s)
   match viewer {
     :watching => expect shows_the_balloon(tab)
     :dragged => expect shows_the_frame(tab, dragged)

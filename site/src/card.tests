@@ -1,5 +1,7 @@
 import test_tabs { BoundingBox, BrowserTab, css, wait }
-import ./tabs { all_fit, crowded_sizes, middle_of, open_untouched, wait_for, windows }
+import ./tabs {
+  all_fit, crowded_sizes, middle_of, open_untouched, press_at, skip, wait_for, windows,
+}
 import ./village
 
 with test_tabs
@@ -20,18 +22,17 @@ fn card(tab: BrowserTab) -> List<Text> { tab.texts(css(".rider h2, .doing")) }
 test "Rosa goes in to dinner with Stanley, and he's in the next seat" {
   set_time_limit(15m)
   tab = ride_with(8, 820, 560)
-  wait_for(tab, css(".doing"), "On the way")
+  wait_for(tab, "On the way", within: ".doing")
+  skip(tab, 0s)
   expect card(tab) == ["Rosa Nakamura", "On the way to table 6 with Stanley Sprout."]
-  wait_for(tab, css(".doing"), "Tucking in")
+  wait_for(tab, "Tucking in", within: ".doing")
+  skip(tab, 0s)
   expect card(tab) == ["Rosa Nakamura", "Tucking in at table 6 with Stanley Sprout."]
 
   // Rosa has seat 31 and is in the middle of a close-up, which is 38 metres high.
   box = tab.bounding_box(css("canvas"))
   next_seat = village.seat_pose(30).place(0.95, 0) - village.seat_pose(31).place(0.95, 0)
-  pixel = middle_of(box) + next_seat * F32(box.height / 38)
-  tab.point_at(css("canvas"), F64(pixel.x), F64(pixel.y))
-  tab.pointer_down()
-  tab.pointer_up()
+  press_at(tab, :mouse, middle_of(box) + next_seat * F32(box.height / 38))
   wait(500ms)
   expect card(tab) == ["Stanley Sprout", "Tucking in at table 6 with Rosa Nakamura."]
 }
@@ -49,7 +50,8 @@ test "on a small phone, all of Rosa's card shows as she goes in and parks, and s
   (width, height) = each((320, 520), (568, 320))
   tab = ride_with(8, width, height)
   for doing in ["On the way", "Tucking in"] {
-    wait_for(tab, css(".doing"), doing)
+    wait_for(tab, doing, within: ".doing")
+    skip(tab, 0s)
     expect card_shows(tab, ".hand, h2, .story, .doing, .choices button")
     expect crowded_sizes(tab) == Set<(Int, Int)>()
     tab.resize(width, height)
@@ -60,7 +62,8 @@ test "on a small phone, all of Rosa's card shows as she goes in and parks, and s
 test "where a card has to scroll, it still shows who's dining with whom" {
   set_time_limit(15m)
   tab = ride_with(1026, 320, 520, has_touch_screen: true)
-  wait_for(tab, css(".doing"), "Tucking in")
+  wait_for(tab, "Tucking in", within: ".doing")
+  skip(tab, 0s)
   expect card(tab) == ["Hyacinth Winterbottom", "Tucking in at table 3 with Chandra Higginbottom."]
   for (width, height) in windows {
     tab.resize(width, height)

@@ -4,8 +4,8 @@ import ./diary { Deed, Diary, Entry }
 import ./png { Png }
 import ./still_life/menu { Menu }
 import ./tabs {
-  crowded_sizes, open_village, begin_my_chicken, chicken_cones, clock, copy_link, diary_in,
-  has_a_cone, hurry_to, is_on, link_to, open_elsewhere, plate, shows, skip, tap, wait_to_come_back,
+  begin_my_chicken, chicken_cones, clock, copy_link, crowded_sizes, diary_in, has_a_cone, hurry_to,
+  is_on, link_to, open_page, open_village, show_all, skip, tap, wait_to_come_back,
 }
 import ./village { to_spot }
 
@@ -24,7 +24,7 @@ test "a link replays my chicken in another browser, to the very same picture" {
   mine.close()
   expect diary_in(address).entries.size == 4
 
-  theirs = open_elsewhere(address, 568, 320)
+  theirs = open_page(address, 568, 320, browser: "elsewhere")
   expect theirs.is_visible("Replay")
     and clock(theirs) == "3:59"
     and theirs.is_disabled("Clear cones")
@@ -62,7 +62,7 @@ test "a link replays my chicken in another browser, to the very same picture" {
   theirs.click("Close")
   theirs.resize(820, 560)
   wait(250ms)
-  _ = plate(theirs)
+  show_all(theirs)
   expect chicken_cones.all(at => has_a_cone(theirs, at))
 }
 
@@ -107,7 +107,7 @@ const two_cones = Diary {
 
 test "Take over keeps the cones that are standing, and Back returns to the whole replay" {
   set_time_limit(15m)
-  tab = open_elsewhere(link_to(two_cones))
+  tab = open_page(link_to(two_cones))
   tab.click("Show all")
   wait(10s)
   tab.reload()
@@ -121,6 +121,7 @@ test "Take over keeps the cones that are standing, and Back returns to the whole
   wait_to_come_back(tab)
   tab.click("Show all")
   tap(tab, vec2(70, 70))
+  skip(tab, 0s)
   expect [vec2(90, 51), vec2(55, 50), vec2(70, 70)].map(at => has_a_cone(tab, at))
     == [true, false, true]
 
@@ -128,7 +129,7 @@ test "Take over keeps the cones that are standing, and Back returns to the whole
   wait_to_come_back(tab)
   expect tab.is_visible("Replay") and clock(tab) == "4:02"
   hurry_to(tab, "4:08")
-  _ = plate(tab)
+  show_all(tab)
   expect [vec2(90, 51), vec2(55, 50), vec2(70, 70)].map(at => has_a_cone(tab, at))
     == [true, true, false]
 }
@@ -206,7 +207,7 @@ test "a link to 2,000 deeds replays them all, and if it can't be copied it's the
     with Copier = Refusing {} {
   set_time_limit(15m)
   address = link_to(Diary { seed: 2, entries: List.filled_by(2000, busy_entry) })
-  tab = open_elsewhere(address)
+  tab = open_page(address)
   hurry_to(tab, "240 of 240")
   tab.press_in("Copy link", "enter")
   expect tab.has_text(css(".remark"), "wouldn't copy") and tab.is_focused("Link to this afternoon")

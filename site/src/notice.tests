@@ -2,19 +2,12 @@ import shading { Vec2, vec2 }
 import test_tabs { BrowserTab, css, wait }
 import ./still_life/menu { Menu }
 import ./tabs {
-  all_fit, copy_link, deeds_saved, hurry_to, open_untouched, open_village, pixel_of, press_at,
-  windows,
+  all_fit, copy_link, deeds_saved, hurry_to, open_untouched, open_village, tap, windows,
 }
 
 with test_tabs
 
 const messages = ".notice"
-
-fn touch(tab: BrowserTab, at: Vec2) {
-  (x, y) = pixel_of(tab, at)
-  press_at(tab, :finger, vec2(F32(x), F32(y)))
-  wait(250ms)
-}
 
 // Whether this is the only message, and is wholly in the window and clear of every control.
 fn shows_only(tab: BrowserTab, message: Str, width: Int, height: Int) -> Bool {
@@ -30,16 +23,16 @@ test "on a small phone that's held sideways, only the latest refusal shows, and 
   set_time_limit(15m)
   tab = open_untouched(2, 568, 320, has_touch_screen: true)
   tab.tap("Show all")
-  touch(tab, vec2(-8, 45))
+  tap(tab, vec2(-8, 45), :finger)
   expect shows_only(tab, "Cones belong on the car park.", 568, 320)
-  for at in [vec2(20, 45), vec2(24.5, 45)] { touch(tab, at) }
+  for at in [vec2(20, 45), vec2(24.5, 45)] { tap(tab, at, :finger) }
   expect shows_only(tab, "Leave room for a scooter between the cones.", 568, 320)
   expect deeds_saved(tab) == 1
 }
 
 // Taps a place, and gives the sizes of window at which its message doesn't show as it should.
 fn bad_sizes(tab: BrowserTab, at: Vec2, message: Str) -> List<(Int, Int)> {
-  touch(tab, at)
+  tap(tab, at, :finger)
   var bad = List<(Int, Int)>()
   for (width, height) in windows {
     tab.resize(width, height)
@@ -56,9 +49,12 @@ fn expect_room_for_every_refusal(tab: BrowserTab) {
   expect bad_sizes(tab, vec2(-8, 45), "Cones belong on the car park.") == []
   cherry = Menu(1026).study().cherry
   expect bad_sizes(tab, cherry, "Not there. That's where the cherry goes.") == []
-  for k in 0..11 { touch(tab, vec2(F32(40 + k % 6 * 10), F32(35 + k / 6 * 10))) }
+  for k in 0..11 {
+    tap(tab, vec2(F32(40 + k % 6 * 10), F32(35 + k / 6 * 10)), :finger)
+  }
+
   expect bad_sizes(tab, vec2(44.5, 35), "Leave room for a scooter between the cones.") == []
-  touch(tab, vec2(90, 45))
+  tap(tab, vec2(90, 45), :finger)
   expect bad_sizes(tab, vec2(70, 58), "The village owns twelve cones. Tap one to pick it up.") == []
   tab.click("Clear cones")
 }
@@ -84,7 +80,7 @@ test "a message about cones lasts five seconds, and a notice that it covered com
   tab.set_gpu_drawing(false)
   wait(500ms)
   tab.click("Show all")
-  touch(tab, vec2(-8, 45))
+  tap(tab, vec2(-8, 45), :finger)
   wait(4s)
   expect tab.texts(css(messages)) == ["Cones belong on the car park."]
   wait(1.25s)
@@ -102,7 +98,7 @@ test "a notice takes a refusal's place at once, and the refusal doesn't come bac
   set_time_limit(15m)
   tab = open_village(seed: 2)
   hurry_to(tab, "240 of 240")
-  touch(tab, vec2(-8, 45))
+  tap(tab, vec2(-8, 45), :finger)
   expect tab.texts(css(".remark")) == ["Cones belong on the car park."]
   expect copy_link(tab) == "/?replay&seed=2#AgAa57eb283"
   expect tab.texts(css(".remark")) == ["The link is copied."]

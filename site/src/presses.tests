@@ -4,8 +4,8 @@ import ./diary { Diary }
 import ./link
 import ./scrapbook
 import ./tabs {
-  Pointer, clock, copy_link, deeds_saved, link_to, diary_in, has_a_cone, hurry_to, is_on, middle_of,
-  one_cone_link, open_elsewhere, open_untouched, pixel_of, plate, press_at, wait_to_come_back,
+  Pointer, copy_link, deeds_saved, diary_in, has_a_cone, hurry_to, is_on, link_to, middle_of,
+  one_cone_link, open_page, open_untouched, press_at, show_all, tap, wait_for, wait_to_come_back,
 }
 
 with test_tabs
@@ -21,7 +21,7 @@ fn press_twice(tab: BrowserTab, pointer: Pointer, at: Vec2, gap: Duration = 180m
 
 // Pauses, and zooms in until the car park is under every control.
 fn pause_close_up(tab: BrowserTab, time: Str) {
-  while clock(tab) != time { wait(250ms) }
+  wait_for(tab, time)
   tab.click("Pause")
   for _ in 0..4 { tab.click("Zoom in") }
   tab.set_frame_rate(12)  // A frame has to come between two presses, as it would on a real screen.
@@ -61,7 +61,7 @@ test "a double press on a card's Close or the scrapbook's drops no cone, but a l
 
 test "a double click on Take over drops no cone" {
   set_time_limit(15m)
-  tab = open_elsewhere(one_cone_link, 1280, 800)
+  tab = open_page(one_cone_link, 1280, 800)
   pause_close_up(tab, "4:03")
   press_twice(tab, :mouse, place_of(tab, "Take over"))
   expect tab.address() == "/?seed=2" and not tab.is_visible("Replay")
@@ -73,8 +73,7 @@ test "a double tap on Watch again runs the replay, and a later tap takes it over
   tab = open_untouched(2, 390, 660, has_touch_screen: true)
   tab.click("Show all")
   hurry_to(tab, "4:06")
-  (x, y) = pixel_of(tab, vec2(90, 51))
-  press_at(tab, :finger, vec2(F32(x), F32(y)))
+  tap(tab, vec2(90, 51), :finger)
   hurry_to(tab, "240 of 240")
   at = place_of(tab, "Watch again") - vec2(10, 0)
   press_twice(tab, :finger, at)
@@ -82,7 +81,7 @@ test "a double tap on Watch again runs the replay, and a later tap takes it over
   for (time, is_dropped) in [("4:05", false), ("4:07", true)] {
     hurry_to(tab, time)
     tab.click("Pause")
-    _ = plate(tab)
+    show_all(tab)
     expect has_a_cone(tab, vec2(90, 51)) == is_dropped
   }
 

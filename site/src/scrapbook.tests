@@ -1,8 +1,8 @@
 import shading { vec2 }
 import test_tabs { BrowserTab, css, open_tab, wait }
 import ./tabs {
-  all_fit, windows, begin_my_chicken, clock, copy_link, diary_in, hurry_to, is_on, open_village,
-  has_a_cone, one_cone_link, plate, wait_to_come_back,
+  all_fit, begin_my_chicken, clock, copy_link, diary_in, has_a_cone, hurry_to, is_on, one_cone_link,
+  open_village, show_all, wait_to_come_back, windows,
 }
 
 with test_tabs
@@ -174,7 +174,7 @@ test "a page that has lost its picture still brings back its dinner, behind a pr
   wait_to_come_back(tab)
   expect tab.count(css("progress")) == 0 and tab.has_text(css(".tally"), "240 of 240 seated")
   wait(1s)
-  _ = plate(tab)
+  show_all(tab)
   expect has_a_cone(tab, vec2(90, 51))
   wait(1s)
   expect copy_link(tab) == one_cone_link

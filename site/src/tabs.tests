@@ -5,19 +5,34 @@ import test_tabs { BoundingBox, BrowserTab, TestColor, css, open_blank_tab, wait
 import ./diary { Diary }
 import ./link
 
+// Opens an address, and lets the page start without drawing anything.
+pub fn open_page(
+  address: Str,
+  width: Int = 820,
+  height: Int = 560,
+  has_touch_screen: Bool = false,
+  browser: Str = "tab",
+) -> BrowserTab {
+  tab = open_blank_tab(browser: browser)
+  tab.add_gpu()
+  if has_touch_screen { tab.add_touch_screen() }
+  tab.resize(width, height)
+  tab.set_frame_rate(4)
+  tab.visit(address)
+  tab.set_gpu_drawing(false)
+  wait(250ms)
+  tab
+}
+
+// Opens a seed and draws it, and leaves the camera to follow the action.
 pub fn open_untouched(
   seed: Int,
   width: Int,
   height: Int,
   has_touch_screen: Bool = false,
 ) -> BrowserTab {
-  tab = open_blank_tab()
-  tab.add_gpu()
-  if has_touch_screen { tab.add_touch_screen() }
-  tab.resize(width, height)
-  tab.set_frame_rate(4)
-  tab.visit("/?seed={seed}")
-  skip(tab, 250ms)
+  tab = open_page("/?seed={seed}", width, height, has_touch_screen: has_touch_screen)
+  skip(tab, 0s)
   tab
 }
 
@@ -36,6 +51,11 @@ pub fn skip(tab: BrowserTab, time: Duration) {
   tab.set_gpu_drawing(false)
 }
 
+pub fn show_all(tab: BrowserTab) {
+  tab.click("Show all")
+  skip(tab, 0s)
+}
+
 // Where a place is on the canvas, while that shows the whole village.
 pub fn pixel_of(tab: BrowserTab, at: Vec2) -> (F64, F64) {
   box = tab.bounding_box(css("canvas"))
@@ -48,28 +68,31 @@ pub fn point_at(tab: BrowserTab, at: Vec2) {
   tab.point_at(css("canvas"), x, y)
 }
 
-pub fn tap(tab: BrowserTab, at: Vec2) {
-  point_at(tab, at)
-  tab.pointer_down()
-  tab.pointer_up()
-  skip(tab, 0s)
-}
-
 pub type Pointer = mouse | finger
+
+// Presses a place in the village, and waits one frame for the page to act on that.
+pub fn tap(tab: BrowserTab, at: Vec2, pointer: Pointer = :mouse) {
+  (x, y) = pixel_of(tab, at)
+  press_on(tab, pointer, css("canvas"), x, y)
+  wait(250ms)
+}
 
 // Presses whatever is at a point of the window.
 pub fn press_at(tab: BrowserTab, pointer: Pointer, at: Vec2) {
   on_top = css([".confirm", ".album"].first_where(one => tab.count(css(one)) > 0) else "main")
   box = tab.bounding_box(on_top)
-  (x, y) = (F64(at.x) - box.x, F64(at.y) - box.y)
+  press_on(tab, pointer, on_top, F64(at.x) - box.x, F64(at.y) - box.y)
+}
+
+fn press_on(tab: BrowserTab, pointer: Pointer, target: Str, x: F64, y: F64) {
   match pointer {
     :mouse => {
-      tab.point_at(on_top, x, y)
+      tab.point_at(target, x, y)
       tab.pointer_down()
       tab.pointer_up()
     }
     :finger => {
-      tab.finger_down(on_top, x, y)
+      tab.finger_down(target, x, y)
       tab.finger_up()
     }
   }
@@ -99,11 +122,6 @@ pub fn middle_of(box: BoundingBox) -> Vec2 {
 
 pub fn is_on(tab: BrowserTab, button: Str) -> Bool {
   tab.attribute(button, "aria-pressed") == "true"
-}
-
-pub fn wait_for(tab: BrowserTab, target: Str, text: Str) {
-  while not tab.has_text(target, text) { wait(250ms) }
-  skip(tab, 0s)
 }
 
 // The middle of the canvas is where a rider is, when the viewer rides along.
@@ -171,24 +189,24 @@ pub fn wait_to_come_back(tab: BrowserTab) {
   wait(500ms)
 }
 
+// Plays on until these words show, which are looked for in the tally unless it's said where.
+pub fn wait_for(tab: BrowserTab, words: Str, within: Str = ".tally") {
+  while not tab.has_text(css(within), words) { wait(250ms) }
+}
+
 pub fn hurry_to(tab: BrowserTab, tally: Str) {
   tab.click("5×")
-  while not tab.has_text(css(".tally"), tally) { wait(250ms) }
+  wait_for(tab, tally)
 }
 
 pub const chicken_cones = [vec2(90, 51), vec2(97, 52), vec2(55, 50)]
 
-// Plays the ticket's "my chicken" as far as its cheer.
+// "My chicken" is seed 2 with three cones and a cheer for Percy. This plays it as far as the cheer.
 pub fn begin_my_chicken() -> BrowserTab {
   tab = open_village(seed: 2)
   hurry_to(tab, "4:26")
   tab.click("Pause")
-  for at in chicken_cones {
-    point_at(tab, at)
-    tab.pointer_down()
-    tab.pointer_up()
-  }
-
+  for at in chicken_cones { tap(tab, at) }
   hurry_to(tab, "4:33")
   for control in ["Pause", "Pick a rider", "Someone else", "Cheer!"] {
     tab.click(control)
@@ -202,8 +220,7 @@ pub fn begin_my_chicken() -> BrowserTab {
 
 // Draws the whole village, and gives the colours of a hundred places on the plate.
 pub fn plate(tab: BrowserTab) -> List<TestColor> {
-  tab.click("Show all")
-  skip(tab, 0s)
+  show_all(tab)
   List.filled_by(100, k => {
     (x, y) = pixel_of(tab, vec2(F32(k % 10), F32(k / 10)) * vec2(7, 3) + vec2(42, 38))
     tab.color_at(css("canvas"), x, y)
@@ -217,20 +234,8 @@ pub fn has_a_cone(tab: BrowserTab, at: Vec2) -> Bool {
   seen.r > 185 and 55 < seen.g < 110 and seen.b < 30
 }
 
-// The ticket's replay of seed 2, with one cone at (90, 51) at 20 seconds.
+// A replay of seed 2, with one cone at (90, 51) at 20 seconds.
 pub const one_cone_link = "/?replay&seed=2#AgHYBACQvwW4jgM81248e14"
-
-// Opens an address in a browser that has never seen the page.
-pub fn open_elsewhere(address: Str, width: Int = 820, height: Int = 560) -> BrowserTab {
-  tab = open_blank_tab(browser: "elsewhere")
-  tab.add_gpu()
-  tab.resize(width, height)
-  tab.set_frame_rate(4)
-  tab.visit(address)
-  tab.set_gpu_drawing(false)
-  wait(250ms)
-  tab
-}
 
 // Presses Copy link, and gives the address without its site.
 pub fn copy_link(tab: BrowserTab) -> Text {
@@ -247,13 +252,19 @@ pub fn diary_in(address: Str) -> Diary {
 
 pub fn link_to(diary: Diary) -> Text { link.replay_address(diary.seed, link.encode(diary)) }
 
-data Saved { code: Text }
+// A saved place, as the tests expect a tab to store it.
+pub data Saved { visit: Text, code: Text, ticks: Int?, is_replay: Bool }
 Saved is Json
+
+pub fn Saved.diary(self) -> Diary { link.decode(@code) else panic("its code is damaged") }
+
+pub fn saved_places(tab: BrowserTab) -> List<Saved> {
+  tab.stored_keys(:session).map(key => {
+    json.try_decode<Saved>(tab.stored(:session, key) else "") else panic("it can't be read")
+  })
+}
 
 // How many cones and cheers there are in all the afternoons that a tab could bring back.
 pub fn deeds_saved(tab: BrowserTab) -> Int {
-  tab.stored_keys(:session).sum(key => {
-    saved = json.try_decode<Saved>(tab.stored(:session, key) else "") else panic("it can't be read")
-    (link.decode(saved.code) else panic("its code is damaged")).entries.size
-  })
+  saved_places(tab).sum(place => place.diary().entries.size)
 }

@@ -3,9 +3,9 @@ import test_tabs { BrowserTab, css, open_tab, wait }
 import ./diary { Entry }
 import ./village { to_spot }
 import ./tabs {
-  copy_link, diary_in, begin_my_chicken, chicken_cones, clock, has_a_cone, hurry_to, is_coming_back,
-  is_on, link_to, one_cone_link, open_elsewhere, open_untouched, open_village, plate, tap,
-  wait_to_come_back,
+  begin_my_chicken, chicken_cones, clock, copy_link, diary_in, has_a_cone, hurry_to, is_coming_back,
+  is_on, link_to, one_cone_link, open_page, open_village, plate, saved_places, show_all, tap,
+  wait_for, wait_to_come_back,
 }
 
 with test_tabs
@@ -38,7 +38,7 @@ test "my chicken outlasts a reload, Tomorrow, Back and Forward" {
   tab.back()
   wait_to_come_back(tab)
   expect tab.has_text(css("h1"), "Chicken") and tab.has_text(css(".tally"), "240 of 240 seated")
-  _ = plate(tab)
+  show_all(tab)
   expect chicken_cones.all(at => has_a_cone(tab, at)) and copy_link(tab) == mine
 
   tab.forward()
@@ -60,15 +60,9 @@ test "each kind of saved place opens where it was, and is saved in the same word
   }
 }
 
-fn bookmarks_of(tab: BrowserTab) -> List<Bookmark> {
-  tab.stored_keys(:session).map(key => {
-    json.try_decode<Bookmark>(tab.stored(:session, key) else "") else panic("it can't be read")
-  })
-}
-
-fn bookmark_of(tab: BrowserTab) -> Bookmark {
-  [bookmark] = bookmarks_of(tab) else panic("there isn't just one visit")
-  bookmark
+fn ticks_saved(tab: BrowserTab) -> Int {
+  [place] = saved_places(tab) else panic("there isn't just one visit")
+  place.ticks else 0
 }
 
 test "at 5×, the saved bookmark is never five seconds of riding behind" {
@@ -77,10 +71,10 @@ test "at 5×, the saved bookmark is never five seconds of riding behind" {
   tab.set_frame_rate(20)
   tab.click("5×")
   wait(1s)
-  var last = bookmark_of(tab).ticks else 0
+  var last = ticks_saved(tab)
   for _ in 0..60 {
     wait(50ms)
-    now = bookmark_of(tab).ticks else 0
+    now = ticks_saved(tab)
     expect now - last < 5 * 30
     last = now
   }
@@ -102,9 +96,9 @@ test "a cone survives a reload that comes straight after it, even when storage i
 
 test "a cone that's dropped straight after Take over, with the GPU away, outlasts a reload" {
   set_time_limit(15m)
-  tab = open_elsewhere(one_cone_link)
+  tab = open_page(one_cone_link)
   tab.click("Show all")
-  while clock(tab) != "4:01" { wait(250ms) }
+  wait_for(tab, "4:01")
   tab.lose_gpu(missing_for: 1s)
   tab.click("Take over")
   tap(tab, vec2(55, 50))
@@ -114,7 +108,7 @@ test "a cone that's dropped straight after Take over, with the GPU away, outlast
   loop {
     tab.click("Pause")
     wait(250ms)
-    if bookmarks_of(tab).any(one => not one.is_replay and (one.ticks else 1) % 15 == 0) { break }
+    if saved_places(tab).any(one => not one.is_replay and (one.ticks else 1) % 15 == 0) { break }
     tab.click("1×")
     wait(250ms)
   }
@@ -138,7 +132,7 @@ test "whatever the GPU does round Take over, a reload has just the viewer's cone
     Entry { ticks, deed: :drop(to_spot(vec2(F32(x), 51))) }
   })
 
-  tab = open_elsewhere(link_to(Diary { seed: 2, entries }))
+  tab = open_page(link_to(Diary { seed: 2, entries }))
   for control in ["Pause", "Show all", "Pick a rider"] { tab.click(control) }
   wait(500ms)
   if outage != :never_away {
@@ -169,8 +163,8 @@ test "whatever the GPU does round Take over, a reload has just the viewer's cone
 
 // What's saved of the tab's one afternoon that isn't a replay.
 fn own_diary(tab: BrowserTab) -> Diary {
-  [own] = bookmarks_of(tab).filter(one => not one.is_replay) else panic("there isn't just one")
-  link.decode(own.code) else panic("its code is damaged")
+  [own] = saved_places(tab).filter(one => not one.is_replay) else panic("there isn't just one")
+  own.diary()
 }
 
 test "the page answers while it's bringing an afternoon back, but no cone goes in too early" {
@@ -216,7 +210,7 @@ test "there's nothing at any other path" {
 
 test "the day after the last seed is seed 0, and Back returns to the last" {
   set_time_limit(15m)
-  tab = open_untouched(4_294_967_295, 820, 560)
+  tab = open_page("/?seed=4294967295")
   expect tab.texts(css("h1")) == ["Bingo Night Bangers"]
   tab.click("Tomorrow")
   expect tab.address() == "/?seed=0" and tab.texts(css("h1")) == ["Dot's Sunday Meatloaf"]
@@ -226,13 +220,13 @@ test "the day after the last seed is seed 0, and Back returns to the last" {
 
 test "Tomorrow leaves a replay and its cone behind, and Back returns to both" {
   set_time_limit(15m)
-  tab = open_elsewhere(one_cone_link)
-  while clock(tab) != "4:03" { wait(250ms) }
+  tab = open_page(one_cone_link)
+  wait_for(tab, "4:03")
   tab.click("Pause")
   tab.click("Tomorrow")
   expect tab.address() == "/?seed=3" and is_on(tab, "1×") and not tab.is_visible("Replay")
-  while clock(tab) != "4:08" { wait(250ms) }
-  _ = plate(tab)
+  wait_for(tab, "4:08")
+  show_all(tab)
   expect tab.is_disabled("Clear cones") and not has_a_cone(tab, vec2(90, 51))
 
   tab.back()
@@ -240,6 +234,6 @@ test "Tomorrow leaves a replay and its cone behind, and Back returns to both" {
   expect tab.address() == one_cone_link and tab.is_visible("Replay")
   expect is_on(tab, "Pause") and clock(tab) == "4:03"
   hurry_to(tab, "4:08")
-  _ = plate(tab)
+  show_all(tab)
   expect has_a_cone(tab, vec2(90, 51))
 }

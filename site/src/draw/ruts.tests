@@ -1,7 +1,7 @@
 import shading { vec2 }
 import test_tabs { BrowserTab, css, wait }
 import ../rules/ground { Pigment }
-import ../tabs { hurry_to, open_untouched, pixel_of, skip, wait_to_come_back }
+import ../tabs { hurry_to, open_untouched, pixel_of, show_all, wait_to_come_back }
 
 // Some places in a bed, each with how bright its red and its green are on the screen. They're 1 for
 // the bed's own colour, in the light at this time.
@@ -18,8 +18,7 @@ fn look_at(tab: BrowserTab, pigment: Pigment, seconds: F32) -> List<(Vec2, Vec2)
 
 // The places in the lawn clippings that are under half as bright as any that are undisturbed.
 fn troughs(tab: BrowserTab, seconds: F32) -> List<Vec2> {
-  tab.click("Show all")
-  skip(tab, 0s)
+  show_all(tab)
   look_at(tab, :clippings, seconds).filter(((_, light)) => light.y < 0.35).map(((at, _)) => at)
 }
 
