@@ -2,6 +2,7 @@ import shading { Vec2, vec2 }
 import test_tabs { BoundingBox, BrowserTab, TestColor, css, open_blank_tab, open_tab, wait }
 import ./camera { Camera }
 import ./ride/afternoon { Afternoon }
+import ./playing { play_to }
 import ./still_life/study { Study, Subject }
 import ./tabs {
   crowded_sizes, followed_rider, hurry_to, is_on, is_painted, middle_of, open_untouched,
@@ -349,7 +350,7 @@ test "the closest ride keeps up with a speed demon at 5×, and carries on with s
 // Where the camera means to settle at this time, if nobody has touched anything.
 fn usual_view(tab: BrowserTab, seed: Int, seconds: F32) -> Camera {
   var afternoon = Afternoon(seed)
-  while afternoon.seconds() < seconds { afternoon.tick() }
+  play_to(edit afternoon, :seconds(seconds))
   box = tab.bounding_box(css("canvas"))
   window = vec2(F32(box.width), F32(box.height))
   Camera.framing(camera.best_view(afternoon, window, 0), window)

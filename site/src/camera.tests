@@ -1,5 +1,6 @@
 import ./draw/diner
 import ./draw/shapes { Pen }
+import ./playing { play_to }
 import ./village
 
 test "a view is centred, and isn't stretched" {
@@ -98,7 +99,7 @@ test "but for close-ups, each view has the whole frame, and the whole sign if it
   (sign, frame) = (corners_of_the_sign(), [vec2(-1.9, -1.9), village.park_size + 1.9])
   table_edges = List.filled_by(seating.table_count, k => village.table_place(k) - vec2(2, 0))
   for second in 0..260 by 4 {
-    while afternoon.seconds() < F32(second) { afternoon.tick() }
+    play_to(edit afternoon, :seconds(F32(second)))
     for window in windows {
       chosen = best_view(afternoon, window, max(F32(second) - 240, 0))
       if chosen.size == vec2(38, 38) { continue }

@@ -1,9 +1,8 @@
-import shading { vec2 }
+import ./playing { beryls_dinner, id_of, play_to }
 import ./village
 
 fn card_of(name: Str, edit afternoon: Afternoon) -> Text {
-  id = afternoon.residents.find_where(one => one.name == name) else panic("nobody has that name")
-  afternoon.favourite = id
+  afternoon.favourite = id_of(afternoon, name)
   bulletin(afternoon, false).favourite?.doing else panic("there's no card")
 }
 
@@ -17,7 +16,7 @@ fn table_beside(id: RiderId, afternoon: Afternoon) -> Int {
 test "from heading in until dinner, each card has the table where its rider and any friend park" {
   set_time_limit(120s)
   var afternoon = Afternoon(8), dinner = Afternoon(8), ahead_of_a_friend = Set<Int>()
-  while not dinner.is_served() { dinner.tick() }
+  play_to(edit dinner, :dinner)
   tables = List.filled_by(240, id => table_beside(id, dinner))
   while not afternoon.is_served() {
     afternoon.tick()
@@ -48,18 +47,7 @@ test "from heading in until dinner, each card has the table where its rider and 
 
 test "at the dinner where Beryl was cheered in, only friends' cards name anybody" {
   set_time_limit(120s)
-  var afternoon = Afternoon(2)
-  while afternoon.seconds() < 80 { afternoon.tick() }
-  for cone in [vec2(90, 51), vec2(97, 52), vec2(55, 50)] {
-    afternoon.place_cone(village.to_spot(cone))
-  }
-
-  while not afternoon.is_served() {
-    is_time = afternoon.seconds() >= 150 and afternoon.ticks % 90 == 0
-    if is_time and afternoon.riders[0].errand is not :seated(_) { afternoon.cheer(0) }
-    afternoon.tick()
-  }
-
+  var afternoon = beryls_dinner()
   (hers, his) = (table_beside(0, afternoon), table_beside(52, afternoon))
   expect card_of("Beryl Pickles", edit afternoon)
     == "Tucking in at table {hers} with Pearl Pickles."

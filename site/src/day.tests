@@ -2,6 +2,7 @@ import shading { vec2 }
 import ./dice { Dice }
 import ./link
 import ./ride/afternoon { expect_friends_side_by_side }
+import ./playing { chicken_cones, play_to, play_with }
 import ./rules/ground { Spot }
 import ./rules/wheel { Mark }
 import ./village { to_spot }
@@ -12,21 +13,13 @@ fn afresh(seed: u32) -> Day {
   day
 }
 
-fn Day.run_until(edit self, seconds: F32) {
-  while @afternoon.seconds() < seconds { @tick() }
-}
-
-fn Day.run_to_dinner(edit self) {
-  while not @afternoon.is_served() { @tick() }
-}
-
 fn my_chicken() -> Day {
   var day = afresh(2)
-  day.run_until(80)
-  for at in [vec2(90, 51), vec2(97, 52), vec2(55, 50)] { day.grant(:toggle_cone(at), 0) }
-  day.run_until(100)
+  play_to(edit day, :seconds(80))
+  for at in chicken_cones { day.grant(:toggle_cone(at), 0) }
+  play_to(edit day, :seconds(100))
   for wish in [Wish.meet_another, :meet_another, :cheer] { day.grant(wish, 0) }
-  day.run_to_dinner()
+  play_to(edit day, :dinner)
   day
 }
 
@@ -43,13 +36,11 @@ test "a replay has the marks and the cones that there were at dinner, whatever i
   expect mine.diary().entries.size == 4
 
   var replay = Day(mine.diary())
-  while not replay.afternoon.is_served() {
+  play_with(edit replay, :dinner, (edit day) => {
     for wish in [Wish.toggle_cone(vec2(90, 51)), :clear_cones, :pick_rider(vec2(90, 51)), :cheer] {
-      if replay.afternoon.ticks % 50 == 0 { replay.grant(wish, 0) }
+      if day.afternoon.ticks % 50 == 0 { day.grant(wish, 0) }
     }
-
-    replay.tick()
-  }
+  })
 
   expect_the_same(replay, mine)
   expect replay.afternoon.cones.spots.size == 3
@@ -71,9 +62,9 @@ test "a replay's cheer hurries its rider at that very moment, and the viewer kee
 test "taking over before the first cone paints the seed as if it had been left alone" {
   set_time_limit(120s)
   var day = Day(my_chicken().diary())
-  day.run_until(60)
+  play_to(edit day, :seconds(60))
   day.take_over()
-  day.run_to_dinner()
+  play_to(edit day, :dinner)
   expect day.diary() == Diary { seed: 2 } and day.afternoon.tracks.size == 290_651
 }
 
@@ -82,7 +73,7 @@ test "taking over keeps the cones that are standing, even one that has only just
   entries = List.filled_by(2, k => Entry { ticks: k, deed: :drop(spots[k]) })
   var day = Day(Diary { seed: 2, entries })
   day.take_over()
-  day.run_until(1)
+  play_to(edit day, :seconds(1))
   expect day.afternoon.cones.spots == spots[..1] and day.diary().entries == entries[..1]
 }
 
@@ -110,7 +101,7 @@ test "an afternoon of over 2,000 cones and cheers is brought back midway, and th
   }
 
   var back = Day(mine.diary()), same_dice = copy dice
-  back.run_until(120)
+  play_to(edit back, :seconds(120))
   back.take_over()
   back.afternoon.favourite = mine.afternoon.favourite
   while not mine.afternoon.is_served() {
@@ -123,7 +114,7 @@ test "an afternoon of over 2,000 cones and cheers is brought back midway, and th
   expect mine.diary().entries.size > 2000
   expect_the_same(back, mine)
   var replay = Day(mine.diary())
-  replay.run_to_dinner()
+  play_to(edit replay, :dinner)
   expect_the_same(replay, mine)
 }
 
@@ -152,7 +143,7 @@ test "a link whose cheers meet the shine keeps exactly the marks that it had" {
   hurried = List.filled_by(187, k => Entry { ticks: 5820, deed: :cheer(52 + k) })
   entries = hurried + [Entry { ticks: 6000, deed: :cheer(239) }]
   var replay = through_a_link(Diary { seed: 8, entries })
-  replay.run_to_dinner()
+  play_to(edit replay, :dinner)
   expect painting_of(replay) == (6565, 277_197, 889_000_044)
   expect_friends_side_by_side(replay.afternoon)
 }
@@ -179,14 +170,13 @@ test "cheers near dinner paint the marks that they always have, live, brought ba
     (u32(4_294_967_295), F32(0.05), (6571, 282_090, 660_900_588)),
   )
   var mine = afresh(seed), dice = Dice(seed)
-  mine.run_until(180)
-  while mine.afternoon.slowest().errand != :shining {
-    if dice.chance(chance) { cheer_a_straggler(edit mine, edit dice) }
-    mine.tick()
-  }
+  play_to(edit mine, :seconds(180))
+  play_with(edit mine, :shine, (edit day) => {
+    if dice.chance(chance) { cheer_a_straggler(edit day, edit dice) }
+  })
 
   var back = through_a_link(mine.diary())
-  while back.afternoon.ticks < mine.afternoon.ticks { back.tick() }
+  play_to(edit back, :seconds(mine.afternoon.seconds()))
   back.take_over()
   while not mine.afternoon.is_served() {
     if dice.chance(chance) {
@@ -200,7 +190,7 @@ test "cheers near dinner paint the marks that they always have, live, brought ba
   }
 
   var replay = through_a_link(mine.diary())
-  replay.run_to_dinner()
+  play_to(edit replay, :dinner)
   expect_the_same(back, mine)
   expect_the_same(replay, mine)
   expect painting_of(mine) == expected
@@ -219,7 +209,7 @@ test "entries that are out of order are played late, and any that come after din
   entries =
     [(9, 1), (4, 2), (9000, 3)].map(((ticks, rider)) => Entry { ticks, deed: :cheer(rider) })
   var day = Day(Diary { seed: 2, entries })
-  day.run_until(305)
+  play_to(edit day, :seconds(305))
   expect day.diary().entries == [entries[0], Entry { ticks: 9, deed: :cheer(2) }]
   expect not day.afternoon.riders[3].is_cheered(301)
 }

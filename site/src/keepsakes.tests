@@ -3,9 +3,10 @@ import test_tabs { BrowserTab, TestColor, TestFile, becomes_true, css, open_tab,
 import ./diary { Deed, Diary, Entry }
 import ./png { Png }
 import ./still_life/menu { Menu }
+import ./playing { chicken_cones }
 import ./tabs {
-  begin_my_chicken, chicken_cones, clock, copy_link, crowded_sizes, diary_in, has_a_cone, hurry_to,
-  is_on, link_to, open_page, open_village, show_all, skip, tap, wait_to_come_back,
+  begin_my_chicken, clock, copy_link, crowded_sizes, diary_in, has_a_cone, hurry_to, is_on, link_to,
+  open_page, open_village, show_all, skip, tap, wait_to_come_back,
 }
 import ./village { to_spot }
 

@@ -4,6 +4,7 @@ import shading { Vec2, vec2 }
 import test_tabs { BoundingBox, BrowserTab, TestColor, css, open_blank_tab, wait }
 import ./diary { Diary }
 import ./link
+import ./playing { chicken_cones }
 
 // Opens an address, and lets the page start without drawing anything.
 pub fn open_page(
@@ -198,8 +199,6 @@ pub fn hurry_to(tab: BrowserTab, tally: Str) {
   tab.click("5×")
   wait_for(tab, tally)
 }
-
-pub const chicken_cones = [vec2(90, 51), vec2(97, 52), vec2(55, 50)]
 
 // "My chicken" is seed 2 with three cones and a cheer for Percy. This plays it as far as the cheer.
 pub fn begin_my_chicken() -> BrowserTab {

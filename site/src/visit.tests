@@ -2,10 +2,11 @@ import shading { vec2 }
 import test_tabs { BrowserTab, css, open_tab, wait }
 import ./diary { Entry }
 import ./village { to_spot }
+import ./playing { chicken_cones }
 import ./tabs {
-  begin_my_chicken, chicken_cones, clock, copy_link, diary_in, has_a_cone, hurry_to, is_coming_back,
-  is_on, link_to, one_cone_link, open_page, open_village, plate, saved_places, show_all, tap,
-  wait_for, wait_to_come_back,
+  begin_my_chicken, clock, copy_link, diary_in, has_a_cone, hurry_to, is_coming_back, is_on,
+  link_to, one_cone_link, open_page, open_village, plate, saved_places, show_all, tap, wait_for,
+  wait_to_come_back,
 }
 
 with test_tabs

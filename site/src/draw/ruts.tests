@@ -1,5 +1,6 @@
 import shading { vec2 }
 import test_tabs { BrowserTab, css, wait }
+import ../playing { play_to }
 import ../rules/ground { Pigment }
 import ../tabs { hurry_to, open_untouched, pixel_of, show_all, wait_to_come_back }
 
@@ -33,7 +34,7 @@ test "the beds get ruts where wheels went and keep their colours, and each after
   hurry_to(tab, "240 of 240")
   tab.click("Pause")
   var afternoon = Afternoon(0)
-  while not afternoon.is_served() { afternoon.tick() }
+  play_to(edit afternoon, :dinner)
   rutted = troughs(tab, afternoon.seconds())
   expect rutted.size > 25
   for at in rutted {

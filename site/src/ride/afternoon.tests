@@ -2,17 +2,14 @@ import math
 import shading { vec2 }
 import ../rules/ground
 import ../still_life/study { Subject }
+import ../playing { beryls_dinner, chicken_cones, id_of, play_to, play_with }
 import ./sketch
-
-fn run_until(edit afternoon: Afternoon, seconds: F32) {
-  while afternoon.seconds() < seconds { afternoon.tick() }
-}
 
 test "nobody stirs until the garages open, and then everybody goes through a bed" {
   var afternoon = Afternoon(1)
-  run_until(edit afternoon, 3)
+  play_to(edit afternoon, :seconds(3))
   expect afternoon.riders.all(rider => rider.errand == :waiting)
-  run_until(edit afternoon, 40)
+  play_to(edit afternoon, :seconds(40))
   expect Set.of(afternoon.tracks.map(track => track.rider)).size == 240
 }
 
@@ -24,7 +21,7 @@ fn expect_everybody_parked(afternoon: Afternoon) {
 test "everybody ends up parked at a seat of their own" {
   set_time_limit(120s)
   var afternoon = Afternoon(1)
-  run_until(edit afternoon, 270)
+  play_to(edit afternoon, :seconds(270))
   expect_everybody_parked(afternoon)
   for rider in afternoon.riders {
     expect rider.errand is :seated(seat)
@@ -37,7 +34,7 @@ const grounds = ground.Plot { left: -16, top: -16, width: 208, height: 122 }
 test "nobody strays among the bungalows" {
   set_time_limit(120s)
   var afternoon = Afternoon(2)
-  run_until(edit afternoon, 20)
+  play_to(edit afternoon, :seconds(20))
   while afternoon.seconds() < 200 {
     afternoon.tick()
     for rider in afternoon.riders { expect grounds.has(to_spot(rider.scooter.pose.at)) }
@@ -79,7 +76,7 @@ test "the tracks turn out to be dinner" {
   set_time_limit(120s)
   var afternoon = Afternoon(each(0..4))
   expect likeness(afternoon, :food) < 0.2
-  run_until(edit afternoon, 200)
+  play_to(edit afternoon, :seconds(200))
   for subject in Subject.all.filter(one => one != :glint) {
     expect likeness(afternoon, subject) > 0.7
   }
@@ -94,7 +91,7 @@ test "the tracks turn out to be dinner" {
 
 test "the sticklers draw dinner in chalk before anybody colours it" {
   var afternoon = Afternoon(0)
-  run_until(edit afternoon, 20)
+  play_to(edit afternoon, :seconds(20))
   plate = ground.Plot { left: 22, top: 30, width: 98, height: 45 }
   drawn = afternoon.tracks.filter(track => plate.has(track.mark.to))
   expect drawn.size > 2000
@@ -119,7 +116,7 @@ fn gaps_in_the_sketch(afternoon: Afternoon) -> List<Spot> {
 test "a cone in the mash doesn't leave a hole in the coffee pot's outline" {
   var afternoon = Afternoon(1)
   afternoon.place_cone(to_spot(vec2(93, 51)))
-  run_until(edit afternoon, 45)
+  play_to(edit afternoon, :seconds(45))
   expect gaps_in_the_sketch(afternoon).count(gap => gap.x > 110_000) == 0
 }
 
@@ -128,11 +125,11 @@ test "wherever and whenever cones are dropped, every outline is drawn, except be
   count = each(0..=12)
   var afternoon = Afternoon(count), prankster = Dice(count)
   for _ in 0..count {
-    run_until(edit afternoon, afternoon.seconds() + prankster.between(0, 4))
+    play_to(edit afternoon, :seconds(afternoon.seconds() + prankster.between(0, 4)))
     afternoon.place_cone(to_spot(village.park_middle + prankster.within(40))) catch _ {}
   }
 
-  run_until(edit afternoon, 45)
+  play_to(edit afternoon, :seconds(45))
   for gap in gaps_in_the_sketch(afternoon) {
     expect afternoon.cones.spots.any(cone => cone.is_within(3000, gap))
   }
@@ -155,14 +152,14 @@ fn keenest_on(afternoon: Afternoon, subject: Subject) -> hand.Hand? {
 test "speed demons lay the gravy, and space hunters do the peas" {
   set_time_limit(120s)
   var afternoon = Afternoon(0)
-  run_until(edit afternoon, 200)
+  play_to(edit afternoon, :seconds(200))
   expect keenest_on(afternoon, :sauce) == :demon and keenest_on(afternoon, :pea) == :parker
 }
 
 test "friends skid side by side, and mostly on the tablecloth" {
   set_time_limit(120s)
   var afternoon = Afternoon(0), skids = 0, on_cloth = 0
-  run_until(edit afternoon, 90)
+  play_to(edit afternoon, :seconds(90))
   while afternoon.seconds() < 130 {
     afternoon.tick()
     for id in 1..52 by 2 {
@@ -180,11 +177,11 @@ test "friends skid side by side, and mostly on the tablecloth" {
 test "the last mark is the slowest rider's shine on the cherry, once all the others are seated" {
   set_time_limit(120s)
   var afternoon = Afternoon(each(0, 2))
-  while afternoon.slowest().errand != :shining { afternoon.tick() }
+  play_to(edit afternoon, :shine)
   before = afternoon.tracks.size
   expect afternoon.seated() == 239 and afternoon.seconds() < 230
 
-  run_until(edit afternoon, 270)
+  play_to(edit afternoon, :seconds(270))
   cherry = to_spot(afternoon.painting.easel.study.cherry)
   expect afternoon.seated() == 240 and afternoon.tracks.size > before + 50
   for track in afternoon.tracks[before..] {
@@ -196,10 +193,10 @@ test "the last mark is the slowest rider's shine on the cherry, once all the oth
 test "a cone in the mash gets a clockwise swirl around it" {
   set_time_limit(120s)
   var afternoon = Afternoon(0), clockwise: F32 = 0, total: F32 = 0
-  run_until(edit afternoon, 80)
+  play_to(edit afternoon, :seconds(80))
   (cone, before) = (vec2(94, 51), afternoon.tracks.size)
   afternoon.place_cone(to_spot(cone))
-  run_until(edit afternoon, 95)
+  play_to(edit afternoon, :seconds(95))
   for track in afternoon.tracks[before..] {
     (from, to) = (village.to_metres(track.mark.from), village.to_metres(track.mark.to))
     if (from - cone).length() > 6 { continue }
@@ -256,14 +253,13 @@ fn share_of_rings(afternoon: Afternoon, cone: Vec2) -> F32 {
 // afternoons. Each cone's least is just under what it gets, and skids a fifth lighter fall short.
 test "swirls show plainly in the finished picture, in the mash and on the chicken" {
   set_time_limit(5m)
-  places = [vec2(90, 51), vec2(97, 52), vec2(55, 50)]
   var untouched = Afternoon(2), contrasts = [F32(0); 3]
   for second in 78..=82 {
-    run_until(edit untouched, F32(second))
+    play_to(edit untouched, :seconds(F32(second)))
     var afternoon = copy untouched
-    for cone in places { afternoon.place_cone(to_spot(cone)) }
-    run_until(edit afternoon, 270)
-    for k, cone in places {
+    for cone in chicken_cones { afternoon.place_cone(to_spot(cone)) }
+    play_to(edit afternoon, :seconds(270))
+    for k, cone in chicken_cones {
       expect share_of_rings(afternoon, cone) > 0.5
       contrasts[k] += contrast_of_rings(afternoon, cone) / 5
     }
@@ -413,7 +409,7 @@ test "a cone that's put in a rider's way on every tick doesn't hold up dinner" {
 test "dinner comes within five minutes, though a cone is kept beside the slowest rider" {
   set_time_limit(120s)
   var afternoon = Afternoon(6)
-  play_to_dinner(edit afternoon, (edit day) => {
+  play_with(edit afternoon, :dinner, (edit day) => {
     expect day.seconds() < 300
     at = day.slowest().scooter.pose.at
     cherry = day.painting.easel.study.cherry
@@ -481,11 +477,10 @@ fn fingerprint(afternoon: Afternoon) -> Int {
 test "the same seed, cones and cheers paint the same marks as they always have" {
   set_time_limit(120s)
   var afternoon = Afternoon(2), prankster = Dice(2)
-  while afternoon.seconds() < 270 {
-    if afternoon.ticks % 90 == 0 { afternoon.cheer(afternoon.ticks / 90) }
-    if afternoon.ticks % 200 == 0 { move_a_cone(edit afternoon, edit prankster) }
-    afternoon.tick()
-  }
+  play_with(edit afternoon, :seconds(270), (edit day) => {
+    if day.ticks % 90 == 0 { day.cheer(day.ticks / 90) }
+    if day.ticks % 200 == 0 { move_a_cone(edit day, edit prankster) }
+  })
 
   expect (afternoon.tracks.size, fingerprint(afternoon)) == (296_846, 98_582_504)
 }
@@ -555,10 +550,6 @@ pub fn expect_friends_side_by_side(afternoon: Afternoon) {
   }
 }
 
-fn id_of(afternoon: Afternoon, name: Str) -> RiderId {
-  afternoon.residents.find_where(one => one.name == name) else panic("nobody has that name")
-}
-
 fn sit_together(afternoon: Afternoon, one: Str, other: Str) -> Bool {
   are_neighbours(afternoon.riders[id_of(afternoon, one)], afternoon.riders[id_of(afternoon, other)])
 }
@@ -577,7 +568,7 @@ test "friends sit side by side all over the diner, with the same marks and dinne
   set_time_limit(10m)
   seed = each(0..24)
   var afternoon = Afternoon(seed)
-  while not afternoon.is_served() { afternoon.tick() }
+  play_to(edit afternoon, :dinner)
   expect (fingerprint(afternoon), afternoon.ticks) == left_alone[seed]
   expect_friends_side_by_side(afternoon)
   expect Set.of(afternoon.riders[..52].map(table_of)).size >= 15
@@ -586,7 +577,7 @@ test "friends sit side by side all over the diner, with the same marks and dinne
 test "three pairs who used to be parted sit together, and so does one that always did" {
   set_time_limit(120s)
   var afternoon = Afternoon(0)
-  run_until(edit afternoon, 270)
+  play_to(edit afternoon, :seconds(270))
   expect sit_together(afternoon, "Bernard Birtwistle", "Winston Chen")
   expect sit_together(afternoon, "Gordon Wimbush", "Gordon Nettle")
   expect sit_together(afternoon, "Cecil Merriweather", "Thelma Quill")
@@ -595,33 +586,18 @@ test "three pairs who used to be parted sit together, and so does one that alway
 
 test "a friend who's cheered all the way in to dinner still sits with the other" {
   set_time_limit(120s)
-  var afternoon = Afternoon(2)
-  beryl = id_of(afternoon, "Beryl Pickles")
-  run_until(edit afternoon, 80)
-  for cone in [vec2(90, 51), vec2(97, 52), vec2(55, 50)] { afternoon.place_cone(to_spot(cone)) }
-  run_until(edit afternoon, 150)
-  play_to_dinner(edit afternoon, (edit day) => {
-    if day.ticks % 90 == 0 and day.riders[beryl].errand is not :seated(_) { day.cheer(beryl) }
-  })
-
+  afternoon = beryls_dinner()
   expect sit_together(afternoon, "Beryl Pickles", "Pearl Pickles")
   expect_friends_side_by_side(afternoon)
   expect (fingerprint(afternoon), afternoon.ticks) == (428_333_696, 6556)
-}
-
-fn play_to_dinner(edit afternoon: Afternoon, viewer: fn(edit Afternoon)) {
-  while not afternoon.is_served() {
-    viewer(edit afternoon)
-    afternoon.tick()
-  }
 }
 
 // The cheers hurry the last few past a friend whose seat was changed. Dinner used to be at 6,574.
 test "the shine waits for a friend who has farther to go, and the marks are still the same" {
   set_time_limit(120s)
   var afternoon = Afternoon(8)
-  run_until(edit afternoon, 194)
+  play_to(edit afternoon, :seconds(194))
   for id in 52..239 { afternoon.cheer(id) }
-  play_to_dinner(edit afternoon, just_watch)
+  play_to(edit afternoon, :dinner)
   expect (fingerprint(afternoon), afternoon.ticks) == (771_118_388, 6574 + 31)
 }
