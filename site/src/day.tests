@@ -1,7 +1,7 @@
 import shading { vec2 }
 import ./dice { Dice }
 import ./link
-import ./ride/afternoon { expect_friends_side_by_side }
+import ./ride/friends { expect_friends_side_by_side }
 import ./playing { chicken_cones, play_to, play_with }
 import ./rules/ground { Spot }
 import ./rules/wheel { Mark }
