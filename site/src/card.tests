@@ -1,6 +1,8 @@
+import shading { vec2 }
 import test_tabs { BoundingBox, BrowserTab, css, wait }
 import ./tabs {
-  all_fit, crowded_sizes, middle_of, open_untouched, press_at, skip, wait_for, windows,
+  all_fit, crowded_sizes, middle_of, open_untouched, open_village, pixel_shows, press_at, shows,
+  skip, tap, wait_for, windows,
 }
 import ./village
 
@@ -69,4 +71,42 @@ test "where a card has to scroll, it still shows who's dining with whom" {
     tab.resize(width, height)
     expect card_shows(tab, "h2, .doing, .choices button")
   }
+}
+
+// In a close-up, whether this colour is anywhere on a circle of this many metres about the middle.
+pub fn close_up_shows(tab: BrowserTab, radius: F64, hex: Int) -> Bool {
+  box = tab.bounding_box(css("canvas"))
+  reach = radius * box.height / 38
+  List.filled_by(42, k => F64(k) * 0.15).any(angle => {
+    pixel_shows(tab, box.width / 2 + angle.cos() * reach, box.height / 2 + angle.sin() * reach, hex)
+  })
+}
+
+test "a rider can be met, followed, cheered and traced" {
+  set_time_limit(15m)
+  tab = open_village()
+  tab.click("Pick a rider")
+  skip(tab, 22s)
+  tab.click("Pause")
+  tab.click("Someone else")
+  tab.click("Ride along")
+  tab.click("Their tracks")
+  skip(tab, 4s)
+  expect tab.texts(css(".rider .hand, .rider h2")) == ["Speed demon", "Blodwen Butterworth"]
+  (paintwork, halo, heart, veil) = (0xe8352a, 0xffe27a, 0xff5c8a, 0x0a0a0c)
+  expect close_up_shows(tab, 0.95, paintwork) and close_up_shows(tab, 2.5, halo)
+  expect not close_up_shows(tab, 3.7, heart)
+
+  tab.click("Cheer!")
+  skip(tab, 0s)
+  expect close_up_shows(tab, 3.7, heart)
+
+  tab.click("Ride along")
+  skip(tab, 4s)
+  tap(tab, vec2(130, 80))
+  skip(tab, 0s)
+  expect tab.texts(css(".rider h2")) != ["Blodwen Butterworth"] and shows(tab, vec2(83, 15), veil)
+  tab.click("Close")
+  skip(tab, 0s)
+  expect tab.count(css(".rider")) == 0 and shows(tab, vec2(83, 15), 0x3e3a39)
 }

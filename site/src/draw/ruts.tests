@@ -1,5 +1,5 @@
 import shading { vec2 }
-import test_tabs { BrowserTab, css, wait }
+import test_tabs { BrowserTab, css }
 import ../playing { play_to }
 import ../rules/ground { Pigment }
 import ../tabs { hurry_to, open_untouched, pixel_of, show_all, wait_to_come_back }
