@@ -16,8 +16,7 @@ const earth = from_hex(0x24170d)
 // Whatever grows within this many metres of a tyre is flattened too.
 const flattened: F32 = 0.22
 
-// One rut as the GPU has it. `middle` and `half` are the bed's, and nothing is drawn beyond its
-// edge.
+// One rut as the GPU has it. `middle` and `half` are the bed's, and nothing is drawn outside that.
 data RutStrip { band: Band, half_width: F32, hex: u32, middle: Vec2, half: Vec2 }
 
 // A point of a rut. `across` is in metres from its middle, `inside` is how far the point is from
@@ -51,8 +50,7 @@ pub fn Ruts.draw(self, edit pass: RenderPass, area: Camera2d, sky: Rgb, pixel: F
 
 fn RutStrip.new(rut: Rut, tyre_width: F32) -> RutStrip {
   RutStrip {
-    // A wheel ploughs whether or not it's braked, so unlike a strip of paint, a rut always joins
-    // on.
+    // Unlike paint, a rut needs no braking, so it always joins on to the last.
     band: Band(rut.before, rut.from, rut.to, was_drawn: true),
     half_width: tyre_width / 2,
     hex: rut.bed.hex,
