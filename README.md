@@ -6,7 +6,7 @@ It's written in Stet, and needs a browser that has WebGPU.
 
     stet run                          # serves it at http://127.0.0.1:8080
     stet prove --thorough             # proves the claims, in a minute or two
-    stet test --thorough --scripts    # runs every test, in about an hour
+    stet test --thorough --scripts    # runs every test, which can take an hour
 
 ## A first afternoon
 
